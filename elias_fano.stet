@@ -1,0 +1,155 @@
+// An Elias-Fano list: integers that never fall, in about 2 + log2(limit / capacity) bits each.
+//
+// Each value is cut in two. Its low bits are packed side by side in `lows`. Its high bits name a
+// bucket, and `highs` has each bucket in turn, as a 1 for each of its values and then a 0.
+
+// The list remembers where every 512th bucket starts, so a search counts zeros in about 8 words.
+const buckets_per_sample = 512
+
+// A field of 56 bits can be read by one 64-bit load, at whichever bit of a byte it starts.
+const max_low_width = 56
+
+type LowWidth = Int where 0 <= it <= max_low_width
+
+pub type EliasFano {
+  pub readonly size: Size,
+  pub readonly capacity: Size,
+  pub readonly limit: Size,  // Every value is less than this.
+  last: Size,
+  low_width: LowWidth,
+  lows: List<u8>,
+  highs: List<u64>,
+  samples: List<Size>,
+}
+
+// Returns the bytes that a list allocates to hold `capacity` values that are less than `limit`.
+pub fn bytes_needed(capacity: Size, limit: Size) -> Int {
+  bytes_at_width(capacity, limit, best_low_width(capacity, limit))
+}
+
+fn best_low_width(capacity: Size, limit: Size) -> LowWidth {
+  var best: LowWidth = 0
+  for width in 1..max_low_width + 1 {
+    if bytes_at_width(capacity, limit, width) < bytes_at_width(capacity, limit, best) {
+      best = width
+    }
+  }
+
+  best
+}
+
+fn bytes_at_width(capacity: Size, limit: Size, width: LowWidth) -> Int {
+  low_bytes(capacity, width) + 8 * (high_words(capacity, limit, width) + sample_count(limit, width))
+}
+
+// The spare bytes let the last field be read by a 64-bit load too.
+fn low_bytes(capacity: Size, width: LowWidth) -> Int { capacity * width / 8 + 8 }
+
+fn high_words(capacity: Size, limit: Size, width: LowWidth) -> Int {
+  (capacity + (limit >> width)) / 64 + 1
+}
+
+fn sample_count(limit: Size, width: LowWidth) -> Int { (limit >> width) / buckets_per_sample + 1 }
+
+// Returns an empty list, which already has all the memory that it will use.
+pub fn EliasFano.new(capacity: Size, limit: Size) -> EliasFano {
+  claim result.allocated_bytes() == bytes_needed(capacity, limit)
+
+  low_width = best_low_width(capacity, limit)
+  EliasFano {
+    size: 0,
+    capacity,
+    limit,
+    last: 0,
+    low_width,
+    lows: List.filled(low_bytes(capacity, low_width), u8(0)),
+    highs: List.filled(high_words(capacity, limit, low_width), u64(0)),
+    samples: List<Size>.filled(sample_count(limit, low_width), 0),
+  }
+}
+
+pub fn EliasFano.allocated_bytes(self) -> Int { @lows.size + 8 * (@highs.size + @samples.size) }
+
+pub fn EliasFano.push(edit self, value: Size) {
+  require @size < @capacity, @last <= value < @limit
+  claim @allocated_bytes() == (old self).allocated_bytes()
+
+  bucket = value >> @low_width
+  first_unset_sample = (@last >> @low_width) / buckets_per_sample + 1
+  for sample in first_unset_sample..=bucket / buckets_per_sample {
+    @samples[sample] = sample * buckets_per_sample + @size
+  }
+
+  high_bit = bucket + @size
+  @highs[high_bit / 64] |= u64(1) << (high_bit % 64)
+
+  low_bit = @size * @low_width
+  field = @low_bits_of(u64(value)) << (low_bit % 8)
+  @lows.store_le64(low_bit / 8, @lows.load_le64(low_bit / 8) | field)
+
+  @last = value
+  @size += 1
+}
+
+// Returns how many values are less than `value`, and how many are no greater than it.
+pub fn EliasFano.ranks(self, value: Size) -> (Size, Size) {
+  // The samples beyond the last value aren't set yet.
+  if value > @last { return (@size, @size) }
+
+  bucket = value >> @low_width
+  sample = @samples[bucket / buckets_per_sample]
+  start_bit = skip_zeros(@highs, sample, bucket % buckets_per_sample)
+  end_bit = skip_zeros(@highs, start_bit, 1) - 1
+
+  // Each earlier bucket has one 0, so the rest of the earlier bits are values.
+  low = @low_bits_of(u64(value))
+  below = @first_at_least(low, start_bit - bucket, end_bit - bucket)
+  (below, @first_at_least(low + 1, below, end_bit - bucket))
+}
+
+// Searches one bucket for the first value whose low bits are at least `low`. A bucket usually has
+// a value or two, but a value that repeats can make it any size.
+fn EliasFano.first_at_least(self, low: u64, start: Size, end: Size) -> Size {
+  var left = start, right = end
+  while left < right {
+    middle = (left + right) / 2
+    if @low_bits_at(middle) < low { left = middle + 1 } else { right = middle }
+  }
+
+  left
+}
+
+fn EliasFano.low_bits_at(self, index: Size) -> u64 {
+  bit = index * @low_width
+  @low_bits_of(@lows.load_le64(bit / 8) >> (bit % 8))
+}
+
+fn EliasFano.low_bits_of(self, bits: u64) -> u64 { bits & ((u64(1) << @low_width) - 1) }
+
+// Starts at a bit, passes `count` zeros, and returns the position after the last of them.
+fn skip_zeros(words: [u64], start: Size, count: Size) -> Size {
+  if count == 0 { return start }
+
+  var index = start / 64, remaining = count
+  var zeros = ~words[index] & (u64.max_value() <<% (start % 64))
+  while zeros.count_ones() < remaining {
+    decreases words.size - index
+
+    remaining -= zeros.count_ones()
+    index += 1
+    zeros = ~words[index]
+  }
+
+  index * 64 + select_one(zeros, remaining - 1) + 1
+}
+
+// Returns the position of the 1 that has `rank` ones below it. The word must have such a bit.
+inline fn select_one(word: u64, rank: Int) -> Int {
+  var position = 0
+  for step in [32, 16, 8, 4, 2, 1] {
+    ones_below = (word & ((u64(1) << (position + step)) - 1)).count_ones()
+    position += step * Int(ones_below <= rank)
+  }
+
+  position
+}

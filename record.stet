@@ -1,0 +1,83 @@
+// A record is how one object is stored. Records lie end to end, with nothing between them.
+//
+//   LEB128  the size of the name
+//   LEB128  the size of the value
+//   bytes   the name
+//   bytes   the value
+
+// Records are read back from a disk, so no bytes may crash the reader.
+must not panic
+
+import leb128
+
+// Where the parts of a record lie in the bytes that hold it.
+pub data Record { name_start: Size, value_start: Size, end: Size }
+  where name_start <= value_start <= end
+
+pub fn append(edit records: List<u8>, name: [u8], value: [u8]) {
+  leb128.put(edit records, u64(name.size))
+  leb128.put(edit records, u64(value.size))
+  records.extend(name)
+  records.extend(value)
+}
+
+// Returns how many bytes `append` would add.
+pub fn size_of(name: [u8], value: [u8]) -> Int {
+  leb128_size(name.size) + leb128_size(value.size) + name.size + value.size
+}
+
+fn leb128_size(number: Size) -> Int { (u64(number) | 1).bit_width().ceil_div(7) }
+
+// Returns the record that begins at `start`, or none if the bytes end before it does.
+pub inline fn parse(records: [u8], start: Size) -> Record? {
+  claim if result is some(found) { start < found.name_start and found.end <= records.size }
+
+  var at: Int = start
+  name_size = try Size.of(try leb128.read(records, edit at))
+  value_size = try Size.of(try leb128.read(records, edit at))
+  end = at + name_size + value_size
+  if end > records.size { return none }
+  Record { name_start: at, value_start: at + name_size, end }
+}
+
+pub inline fn Record.name(self, records: [u8]) -> [u8] {
+  from records
+  require @end <= records.size
+
+  records[@name_start..@value_start]
+}
+
+pub inline fn Record.value(self, records: [u8]) -> [u8] {
+  from records
+  require @end <= records.size
+
+  records[@value_start..@end]
+}
+
+// Returns the first record with this name. The last record may be cut short, and is then ignored.
+pub fn find(records: [u8], name: [u8]) -> Record? {
+  claim result == first_named(records, 0, name)
+  claim if result is some(found) { found.end <= records.size and found.name(records) == name }
+  claim terminates
+
+  var start: Size = 0
+  loop {
+    invariant first_named(records, start, name) == first_named(records, 0, name)
+    decreases records.size - start
+
+    found = try parse(records, start)
+    if found.name(records) == name { return found }
+    start = found.end
+  }
+}
+
+spec fn first_named(records: [u8], start: Size, name: [u8]) -> Record? {
+  decreases records.size - start
+
+  found = try parse(records, start)
+  if records[found.name_start..found.value_start] == name {
+    found
+  } else {
+    first_named(records, found.end, name)
+  }
+}

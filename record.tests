@@ -1,0 +1,50 @@
+fn records_of(objects: [(Str, Str)]) -> List<u8> {
+  var records = List<u8>()
+  for (name, value) in objects { append(edit records, name, value) }
+  records
+}
+
+fn value_of(records: [u8], name: [u8]) -> [u8]? {
+  from records
+
+  (try find(records, name)).value(records)
+}
+
+test "the format, worked by hand" {
+  expect records_of([("a", "xy"), ("", "")]) == [1, 2, 'a', 'x', 'y', 0, 0]
+  expect records_of([("a", "x".repeat(300))])[..4] == [1, 0xac, 0x02, 'a']
+}
+
+test "each value is found by its name" (objects: Map<List<u8>, List<u8>>, other: List<u8>) {
+  var records = List<u8>()
+  for name, value in objects { append(edit records, name, value) }
+  for name, value in objects { expect value_of(records, name) == value[..] }
+  expect (find(records, other) is not none) == objects.has(other)
+}
+
+test "size_of is right on each side of a change in a size's length" {
+  name = "n".repeat(each(0, 1, 127, 128))
+  value = "v".repeat(each(0, 127, 128, 16_383, 16_384))
+  records = records_of([(name, value)])
+  expect size_of(name, value) == records.size
+  expect value_of(records, name) == value.bytes
+}
+
+test "only a whole name matches" {
+  records = records_of([("heron", "1"), ("a long name, heron", "2")])
+  expect find(records, each("", "hero", "heron1", "a long name, herons", "A long name, heron"))
+    is none
+}
+
+test "a value that looks like a record isn't taken for one" {
+  var records = List<u8>()
+  append(edit records, "outer", records_of([("inner", "x")]))
+  expect find(records, "inner") is none
+}
+
+test "a record that's cut short is ignored" {
+  records = records_of([("a", "1"), ("b", "x".repeat(200))])
+  for size in 4..records.size {
+    expect find(records[..size], "a") is not none and find(records[..size], "b") is none
+  }
+}

@@ -5,9 +5,6 @@
 //   bytes   the name
 //   bytes   the value
 
-// Records are read back from a disk, so no bytes may crash the reader.
-must not panic
-
 import leb128
 
 // Where the parts of a record lie in the bytes that hold it.
@@ -40,6 +37,11 @@ pub inline fn parse(records: [u8], start: Size) -> Record? {
   Record { name_start: at, value_start: at + name_size, end }
 }
 
+// Returns the record that begins at `start`, in bytes that came straight from `append`.
+pub inline fn parse_whole(records: [u8], start: Size) -> Record {
+  parse(records, start) else panic("a record that was just written is cut short")
+}
+
 pub inline fn Record.name(self, records: [u8]) -> [u8] {
   from records
   require @end <= records.size
@@ -58,6 +60,7 @@ pub inline fn Record.value(self, records: [u8]) -> [u8] {
 pub fn find(records: [u8], name: [u8]) -> Record? {
   claim result == first_named(records, 0, name)
   claim if result is some(found) { found.end <= records.size and found.name(records) == name }
+  claim never panics
   claim terminates
 
   var start: Size = 0

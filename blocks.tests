@@ -1,0 +1,91 @@
+import crc
+import ./record
+
+type SmallBlock = Int where 9 <= it <= 40
+
+data Packed { layout: Layout, stream: List<u8>, disk: List<u8>, first_names: List<Text> }
+
+// Packs an object of each size, named by its position, and gives the packer two at a time.
+fn pack_sizes(value_sizes: [u8], block_size: BlockSize) -> Packed {
+  var pieces = List.filled(value_sizes.size / 2 + 1, List<u8>())
+  for i, size in value_sizes { record.append(edit pieces[i / 2], "{i}", "v".repeat(size)) }
+
+  stream = pieces.flatten()
+  layout = Layout { block_size, stream_size: stream.size, salt: 7 }
+  var packer = Packer.new(layout), disk = List<u8>(), first_names = List<Text>()
+  for piece in pieces {
+    packer.pack(piece, edit disk, name => first_names.push(name.utf8_lossy()))
+  }
+
+  Packed { layout, stream, disk, first_names }
+}
+
+fn joined(layout: Layout, first: Size, take run: List<u8>) -> List<u8> {
+  (start, end) = layout.join(first, edit run)
+  run[start..end]
+}
+
+test "the format, worked by hand" {
+  packed = pack_sizes([3, 0], 12)
+  bodies: List<List<u8>> = [
+    [0, 0, 0, 0, 1, 3, '0', 'v'],
+    [2, 0, 0, 0, 'v', 'v', 1, 0],
+    [1, 0, 0, 0, '1'],
+  ]
+
+  var expected = List<u8>()
+  for number, body in bodies {
+    expected.put_le32(crc.crc32c(7 ^ u32(number), body))
+    expected.extend(body)
+  }
+
+  expect packed.disk == expected
+  expect packed.first_names == ["0", "0", "1"]
+}
+
+test "a run of blocks gives the records that begin in it" (
+  value_sizes: List<u8>,
+  block_size: SmallBlock,
+  skipped: u8,
+  extra: u8,
+) {
+  packed = pack_sizes(value_sizes, block_size)
+  payload = block_size - 8
+  count = packed.layout.block_count()
+  expect packed.disk.size == packed.layout.disk_size()
+
+  // The model is the number of the object that owns each byte of the stream.
+  var owners = List<Int>()
+  for i, size in value_sizes { owners.grow_by(2 + Int(size >= 128) + "{i}".size + size, i) }
+  expect packed.first_names == List.filled_by(count, block => "{owners[block * payload]}")
+  if count == 0 { return }
+
+  first = Int(skipped) % count
+  end = min((first + 1 + extra) * payload, owners.size)
+  var start = first * payload
+  while 0 < start < end and owners[start] == owners[start - 1] { start += 1 }
+  run = packed.disk[first * block_size..].first_items((1 + Int(extra)) * block_size)
+  expect joined(packed.layout, first, run) == packed.stream[start..end]
+}
+
+test "any flipped bit is noticed, and its block is named" {
+  packed = pack_sizes([5, 40, 0, 9], 24)
+  for bit in 0..packed.disk.size * 8 {
+    var disk = copy packed.disk
+    disk[bit / 8] ^= u8(1) << (bit % 8)
+    expect joined(packed.layout, 0, disk) fails DamagedBlock { block } and block == bit / 8 / 24
+  }
+}
+
+test "a block from another place or another store is refused" {
+  packed = pack_sizes([200], 24)
+  expect joined(packed.layout, 2, packed.disk[24..48]) fails DamagedBlock { block: 2 }
+  expect joined(Layout { ..packed.layout, salt: 8 }, 0, packed.disk) fails DamagedBlock { block: 0 }
+}
+
+test "a block that carries more than it holds is refused, even with a good checksum" {
+  layout = Layout { block_size: 10, stream_size: 2, salt: 0 }
+  var block: List<u8> = [0, 0, 0, 0, 3, 0, 0, 0, 0, 0]
+  block.store_le32(0, layout.checksum(0, block))
+  expect joined(layout, 0, block) fails DamagedBlock { block: 0 }
+}

@@ -1,0 +1,86 @@
+// The arithmetic of bins: how many a budget affords, which one a hash falls in, and which blocks
+// may hold it.
+
+import ./blocks { Layout }
+import ./elias_fano
+
+// Covers an index's own fields, and the least that each of its three lists allocates.
+pub const fixed_bytes = 256
+
+// The budget can't hold an index with one bin for each block. One of `needed` bytes would.
+pub data BudgetTooSmall { budget: Size, needed: Int }
+
+BudgetTooSmall is Shown {
+  fn text(self) -> Text {
+    "the index needs {@needed} bytes, but its memory budget is {@budget}"
+  }
+}
+
+pub fn index_bytes(layout: Layout, bin_count: Size) -> Int {
+  fixed_bytes + elias_fano.bytes_needed(layout.block_count(), bin_count)
+}
+
+// Returns the most bins that fit the budget. It stops at one for each byte of the disk, since more
+// would take memory and save less than a byte of the average read.
+pub fn choose_count(layout: Layout, budget: Size) -> Size fails BudgetTooSmall {
+  claim fails == (index_bytes(layout, layout.block_count()) > budget)
+  claim if succeeds { index_bytes(layout, result) <= budget }
+  claim if succeeds { layout.block_count() <= result <= layout.disk_size() }
+  claim if succeeds and result < layout.disk_size() { index_bytes(layout, result + 1) > budget }
+
+  // Fewer bins than blocks would save about a bit a block, and could make a lookup read the whole
+  // disk.
+  needed = index_bytes(layout, layout.block_count())
+  if needed > budget { fail BudgetTooSmall { budget, needed } }
+
+  var low = layout.block_count(), high = layout.disk_size()
+  while low < high {
+    invariant layout.block_count() <= low <= high <= layout.disk_size()
+    invariant index_bytes(layout, low) <= budget
+    invariant high == layout.disk_size() or index_bytes(layout, high + 1) > budget
+
+    middle = (low + high + 1) / 2
+    if index_bytes(layout, middle) <= budget { low = middle } else { high = middle - 1 }
+  }
+
+  low
+}
+
+// Scales a hash to a bin. Unlike a remainder, this keeps hashes in order, so objects that are
+// sorted by hash are sorted by bin, however many bins there are.
+pub fn bin_of(hash: u64, bin_count: Size) -> Size {
+  claim result < max(bin_count, 1)
+
+  Size(hash.mul_high(u64(bin_count)))
+}
+
+pub proof fn bins_keep_hashes_in_order(smaller: u64, larger: u64, bin_count: Size) {
+  require smaller <= larger
+
+  claim bin_of(smaller, bin_count) <= bin_of(larger, bin_count)
+}
+
+// The blocks from `start` up to, but not including, `end`.
+pub data BlockRange { start: Size, end: Size } where start <= end
+
+// Returns the blocks that may hold part of a bin, given how many blocks begin with an earlier bin,
+// and how many with that bin or an earlier one. The bin may start inside the last of the former.
+pub fn block_range(below: Size, up_to: Size) -> BlockRange {
+  require below <= up_to
+
+  BlockRange { start: max(below - 1, 0), end: up_to }
+}
+
+// A block holds the bins from its own first bin to the next block's. So the range has every block
+// that may hold the bin, and no other.
+pub proof fn range_is_exact(first_bins: [Size], bin: Size, below: Size, up_to: Size, block: Size) {
+  require below <= up_to <= first_bins.size, block < first_bins.size
+  require every i, first in first_bins {
+    (first < bin) == (i < below) and (first <= bin) == (i < up_to)
+  }
+
+  spec range = block_range(below, up_to)
+  spec reaches_bin = block == first_bins.size - 1 or bin <= first_bins[block + 1]
+
+  claim (range.start <= block < range.end) == (first_bins[block] <= bin and reaches_bin)
+}

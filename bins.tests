@@ -1,0 +1,34 @@
+import ./blocks { Layout }
+
+fn layout_of(block_count: Size) -> Layout {
+  Layout { block_size: 4096, stream_size: block_count * 4088, salt: 0 }
+}
+
+test bin_of {
+  0, 10                     => 0
+  0x7fff_ffff_ffff_ffff, 10 => 4
+  0x8000_0000_0000_0000, 10 => 5
+  0xffff_ffff_ffff_ffff, 10 => 9
+}
+
+test "a byte for each block buys over 56 bins a block, up to a trillion blocks" {
+  block_count = each(100_000, 1_000_000_000, 1_000_000_000_000)
+  expect 56 * block_count < choose_count(layout_of(block_count), block_count) < 64 * block_count
+}
+
+test "the budget that a refusal asks for is the least that works" {
+  layout = layout_of(each(0, 1, 1000))
+  needed = choose_count(layout, 0) catch refusal { refusal.needed }
+  expect choose_count(layout, needed) >= layout.block_count()
+  expect choose_count(layout, needed - 1) fails BudgetTooSmall { .. }
+}
+
+test "no larger count fits the budget" (spare: u8) {
+  layout = Layout { block_size: 12, stream_size: 800, salt: 0 }
+  budget = index_bytes(layout, 200) + spare / 2
+  chosen = choose_count(layout, budget)
+  expect index_bytes(layout, chosen) <= budget
+  for larger in chosen + 1..=layout.disk_size() by 7 { expect index_bytes(layout, larger) > budget }
+}
+
+test "a huge budget isn't all spent" { expect choose_count(layout_of(1000), 1 << 56) == 4_096_000 }

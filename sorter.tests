@@ -1,0 +1,43 @@
+import ./helpers { colliding_names }
+import ./record
+
+fn drained(edit sorter: Sorter) -> List<u8> {
+  var records = List<u8>()
+  sorter.drain(part => records.extend(part))
+  records
+}
+
+fn sorts_like_a_plain_list(names: [List<u8>], seed: u64) -> Bool {
+  var sorter = Sorter.new(seed), expected = List<u8>()
+  for name in names { sorter.add(name, name.reversed()) }
+  for name in names.sorted_by(name => hash_of(name, seed)) {
+    record.append(edit expected, name, name.reversed())
+  }
+
+  drained(edit sorter) == expected
+}
+
+test "objects come out in the order of their hashes" (names: Set<List<u8>>, seed: u64) {
+  expect sorts_like_a_plain_list(names.keys(), seed)
+}
+
+test "the order holds with many objects in each partition" {
+  expect sorts_like_a_plain_list(List.filled_by(50_000, i => "{i}".into_bytes()), 0)
+}
+
+test "a name that's added twice is refused, whatever its values" {
+  var sorter = Sorter.new(0)
+  sorter.add("heron", "1")
+  for i in 0..5000 { sorter.add("{i}", "") }
+  sorter.add("heron", each("1", "2"))
+  expect drained(edit sorter) fails DuplicateName { name } and name == "heron".bytes
+}
+
+test "names with the same hash aren't duplicates, and don't hide one" {
+  expect colliding_names.all(name => hash_of(name, 0) == hash_of(colliding_names[0], 0))
+  expect sorts_like_a_plain_list(colliding_names.map(name => copy name.bytes), 0)
+
+  var sorter = Sorter.new(0)
+  for i in [0, 1, 2, 0] { sorter.add(colliding_names[i], "") }
+  expect drained(edit sorter) fails DuplicateName { name } and name == colliding_names[0].bytes
+}

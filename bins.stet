@@ -4,8 +4,10 @@
 import ./blocks { Layout }
 import ./elias_fano
 
-// Covers an index's own fields, and the least that each of its three lists allocates.
-pub const fixed_bytes = 256
+// Covers an index's own fields, and the allocator's header and smallest size.
+const fixed_bytes = 256
+
+const page_size = 4096
 
 // The budget can't hold an index with one bin for each block. One of `needed` bytes would.
 pub data BudgetTooSmall { budget: Size, needed: Int }
@@ -16,8 +18,17 @@ BudgetTooSmall is Shown {
   }
 }
 
+// Returns the most memory that an index takes, if its list has this many bytes. The allocator
+// rounds a list up, at worst to a power of two if it's small, and otherwise to whole pages.
+pub fn memory_for(list_bytes: Size) -> Int {
+  claim result >= list_bytes + fixed_bytes
+
+  step = min(1 << u64(max(list_bytes - 1, 0)).bit_width(), page_size)
+  fixed_bytes + list_bytes.round_up(step)
+}
+
 pub fn index_bytes(layout: Layout, bin_count: Size) -> Int {
-  fixed_bytes + elias_fano.bytes_needed(layout.block_count(), bin_count)
+  memory_for(elias_fano.bytes_needed(layout.block_count(), bin_count))
 }
 
 // Returns the most bins that fit the budget. It stops at one for each byte of the disk, since more

@@ -1,3 +1,4 @@
+import bytes
 import ./blocks { Layout }
 
 fn layout_of(block_count: Size) -> Layout {
@@ -12,7 +13,7 @@ test bin_of {
 }
 
 test "a byte for each block buys over 56 bins a block, up to a trillion blocks" {
-  block_count = each(100_000, 1_000_000_000, 1_000_000_000_000)
+  block_count = each(1_000_000, 1_000_000_000, 1_000_000_000_000)
   expect 56 * block_count < choose_count(layout_of(block_count), block_count) < 64 * block_count
 }
 
@@ -25,10 +26,18 @@ test "the budget that a refusal asks for is the least that works" {
 
 test "no larger count fits the budget" (spare: u8) {
   layout = Layout { block_size: 12, stream_size: 800, salt: 0 }
-  budget = index_bytes(layout, 200) + spare / 2
+  budget = index_bytes(layout, 200) + spare
   chosen = choose_count(layout, budget)
   expect index_bytes(layout, chosen) <= budget
   for larger in chosen + 1..=layout.disk_size() by 7 { expect index_bytes(layout, larger) > budget }
 }
 
 test "a huge budget isn't all spent" { expect choose_count(layout_of(1000), 1 << 56) == 4_096_000 }
+
+test "the allocator never rounds a list up further than memory_for allows" {
+  for size in 0..70_000 by 7 {
+    // This leaves 200 of the fixed bytes for the index's other fields.
+    expect bytes.memory_size(List.filled(size, u8(0))) is some(measured)
+      and measured + 200 <= memory_for(size)
+  }
+}

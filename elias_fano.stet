@@ -1,7 +1,7 @@
 // An Elias-Fano list: integers that never fall, in about 2 + log2(limit / capacity) bits each.
 //
-// Each value is cut in two. Its low bits are packed side by side in `lows`. Its high bits name a
-// bucket, and `highs` has each bucket in turn, as a 1 for each of its values and then a 0.
+// Each value is cut in two. Its low bits are packed side by side in the lows. Its high bits name a
+// bucket, and the highs have each bucket in turn, as a 1 for each of its values and then a 0.
 
 // The list remembers where every 512th bucket starts, so a search counts zeros in about 8 words.
 const buckets_per_sample = 512
@@ -17,9 +17,10 @@ pub type EliasFano {
   pub readonly limit: Size,  // Every value is less than this.
   last: Size,
   low_width: LowWidth,
-  lows: List<u8>,
-  highs: List<u64>,
-  samples: List<Size>,
+  // The lows, the highs and the samples share one list, so that the allocator only rounds up once.
+  bytes: List<u8>,
+  highs_start: Size,
+  samples_start: Size,
 }
 
 // Returns the bytes that a list allocates to hold `capacity` values that are less than `limit`.
@@ -42,8 +43,8 @@ fn bytes_at_width(capacity: Size, limit: Size, width: LowWidth) -> Int {
   low_bytes(capacity, width) + 8 * (high_words(capacity, limit, width) + sample_count(limit, width))
 }
 
-// The spare bytes let the last field be read by a 64-bit load too.
-fn low_bytes(capacity: Size, width: LowWidth) -> Int { capacity * width / 8 + 8 }
+// A 64-bit load of the last field runs on into the highs, which have at least one word.
+fn low_bytes(capacity: Size, width: LowWidth) -> Int { (capacity * width).ceil_div(8) }
 
 fn high_words(capacity: Size, limit: Size, width: LowWidth) -> Int {
   (capacity + (limit >> width)) / 64 + 1
@@ -56,19 +57,20 @@ pub fn EliasFano.new(capacity: Size, limit: Size) -> EliasFano {
   claim result.allocated_bytes() == bytes_needed(capacity, limit)
 
   low_width = best_low_width(capacity, limit)
+  highs_start = low_bytes(capacity, low_width)
   EliasFano {
     size: 0,
     capacity,
     limit,
     last: 0,
     low_width,
-    lows: List.filled(low_bytes(capacity, low_width), u8(0)),
-    highs: List.filled(high_words(capacity, limit, low_width), u64(0)),
-    samples: List<Size>.filled(sample_count(limit, low_width), 0),
+    bytes: List.filled(bytes_at_width(capacity, limit, low_width), u8(0)),
+    highs_start,
+    samples_start: highs_start + 8 * high_words(capacity, limit, low_width),
   }
 }
 
-pub fn EliasFano.allocated_bytes(self) -> Int { @lows.size + 8 * (@highs.size + @samples.size) }
+pub fn EliasFano.allocated_bytes(self) -> Int { @bytes.size }
 
 pub fn EliasFano.push(edit self, value: Size) {
   require @size < @capacity, @last <= value < @limit
@@ -77,15 +79,15 @@ pub fn EliasFano.push(edit self, value: Size) {
   bucket = value >> @low_width
   first_unset_sample = (@last >> @low_width) / buckets_per_sample + 1
   for sample in first_unset_sample..=bucket / buckets_per_sample {
-    @samples[sample] = sample * buckets_per_sample + @size
+    @bytes.store_le64(@samples_start + 8 * sample, u64(sample * buckets_per_sample + @size))
   }
 
   high_bit = bucket + @size
-  @highs[high_bit / 64] |= u64(1) << (high_bit % 64)
+  @bytes[@highs_start + high_bit / 8] |= u8(1) << (high_bit % 8)
 
   low_bit = @size * @low_width
   field = @low_bits_of(u64(value)) << (low_bit % 8)
-  @lows.store_le64(low_bit / 8, @lows.load_le64(low_bit / 8) | field)
+  @bytes.store_le64(low_bit / 8, @bytes.load_le64(low_bit / 8) | field)
 
   @last = value
   @size += 1
@@ -97,9 +99,10 @@ pub fn EliasFano.ranks(self, value: Size) -> (Size, Size) {
   if value > @last { return (@size, @size) }
 
   bucket = value >> @low_width
-  sample = @samples[bucket / buckets_per_sample]
-  start_bit = skip_zeros(@highs, sample, bucket % buckets_per_sample)
-  end_bit = skip_zeros(@highs, start_bit, 1) - 1
+  highs = @bytes[@highs_start..@samples_start]
+  sample = Size(@bytes.load_le64(@samples_start + 8 * (bucket / buckets_per_sample)))
+  start_bit = skip_zeros(highs, sample, bucket % buckets_per_sample)
+  end_bit = skip_zeros(highs, start_bit, 1) - 1
 
   // Each earlier bucket has one 0, so the rest of the earlier bits are values.
   low = @low_bits_of(u64(value))
@@ -121,23 +124,23 @@ fn EliasFano.first_at_least(self, low: u64, start: Size, end: Size) -> Size {
 
 fn EliasFano.low_bits_at(self, index: Size) -> u64 {
   bit = index * @low_width
-  @low_bits_of(@lows.load_le64(bit / 8) >> (bit % 8))
+  @low_bits_of(@bytes.load_le64(bit / 8) >> (bit % 8))
 }
 
 fn EliasFano.low_bits_of(self, bits: u64) -> u64 { bits & ((u64(1) << @low_width) - 1) }
 
 // Starts at a bit, passes `count` zeros, and returns the position after the last of them.
-fn skip_zeros(words: [u64], start: Size, count: Size) -> Size {
+fn skip_zeros(bits: [u8], start: Size, count: Size) -> Size {
   if count == 0 { return start }
 
   var index = start / 64, remaining = count
-  var zeros = ~words[index] & (u64.max_value() <<% (start % 64))
+  var zeros = ~bits.load_le64(8 * index) & (u64.max_value() <<% (start % 64))
   while zeros.count_ones() < remaining {
-    decreases words.size - index
+    decreases bits.size - index
 
     remaining -= zeros.count_ones()
     index += 1
-    zeros = ~words[index]
+    zeros = ~bits.load_le64(8 * index)
   }
 
   index * 64 + select_one(zeros, remaining - 1) + 1

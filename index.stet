@@ -1,0 +1,65 @@
+// The index that stays in memory, which is the first bin of each block, and lookups through it.
+
+part of oneread
+
+pub type Index {
+  pub readonly object_count: Size,
+  pub readonly memory_budget: Size,
+  seed: u64,
+  layout: Layout,
+  first_bins: EliasFano,
+}
+  claim bins.memory_for(@first_bins.allocated_bytes()) <= @memory_budget
+
+// Returns an index that's waiting to be told of each of the layout's blocks.
+fn Index.new(layout: Layout, object_count: Size, memory_budget: Size, seed: u64) -> Index
+    fails BudgetTooSmall {
+  first_bins = EliasFano.new(layout.block_count(), bins.choose_count(layout, memory_budget))
+  Index { object_count, memory_budget, seed, layout, first_bins }
+}
+
+// Records the next block, by the name of the object that has its first byte.
+fn Index.add_block(edit self, first_name: [u8]) { @first_bins.push(@bin_of(first_name)) }
+
+// The bytes of memory that the index keeps.
+pub fn Index.memory_size(self) -> Int {
+  claim result <= @memory_budget
+
+  bins.memory_for(@first_bins.allocated_bytes())
+}
+
+pub fn Index.bin_count(self) -> Size { @first_bins.limit }
+
+pub fn Index.block_count(self) -> Size { @layout.block_count() }
+
+// The bytes that the objects take on the device.
+pub fn Index.disk_size(self) -> Size { @layout.disk_size() }
+
+// Returns the value that was stored under this name, or none if there wasn't one.
+pub fn Index.get(self, name: [u8]) -> List<u8>? fails DeviceError | DamagedBlock uses Device {
+  claim Device.read.calls.size <= 1
+  claim Device.append never called
+
+  range = @locate(name)
+  if range.start == range.end { return none }
+
+  offset = range.start * @layout.block_size
+  var run = disk.read(offset, min(range.end * @layout.block_size, @disk_size()) - offset)
+  (start, end) = @layout.join(range.start, edit run)
+
+  // A record that the run cuts short is the next block's first, so it's in a later bin.
+  records = run[start..end]
+  found = try record.find(records, name)
+  found.value(records)
+}
+
+// Returns the blocks that `get` would read for this name, without using the device. If there are
+// none, the name is absent.
+pub fn Index.locate(self, name: [u8]) -> BlockRange {
+  claim never allocates
+
+  (below, up_to) = @first_bins.ranks(@bin_of(name))
+  bins.block_range(below, up_to)
+}
+
+fn Index.bin_of(self, name: [u8]) -> Size { bins.bin_of(sorter.hash_of(name, @seed), @bin_count()) }

@@ -1,0 +1,199 @@
+import bytes
+import random
+import sim
+import tasks
+import ./disk { Device, DeviceError, SimulatedDisk }
+import ./helpers { colliding_names }
+
+with Device = SimulatedDisk {}
+
+type Objects = Map<List<u8>, List<u8>>
+type SmallBlock = Int where 9 <= it <= 80
+
+const roomy = Options { memory_budget: 1 << 20, block_size: 64 }
+
+fn build_from(objects: Objects, options: Options) -> Index {
+  build(options, (edit builder) => {
+    for name, value in objects { builder.add(name, value) }
+  })
+}
+
+// Mostly small objects, with one in 50 that's far larger.
+fn sample(count: Size, seed: Int = 1) -> Objects {
+  var rng = random.new(seed), objects = Objects()
+  for i in 0..count {
+    size = rng.below(if i % 50 == 7 { 2000 } else { 40 })
+    objects["object {i}".into_bytes()] = rng.bytes(size)
+  }
+
+  objects
+}
+
+fn least_budget(objects: Objects, block_size: BlockSize) -> Size {
+  _ = build_from(objects, Options { memory_budget: 0, block_size }) catch BudgetTooSmall(refusal) {
+    return refusal.needed
+  }
+
+  panic("no index fits in 0 bytes")
+}
+
+fn is_right_in_one_read(index: Index, objects: Objects, name: [u8]) -> Bool {
+  reads_before = Device.read_count
+  index.get(name) == objects.get(name) and Device.read_count <= reads_before + 1
+}
+
+test "an index answers as a Map does" (
+  objects: Objects,
+  others: List<List<u8>>,
+  block_size: SmallBlock,
+  spare_memory: u8,
+  seed: u64,
+) {
+  memory_budget = least_budget(objects, block_size) + spare_memory
+  index = build_from(objects, Options { memory_budget, block_size, seed })
+  expect index.object_count == objects.size and index.memory_size() <= memory_budget
+  for name in objects.keys() + others { expect is_right_in_one_read(index, objects, name) }
+}
+
+test "thousands of objects come back, with small and large blocks and budgets" {
+  objects = sample(2000)
+  block_size = each(9, 64, 4096, 1 << 32)
+  memory_budget = least_budget(objects, block_size) * each(1, 3)
+  index = build_from(objects, Options { memory_budget, block_size })
+  for name, _ in objects {
+    expect is_right_in_one_read(index, objects, name)
+    expect is_right_in_one_read(index, objects, concat([name, "?"]))
+  }
+}
+
+test "an object that spans hundreds of blocks takes one read" {
+  var objects = sample(1000), rng = random.new(2)
+  objects[copy "film".bytes] = rng.bytes(1_000_000)
+  index = build_from(objects, Options { memory_budget: 512 })
+  expect index.get("film") == objects.get("film".bytes)
+  expect Device.read_count == 1 and Device.bytes_read <= 247 * 4096
+}
+
+test "objects that end exactly where their blocks do" {
+  var objects = Objects()
+  value = List.filled(each(28, 56, 112) - 5, u8(1))
+  for i in 100..400 { objects["{i}".into_bytes()] = value }
+  index = build_from(objects, roomy)
+  for name, _ in objects { expect is_right_in_one_read(index, objects, name) }
+}
+
+test "an absent name gets nothing, even if a stored name has the same hash" {
+  index = build(roomy, (edit builder) => {
+    builder.add(colliding_names[0], "first")
+    builder.add(colliding_names[1], "second")
+  })
+
+  expect index.get(colliding_names[0]) == copy "first".bytes
+  expect index.get(colliding_names[1]) == copy "second".bytes
+  expect index.get(colliding_names[2]) is none
+}
+
+test "an empty name and an empty value are like any other" {
+  index = build(roomy, (edit builder) => builder.add("", ""))
+  expect index.get("") == List<u8>() and index.get("a") is none
+}
+
+test "an index of no objects never reads" {
+  index = build_from(Objects(), roomy)
+  expect index.get("") is none and index.block_count() == 0
+  expect Device.bytes.is_empty() and Device.read_count == 0
+}
+
+test "the disk holds only names, values, their sizes and a header for each block" {
+  objects = sample(500)
+  index = build_from(objects, roomy)
+  stream_size =
+    objects.map((name, value) => 2 + Int(value.size > 127) + name.size + value.size).sum()
+  expect index.block_count() == stream_size.ceil_div(56)
+  expect Device.bytes.size == stream_size + 8 * index.block_count()
+  expect Device.bytes.size == index.disk_size()
+}
+
+test "the runtime agrees that the index fits its budget" {
+  objects = sample(each(0, 1, 3000))
+  memory_budget = least_budget(objects, 16) + each(0, 1, 5000)
+  index = build_from(objects, Options { memory_budget, block_size: 16 })
+  expect bytes.memory_size(index) is some(measured) and measured <= index.memory_size()
+  expect index.memory_size() <= memory_budget
+}
+
+test "a byte for each block keeps a miss near one block" {
+  index = build_from(sample(10_000), Options { memory_budget: 1400, block_size: 512 })
+  for i in 0..2000 { expect index.get("absent {i}") is none }
+  expect index.block_count() > 1000 and Device.bytes_read < 2100 * 512
+}
+
+test "a budget that's too small is refused before anything is written" {
+  objects = sample(100)
+  options = Options { ..roomy, memory_budget: least_budget(objects, roomy.block_size) - 1 }
+  expect build_from(objects, options) fails BudgetTooSmall { .. }
+  expect Device.bytes.is_empty()
+}
+
+test "a duplicate name fails the build" {
+  expect build(roomy, (edit builder) => {
+    for value in ["1", "2"] { builder.add("heron", value) }
+  }) fails DuplicateName { .. }
+}
+
+data SourceBroke {}
+
+test "the source's own failure passes through" {
+  expect build(roomy, (edit _) => fail SourceBroke {}) fails SourceBroke {}
+}
+
+test "a second build can't spoil a disk that's in use" {
+  objects = sample(20)
+  index = build_from(objects, roomy)
+  expect build_from(sample(30, seed: 2), roomy) fails DeviceError.failed(_)
+  for name, _ in objects { expect is_right_in_one_read(index, objects, name) }
+}
+
+test "an index refuses another index's disk" {
+  stale = with Device = SimulatedDisk {} { build_from(sample(5), roomy) }
+  _ = build_from(sample(100), roomy)
+  expect stale.get("object 1") fails DamagedBlock { .. }
+}
+
+test "a damaged byte fails some lookups, and misleads none" (position: u16) {
+  objects = sample(30)
+  var simulated = SimulatedDisk {}, failures = 0
+  index = with Device = edit simulated { build_from(objects, roomy) }
+  simulated.bytes[Int(position) % simulated.bytes.size] ^= 0x10
+  with Device = edit simulated {
+    for name, value in objects {
+      found = index.get(name) catch DamagedBlock(_) {
+        failures += 1
+        continue
+      }
+
+      expect found == value
+    }
+  }
+
+  expect failures > 0
+}
+
+test "tasks share an index, and a fault never gives one a wrong answer" {
+  objects = sample(6)
+  simulate(() => {
+    index = build_from(objects, roomy) catch DeviceError(_) { return }
+    tasks.each_index(8, i => {
+      name = "object {i}"
+      found = index.get(name) catch DeviceError(_) { return }
+      expect found == objects.get(name.bytes)
+    })
+  })
+}
+
+test "a failed read is reported, and isn't repeated or taken for a miss" {
+  index = build_from(sample(5), roomy)
+  Device.read.answer_next(:failed("unplugged"))
+  expect index.get("object 1") fails DeviceError.failed("unplugged")
+  expect Device.read.calls.size == 1
+}

@@ -2,37 +2,45 @@
 
 part of oneread
 
+pub type PassCount = Size where it >= 1
+
 pub data Options {
   memory_budget: Size,  // The most bytes of memory that the index may keep.
   block_size: BlockSize = 4096,
-  seed: u64 = 0,  // Chooses the hash that puts names in bins.
+  seed: u64 = 0,          // Chooses the hash that puts names in bins.
+  passes: PassCount = 1,  // With n passes, a build holds about 1/n of the objects at a time.
 }
 
-// Collects the objects of a build.
-pub type Builder { seed: u64, census: Census, sorter: Sorter }
+// A later pass didn't add the same names, with values of the same sizes, as the first did.
+pub data SourceChanged {}
+
+SourceChanged is Shown {
+  fn text(self) -> Text { "the objects changed between passes of the build" }
+}
+
+// Collects the objects of one pass.
+pub type Builder { census: Census, sorter: Sorter }
 
 // What's known of the objects as a whole. The digest covers their names and sizes, which decide the
 // layout, and doesn't depend on their order.
 data Census { object_count: Size = 0, stream_size: Size = 0, digest: u64 = 0 }
 
 pub fn Builder.add(edit self, name: [u8], value: [u8]) {
-  hash = sorter.hash_of(name, @seed)
+  hash = @sorter.add(name, value)
   size = record.size_of(name, value)
   @census.object_count += 1
   @census.stream_size += size
   @census.digest +%= splitmix.mix(hash +% u64(size))
-  @sorter.add(name, value)
 }
 
-// Writes the objects that `source` adds to an empty device, and returns their index. If this fails,
-// discard whatever the device was given.
+// Writes the objects that `source` adds to an empty device, and returns their index. `source` is
+// called once for each pass, and has to add the same objects each time, in any order. If the build
+// fails, discard whatever it wrote.
 pub fn build<E>(options: Options, source: fn(edit Builder) fails E) -> Index
-    fails E | BudgetTooSmall | DuplicateName | DeviceError uses Device {
+    fails E | BudgetTooSmall | DuplicateName | SourceChanged | DeviceError uses Device {
   claim if succeeds { result.memory_size() <= options.memory_budget }
 
-  var builder = Builder { seed: options.seed, census: Census {}, sorter: Sorter.new(options.seed) }
-  source(edit builder)
-
+  var builder = collect(options, 0, source)
   census = builder.census
   layout = Layout {
     block_size: options.block_size,
@@ -42,12 +50,24 @@ pub fn build<E>(options: Options, source: fn(edit Builder) fails E) -> Index
 
   var index = Index.new(layout, census.object_count, options.memory_budget, options.seed)
   var packer = Packer.new(layout), packed = List<u8>(), written: Size = 0
-  builder.sorter.drain(records => {
-    packed.clear()
-    packer.pack(records, edit packed, name => index.add_block(name))
-    if not packed.is_empty() { disk.append(written, packed) }
-    written += packed.size
-  })
+  for pass in 0..options.passes {
+    if pass > 0 { builder = collect(options, pass, source) }
+    if builder.census != census { fail SourceChanged {} }
+
+    builder.sorter.drain(records => {
+      packed.clear()
+      packer.pack(records, edit packed, name => index.add_block(name))
+      if not packed.is_empty() { disk.append(written, packed) }
+      written += packed.size
+    })
+  }
 
   index
+}
+
+fn collect<E>(options: Options, pass: Size, source: fn(edit Builder) fails E) -> Builder fails E {
+  share = sorter.Share { number: pass, count: options.passes }
+  var builder = Builder { census: Census {}, sorter: Sorter.new(options.seed, share) }
+  source(edit builder)
+  builder
 }

@@ -197,3 +197,35 @@ test "a failed read is reported, and isn't repeated or taken for a miss" {
   expect index.get("object 1") fails DeviceError.failed("unplugged")
   expect Device.read.calls.size == 1
 }
+
+test "the disk is the same, whatever the passes and the order of the objects" {
+  objects = sample(1000)
+  var in_one_pass = SimulatedDisk {}, names = objects.keys(), rng = random.new(3)
+  _ = with Device = edit in_one_pass { build_from(objects, roomy) }
+  index = build(Options { ..roomy, passes: each(1, 2, 7) }, (edit builder) => {
+    rng.shuffle(edit names)
+    for name in names {
+      builder.add(name, objects.get(name) else panic("it's one of the keys"))
+    }
+  })
+
+  expect Device.bytes == in_one_pass.bytes
+  for name in names { expect is_right_in_one_read(index, objects, name) }
+}
+
+test "a source that changes between passes fails the build" {
+  first: List<(Str, Str)> = [("a", "1"), ("b", "22")]
+  later: List<List<(Str, Str)>> = [
+    [("a", "1")],
+    [("a", "1"), ("b", "22"), ("c", "")],
+    [("a", "1"), ("c", "22")],
+    [("a", "22"), ("b", "1")],
+  ]
+
+  second = later[each(0..4)]
+  var is_first = true
+  expect build(Options { ..roomy, passes: 2 }, (edit builder) => {
+    for (name, value) in if is_first { first } else { second } { builder.add(name, value) }
+    is_first = false
+  }) fails SourceChanged {}
+}

@@ -19,15 +19,26 @@ DuplicateName is Shown {
 
 pub inline fn hash_of(name: [u8], seed: u64) -> u64 { xxh.xxh64(name, seed) }
 
-pub type Sorter { seed: u64, partitions: List<List<u8>> }
+// One of `count` equal ranges that the hashes are divided into, numbered from the lowest.
+pub data Share { number: Size, count: Size } where number < count
 
-pub fn Sorter.new(seed: u64) -> Sorter {
-  Sorter { seed, partitions: List.filled(1 << partition_bits, List<u8>()) }
+pub type Sorter { seed: u64, share: Share, partitions: List<List<u8>> }
+
+pub fn Sorter.new(seed: u64, share: Share = Share { number: 0, count: 1 }) -> Sorter {
+  Sorter { seed, share, partitions: List.filled(1 << partition_bits, List<u8>()) }
 }
 
-pub fn Sorter.add(edit self, name: [u8], value: [u8]) {
-  partition = Int(hash_of(name, @seed) >> (64 - partition_bits))
-  record.append(edit @partitions[partition], name, value)
+// Keeps the object if it's in this sorter's share. Either way, it returns the name's hash.
+pub fn Sorter.add(edit self, name: [u8], value: [u8]) -> ignorable u64 {
+  hash = hash_of(name, @seed)
+
+  // The top half of the product is the hash's share, and the bottom is its place in that share.
+  if hash.mul_high(u64(@share.count)) == u64(@share.number) {
+    partition = Int((hash *% u64(@share.count)) >> (64 - partition_bits))
+    record.append(edit @partitions[partition], name, value)
+  }
+
+  hash
 }
 
 // Passes all the records to `visit`, some at a time, and frees each lot as it goes.

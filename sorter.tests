@@ -41,3 +41,9 @@ test "names with the same hash aren't duplicates, and don't hide one" {
   for i in [0, 1, 2, 0] { sorter.add(colliding_names[i], "") }
   expect drained(edit sorter) fails DuplicateName { name } and name == colliding_names[0].bytes
 }
+
+test "a sorter holds only its share" {
+  var sorter = Sorter.new(0, Share { number: each(0..5), count: 5 })
+  for i in 10_000..20_000 { sorter.add("{i}", "abc") }
+  expect 18_000 < sorter.partitions.sum(records => records.size) < 22_000
+}

@@ -4,12 +4,16 @@
 // only its record's bytes while it waits, and the partitions can be sorted on several cores.
 
 import xxh
+import sorted/numbers
 import ./record
 
-const partition_bits = 10
+// With 1,024 partitions, appending to them missed the caches, and a build took a fifth longer.
+const partition_bits = 8
 
 // How many partitions are sorted at once. Only these need memory for sorting.
-const batch_size = 16
+const batch_size = 8
+
+const prefetch_distance = 16
 
 pub data DuplicateName { name: List<u8> }
 
@@ -22,6 +26,11 @@ pub inline fn hash_of(name: [u8], seed: u64) -> u64 { xxh.xxh64(name, seed) }
 // One of `count` equal ranges that the hashes are divided into, numbered from the lowest.
 pub data Share { number: Size, count: Size } where number < count
 
+inline fn Share.has(self, hash: u64) -> Bool { hash.mul_high(u64(@count)) == u64(@number) }
+
+// Stretches the share's hashes over all of a u64, keeping their order.
+inline fn Share.place_of(self, hash: u64) -> u64 { hash *% u64(@count) }
+
 pub type Sorter { seed: u64, share: Share, partitions: List<List<u8>> }
 
 pub fn Sorter.new(seed: u64, share: Share = Share { number: 0, count: 1 }) -> Sorter {
@@ -31,11 +40,9 @@ pub fn Sorter.new(seed: u64, share: Share = Share { number: 0, count: 1 }) -> So
 // Keeps the object if it's in this sorter's share. Either way, it returns the name's hash.
 pub fn Sorter.add(edit self, name: [u8], value: [u8]) -> ignorable u64 {
   hash = hash_of(name, @seed)
-
-  // The top half of the product is the hash's share, and the bottom is its place in that share.
-  if hash.mul_high(u64(@share.count)) == u64(@share.number) {
-    partition = Int((hash *% u64(@share.count)) >> (64 - partition_bits))
-    record.append(edit @partitions[partition], name, value)
+  if @share.has(hash) {
+    edit records = @partitions[Int(@share.place_of(hash) >> (64 - partition_bits))]
+    record.append(edit records, name, value)
   }
 
   hash
@@ -43,52 +50,60 @@ pub fn Sorter.add(edit self, name: [u8], value: [u8]) -> ignorable u64 {
 
 // Passes all the records to `visit`, some at a time, and frees each lot as it goes.
 pub fn Sorter.drain<E>(edit self, visit: fn([u8]) fails E | DuplicateName) fails E | DuplicateName {
-  seed = @seed
+  (seed, share) = (@seed, @share)
   for first in 0..@partitions.size by batch_size {
     edit batch = @partitions[first..first + batch_size]
-    batch.parallel_each((_, edit records) => { records = sorted(records, seed) })
+    batch.parallel_each((_, edit records) => { records = sorted(records, seed, share) })
     for edit records in batch { visit(records.take()) }
   }
 }
 
-// A record's hash, and where it starts in its partition.
-data Entry { hash: u64, start: Size }
+// Sorts one partition. Each record gets a 64-bit key, which a vector sort can handle. The key's low
+// bits are where the record starts, and the rest are as much of its hash as there's room for.
+fn sorted(records: [u8], seed: u64, share: Share) -> List<u8> fails DuplicateName {
+  start_mask = (u64(1) << u64(records.size).bit_width()) - 1
+  var keys = List<u64>(), next: Size = 0
+  while next < records.size {
+    found = record.parse_whole(records, next)
+    place = share.place_of(hash_of(found.name(records), seed)) <<% partition_bits
+    keys.push((place & ~start_mask) | u64(next))
+    next = found.end
+  }
 
-fn sorted(records: [u8], seed: u64) -> List<u8> fails DuplicateName {
-  var entries = entries_of(records, seed)
-  entries.sort_by_int(entry => Int.wrap(entry.hash ^ (u64(1) << 63)))
-  refuse_duplicates(records, entries)
+  numbers.sort_u64s(edit keys)
+  break_ties(edit keys, start_mask, records, seed)
 
   var output = List<u8>()
   output.reserve_exact(records.size)
-  for entry in entries {
-    output.extend(records[entry.start..record.parse_whole(records, entry.start).end])
+  for i, key in keys {
+    if keys.get(i + prefetch_distance) is some(later) { records.prefetch(Int(later & start_mask)) }
+    start = Size(key & start_mask)
+    output.extend(records[start..record.parse_whole(records, start).end])
   }
 
   output
 }
 
-fn entries_of(records: [u8], seed: u64) -> List<Entry> {
-  var entries = List<Entry>(), start: Size = 0
-  while start < records.size {
-    found = record.parse_whole(records, start)
-    entries.push(Entry { hash: hash_of(found.name(records), seed), start })
-    start = found.end
-  }
+// Sorts each run of keys that tie, by whole hashes and then by names. Equal names always tie, so
+// this is where they're found.
+fn break_ties(edit keys: [u64], start_mask: u64, records: [u8], seed: u64) fails DuplicateName {
+  var run_start = 0
+  for end in 1..=keys.size {
+    if end < keys.size and keys[end] ^ keys[run_start] <= start_mask { continue }
 
-  entries
-}
+    if end - run_start > 1 {
+      var run = keys[run_start..end].map(key => {
+        name = record.parse_whole(records, Size(key & start_mask)).name(records)
+        (hash_of(name, seed), name, key)
+      })
 
-// Equal names have equal hashes, so only the rare entries that share a hash are compared.
-fn refuse_duplicates(records: [u8], sorted_entries: [Entry]) fails DuplicateName {
-  var names = Set<List<u8>>()
-  for i, entry in sorted_entries {
-    is_shared =
-      sorted_entries.get(i - 1)?.hash == entry.hash or sorted_entries.get(i + 1)?.hash == entry.hash
-    if not is_shared { continue }
+      run.sort()
+      for i, (_, name, key) in run {
+        if i > 0 and run[i - 1].1 == name { fail DuplicateName { name } }
+        keys[run_start + i] = key
+      }
+    }
 
-    name = record.parse_whole(records, entry.start).name(records)
-    if names.has(name) { fail DuplicateName { name } }
-    names.add(name)
+    run_start = end
   }
 }

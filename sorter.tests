@@ -10,7 +10,7 @@ fn drained(edit sorter: Sorter) -> List<u8> {
 fn sorts_like_a_plain_list(names: [List<u8>], seed: u64) -> Bool {
   var sorter = Sorter.new(seed), expected = List<u8>()
   for name in names { sorter.add(name, name.reversed()) }
-  for name in names.sorted_by(name => hash_of(name, seed)) {
+  for name in names.sorted_by(name => (hash_of(name, seed), name[..])) {
     record.append(edit expected, name, name.reversed())
   }
 
@@ -35,7 +35,7 @@ test "a name that's added twice is refused, whatever its values" {
 
 test "names with the same hash aren't duplicates, and don't hide one" {
   expect colliding_names.all(name => hash_of(name, 0) == hash_of(colliding_names[0], 0))
-  expect sorts_like_a_plain_list(colliding_names.map(name => copy name.bytes), 0)
+  expect sorts_like_a_plain_list(colliding_names.map(name => copy name.bytes).reversed(), 0)
 
   var sorter = Sorter.new(0)
   for i in [0, 1, 2, 0] { sorter.add(colliding_names[i], "") }
@@ -46,4 +46,17 @@ test "a sorter holds only its share" {
   var sorter = Sorter.new(0, Share { number: each(0..5), count: 5 })
   for i in 10_000..20_000 { sorter.add("{i}", "abc") }
   expect 18_000 < sorter.partitions.sum(records => records.size) < 22_000
+}
+
+// Different hashes only tie in a huge partition, so these keys have no bits of the hash at all.
+test "keys that tie are put in the order of their whole hashes" {
+  var records = List<u8>(), keys = List<u64>()
+  for i in 10..100 {
+    keys.push(u64(records.size))
+    record.append(edit records, "{i}", "")
+  }
+
+  expected = keys.sorted_by(key => hash_of("{10 + key / 4}", 0))
+  break_ties(edit keys, 0xffff, records, 0)
+  expect keys == expected
 }

@@ -33,7 +33,7 @@ pub fn Layout.payload_size(self) -> Size { @block_size - header_size }
 
 pub fn Layout.block_count(self) -> Size { @stream_size.ceil_div(@payload_size()) }
 
-pub fn Layout.disk_size(self) -> Size { @stream_size + header_size * @block_count() }
+pub fn Layout.disk_size(self) -> Int { @stream_size + header_size * @block_count() }
 
 // The block's number is mixed in to catch a read from the wrong place.
 fn Layout.checksum(self, number: Size, block: [u8]) -> u32 {

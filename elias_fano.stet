@@ -86,11 +86,37 @@ pub fn EliasFano.push(edit self, value: Size) {
   @bytes[@highs_start + high_bit / 8] |= u8(1) << (high_bit % 8)
 
   low_bit = @size * @low_width
-  field = @low_bits_of(u64(value)) << (low_bit % 8)
+  field = low_bits(u64(value), @low_width) << (low_bit % 8)
   @bytes.store_le64(low_bit / 8, @bytes.load_le64(low_bit / 8) | field)
 
   @last = value
   @size += 1
+}
+
+// Returns the lows and the highs, from which `decode` can rebuild a list that's full.
+pub fn EliasFano.encoded(self) -> [u8] { @bytes[..@samples_start] }
+
+// Returns none unless the bytes hold `size` values that never fall and are less than `limit`.
+pub fn EliasFano.decode(encoded: [u8], size: Size, limit: Size) -> EliasFano? {
+  width = best_low_width(size, limit)
+  highs_start = low_bytes(size, width)
+  word_count = high_words(size, limit, width)
+  if encoded.size != highs_start + 8 * word_count { return none }
+
+  var list = EliasFano.new(size, limit)
+  for index in 0..word_count {
+    var ones = encoded.load_le64(highs_start + 8 * index)
+    for _ in 0..ones.count_ones() {
+      bucket = index * 64 + ones.trailing_zeros() - list.size
+      if list.size == size or bucket > limit >> width { return none }
+      value = (bucket << width) | Int(field_at(encoded, list.size, width))
+      if value < list.last or value >= limit { return none }
+      list.push(value)
+      ones &= ones - 1
+    }
+  }
+
+  if list.size == size { list } else { none }
 }
 
 // Returns how many values are less than `value`, and how many are no greater than it.
@@ -105,7 +131,7 @@ pub fn EliasFano.ranks(self, value: Size) -> (Size, Size) {
   end_bit = skip_zeros(highs, start_bit, 1) - 1
 
   // Each earlier bucket has one 0, so the rest of the earlier bits are values.
-  low = @low_bits_of(u64(value))
+  low = low_bits(u64(value), @low_width)
   below = @first_at_least(low, start_bit - bucket, end_bit - bucket)
   (below, @first_at_least(low + 1, below, end_bit - bucket))
 }
@@ -116,18 +142,18 @@ fn EliasFano.first_at_least(self, low: u64, start: Size, end: Size) -> Size {
   var left = start, right = end
   while left < right {
     middle = (left + right) / 2
-    if @low_bits_at(middle) < low { left = middle + 1 } else { right = middle }
+    if field_at(@bytes, middle, @low_width) < low { left = middle + 1 } else { right = middle }
   }
 
   left
 }
 
-fn EliasFano.low_bits_at(self, index: Size) -> u64 {
-  bit = index * @low_width
-  @low_bits_of(@bytes.load_le64(bit / 8) >> (bit % 8))
+fn field_at(lows: [u8], index: Size, width: LowWidth) -> u64 {
+  bit = index * width
+  low_bits(lows.load_le64(bit / 8) >> (bit % 8), width)
 }
 
-fn EliasFano.low_bits_of(self, bits: u64) -> u64 { bits & ((u64(1) << @low_width) - 1) }
+fn low_bits(bits: u64, width: LowWidth) -> u64 { bits & ((u64(1) << width) - 1) }
 
 // Starts at a bit, passes `count` zeros, and returns the position after the last of them.
 fn skip_zeros(bits: [u8], start: Size, count: Size) -> Size {

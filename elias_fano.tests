@@ -59,3 +59,24 @@ test "a value takes a little over 2 bits, and one more each time that the limit 
   bits = 8 * bytes_needed(1_000_000, 1_000_000 << doublings)
   expect bits <= 2_130_000 + doublings * 1_000_000
 }
+
+test "decoding undoes encoding" (numbers: List<u32>) {
+  list = list_of(numbers.map(number => Size(number)).sorted(), 1 << 32)
+  expect EliasFano.decode(list.encoded(), numbers.size, 1 << 32) == list
+}
+
+test "decoding refuses values that fall, pass the limit or are too many or too few" {
+  // A list this sparse has a byte of low bits for each value, and 40 buckets.
+  list = list_of([1, 2], 10_000)
+  expect list.encoded() == [1, 2, 0b11, 0, 0, 0, 0, 0, 0, 0]
+
+  var encoded = copy list.encoded()
+  match each(0..4) {
+    0 => encoded[0] = 3
+    1 => encoded.store_le64(2, 1 | (u64(1) << 41))
+    2 => encoded[2] = 0b111
+    else => encoded[2] = 0b1
+  }
+
+  expect EliasFano.decode(encoded, 2, 10_000) is none
+}

@@ -3,8 +3,9 @@
 
 pub module
 
-part builder, index
+part builder, index, saving
 
+import crc
 import splitmix
 import ./bins
 import ./blocks { Layout, Packer }

@@ -1,4 +1,5 @@
 import bytes
+import crc
 import random
 import sim
 import tasks
@@ -228,4 +229,34 @@ test "a source that changes between passes fails the build" {
     for (name, value) in if is_first { first } else { second } { builder.add(name, value) }
     is_first = false
   }) fails SourceChanged {}
+}
+
+test "a saved index comes back the same, and reads the same disk" {
+  objects = sample(each(0, 1, 2000))
+  built = build_from(objects, Options { ..roomy, seed: u64.max_value() })
+  index = Index.from_bytes(built.to_bytes())
+  expect index == built
+  expect objects.all((name, _) => is_right_in_one_read(index, objects, name))
+}
+
+test "a saved index that's cut short or has a damaged byte is refused" {
+  saved = build_from(sample(20), roomy).to_bytes()
+  for position in 0..saved.size {
+    var damaged = copy saved
+    damaged[position] ^= 1
+    expect Index.from_bytes(damaged) fails DamagedIndex {}
+    expect Index.from_bytes(saved[..position]) fails DamagedIndex {}
+  }
+}
+
+test "a saved index with a forged checksum can't cause a panic or a wrong value" {
+  objects = sample(20)
+  saved = build_from(objects, roomy).to_bytes()
+  for bit in 0..(saved.size - 4) * 8 {
+    var forged = copy saved[..saved.size - 4]
+    forged[bit / 8] ^= u8(1) << (bit % 8)
+    forged.put_le32(crc.crc32c(0, forged))
+    found = Index.from_bytes(forged).get("object 3") catch _ { continue }
+    if found is not none { expect found == objects.get("object 3".bytes) }
+  }
 }

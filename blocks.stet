@@ -81,20 +81,23 @@ pub type Packer { layout: Layout, packed_size: Size, open_block: List<u8> }
 
 pub fn Packer.new(layout: Layout) -> Packer { Packer { layout, packed_size: 0, open_block: [] } }
 
-// Packs some whole records, and appends each block that they complete to `output`. For each block
-// that they begin, `on_block` is given the name of the record that has its first byte.
-pub fn Packer.pack(edit self, records: [u8], edit output: List<u8>, on_block: fn([u8])) {
+// Packs some whole records, and appends each block that they complete to `output`. For each record
+// that has the first byte of any blocks, `on_blocks` is given its name and how many they are.
+pub fn Packer.pack(edit self, records: [u8], edit output: List<u8>, on_blocks: fn([u8], Size)) {
   require @packed_size + records.size <= @layout.stream_size
 
+  payload_size = @layout.payload_size()
   var at: Size = 0, record_start: Size = 0
   while at < records.size {
     if @open_block.is_empty() {
       record_start = start_of_record_at(records, record_start, at)
       first = record.parse_whole(records, record_start)
-      carried = if record_start == at { 0 } else { min(first.end - at, @layout.payload_size()) }
+      carried = if record_start == at { 0 } else { min(first.end - at, payload_size) }
       @open_block.put_le32(0)
       @open_block.put_le32(u32(carried))
-      on_block(first.name(records))
+      if at - record_start < payload_size {
+        on_blocks(first.name(records), (first.end - at).ceil_div(payload_size))
+      }
     }
 
     size = min(@layout.block_size - @open_block.size, records.size - at)

@@ -14,7 +14,7 @@ fn pack_sizes(value_sizes: [u8], block_size: BlockSize) -> Packed {
   layout = Layout { block_size, stream_size: stream.size, salt: 7 }
   var packer = Packer.new(layout), disk = List<u8>(), first_names = List<Text>()
   for piece in pieces {
-    packer.pack(piece, edit disk, name => first_names.push(name.utf8_lossy()))
+    packer.pack(piece, edit disk, (name, count) => first_names.grow_by(count, name.utf8_lossy()))
   }
 
   Packed { layout, stream, disk, first_names }

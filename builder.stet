@@ -56,7 +56,7 @@ pub fn build<E>(options: Options, source: fn(edit Builder) fails E) -> Index
 
     builder.sorter.drain(records => {
       packed.clear()
-      packer.pack(records, edit packed, name => index.add_block(name))
+      packer.pack(records, edit packed, (name, count) => index.add_blocks(name, count))
       if not packed.is_empty() { disk.append(written, packed) }
       written += packed.size
     })

@@ -18,8 +18,11 @@ fn Index.new(layout: Layout, object_count: Size, memory_budget: Size, seed: u64)
   Index { object_count, memory_budget, seed, layout, first_bins }
 }
 
-// Records the next block, by the name of the object that has its first byte.
-fn Index.add_block(edit self, first_name: [u8]) { @first_bins.push(@bin_of(first_name)) }
+// Records that the next `count` blocks each begin with a byte of the object that has this name.
+fn Index.add_blocks(edit self, name: [u8], count: Size) {
+  bin = @bin_of(name)
+  for _ in 0..count { @first_bins.push(bin) }
+}
 
 // The bytes of memory that the index keeps.
 pub fn Index.memory_size(self) -> Int {

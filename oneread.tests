@@ -3,6 +3,7 @@ import crc
 import random
 import sim
 import tasks
+import xxh
 import ./disk { Device, DeviceError, SimulatedDisk }
 import ./helpers { colliding_names }
 
@@ -258,5 +259,33 @@ test "a saved index with a forged checksum can't cause a panic or a wrong value"
     forged.put_le32(crc.crc32c(0, forged))
     found = Index.from_bytes(forged).get("object 3") catch _ { continue }
     if found is not none { expect found == objects.get("object 3".bytes) }
+  }
+}
+
+fn plain_bin(name: [u8], bin_count: Size) -> Int { Int((i128(xxh.xxh64(name)) * bin_count) >> 64) }
+
+test "a lookup reads just the blocks that a plain list of first bins calls for" {
+  objects = sample(300)
+  index = build_from(objects, Options { ..roomy, memory_budget: each(512, 4096) })
+
+  // The model has the bin of every byte, and a block has 56 of those.
+  var byte_bins = List<Int>()
+  for name, value in objects {
+    size = 2 + Int(value.size > 127) + name.size + value.size
+    byte_bins.grow_by(size, plain_bin(name, index.bin_count()))
+  }
+
+  byte_bins.sort()
+  first_bins = byte_bins.chunks(56).map(block => block[0])
+  for i in 0..600 {
+    name = "object {i}"
+    bin = plain_bin(name, index.bin_count())
+    start = first_bins.find_last_where(first => first < bin) else 0
+    end = first_bins.count(first => first <= bin)
+    expect index.locate(name) == BlockRange { start, end }
+
+    bytes_before = Device.bytes_read
+    _ = index.get(name)
+    expect Device.bytes_read - bytes_before == min(end * 64, Device.bytes.size) - start * 64
   }
 }

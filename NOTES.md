@@ -4,10 +4,21 @@
 - **What does the memory budget cover?** It's taken to be the bytes that a finished index keeps. The builder's working memory and the buffer of a lookup are outside it.
 - **What if the budget is tiny?** The builder refuses a budget that can't hold one bin for each block, and says how many bytes would do. Fewer bins would save about one bit a block at most, while each lookup grew toward a read of the whole disk.
 - **What if two objects have the same name?** The build fails, even if their values are equal. Keeping one could lose the other's bytes.
+- **Is the disk only ever simulated?** The simulated disk sits behind a port, so that a real one can take its place. For that case blocks have checksums and an index can be saved, though the spec asks for neither.
 
 ## Rules that must always hold
 1. A lookup costs me at most one contiguous read, however many blocks the object spans.
 2. Every object that I stored comes back, byte for byte.
 3. A name that I didn't store never gets me another object, even if their hashes collide.
 4. The index never takes more memory than the budget that I gave.
-5. No disk space goes to padding: each object starts where the one before it ends.
+5. No disk space goes to padding: apart from each block's 8-byte header, each object starts where the one before it ends.
+
+## Other rules
+- A large budget may not all be spent, since the builder stops at one bin for each byte of the disk.
+- The budget is charged for the allocator's rounding, so it buys bins in steps: powers of two up to 4 KiB, and then whole pages.
+- A budget that's too small is refused before anything is written. Any other failed build may leave bytes on the device, which should be discarded.
+- A build fails if it would write to a device that isn't empty.
+- The last block isn't padded, so the last write, and a read of that block, may be short.
+- A lookup reads its whole bin, so any name that shares a bin with a huge object pays for reading it.
+- A failed read isn't retried, and a damaged block fails the lookup. Neither is reported as an absent name.
+- The bytes on the disk depend only on the objects, the block size and the seed, and not on their order, the passes or the budget.

@@ -47,6 +47,8 @@ pub fn choose_count(layout: Layout, budget: Size) -> Size fails BudgetTooSmall {
   var low = layout.block_count(), high = layout.disk_size()
   while low < high {
     invariant layout.block_count() <= low <= high <= layout.disk_size()
+
+    // `low` always fits, and one more than `high` never does.
     invariant index_bytes(layout, low) <= budget
     invariant high == layout.disk_size() or index_bytes(layout, high + 1) > budget
 

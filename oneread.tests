@@ -289,3 +289,11 @@ test "a lookup reads just the blocks that a plain list of first bins calls for" 
     expect Device.bytes_read - bytes_before == min(end * 64, Device.bytes.size) - start * 64
   }
 }
+
+test "a failure's message says what to mend" {
+  too_small = BudgetTooSmall { budget: 10, needed: 288 }
+  expect "{too_small}" == "the index needs 288 bytes, but its memory budget is 10"
+  expect "{DuplicateName { name: copy "heron".bytes }}" == `two objects are named "heron"`
+  expect "{DamagedBlock { block: 3 }}" == "block 3 is damaged, or belongs to another index"
+  expect "{DeviceError.failed("unplugged")}" == "the device failed: unplugged"
+}

@@ -85,11 +85,13 @@ pub fn Packer.new(layout: Layout) -> Packer { Packer { layout, packed_size: 0, o
 // that has the first byte of any blocks, `on_blocks` is given its name and how many they are.
 pub fn Packer.pack(edit self, records: [u8], edit output: List<u8>, on_blocks: fn([u8], Size)) {
   require @packed_size + records.size <= @layout.stream_size, @open_block.size < @layout.block_size
+  claim terminates
 
   payload_size = @layout.payload_size()
   var at: Size = 0, record_start: Size = 0
   while at < records.size {
     invariant @open_block.size < @layout.block_size
+    decreases records.size - at
 
     if @open_block.is_empty() {
       record_start = start_of_record_at(records, record_start, at)

@@ -1,4 +1,5 @@
 import bytes
+import codec
 import crc
 import random
 import sim
@@ -6,6 +7,7 @@ import tasks
 import xxh
 import ./disk { Device, DeviceError, SimulatedDisk }
 import ./helpers { colliding_names }
+import ./plain { plain_disk }
 
 with Device = SimulatedDisk {}
 
@@ -213,6 +215,47 @@ test "the disk is the same, whatever the passes and the order of the objects" {
 
   expect Device.bytes == in_one_pass.bytes
   for name in names { expect is_right_in_one_read(index, objects, name) }
+}
+
+test "the disk has the bytes that a plain builder writes" (
+  objects: Objects,
+  block_size: SmallBlock,
+  seed: u64,
+) {
+  _ = build_from(objects, Options { ..roomy, block_size, seed })
+  expect Device.bytes == plain_disk(objects, block_size, seed)
+}
+
+test "so does a disk of thousands of objects, with small and large blocks" {
+  objects = sample(3000)
+  block_size = each(9, 64, 4096, 1 << 32)
+  _ = build_from(objects, Options { ..roomy, block_size, passes: each(1, 3) })
+  expect Device.bytes == plain_disk(objects, block_size, 0)
+}
+
+fn from_base64(lines: [Str]) -> List<u8> {
+  codec.from_base64(lines.join("")) else panic("the test's base64 is valid")
+}
+
+test "what the first version wrote still opens, and is still what's written" {
+  old_disk = from_base64([
+    "KCzI3gAAAAAEF3Rlcm5mbGllcyBmcm9tnxUPEA0AAAAgcG9sZSB0byBwb2xlAAAFc6griBAAAAARaGVy",
+    "b25zdGFuZHMgdmVy574LnAcAAAB5IHN0aWxs",
+  ])
+
+  old_index = from_base64([
+    "b25lcmVhZDEDAAAAAAAAAAAEAAAAAAAABQAAAAAAAAAYAAAAAAAAADcAAAAAAAAAv+Vl+wAAAABXAAAA",
+    "AAAAAAAYAAAAAAYAAAV6bR4=",
+  ])
+
+  birds = [("heron", "stands very still"), ("tern", "flies from pole to pole"), ("", "")]
+  built = build(Options { memory_budget: 1024, block_size: 24, seed: 5 }, (edit builder) => {
+    for (name, value) in birds { builder.add(name, value) }
+  })
+
+  expect Device.bytes == old_disk and built.to_bytes() == old_index
+  index = Index.from_bytes(old_index)
+  for (name, value) in birds { expect index.get(name) == copy value.bytes }
 }
 
 test "a source that changes between passes fails the build" {

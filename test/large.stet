@@ -1,10 +1,15 @@
 // Sizes that are too large for the unit tests: a million objects, a huge value and a huge name.
 
+import crc
 import oneread { Options }
 import random
 import oneread/disk { Device, SimulatedDisk }
 
 const small_count = 1_000_000
+
+// These are of what the package's first version wrote.
+const index_checksum = 3_731_136_545
+const disk_checksum = 167_312_562
 
 fn check(holds: Bool) {
   if not holds { panic("a lookup broke one of the rules") }
@@ -20,6 +25,7 @@ fn main() {
       builder.add(huge, "small")
     })
 
+    check(crc.crc32(0, index.to_bytes()) == index_checksum)
     check(index.memory_size() <= 40_000)
     check(index.get("huge") == huge)
     check(index.get(huge) is some(value) and value == "small".bytes)
@@ -29,5 +35,6 @@ fn main() {
     }
   }
 
+  check(crc.crc32(0, disk.bytes) == disk_checksum)
   check(disk.read_count <= 2 + 2 * small_count / 100)
 }

@@ -1,0 +1,31 @@
+// A slow and obvious builder, which shares no code with the real one.
+
+import crc
+import leb128
+import splitmix
+import xxh
+
+pub fn plain_disk(objects: Map<List<u8>, List<u8>>, block_size: Size, seed: u64) -> List<u8> {
+  var stream = List<u8>(), bounds: List<Int> = [0], digest: u64 = 0
+  for name in objects.keys().sorted_by(name => (xxh.xxh64(name, seed), name[..])) {
+    value = objects.get(name) else panic("it's one of the keys")
+    start = stream.size
+    leb128.put(edit stream, u64(name.size))
+    leb128.put(edit stream, u64(value.size))
+    stream.extend(name + value)
+    bounds.push(stream.size)
+    digest +%= splitmix.mix(xxh.xxh64(name, seed) +% u64(stream.size - start))
+  }
+
+  var disk = List<u8>(), offset = 0, number: u32 = 0
+  for payload in stream.chunks(block_size - 8) {
+    next_record = bounds[bounds.partition_point(bound => bound < offset)]
+    body = concat([u32(min(next_record - offset, payload.size)).le_bytes(), payload])
+    disk.put_le32(crc.crc32c(u32.wrap(digest) ^ number, body))
+    disk.extend(body)
+    offset += payload.size
+    number += 1
+  }
+
+  disk
+}

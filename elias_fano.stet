@@ -9,6 +9,9 @@ const buckets_per_sample = 512
 // A field of 56 bits can be read by one 64-bit load, at whichever bit of a byte it starts.
 const max_low_width = 56
 
+// The most values that a bucket can have, and be searched without branches.
+const short_bucket = 3
+
 type LowWidth = Int where 0 <= it <= max_low_width
 
 pub type EliasFano {
@@ -17,6 +20,7 @@ pub type EliasFano {
   pub readonly limit: Size,  // Every value is less than this.
   last: Size,
   low_width: LowWidth,
+  values_per_sample: Size,  // On average, once the list is full.
   // The lows, the highs and the samples share one list, so that the allocator only rounds up once.
   bytes: List<u8>,
   highs_start: Size,
@@ -64,6 +68,7 @@ pub fn EliasFano.new(capacity: Size, limit: Size) -> EliasFano {
     limit,
     last: 0,
     low_width,
+    values_per_sample: capacity / sample_count(limit, low_width),
     bytes: List.filled(bytes_at_width(capacity, limit, low_width), u8(0)),
     highs_start,
     samples_start: highs_start + 8 * high_words(capacity, limit, low_width),
@@ -119,6 +124,22 @@ pub fn EliasFano.decode(encoded: [u8], size: Size, limit: Size) -> EliasFano? {
   if list.size == size { list } else { none }
 }
 
+// Starts to fetch the memory that `ranks` will need for this value. It would otherwise wait for the
+// highs, and only then learn where to look in the lows.
+pub inline fn EliasFano.prefetch(self, value: Size) {
+  if value > @last { return }
+
+  bucket = value >> @low_width
+  sample = @sample_before(bucket)
+  for line in 0..3 { @bytes.prefetch(@highs_start + sample / 8 + 64 * line) }
+
+  // This guesses that the values since the sample are spread evenly.
+  buckets_since = bucket % buckets_per_sample
+  index =
+    sample - (bucket - buckets_since) + buckets_since * @values_per_sample / buckets_per_sample
+  for offset in [-16, 16] { @bytes.prefetch(index * @low_width / 8 + offset) }
+}
+
 // Returns how many values are less than `value`, and how many are no greater than it.
 pub fn EliasFano.ranks(self, value: Size) -> (Size, Size) {
   // The samples beyond the last value aren't set yet.
@@ -126,14 +147,36 @@ pub fn EliasFano.ranks(self, value: Size) -> (Size, Size) {
 
   bucket = value >> @low_width
   highs = @bytes[@highs_start..@samples_start]
-  sample = Size(@bytes.load_le64(@samples_start + 8 * (bucket / buckets_per_sample)))
-  start_bit = skip_zeros(highs, sample, bucket % buckets_per_sample)
-  end_bit = skip_zeros(highs, start_bit, 1) - 1
+  start_bit = skip_zeros(highs, @sample_before(bucket), bucket % buckets_per_sample)
 
   // Each earlier bucket has one 0, so the rest of the earlier bits are values.
+  start = start_bit - bucket
   low = low_bits(u64(value), @low_width)
-  below = @first_at_least(low, start_bit - bucket, end_bit - bucket)
-  (below, @first_at_least(low + 1, below, end_bit - bucket))
+
+  // Most buckets are so short that one load has all their lows, and they need no branches. The
+  // samples follow the highs, so these loads stay inside the list.
+  count = (~(@bytes.load_le64(@highs_start + start_bit / 8) >> (start_bit % 8))).trailing_zeros()
+  if count <= short_bucket and short_bucket * @low_width <= max_low_width {
+    bit = start * @low_width
+    var fields = @bytes.load_le64(bit / 8) >> (bit % 8), below = 0, up_to = 0
+    for i in 0..short_bucket {
+      field = low_bits(fields, @low_width)
+      below += Int((i < count) & (field < low))
+      up_to += Int((i < count) & (field <= low))
+      fields >>= @low_width
+    }
+
+    return (start + below, start + up_to)
+  }
+
+  end = skip_zeros(highs, start_bit, 1) - 1 - bucket
+  below = @first_at_least(low, start, end)
+  (below, @first_at_least(low + 1, below, end))
+}
+
+// Returns the bit of the highs where the last sampled bucket, up to this one, starts.
+inline fn EliasFano.sample_before(self, bucket: Size) -> Size {
+  Size(@bytes.load_le64(@samples_start + 8 * (bucket / buckets_per_sample)))
 }
 
 // Searches one bucket for the first value whose low bits are at least `low`. A bucket usually has
@@ -174,11 +217,25 @@ fn skip_zeros(bits: [u8], start: Size, count: Size) -> Size {
 
 // Returns the position of the 1 that has `rank` ones below it. The word must have such a bit.
 inline fn select_one(word: u64, rank: Int) -> Int {
-  var position = 0
-  for step in [32, 16, 8, 4, 2, 1] {
-    ones_below = (word & ((u64(1) << (position + step)) - 1)).count_ones()
-    position += step * Int(ones_below <= rank)
-  }
+  require 0 <= rank < 64
 
-  position
+  // Each byte of `sums` counts the word's ones up to the end of that byte.
+  pairs = word -% ((word >> 1) & 0x5555_5555_5555_5555)
+  nibbles = (pairs & 0x3333_3333_3333_3333) +% ((pairs >> 2) & 0x3333_3333_3333_3333)
+  sums = ((nibbles +% (nibbles >> 4)) & 0x0f0f_0f0f_0f0f_0f0f) *% each_byte
+
+  // A byte's top bit survives the subtraction if its sum is more than the rank.
+  passed = ((sums | (each_byte << 7)) -% (u64(rank + 1) *% each_byte)) & (each_byte << 7)
+  shift = passed.trailing_zeros() - 7
+  rank_in_byte = rank - Int(u8.wrap((sums <<% 8) >> shift))
+  shift + ones_in_bytes[8 * Int(u8.wrap(word >> shift)) + rank_in_byte]
 }
+
+const each_byte: u64 = 0x0101_0101_0101_0101
+
+// For each byte in turn, the positions of its ones, padded to 8.
+const ones_in_bytes: List<u8> = List.filled_by(256 * 8, i => {
+  var byte = u8(i / 8)
+  for _ in 0..i % 8 { byte &= byte -% 1 }
+  u8(byte.trailing_zeros())
+})

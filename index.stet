@@ -61,7 +61,9 @@ pub fn Index.get(self, name: [u8]) -> List<u8>? fails DeviceError | DamagedBlock
 pub fn Index.locate(self, name: [u8]) -> BlockRange {
   claim never allocates
 
-  (below, up_to) = @first_bins.ranks(@bin_of(name))
+  bin = @bin_of(name)
+  @first_bins.prefetch(bin)
+  (below, up_to) = @first_bins.ranks(bin)
   bins.block_range(below, up_to)
 }
 

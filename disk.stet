@@ -25,10 +25,9 @@ DeviceError is Shown {
   }
 }
 
-internal fn read(offset: Size, size: Size) -> List<u8> fails DeviceError {
-  var bytes = List.filled(size, u8(0))
-  match Device.read(offset, edit bytes) {
-    :done => bytes
+internal fn read(offset: Size, edit into: [u8]) fails DeviceError {
+  match Device.read(offset, edit into) {
+    :done => {}
     :failed(reason) => fail :failed(reason)
     :timed_out => fail :timed_out
     :canceled => fail :canceled

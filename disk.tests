@@ -1,16 +1,22 @@
+fn bytes_at(offset: Size, size: Size) -> List<u8> {
+  var bytes = List.filled(size, u8(0))
+  read(offset, edit bytes)
+  bytes
+}
+
 test "the simulated disk returns what was appended, and counts its reads" {
   var simulated = SimulatedDisk {}
   with Device = edit simulated {
     append(0, "abc")
     append(3, "de")
-    expect read(2, 3) == "cde".bytes and read(0, 1) == "a".bytes
+    expect bytes_at(2, 3) == "cde".bytes and bytes_at(0, 1) == "a".bytes
   }
 
   expect simulated.read_count == 2 and simulated.bytes_read == 4
 }
 
 test "a read past the end fails" with Device = SimulatedDisk { bytes: [1, 2, 3] } {
-  expect read(1, 3) fails :failed("the read goes past the disk's end")
+  expect bytes_at(1, 3) fails :failed("the read goes past the disk's end")
 }
 
 test "an append anywhere but the end changes nothing" with Device = SimulatedDisk { bytes: [1] } {
@@ -20,7 +26,7 @@ test "an append anywhere but the end changes nothing" with Device = SimulatedDis
 
 test "a wait that's given up is a failure" with Device = SimulatedDisk {} {
   Device.read.answer_next(:timed_out)
-  expect read(0, 0) fails :timed_out
+  expect bytes_at(0, 0) fails :timed_out
   Device.append.answer_next(:canceled)
   expect append(0, "x") fails :canceled
 }

@@ -137,7 +137,7 @@ pub inline fn EliasFano.prefetch(self, value: Size) {
   buckets_since = bucket % buckets_per_sample
   index =
     sample - (bucket - buckets_since) + buckets_since * @values_per_sample / buckets_per_sample
-  for offset in [-16, 16] { @bytes.prefetch(index * @low_width / 8 + offset) }
+  for offset in [-48, 0, 48] { @bytes.prefetch(index * @low_width / 8 + offset) }
 }
 
 // Returns how many values are less than `value`, and how many are no greater than it.

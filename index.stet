@@ -2,6 +2,9 @@
 
 part of oneread
 
+// Most lookups read one block, and one of the default size needs no memory from the heap.
+const stack_buffer_size = 4096
+
 pub type Index {
   pub readonly object_count: Size,
   pub readonly memory_budget: Size,
@@ -43,11 +46,18 @@ pub fn Index.get(self, name: [u8]) -> List<u8>? fails DeviceError | DamagedBlock
   claim Device.read.calls.size <= 1
   claim Device.append never called
 
-  range = @locate(name)
+  // The buffer is cleared while the index's memory is on its way.
+  bin = @bin_of(name)
+  @first_bins.prefetch(bin)
+  var on_stack = [u8(0); stack_buffer_size], on_heap = List<u8>()
+  range = @blocks_of(bin)
   if range.start == range.end { return none }
 
   offset = range.start * @layout.block_size
-  var run = disk.read(offset, min(range.end * @layout.block_size, @disk_size()) - offset)
+  size = min(range.end * @layout.block_size, @disk_size()) - offset
+  if size > stack_buffer_size { on_heap = List.filled(size, u8(0)) }
+  edit run = if size > stack_buffer_size { on_heap[..] } else { on_stack[..size] }
+  disk.read(offset, edit run)
   (start, end) = @layout.join(range.start, edit run)
 
   // A record that the run cuts short is the next block's first, so it's in a later bin.
@@ -63,6 +73,10 @@ pub fn Index.locate(self, name: [u8]) -> BlockRange {
 
   bin = @bin_of(name)
   @first_bins.prefetch(bin)
+  @blocks_of(bin)
+}
+
+fn Index.blocks_of(self, bin: Size) -> BlockRange {
   (below, up_to) = @first_bins.ranks(bin)
   bins.block_range(below, up_to)
 }

@@ -58,20 +58,42 @@ pub inline fn Record.value(self, records: [u8]) -> [u8] {
 
 // Returns the first record with this name. The last record may be cut short, and is then ignored.
 pub fn find(records: [u8], name: [u8]) -> Record? {
-  claim result == first_named(records, 0, name)
+  tested claim result == first_named(records, 0, name)
   claim if result is some(found) { found.end <= records.size and found.name(records) == name }
   claim never panics
   claim terminates
 
   var start: Size = 0
   loop {
-    invariant first_named(records, start, name) == first_named(records, 0, name)
-    decreases records.size - start
-
-    found = try parse(records, start)
+    found = try parse(records, skip_others(records, start, name))
     if found.name(records) == name { return found }
     start = found.end
   }
+}
+
+// Walks on from the record at `first`, past those that plainly have another name. It stops early at
+// a record whose sizes are long, or that's near the end.
+//
+// Whether a value's size takes one byte or two is hard to predict, and so is whether a name has the
+// right size. So neither gets a branch of its own.
+inline fn skip_others(records: [u8], first: Size, name: [u8]) -> Int {
+  // Names often begin alike, so it's their last 8 bytes that are compared.
+  tail_start = max(name.size - 8, 0)
+  tail = name[tail_start..].load_le64_padded()
+  tail_mask = if name.size < 8 { (u64(1) << (8 * name.size)) - 1 } else { u64.max_value() }
+
+  var start: Int = first
+  while start <= records.size - tail_start - 11 {
+    (name_size, low, high) = (Int(records[start]), Int(records[start + 1]), Int(records[start + 2]))
+    if name_size | (low & high) >= 128 { break }
+
+    long = low >> 7
+    other_tail = records.load_le64(start + 2 + long + tail_start) & tail_mask
+    if (other_tail ^ tail) | u64(name_size ^ name.size) == 0 { break }
+    start += 2 + name_size + low + ((128 * high - 127) & -long)
+  }
+
+  start
 }
 
 spec fn first_named(records: [u8], start: Size, name: [u8]) -> Record? {

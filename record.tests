@@ -48,3 +48,31 @@ test "a record that's cut short is ignored" {
     expect find(records[..size], "a") is not none and find(records[..size], "b") is none
   }
 }
+
+fn plain_find(records: [u8], name: [u8]) -> Record? {
+  var found = try parse(records, 0)
+  while found.name(records) != name { found = try parse(records, found.end) }
+  found
+}
+
+test "the search agrees with a plain one, even on bytes that aren't records" (bytes: List<u8>) {
+  mask: u8 = each(0x03, 0x83, 0xff)
+  records = bytes.map(byte => byte & mask)
+  name = records.last_items(each(0, 1, 2))
+  expect find(records, name) == plain_find(records, name)
+}
+
+test "names that end alike are told apart, among sizes of every length" {
+  var objects = List<(Text, Text)>(), records = List<u8>()
+  for name_size in [1, 7, 8, 9, 127, 128] {
+    for i, value_size in [0, 127, 128, 16_383, 16_384] {
+      objects.push(("{i}" + "n".repeat(name_size - 1), "{i}".repeat(value_size)))
+    }
+  }
+
+  for (name, value) in objects { append(edit records, name, value) }
+  for (name, value) in objects {
+    expect value_of(records, name) == value.bytes
+    expect find(records, "x" + name[1..]) is none
+  }
+}

@@ -35,11 +35,24 @@ pub fn Layout.block_count(self) -> Size { @stream_size.ceil_div(@payload_size())
 
 pub fn Layout.disk_size(self) -> Int { @stream_size + header_size * @block_count() }
 
-// The block's number is mixed in to catch a read from the wrong place.
-fn Layout.checksum(self, number: Size, block: [u8]) -> u32 {
+// Returns the checksum that a block should have, and leaves its header spoiled. The block's number
+// is mixed in to catch a read from the wrong place.
+fn Layout.checksum(self, number: Size, edit block: [u8]) -> u32 {
   require block.size >= header_size
 
-  crc.crc32c(@salt ^ u32.wrap(number), block[checksum_size..])
+  // A CRC is faster over a multiple of 64 bytes, so this one takes in the whole block. That gives
+  // the same answer, because a CRC's register only gets xored into the next 4 bytes, and an empty
+  // register stays empty over zeros. crc32c inverts its first argument to get the register.
+  register = ~(@salt ^ u32.wrap(number))
+  block.store_le64(0, u64(block.load_le32(checksum_size) ^ register) << 32)
+  crc.crc32c(u32.max_value(), block)
+}
+
+// Fills in the checksum of a block that's otherwise complete.
+fn Layout.seal(self, number: Size, edit block: [u8]) {
+  carried = block.load_le32(checksum_size)
+  block.store_le32(0, @checksum(number, edit block))
+  block.store_le32(checksum_size, carried)
 }
 
 // Checks a run of blocks whose first has the number `first`, and closes up their payloads in place.
@@ -54,9 +67,9 @@ pub fn Layout.join(self, first: Size, edit run: [u8]) -> (Size, Size) fails Dama
     invariant start <= end <= run.size and end <= offset + header_size
 
     number = first + offset / @block_size
-    block = run[offset..min(offset + @block_size, run.size)]
-    carried = @carried_size(number, block) else fail DamagedBlock { block: number }
-    payload_size = block.size - header_size
+    block_end = min(offset + @block_size, run.size)
+    carried = @open(number, edit run[offset..block_end]) else fail DamagedBlock { block: number }
+    payload_size = block_end - offset - header_size
 
     // Until a record has begun, what's carried over is the tail of one from before the run.
     if start == end { start += carried }
@@ -67,12 +80,13 @@ pub fn Layout.join(self, first: Size, edit run: [u8]) -> (Size, Size) fails Dama
   (start, end)
 }
 
-// Returns none if the block is damaged.
-fn Layout.carried_size(self, number: Size, block: [u8]) -> Size? {
+// Uses up a block's header, and returns how much is carried over, or none if the block is damaged.
+fn Layout.open(self, number: Size, edit block: [u8]) -> Size? {
   claim if result is some(carried) { carried <= block.size - header_size }
 
-  if block.size < header_size or block.load_le32(0) != @checksum(number, block) { return none }
-  carried = Int(block.load_le32(checksum_size))
+  if block.size < header_size { return none }
+  (stored, carried) = (block.load_le32(0), Int(block.load_le32(checksum_size)))
+  if stored != @checksum(number, edit block) { return none }
   if carried <= block.size - header_size { carried } else { none }
 }
 
@@ -116,7 +130,7 @@ pub fn Packer.pack(edit self, records: [u8], edit output: List<u8>, on_blocks: f
 
 fn Packer.close_block(edit self, edit output: List<u8>) {
   number = (@packed_size - 1) / @layout.payload_size()
-  @open_block.store_le32(0, @layout.checksum(number, @open_block))
+  @layout.seal(number, edit @open_block)
   output.extend(@open_block)
   @open_block.clear()
 }

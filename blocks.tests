@@ -86,6 +86,6 @@ test "a block from another place or another store is refused" {
 test "a block that carries more than it holds is refused, even with a good checksum" {
   layout = Layout { block_size: 10, stream_size: 2, salt: 0 }
   var block: List<u8> = [0, 0, 0, 0, 3, 0, 0, 0, 0, 0]
-  block.store_le32(0, layout.checksum(0, block))
+  layout.seal(0, edit block)
   expect joined(layout, 0, block) fails DamagedBlock { block: 0 }
 }

@@ -30,3 +30,13 @@ test "a wait that's given up is a failure" with Device = SimulatedDisk {} {
   Device.append.answer_next(:canceled)
   expect append(0, "x") fails :canceled
 }
+
+test "a read of any size, from any place, gives those bytes" {
+  bytes = List.filled_by(250, i => u8(i))
+  offset = each(0, 1, 50)
+  with Device = SimulatedDisk { bytes } {
+    for size in 0..=200 {
+      expect bytes_at(offset, size) == bytes[offset..offset + size]
+    }
+  }
+}

@@ -9,8 +9,8 @@ const buckets_per_sample = 512
 // A field of 56 bits can be read by one 64-bit load, at whichever bit of a byte it starts.
 const max_low_width = 56
 
-// The most values that a bucket can have, and be searched without branches.
-const short_bucket = 3
+// A bucket with more values than this gets a binary search.
+const short_bucket = 8
 
 type LowWidth = Int where 0 <= it <= max_low_width
 
@@ -137,7 +137,7 @@ pub inline fn EliasFano.prefetch(self, value: Size) {
   buckets_since = bucket % buckets_per_sample
   index =
     sample - (bucket - buckets_since) + buckets_since * @values_per_sample / buckets_per_sample
-  for offset in [-48, 0, 48] { @bytes.prefetch(index * @low_width / 8 + offset) }
+  @bytes.prefetch(index * @low_width / 8)
 }
 
 // Returns how many values are less than `value`, and how many are no greater than it.
@@ -153,20 +153,16 @@ pub fn EliasFano.ranks(self, value: Size) -> (Size, Size) {
   start = start_bit - bucket
   low = low_bits(u64(value), @low_width)
 
-  // Most buckets are so short that one load has all their lows, and they need no branches. The
-  // samples follow the highs, so these loads stay inside the list.
+  // A short bucket is searched with branches, so that the processor can guess the answer, and start
+  // on the caller's read while the lows are still on their way. The samples follow the highs, so
+  // this load stays inside the list.
   count = (~(@bytes.load_le64(@highs_start + start_bit / 8) >> (start_bit % 8))).trailing_zeros()
-  if count <= short_bucket and short_bucket * @low_width <= max_low_width {
-    bit = start * @low_width
-    var fields = @bytes.load_le64(bit / 8) >> (bit % 8), below = 0, up_to = 0
-    for i in 0..short_bucket {
-      field = low_bits(fields, @low_width)
-      below += Int((i < count) & (field < low))
-      up_to += Int((i < count) & (field <= low))
-      fields >>= @low_width
-    }
-
-    return (start + below, start + up_to)
+  if count <= short_bucket {
+    var below = start
+    while below < start + count and field_at(@bytes, below, @low_width) < low { below += 1 }
+    var up_to = below
+    while up_to < start + count and field_at(@bytes, up_to, @low_width) == low { up_to += 1 }
+    return (below, up_to)
   }
 
   end = skip_zeros(highs, start_bit, 1) - 1 - bucket

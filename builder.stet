@@ -19,19 +19,9 @@ SourceChanged is Shown {
 }
 
 // Collects the objects of one pass.
-pub type Builder { census: Census, sorter: Sorter }
+pub type Builder { sorter: Sorter }
 
-// What's known of the objects as a whole. The digest covers their names and sizes, which decide the
-// layout, and doesn't depend on their order.
-data Census { object_count: Size = 0, stream_size: Size = 0, digest: u64 = 0 }
-
-pub fn Builder.add(edit self, name: [u8], value: [u8]) {
-  hash = @sorter.add(name, value)
-  size = record.size_of(name, value)
-  @census.object_count += 1
-  @census.stream_size += size
-  @census.digest +%= splitmix.mix(hash +% u64(size))
-}
+pub fn Builder.add(edit self, name: [u8], value: [u8]) { @sorter.add(name, value) }
 
 // Writes the objects that `source` adds to an empty device, and returns their index. `source` is
 // called once for each pass, and has to add the same objects each time, in any order. If the build
@@ -41,7 +31,7 @@ pub fn build<E>(options: Options, source: fn(edit Builder) fails E) -> Index
   claim if succeeds { result.memory_size() <= options.memory_budget }
 
   var builder = collect(options, 0, source)
-  census = builder.census
+  census = builder.sorter.census()
   layout = Layout {
     block_size: options.block_size,
     stream_size: census.stream_size,
@@ -52,7 +42,7 @@ pub fn build<E>(options: Options, source: fn(edit Builder) fails E) -> Index
   var packer = Packer.new(layout), packed = List<u8>(), written: Size = 0
   for pass in 0..options.passes {
     if pass > 0 { builder = collect(options, pass, source) }
-    if builder.census != census { fail SourceChanged {} }
+    if builder.sorter.census() != census { fail SourceChanged {} }
 
     builder.sorter.drain(records => {
       packed.clear()
@@ -67,7 +57,7 @@ pub fn build<E>(options: Options, source: fn(edit Builder) fails E) -> Index
 
 fn collect<E>(options: Options, pass: Size, source: fn(edit Builder) fails E) -> Builder fails E {
   share = sorter.Share { number: pass, count: options.passes }
-  var builder = Builder { census: Census {}, sorter: Sorter.new(options.seed, share) }
+  var builder = Builder { sorter: Sorter.new(options.seed, share) }
   source(edit builder)
   builder
 }

@@ -81,4 +81,6 @@ fn Index.blocks_of(self, bin: Size) -> BlockRange {
   bins.block_range(below, up_to)
 }
 
-fn Index.bin_of(self, name: [u8]) -> Size { bins.bin_of(sorter.hash_of(name, @seed), @bin_count()) }
+fn Index.bin_of(self, name: [u8]) -> Size {
+  bins.bin_of(partition.hash_of(name, @seed), @bin_count())
+}

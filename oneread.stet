@@ -6,11 +6,11 @@ pub module
 part builder, index, saving
 
 import crc
-import splitmix
 import ./bins
 import ./blocks { Layout, Packer }
 import ./disk { Device, DeviceError }
 import ./elias_fano { EliasFano }
+import ./partition
 import ./record
 import ./sorter { Sorter }
 
@@ -19,4 +19,4 @@ pub type BlockSize = blocks.BlockSize
 
 pub type BudgetTooSmall = bins.BudgetTooSmall
 pub type DamagedBlock = blocks.DamagedBlock
-pub type DuplicateName = sorter.DuplicateName
+pub type DuplicateName = partition.DuplicateName

@@ -11,16 +11,47 @@ import leb128
 pub data Record { name_start: Size, value_start: Size, end: Size }
   where name_start <= value_start <= end
 
-pub fn append(edit records: List<u8>, name: [u8], value: [u8]) {
-  leb128.put(edit records, u64(name.size))
-  leb128.put(edit records, u64(value.size))
-  records.extend(name)
-  records.extend(value)
+// Fills `room` with a record.
+pub inline fn write(edit room: [u8], name: [u8], value: [u8]) {
+  require room.size == size_of(name, value)
+
+  if name.size < 128 and value.size < 1 << 14 {
+    // A branch on whether the value's size takes a second byte would often be mispredicted.
+    long = Int(value.size >= 128)
+    room[0] = u8(name.size)
+    room[1 + long] = u8(value.size >> 7)
+    room[1] = u8(value.size % 128 + 128 * long)
+  } else {
+    write_long_sizes(edit room, name.size, value.size)
+  }
+
+  value_start = room.size - value.size
+  room[value_start - name.size..value_start].copy_from(name)
+  room[value_start..].copy_from(value)
 }
 
-// Returns how many bytes `append` would add.
-pub fn size_of(name: [u8], value: [u8]) -> Int {
-  leb128_size(name.size) + leb128_size(value.size) + name.size + value.size
+fn write_long_sizes(edit room: [u8], name_size: Size, value_size: Size) {
+  var sizes = List<u8>()
+  leb128.put(edit sizes, u64(name_size))
+  leb128.put(edit sizes, u64(value_size))
+  room[..sizes.size].copy_from(sizes)
+}
+
+pub fn append(edit records: List<u8>, name: [u8], value: [u8]) {
+  start = records.size
+  records.grow_by(size_of(name, value), 0)
+  write(edit records[start..], name, value)
+}
+
+// Returns how many bytes a record takes.
+pub inline fn size_of(name: [u8], value: [u8]) -> Int {
+  sizes = if name.size < 128 and value.size < 1 << 14 {
+    2 + Int(value.size >= 128)
+  } else {
+    leb128_size(name.size) + leb128_size(value.size)
+  }
+
+  sizes + name.size + value.size
 }
 
 fn leb128_size(number: Size) -> Int { (u64(number) | 1).bit_width().ceil_div(7) }
@@ -105,4 +136,9 @@ spec fn first_named(records: [u8], start: Size, name: [u8]) -> Record? {
   } else {
     first_named(records, found.end, name)
   }
+}
+
+// Starts to fetch a record into the cache, up to its first 256 bytes.
+pub inline fn prefetch(records: [u8], start: Size, end: Size) {
+  for line in 0..5 { records.prefetch(min(start + 64 * line, end - 1)) }
 }

@@ -1,27 +1,30 @@
 // Collects objects in any order, and gives them back as records in the order of their hashes.
 //
-// Each object goes straight into one of many partitions, by the top bits of its hash. So it costs
-// only its record's bytes while it waits, and the partitions can be sorted on several cores.
+// The caller adds objects on one core, so `add` only copies each to a stage. Whenever that's full,
+// all the cores hash its names, and then deal its records out to partitions by the top bits of
+// their hashes. The partitions are sorted separately, and each is freed once it has been visited.
 
-import xxh
-import sorted/numbers
+import parallel
+import splitmix
+import ./partition { DuplicateName, Partition, hash_of }
 import ./record
 
-// With 1,024 partitions, appending to them missed the caches, and a build took a fifth longer.
-const partition_bits = 8
+// Each partition wastes part of a huge page, and the last one is held along with the whole disk.
+// This many keeps both costs small.
+const partition_bits = 6
+const partition_count = 1 << partition_bits
 
 // How many partitions are sorted at once. Only these need memory for sorting.
-const batch_size = 8
+const batch_size = 4
 
-const prefetch_distance = 16
+// The stage is dealt out when it has this many bytes, or this many records.
+const stage_size = 8 << 20
+const stage_records = 1 << 16
 
-pub data DuplicateName { name: List<u8> }
+// How many records a core hashes at a time.
+const piece_records = 2048
 
-DuplicateName is Shown {
-  fn text(self) -> Text { "two objects are named \"{@name.utf8_lossy()}\"" }
-}
-
-pub inline fn hash_of(name: [u8], seed: u64) -> u64 { xxh.xxh64(name, seed) }
+const prefetch_distance = 8
 
 // One of `count` equal ranges that the hashes are divided into, numbered from the lowest.
 pub data Share { number: Size, count: Size } where number < count
@@ -31,79 +34,153 @@ inline fn Share.has(self, hash: u64) -> Bool { hash.mul_high(u64(@count)) == u64
 // Stretches the share's hashes over all of a u64, keeping their order.
 inline fn Share.place_of(self, hash: u64) -> u64 { hash *% u64(@count) }
 
-pub type Sorter { seed: u64, share: Share, partitions: List<List<u8>> }
+inline fn partition_of(place: u64) -> Int { Int(place >> (64 - partition_bits)) }
 
-pub fn Sorter.new(seed: u64, share: Share = Share { number: 0, count: 1 }) -> Sorter {
-  Sorter { seed, share, partitions: List.filled(1 << partition_bits, List<u8>()) }
+// What's known of the objects as a whole, in every share. The digest covers their names and sizes,
+// which decide the layout, and doesn't depend on their order.
+pub data Census { object_count: Size = 0, stream_size: Size = 0, digest: u64 = 0 }
+
+inline fn Census.of_one(hash: u64, size: Size) -> Census {
+  Census { object_count: 1, stream_size: size, digest: splitmix.mix(hash +% u64(size)) }
 }
 
-// Keeps the object if it's in this sorter's share. Either way, it returns the name's hash.
-pub fn Sorter.add(edit self, name: [u8], value: [u8]) -> ignorable u64 {
+inline fn Census.add(edit self, more: Census) {
+  @object_count += more.object_count
+  @stream_size += more.stream_size
+  @digest +%= more.digest
+}
+
+// Where a record lies on the stage. Its name ends where its value starts.
+data Staged { start: u32, name_start: u32, value_start: u32, end: u32 }
+
+pub type Sorter {
+  seed: u64,
+  share: Share,
+  largest_staged: Size,
+  stage: List<u8> = [],  // Only the first `stage_end` bytes are in use.
+  stage_end: Size = 0,
+  staged: List<Staged> = [],
+  partitions: List<Partition>,
+  dealt: Census = Census {},
+}
+
+pub fn Sorter.new(seed: u64, share: Share = Share { number: 0, count: 1 }) -> Sorter {
+  // If a record may belong to another share, only a short one is worth copying to find out.
+  largest_staged = if share.count == 1 { stage_size / 8 } else { 256 }
+  Sorter { seed, share, largest_staged, partitions: List.filled(partition_count, Partition.new()) }
+}
+
+// Counts the object, and keeps it if it's in this sorter's share.
+pub inline fn Sorter.add(edit self, name: [u8], value: [u8]) {
+  size = record.size_of(name, value)
+  if size > @largest_staged { return @add_directly(name, value) }
+  if @stage_end + size > @stage.size or @staged.size == stage_records { @make_room(size) }
+
+  (start, end) = (@stage_end, @stage_end + size)
+  record.write(edit @stage[start..end], name, value)
+  value_start = end - value.size
+  @staged.push(Staged {
+    start: u32(start),
+    name_start: u32(value_start - name.size),
+    value_start: u32(value_start),
+    end: u32(end),
+  })
+
+  @stage_end = end
+}
+
+fn Sorter.add_directly(edit self, name: [u8], value: [u8]) {
   hash = hash_of(name, @seed)
+  @dealt.add(Census.of_one(hash, record.size_of(name, value)))
   if @share.has(hash) {
-    edit records = @partitions[Int(@share.place_of(hash) >> (64 - partition_bits))]
-    record.append(edit records, name, value)
+    place = @share.place_of(hash)
+    @partitions[partition_of(place)].add(place <<% partition_bits, name, value)
+  }
+}
+
+// The stage starts small, so that a small build is cheap.
+fn Sorter.make_room(edit self, size: Size) {
+  if @stage_end + size > stage_size or @staged.size == stage_records { @deal() }
+  if @stage_end + size > @stage.size { @stage.grow_to(min(2 * (@stage_end + size), stage_size), 0) }
+}
+
+// A staged record that's in the share.
+data Hashed { place: u64, start: u32, end: u32 }
+
+// Part of the stage, in groups. Partition p's is from `bounds[p]` to `bounds[p + 1]`.
+data Piece { hashed: List<Hashed>, bounds: [Int; partition_count + 1], census: Census }
+
+fn Piece.of(stage: [u8], staged: [Staged], seed: u64, share: Share) -> Piece {
+  var census = Census {}, kept = List<Hashed>(), bounds = [0; partition_count + 1]
+  kept.reserve_exact(staged.size)
+  for i, one in staged {
+    if staged.get(i + prefetch_distance) is some(later) {
+      stage.prefetch(later.name_start)
+      stage.prefetch(Int(later.value_start) - 1)
+    }
+
+    hash = hash_of(stage[one.name_start..one.value_start], seed)
+    census.add(Census.of_one(hash, one.end - one.start))
+    if share.has(hash) {
+      place = share.place_of(hash)
+      kept.push(Hashed { place, start: one.start, end: one.end })
+      bounds[partition_of(place)] += 1
+    }
   }
 
-  hash
+  // Each bound is first its group's end, and moves back as the group is filled.
+  for p in 1..bounds.size { bounds[p] += bounds[p - 1] }
+  var hashed = copy kept
+  for one in reverse kept {
+    edit bound = bounds[partition_of(one.place)]
+    bound -= 1
+    hashed[bound] = one
+  }
+
+  Piece { hashed, bounds, census }
+}
+
+// Moves the stage's records to their partitions.
+fn Sorter.deal(edit self) {
+  (stage, staged, seed, share) = (@stage[..], @staged[..], @seed, @share)
+  pieces = parallel.filled_by(staged.size.ceil_div(piece_records), k => {
+    Piece.of(stage, staged.chunk_up_to(k, piece_records), seed, share)
+  })
+
+  @partitions.parallel_each((p, edit partition) => {
+    var mine = List<Hashed>()
+    for piece in pieces {
+      mine.extend(piece.hashed[piece.bounds[p]..piece.bounds[p + 1]])
+    }
+
+    for i, one in mine {
+      if mine.get(i + prefetch_distance) is some(later) {
+        record.prefetch(stage, later.start, later.end)
+      }
+
+      partition.add_record(one.place <<% partition_bits, stage[one.start..one.end])
+    }
+  })
+
+  for piece in pieces { @dealt.add(piece.census) }
+  @staged.clear()
+  @stage_end = 0
+}
+
+// Returns the census of all that has been added.
+pub fn Sorter.census(edit self) -> Census {
+  if not @staged.is_empty() { @deal() }
+  @dealt
 }
 
 // Passes all the records to `visit`, some at a time, and frees each lot as it goes.
 pub fn Sorter.drain<E>(edit self, visit: fn([u8]) fails E | DuplicateName) fails E | DuplicateName {
-  (seed, share) = (@seed, @share)
+  if not @staged.is_empty() { @deal() }
+  @stage = []
+  seed = @seed
   for first in 0..@partitions.size by batch_size {
     edit batch = @partitions[first..first + batch_size]
-    batch.parallel_each((_, edit records) => { records = sorted(records, seed, share) })
-    for edit records in batch { visit(records.take()) }
-  }
-}
-
-// Sorts one partition. Each record gets a 64-bit key, which a vector sort can handle. The key's low
-// bits are where the record starts, and the rest are as much of its hash as there's room for.
-fn sorted(records: [u8], seed: u64, share: Share) -> List<u8> fails DuplicateName {
-  start_mask = (u64(1) << u64(records.size).bit_width()) - 1
-  var keys = List<u64>(), next: Size = 0
-  while next < records.size {
-    found = record.parse_whole(records, next)
-    place = share.place_of(hash_of(found.name(records), seed)) <<% partition_bits
-    keys.push((place & ~start_mask) | u64(next))
-    next = found.end
-  }
-
-  numbers.sort_u64s(edit keys)
-  break_ties(edit keys, start_mask, records, seed)
-
-  var output = List<u8>()
-  output.reserve_exact(records.size)
-  for i, key in keys {
-    if keys.get(i + prefetch_distance) is some(later) { records.prefetch(Int(later & start_mask)) }
-    start = Size(key & start_mask)
-    output.extend(records[start..record.parse_whole(records, start).end])
-  }
-
-  output
-}
-
-// Sorts each run of keys that tie, by whole hashes and then by names. Equal names always tie, so
-// this is where they're found.
-fn break_ties(edit keys: [u64], start_mask: u64, records: [u8], seed: u64) fails DuplicateName {
-  var run_start = 0
-  for end in 1..=keys.size {
-    if end < keys.size and keys[end] ^ keys[run_start] <= start_mask { continue }
-
-    if end - run_start > 1 {
-      var run = keys[run_start..end].map(key => {
-        name = record.parse_whole(records, Size(key & start_mask)).name(records)
-        (hash_of(name, seed), name, key)
-      })
-
-      run.sort()
-      for i, (_, name, key) in run {
-        if i > 0 and run[i - 1].1 == name { fail DuplicateName { name } }
-        keys[run_start + i] = key
-      }
-    }
-
-    run_start = end
+    batch.parallel_each((_, edit partition) => partition.sort(seed))
+    for edit partition in batch { visit(replace(edit partition, Partition.new()).records) }
   }
 }

@@ -1,4 +1,5 @@
 import ./helpers { colliding_names }
+import ./partition { DuplicateName, hash_of }
 import ./record
 
 fn drained(edit sorter: Sorter) -> List<u8> {
@@ -25,6 +26,22 @@ test "the order holds with many objects in each partition" {
   expect sorts_like_a_plain_list(List.filled_by(50_000, i => "{i}".into_bytes()), 0)
 }
 
+test "records that are too large to stage are sorted and counted with the rest" {
+  share = Share { number: each(0, 1), count: 2 }
+  var sorter = Sorter.new(0, share), census = Census {}, kept = List<(u64, List<u8>)>()
+  for size in 200..300 {
+    (name, value) = ("{size}", "v".repeat(size))
+    var alone = List<u8>()
+    record.append(edit alone, name, value)
+    sorter.add(name, value)
+    census.add(Census.of_one(hash_of(name, 0), alone.size))
+    if share.has(hash_of(name, 0)) { kept.push((hash_of(name, 0), alone)) }
+  }
+
+  expect sorter.census() == census
+  expect drained(edit sorter) == kept.sorted().flat_map(pair => pair.1)
+}
+
 test "a name that's added twice is refused, whatever its values" {
   var sorter = Sorter.new(0)
   sorter.add("heron", "1")
@@ -45,18 +62,5 @@ test "names with the same hash aren't duplicates, and don't hide one" {
 test "a sorter holds only its share" {
   var sorter = Sorter.new(0, Share { number: each(0..5), count: 5 })
   for i in 10_000..20_000 { sorter.add("{i}", "abc") }
-  expect 18_000 < sorter.partitions.sum(records => records.size) < 22_000
-}
-
-// Different hashes only tie in a huge partition, so these keys have no bits of the hash at all.
-test "keys that tie are put in the order of their whole hashes" {
-  var records = List<u8>(), keys = List<u64>()
-  for i in 10..100 {
-    keys.push(u64(records.size))
-    record.append(edit records, "{i}", "")
-  }
-
-  expected = keys.sorted_by(key => hash_of("{10 + key / 4}", 0))
-  break_ties(edit keys, 0xffff, records, 0)
-  expect keys == expected
+  expect 18_000 < drained(edit sorter).size < 22_000
 }

@@ -1,0 +1,90 @@
+// Holds the records whose hashes are in one narrow range, and works out their order.
+
+import xxh
+import sorted/numbers
+import ./record
+
+// While a record waits, the low bits of its key are its size. All ones stand for a larger size.
+const size_mask: u64 = (1 << 20) - 1
+
+const prefetch_distance = 16
+
+pub data DuplicateName { name: List<u8> }
+
+DuplicateName is Shown {
+  fn text(self) -> Text { "two objects are named \"{@name.utf8_lossy()}\"" }
+}
+
+pub inline fn hash_of(name: [u8], seed: u64) -> u64 { xxh.xxh64(name, seed) }
+
+// Each record has a 64-bit key, which a vector sort can handle. Its high bits are those of the
+// record's place, which is any number that rises with its hash.
+pub type Partition { pub readonly records: List<u8>, keys: List<u64> }
+
+pub fn Partition.new() -> Partition { Partition { records: [], keys: [] } }
+
+pub inline fn Partition.add_record(edit self, place: u64, bytes: [u8]) {
+  @records.extend(bytes)
+  @add_key(place, bytes.size)
+}
+
+pub fn Partition.add(edit self, place: u64, name: [u8], value: [u8]) {
+  record.append(edit @records, name, value)
+  @add_key(place, record.size_of(name, value))
+}
+
+inline fn Partition.add_key(edit self, place: u64, size: Size) {
+  @keys.push((place & ~size_mask) | min(u64(size), size_mask))
+}
+
+// Puts the records in the order of their hashes, and then of their names.
+pub fn Partition.sort(edit self, seed: u64) fails DuplicateName {
+  // Where a record starts takes the place of its size, and of as much of its place as it needs.
+  start_mask = size_mask | ((u64(1) << u64(@records.size).bit_width()) - 1)
+  var next: Size = 0
+  for edit key in @keys {
+    size = key & size_mask
+    key = (key & ~start_mask) | u64(next)
+    next = if size < size_mask { next + Int(size) } else { record.parse_whole(@records, next).end }
+  }
+
+  numbers.sort_u64s(edit @keys)
+  break_ties(edit @keys, start_mask, @records, seed)
+
+  var output = List<u8>()
+  output.reserve_exact(@records.size)
+  for i, key in @keys {
+    if @keys.get(i + prefetch_distance) is some(later) {
+      @records.prefetch(Int(later & start_mask))
+    }
+
+    start = Size(key & start_mask)
+    output.extend(@records[start..record.parse_whole(@records, start).end])
+  }
+
+  @records = output
+}
+
+// Sorts each run of keys that tie, by whole hashes and then by names. Equal names always tie, so
+// this is where they're found.
+fn break_ties(edit keys: [u64], start_mask: u64, records: [u8], seed: u64) fails DuplicateName {
+  var run_start = 0
+  for end in 1..=keys.size {
+    if end < keys.size and keys[end] ^ keys[run_start] <= start_mask { continue }
+
+    if end - run_start > 1 {
+      var run = keys[run_start..end].map(key => {
+        name = record.parse_whole(records, Size(key & start_mask)).name(records)
+        (hash_of(name, seed), name, key)
+      })
+
+      run.sort()
+      for i, (_, name, key) in run {
+        if i > 0 and run[i - 1].1 == name { fail DuplicateName { name } }
+        keys[run_start + i] = key
+      }
+    }
+
+    run_start = end
+  }
+}

@@ -1,0 +1,14 @@
+import ./record
+
+// Different hashes only tie in a huge partition, so these keys have no bits of the hash at all.
+test "keys that tie are put in the order of their whole hashes" {
+  var records = List<u8>(), keys = List<u64>()
+  for i in 10..100 {
+    keys.push(u64(records.size))
+    record.append(edit records, "{i}", "")
+  }
+
+  expected = keys.sorted_by(key => hash_of("{10 + key / 4}", 0))
+  break_ties(edit keys, 0xffff, records, 0)
+  expect keys == expected
+}

@@ -8,10 +8,13 @@
 // Both numbers are little-endian. The last block isn't padded, so it may be short.
 
 import crc
-import ./record
+import parallel
+import ./record { Batch }
 
 const checksum_size = 4
 pub const header_size = 8
+
+const prefetch_distance = 8
 
 // A block needs room for one byte of payload, and its header counts the payload in 32 bits.
 pub type BlockSize = Int where header_size < it <= 1 << 32
@@ -34,6 +37,11 @@ pub fn Layout.payload_size(self) -> Size { @block_size - header_size }
 pub fn Layout.block_count(self) -> Size { @stream_size.ceil_div(@payload_size()) }
 
 pub fn Layout.disk_size(self) -> Int { @stream_size + header_size * @block_count() }
+
+// Returns how many bytes the disk has, once this much of the stream is on it.
+fn Layout.disk_size_at(self, position: Size) -> Int {
+  position + header_size * position.ceil_div(@payload_size())
+}
 
 // Returns the checksum that a block should have, and leaves its header spoiled. The block's number
 // is mixed in to catch a read from the wrong place.
@@ -90,59 +98,119 @@ fn Layout.open(self, number: Size, edit block: [u8]) -> Size? {
   if carried <= block.size - header_size { carried } else { none }
 }
 
-// Takes the stream a piece at a time, and holds back the block that isn't complete yet.
-pub type Packer { layout: Layout, packed_size: Size, open_block: List<u8> }
+// The next `count` blocks each begin with a byte of the record that has this key.
+pub data BlockOwner { key: u64, count: Size }
 
-pub fn Packer.new(layout: Layout) -> Packer { Packer { layout, packed_size: 0, open_block: [] } }
+// Takes the stream some batches at a time, and holds back the block that isn't complete yet.
+pub type Packer {
+  layout: Layout,
+  packed_size: Size,  // Of the stream.
+  buffer: List<u8>,
+  buffer_start: Size,   // Where on the disk the buffer's first byte goes.
+  complete_size: Size,  // The buffer begins with this many bytes of complete blocks.
+}
 
-// Packs some whole records, and appends each block that they complete to `output`. For each record
-// that has the first byte of any blocks, `on_blocks` is given its name and how many they are.
-pub fn Packer.pack(edit self, records: [u8], edit output: List<u8>, on_blocks: fn([u8], Size)) {
-  require @packed_size + records.size <= @layout.stream_size, @open_block.size < @layout.block_size
-  claim terminates
+pub fn Packer.new(layout: Layout) -> Packer {
+  Packer { layout, packed_size: 0, buffer: [], buffer_start: 0, complete_size: 0 }
+}
 
-  payload_size = @layout.payload_size()
-  var at: Size = 0, record_start: Size = 0
-  while at < records.size {
-    invariant @open_block.size < @layout.block_size
-    decreases records.size - at
+// Returns the blocks that the last call of `pack` completed, and where on the disk they go.
+pub fn Packer.completed(self) -> (Size, [u8]) { (@buffer_start, @buffer[..@complete_size]) }
 
-    if @open_block.is_empty() {
-      record_start = start_of_record_at(records, record_start, at)
-      first = record.parse_whole(records, record_start)
-      carried = if record_start == at { 0 } else { min(first.end - at, payload_size) }
-      @open_block.put_le32(0)
-      @open_block.put_le32(u32(carried))
-      if at - record_start < payload_size {
-        on_blocks(first.name(records), (first.end - at).ceil_div(payload_size))
+// Packs each batch on a core of its own. For each batch, it returns the records that have the first
+// byte of any blocks, by the keys that `key_of` gives for their names.
+pub fn Packer.pack(
+  edit self,
+  records: [u8],
+  batches: [Batch],
+  key_of: pure fn([u8]) -> u64,
+) -> List<List<BlockOwner>> {
+  require @packed_size + batches.sum(batch => batch.size) <= @layout.stream_size
+
+  layout = @layout
+  if @complete_size > 0 {
+    @buffer_start += @complete_size
+    @buffer.copy_items(@complete_size, 0, layout.disk_size_at(@packed_size) - @buffer_start)
+  }
+
+  // Each batch's place is known in advance, both in the stream and in the buffer.
+  var positions: List<Size> = [@packed_size]
+  for batch in batches {
+    @packed_size += batch.size
+    positions.push(@packed_size)
+  }
+
+  bounds = positions.map(position => layout.disk_size_at(position) - @buffer_start)
+  end = bounds[batches.size]
+  @buffer.grow_to(end, 0)
+  owners = parallel.map_parts(edit @buffer, bounds, (k, edit part) => {
+    layout.pack_batch(records, batches[k].starts, positions[k], edit part, key_of)
+  })
+
+  // A block that's shared by several batches is sealed for the one that has its last byte.
+  is_last = @packed_size == layout.stream_size
+  @complete_size = if is_last { end } else { end.round_down(layout.block_size) }
+  for k in 0..batches.size {
+    start = bounds[k].round_down(layout.block_size)
+    block_end = min(start + layout.block_size, layout.disk_size() - @buffer_start)
+    if start < bounds[k] < block_end <= bounds[k + 1] {
+      layout.seal((@buffer_start + start) / layout.block_size, edit @buffer[start..block_end])
+    }
+  }
+
+  owners
+}
+
+// Fills `part` with the records at `starts`, which go at `position` in the stream, and with the
+// headers of the blocks that begin among them. It seals the blocks that are wholly inside it.
+fn Layout.pack_batch(
+  self,
+  records: [u8],
+  starts: [u64],
+  position: Size,
+  edit part: [u8],
+  key_of: pure fn([u8]) -> u64,
+) -> List<BlockOwner> {
+  payload_size = @payload_size()
+  first_block = position.ceil_div(payload_size)
+  first_header = first_block * payload_size - position
+  lines = min(part.size / max(starts.size, 1) / 64 + 2, 8)
+  var owners = List<BlockOwner>(), at: Size = 0, room = first_header
+  for i, start in starts {
+    if starts.get(i + prefetch_distance) is some(later) {
+      for line in 0..lines { records.prefetch(Int(later) + 64 * line) }
+    }
+
+    found = record.parse_whole(records, Size(start))
+    var rest = records[Int(start)..found.end]
+    if rest.size > room {
+      owners.push(BlockOwner {
+        key: key_of(found.name(records)),
+        count: (rest.size - room).ceil_div(payload_size),
+      })
+
+      var has_begun = room > 0
+      while rest.size > room {
+        part[at..at + room].copy_from(rest[..room])
+        (at, rest) = (at + room, rest[room..])
+        part.store_le32(
+          at + checksum_size,
+          u32(if has_begun { min(rest.size, payload_size) } else { 0 }),
+        )
+        (at, room, has_begun) = (at + header_size, payload_size, true)
       }
     }
 
-    size = min(@layout.block_size - @open_block.size, records.size - at)
-    @open_block.extend(records[at..at + size])
-    @packed_size += size
-    at += size
-    if @open_block.size == @layout.block_size or @packed_size == @layout.stream_size {
-      @close_block(edit output)
-    }
+    part[at..at + rest.size].copy_from(rest)
+    at += rest.size
+    room -= rest.size
   }
-}
 
-fn Packer.close_block(edit self, edit output: List<u8>) {
-  number = (@packed_size - 1) / @layout.payload_size()
-  @layout.seal(number, edit @open_block)
-  output.extend(@open_block)
-  @open_block.clear()
-}
-
-// Walks on from the record that begins at `earlier`, to the one that has the byte at `position`.
-fn start_of_record_at(records: [u8], earlier: Size, position: Size) -> Size {
-  var start = earlier
-  loop {
-    decreases records.size - start
-
-    end = record.parse_whole(records, start).end
-    if end > position { return start }
-    start = end
+  for header in first_header..part.size by @block_size {
+    number = first_block + (header - first_header) / @block_size
+    end = header + min(@block_size, @disk_size() - number * @block_size)
+    if end <= part.size { @seal(number, edit part[header..end]) }
   }
+
+  owners
 }

@@ -1,20 +1,35 @@
 import crc
-import ./record
+import ./record { Batch }
 
 type SmallBlock = Int where 9 <= it <= 40
 
 data Packed { layout: Layout, stream: List<u8>, disk: List<u8>, first_names: List<Text> }
 
-// Packs an object of each size, named by its position, and gives the packer two at a time.
+// Packs an object of each size, named by its position, in batches of two that go three at a time.
 fn pack_sizes(value_sizes: [u8], block_size: BlockSize) -> Packed {
-  var pieces = List.filled(value_sizes.size / 2 + 1, List<u8>())
-  for i, size in value_sizes { record.append(edit pieces[i / 2], "{i}", "v".repeat(size)) }
+  var stream = List<u8>(), bounds: List<u64> = [0]
+  for i, size in value_sizes {
+    record.append(edit stream, "{i}", "v".repeat(size))
+    bounds.push(u64(stream.size))
+  }
 
-  stream = pieces.flatten()
+  batches = List.filled_by(value_sizes.size / 2 + 1, k => {
+    end = min(2 * k + 2, value_sizes.size)
+    Batch { starts: bounds[2 * k..end], size: Size(bounds[end] - bounds[2 * k]) }
+  })
+
   layout = Layout { block_size, stream_size: stream.size, salt: 7 }
   var packer = Packer.new(layout), disk = List<u8>(), first_names = List<Text>()
-  for piece in pieces {
-    packer.pack(piece, edit disk, (name, count) => first_names.grow_by(count, name.utf8_lossy()))
+  for some_batches in batches.chunks(3) {
+    for owner in packer
+        .pack(stream, some_batches, name => name.to_u64() else panic("it's a number"))
+        .flatten() {
+      first_names.grow_by(owner.count, "{owner.key}")
+    }
+
+    (offset, completed) = packer.completed()
+    expect offset == disk.size
+    disk.extend(completed)
   }
 
   Packed { layout, stream, disk, first_names }

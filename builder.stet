@@ -39,16 +39,18 @@ pub fn build<E>(options: Options, source: fn(edit Builder) fails E) -> Index
   }
 
   var index = Index.new(layout, census.object_count, options.memory_budget, options.seed)
-  var packer = Packer.new(layout), packed = List<u8>(), written: Size = 0
+  var packer = Packer.new(layout)
   for pass in 0..options.passes {
     if pass > 0 { builder = collect(options, pass, source) }
     if builder.sorter.census() != census { fail SourceChanged {} }
 
-    builder.sorter.drain(records => {
-      packed.clear()
-      packer.pack(records, edit packed, (name, count) => index.add_blocks(name, count))
-      if not packed.is_empty() { disk.append(written, packed) }
-      written += packed.size
+    builder.sorter.drain((records, batches) => {
+      for owners in packer.pack(records, batches, name => partition.hash_of(name, options.seed)) {
+        for owner in owners { index.add_blocks(owner.key, owner.count) }
+      }
+
+      (offset, packed) = packer.completed()
+      if not packed.is_empty() { disk.append(offset, packed) }
     })
   }
 

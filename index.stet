@@ -21,9 +21,9 @@ fn Index.new(layout: Layout, object_count: Size, memory_budget: Size, seed: u64)
   Index { object_count, memory_budget, seed, layout, first_bins }
 }
 
-// Records that the next `count` blocks each begin with a byte of the object that has this name.
-fn Index.add_blocks(edit self, name: [u8], count: Size) {
-  bin = @bin_of(name)
+// Records that the next `count` blocks each begin with a byte of the object that has this hash.
+fn Index.add_blocks(edit self, hash: u64, count: Size) {
+  bin = bins.bin_of(hash, @bin_count())
   for _ in 0..count { @first_bins.push(bin) }
 }
 

@@ -11,6 +11,9 @@ import leb128
 pub data Record { name_start: Size, value_start: Size, end: Size }
   where name_start <= value_start <= end
 
+// Some of the records in a list, in the order that they're wanted, and how many bytes they take.
+pub data Batch { starts: [u64], size: Size }
+
 // Fills `room` with a record.
 pub inline fn write(edit room: [u8], name: [u8], value: [u8]) {
   require room.size == size_of(name, value)

@@ -6,16 +6,16 @@
 
 import parallel
 import splitmix
-import ./partition { DuplicateName, Partition, hash_of }
-import ./record
+import ./partition { DuplicateName, Partition, Sorted, hash_of }
+import ./record { Batch }
 
 // Each partition wastes part of a huge page, and the last one is held along with the whole disk.
 // This many keeps both costs small.
 const partition_bits = 6
 const partition_count = 1 << partition_bits
 
-// How many partitions are sorted at once. Only these need memory for sorting.
-const batch_size = 4
+// About how many bytes of records `drain` gives out at a time.
+const visit_size = 8 << 20
 
 // The stage is dealt out when it has this many bytes, or this many records.
 const stage_size = 8 << 20
@@ -173,14 +173,23 @@ pub fn Sorter.census(edit self) -> Census {
   @dealt
 }
 
-// Passes all the records to `visit`, some at a time, and frees each lot as it goes.
-pub fn Sorter.drain<E>(edit self, visit: fn([u8]) fails E | DuplicateName) fails E | DuplicateName {
+// Passes all the records to `visit`, some batches at a time, and frees them as it goes.
+pub fn Sorter.drain<E>(edit self, visit: fn([u8], [Batch]) fails E | DuplicateName)
+    fails E | DuplicateName {
   if not @staged.is_empty() { @deal() }
-  @stage = []
+  (@stage, @staged) = ([], [])
+
   seed = @seed
-  for first in 0..@partitions.size by batch_size {
-    edit batch = @partitions[first..first + batch_size]
-    batch.parallel_each((_, edit partition) => partition.sort(seed))
-    for edit partition in batch { visit(replace(edit partition, Partition.new()).records) }
+  edit partitions = @partitions[..]
+  var all_sorted = List<Sorted?>.filled(partition_count, none)
+  parallel.each_index(partition_count, p => {
+    all_sorted[p] = replace(edit partitions[p], Partition.new()).sorted(seed)
+  })
+
+  for edit slot in all_sorted {
+    sorted = slot.take() else continue
+    batches = sorted.batches()
+    per_visit = max(batches.size / (1 + sorted.records.size / visit_size), 16)
+    for some_batches in batches.chunks(per_visit) { visit(sorted.records, some_batches) }
   }
 }

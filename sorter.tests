@@ -4,7 +4,17 @@ import ./record
 
 fn drained(edit sorter: Sorter) -> List<u8> {
   var records = List<u8>()
-  sorter.drain(part => records.extend(part))
+  sorter.drain((unsorted, batches) => {
+    for batch in batches {
+      size_before = records.size
+      for start in batch.starts {
+        records.extend(unsorted[Int(start)..record.parse_whole(unsorted, Size(start)).end])
+      }
+
+      expect records.size - size_before == batch.size
+    }
+  })
+
   records
 }
 
@@ -40,6 +50,12 @@ test "records that are too large to stage are sorted and counted with the rest" 
 
   expect sorter.census() == census
   expect drained(edit sorter) == kept.sorted().flat_map(pair => pair.1)
+}
+
+test "the order holds when a partition has several batches, and a record too large for its key" {
+  var names = List.filled_by(2000, i => "{i} ".repeat(1000).into_bytes())
+  names.push(List.filled(600_000, u8(1)))
+  expect sorts_like_a_plain_list(names, 0)
 }
 
 test "a name that's added twice is refused, whatever its values" {

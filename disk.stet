@@ -45,6 +45,9 @@ internal fn append(offset: Size, bytes: [u8]) fails DeviceError {
   }
 }
 
+// The simulated disk shares a long write among the cores, in pieces of this size.
+const copy_size = 128 << 10
+
 // A disk in memory that counts its reads. Its fields are public, so that an experiment can damage
 // the bytes or reset the counts.
 pub shared type SimulatedDisk {
@@ -67,7 +70,11 @@ pub SimulatedDisk is Device {
       return :failed("the disk has {@bytes.size} bytes, not {offset}")
     }
 
-    @bytes.extend(bytes)
+    @bytes.grow_by(bytes.size, 0)
+    @bytes[offset..].parallel_chunks(copy_size, (start, edit chunk) => {
+      chunk.copy_from(bytes[start..start + chunk.size])
+    })
+
     :done
   }
 }

@@ -40,3 +40,9 @@ test "a read of any size, from any place, gives those bytes" {
     }
   }
 }
+
+test "a long append arrives whole" with Device = SimulatedDisk { bytes: [1] } {
+  long = List.filled_by(300_000, i => u8(i % 251))
+  append(1, long)
+  expect Device.bytes == concat([[1], long])
+}

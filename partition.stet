@@ -4,6 +4,18 @@ import xxh
 import sorted/numbers
 import ./record { Batch }
 
+// A record's place is any number that rises with its hash. These top bits choose its partition.
+// Each partition wastes part of a huge page, and the last is held along with the whole simulated
+// disk, so both too many and too few would cost memory.
+pub const number_bits = 6
+
+// A partition that reaches this size reserves so much that it gets huge pages, and that it goes
+// back to the system as soon as it's freed.
+const large_size = 512 << 10
+const large_capacity = 32 << 20
+
+const prefetch_distance = 8
+
 // While a record waits, the low bits of its key are its size. All ones stand for a larger size.
 const size_mask: u64 = (1 << 20) - 1
 
@@ -19,24 +31,51 @@ DuplicateName is Shown {
 
 pub inline fn hash_of(name: [u8], seed: u64) -> u64 { xxh.xxh64(name, seed) }
 
-// Each record has a 64-bit key, which a vector sort can handle. Its high bits are those of the
-// record's place, which is any number that rises with its hash.
+pub inline fn number_of(place: u64) -> Int { Int(place >> (64 - number_bits)) }
+
+// Each record has a 64-bit key, which a vector sort can handle. It begins with the rest of the
+// record's place.
 pub type Partition { records: List<u8> = [], keys: List<u64> = [] }
 
 pub fn Partition.new() -> Partition { Partition {} }
 
-pub inline fn Partition.add_record(edit self, place: u64, bytes: [u8]) {
-  @records.extend(bytes)
-  @add_key(place, bytes.size)
+// A record that lies on a stage.
+pub data Hashed { place: u64, start: u32, end: u32 }
+
+pub fn Partition.add_staged(edit self, stage: [u8], hashed: [Hashed]) {
+  // Each lot is added in rough order, so that records which are packed together lie together.
+  index_mask = (u64(1) << u64(hashed.size).bit_width()) - 1
+  var order = List.filled_by(hashed.size, i => (hashed[i].place & ~index_mask) | u64(i))
+  numbers.sort_u64s(edit order)
+
+  @reserve(hashed.sum(one => Int(one.end - one.start)))
+  for i, key in order {
+    if order.get(i + prefetch_distance) is some(later_key) {
+      later = hashed[Int(later_key & index_mask)]
+      record.prefetch(stage, later.start, later.end)
+    }
+
+    one = hashed[Int(key & index_mask)]
+    @records.extend(stage[one.start..one.end])
+    @add_key(one.place, one.end - one.start)
+  }
 }
 
 pub fn Partition.add(edit self, place: u64, name: [u8], value: [u8]) {
+  size = record.size_of(name, value)
+  @reserve(size)
   record.append(edit @records, name, value)
-  @add_key(place, record.size_of(name, value))
+  @add_key(place, size)
+}
+
+// A list that grew by doubling would keep its first few megabytes in small pages.
+fn Partition.reserve(edit self, size: Size) {
+  is_turning_large = @records.size < large_size <= @records.size + size
+  @records.reserve(if is_turning_large { max(size, large_capacity) } else { size })
 }
 
 inline fn Partition.add_key(edit self, place: u64, size: Size) {
-  @keys.push((place & ~size_mask) | min(u64(size), size_mask))
+  @keys.push(((place <<% number_bits) & ~size_mask) | min(u64(size), size_mask))
 }
 
 // The records haven't moved, but `starts` has them in order. Each batch is the next few of those.

@@ -6,13 +6,10 @@
 
 import parallel
 import splitmix
-import ./partition { DuplicateName, Partition, Sorted, hash_of }
+import ./partition { DuplicateName, Hashed, Partition, Sorted, hash_of }
 import ./record { Batch }
 
-// Each partition wastes part of a huge page, and the last one is held along with the whole disk.
-// This many keeps both costs small.
-const partition_bits = 6
-const partition_count = 1 << partition_bits
+const partition_count = 1 << partition.number_bits
 
 // About how many bytes of records `drain` gives out at a time.
 const visit_size = 8 << 20
@@ -33,8 +30,6 @@ inline fn Share.has(self, hash: u64) -> Bool { hash.mul_high(u64(@count)) == u64
 
 // Stretches the share's hashes over all of a u64, keeping their order.
 inline fn Share.place_of(self, hash: u64) -> u64 { hash *% u64(@count) }
-
-inline fn partition_of(place: u64) -> Int { Int(place >> (64 - partition_bits)) }
 
 // What's known of the objects as a whole, in every share. The digest covers their names and sizes,
 // which decide the layout, and doesn't depend on their order.
@@ -94,18 +89,21 @@ fn Sorter.add_directly(edit self, name: [u8], value: [u8]) {
   @dealt.add(Census.of_one(hash, record.size_of(name, value)))
   if @share.has(hash) {
     place = @share.place_of(hash)
-    @partitions[partition_of(place)].add(place <<% partition_bits, name, value)
+    @partitions[partition.number_of(place)].add(place, name, value)
   }
 }
 
 // The stage starts small, so that a small build is cheap.
 fn Sorter.make_room(edit self, size: Size) {
   if @stage_end + size > stage_size or @staged.size == stage_records { @deal() }
-  if @stage_end + size > @stage.size { @stage.grow_to(min(2 * (@stage_end + size), stage_size), 0) }
+  needed = @stage_end + size
+  if needed > @stage.size {
+    // A list that's large from the start gets huge pages.
+    var larger = List.filled(if needed < stage_size / 16 { 2 * needed } else { stage_size }, u8(0))
+    larger[..@stage_end].copy_from(@stage[..@stage_end])
+    @stage = larger
+  }
 }
-
-// A staged record that's in the share.
-data Hashed { place: u64, start: u32, end: u32 }
 
 // Part of the stage, in groups. Partition p's is from `bounds[p]` to `bounds[p + 1]`.
 data Piece { hashed: List<Hashed>, bounds: [Int; partition_count + 1], census: Census }
@@ -124,7 +122,7 @@ fn Piece.of(stage: [u8], staged: [Staged], seed: u64, share: Share) -> Piece {
     if share.has(hash) {
       place = share.place_of(hash)
       kept.push(Hashed { place, start: one.start, end: one.end })
-      bounds[partition_of(place)] += 1
+      bounds[partition.number_of(place)] += 1
     }
   }
 
@@ -132,7 +130,7 @@ fn Piece.of(stage: [u8], staged: [Staged], seed: u64, share: Share) -> Piece {
   for p in 1..bounds.size { bounds[p] += bounds[p - 1] }
   var hashed = copy kept
   for one in reverse kept {
-    edit bound = bounds[partition_of(one.place)]
+    edit bound = bounds[partition.number_of(one.place)]
     bound -= 1
     hashed[bound] = one
   }
@@ -147,19 +145,13 @@ fn Sorter.deal(edit self) {
     Piece.of(stage, staged.chunk_up_to(k, piece_records), seed, share)
   })
 
-  @partitions.parallel_each((p, edit partition) => {
+  @partitions.parallel_each((p, edit target) => {
     var mine = List<Hashed>()
     for piece in pieces {
       mine.extend(piece.hashed[piece.bounds[p]..piece.bounds[p + 1]])
     }
 
-    for i, one in mine {
-      if mine.get(i + prefetch_distance) is some(later) {
-        record.prefetch(stage, later.start, later.end)
-      }
-
-      partition.add_record(one.place <<% partition_bits, stage[one.start..one.end])
-    }
+    target.add_staged(stage, mine)
   })
 
   for piece in pieces { @dealt.add(piece.census) }

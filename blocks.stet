@@ -181,6 +181,7 @@ fn Layout.pack_batch(
       for line in 0..lines { records.prefetch(Int(later) + 64 * line) }
     }
 
+    record.prefetch_room(part, at)
     found = record.parse_whole(records, Size(start))
     var rest = records[Int(start)..found.end]
     if rest.size > room {

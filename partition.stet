@@ -55,6 +55,7 @@ pub fn Partition.add_staged(edit self, stage: [u8], hashed: [Hashed]) {
       record.prefetch(stage, later.start, later.end)
     }
 
+    record.prefetch_room(@records, @records.size)
     one = hashed[Int(key & index_mask)]
     @records.extend(stage[one.start..one.end])
     @add_key(one.place, one.end - one.start)

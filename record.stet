@@ -145,3 +145,8 @@ spec fn first_named(records: [u8], start: Size, name: [u8]) -> Record? {
 pub inline fn prefetch(records: [u8], start: Size, end: Size) {
   for line in 0..5 { records.prefetch(min(start + 64 * line, end - 1)) }
 }
+
+// Starts to fetch the memory that will soon be written, when records are being laid down at `end`.
+pub inline fn prefetch_room(records: [u8], end: Size) {
+  for line in 0..3 { records.prefetch(end + 1024 + 64 * line) }
+}

@@ -18,6 +18,9 @@ const visit_size = 8 << 20
 const stage_size = 8 << 20
 const stage_records = 1 << 16
 
+// A larger record goes straight to its partition.
+const largest_staged = stage_size / 8
+
 // How many records a core hashes at a time.
 const piece_records = 2048
 
@@ -51,24 +54,27 @@ data Staged { start: u32, name_start: u32, value_start: u32, end: u32 }
 pub type Sorter {
   seed: u64,
   share: Share,
-  largest_staged: Size,
   stage: List<u8> = [],  // Only the first `stage_end` bytes are in use.
   stage_end: Size = 0,
   staged: List<Staged> = [],
   partitions: List<Partition>,
-  dealt: Census = Census {},
+  counted: Census = Census {},  // Of every object but those on the stage.
 }
 
 pub fn Sorter.new(seed: u64, share: Share = Share { number: 0, count: 1 }) -> Sorter {
-  // If a record may belong to another share, only a short one is worth copying to find out.
-  largest_staged = if share.count == 1 { stage_size / 8 } else { 256 }
-  Sorter { seed, share, largest_staged, partitions: List.filled(partition_count, Partition.new()) }
+  Sorter { seed, share, partitions: List.filled(partition_count, Partition.new()) }
 }
 
 // Counts the object, and keeps it if it's in this sorter's share.
 pub inline fn Sorter.add(edit self, name: [u8], value: [u8]) {
   size = record.size_of(name, value)
-  if size > @largest_staged { return @add_directly(name, value) }
+  if @share.count > 1 {
+    // It's quicker to hash a name here than to copy an object that will be dropped.
+    hash = hash_of(name, @seed)
+    if not @share.has(hash) { return @counted.add(Census.of_one(hash, size)) }
+  }
+
+  if size > largest_staged { return @add_directly(name, value) }
   if @stage_end + size > @stage.size or @staged.size == stage_records { @make_room(size) }
 
   (start, end) = (@stage_end, @stage_end + size)
@@ -86,11 +92,9 @@ pub inline fn Sorter.add(edit self, name: [u8], value: [u8]) {
 
 fn Sorter.add_directly(edit self, name: [u8], value: [u8]) {
   hash = hash_of(name, @seed)
-  @dealt.add(Census.of_one(hash, record.size_of(name, value)))
-  if @share.has(hash) {
-    place = @share.place_of(hash)
-    @partitions[partition.number_of(place)].add(place, name, value)
-  }
+  @counted.add(Census.of_one(hash, record.size_of(name, value)))
+  place = @share.place_of(hash)
+  @partitions[partition.number_of(place)].add(place, name, value)
 }
 
 // The stage starts small, so that a small build is cheap.
@@ -109,8 +113,8 @@ fn Sorter.make_room(edit self, size: Size) {
 data Piece { hashed: List<Hashed>, bounds: [Int; partition_count + 1], census: Census }
 
 fn Piece.of(stage: [u8], staged: [Staged], seed: u64, share: Share) -> Piece {
-  var census = Census {}, kept = List<Hashed>(), bounds = [0; partition_count + 1]
-  kept.reserve_exact(staged.size)
+  var census = Census {}, ungrouped = List<Hashed>(), bounds = [0; partition_count + 1]
+  ungrouped.reserve_exact(staged.size)
   for i, one in staged {
     if staged.get(i + prefetch_distance) is some(later) {
       stage.prefetch(later.name_start)
@@ -119,17 +123,15 @@ fn Piece.of(stage: [u8], staged: [Staged], seed: u64, share: Share) -> Piece {
 
     hash = hash_of(stage[one.name_start..one.value_start], seed)
     census.add(Census.of_one(hash, one.end - one.start))
-    if share.has(hash) {
-      place = share.place_of(hash)
-      kept.push(Hashed { place, start: one.start, end: one.end })
-      bounds[partition.number_of(place)] += 1
-    }
+    place = share.place_of(hash)
+    ungrouped.push(Hashed { place, start: one.start, end: one.end })
+    bounds[partition.number_of(place)] += 1
   }
 
   // Each bound is first its group's end, and moves back as the group is filled.
   for p in 1..bounds.size { bounds[p] += bounds[p - 1] }
-  var hashed = copy kept
-  for one in reverse kept {
+  var hashed = copy ungrouped
+  for one in reverse ungrouped {
     edit bound = bounds[partition.number_of(one.place)]
     bound -= 1
     hashed[bound] = one
@@ -154,7 +156,7 @@ fn Sorter.deal(edit self) {
     target.add_staged(stage, mine)
   })
 
-  for piece in pieces { @dealt.add(piece.census) }
+  for piece in pieces { @counted.add(piece.census) }
   @staged.clear()
   @stage_end = 0
 }
@@ -162,7 +164,7 @@ fn Sorter.deal(edit self) {
 // Returns the census of all that has been added.
 pub fn Sorter.census(edit self) -> Census {
   if not @staged.is_empty() { @deal() }
-  @dealt
+  @counted
 }
 
 // Passes all the records to `visit`, some batches at a time, and frees them as it goes.

@@ -39,7 +39,7 @@ test "the order holds with many objects in each partition" {
 test "records that are too large to stage are sorted and counted with the rest" {
   share = Share { number: each(0, 1), count: 2 }
   var sorter = Sorter.new(0, share), census = Census {}, kept = List<(u64, List<u8>)>()
-  for size in 200..300 {
+  for size in List.filled_by(106, i => if i < 100 { i } else { largest_staged + i - 114 }) {
     (name, value) = ("{size}", "v".repeat(size))
     var alone = List<u8>()
     record.append(edit alone, name, value)

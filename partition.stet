@@ -9,10 +9,10 @@ import ./record { Batch }
 // disk, so both too many and too few would cost memory.
 pub const number_bits = 6
 
-// A partition that reaches this size reserves so much that it gets huge pages, and that it goes
-// back to the system as soon as it's freed.
-const large_size = 512 << 10
-const large_capacity = 32 << 20
+// A partition that reaches this size moves to a list that's just large enough to get huge pages.
+// Reserving sooner or more would count against a caller's memory limit, even while it's unused.
+const large_size = 2 << 20
+const large_capacity = 8 << 20
 
 const prefetch_distance = 8
 
@@ -71,8 +71,14 @@ pub fn Partition.add(edit self, place: u64, name: [u8], value: [u8]) {
 
 // A list that grew by doubling would keep its first few megabytes in small pages.
 fn Partition.reserve(edit self, size: Size) {
-  is_turning_large = @records.size < large_size <= @records.size + size
-  @records.reserve(if is_turning_large { max(size, large_capacity) } else { size })
+  if @records.size < large_size <= @records.size + size {
+    var larger = List<u8>()
+    larger.reserve_exact(max(@records.size + size, large_capacity))
+    larger.extend(@records)
+    @records = larger
+  }
+
+  @records.reserve(size)
 }
 
 inline fn Partition.add_key(edit self, place: u64, size: Size) {

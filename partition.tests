@@ -12,3 +12,14 @@ test "keys that tie are put in the order of their whole hashes" {
   break_ties(edit keys, 0xffff, records, 0)
   expect keys == expected
 }
+
+test "a partition keeps its records when it moves to a larger list" {
+  var partition = Partition.new(), expected = List<u8>()
+  for name in ["a", "b", "c"] {
+    value = name.repeat(large_size / 2)
+    partition.add(0, name, value)
+    record.append(edit expected, name, value)
+  }
+
+  expect partition.records == expected
+}

@@ -171,10 +171,16 @@ fn Layout.pack_batch(
   edit part: [u8],
   key_of: pure fn([u8]) -> u64,
 ) -> List<BlockOwner> {
+  claim terminates
+
   payload_size = @payload_size()
   first_block = position.ceil_div(payload_size)
   first_header = first_block * payload_size - position
+
+  // A record's size isn't known until it arrives, so as much is fetched as an average one spans.
   lines = min(part.size / max(starts.size, 1) / 64 + 2, 8)
+
+  // `room` is what's left of the current block.
   var owners = List<BlockOwner>(), at: Size = 0, room = first_header
   for i, start in starts {
     if starts.get(i + prefetch_distance) is some(later) {
@@ -192,12 +198,12 @@ fn Layout.pack_batch(
 
       var has_begun = room > 0
       while rest.size > room {
+        decreases 2 * rest.size + Int(room == 0)
+
         part[at..at + room].copy_from(rest[..room])
         (at, rest) = (at + room, rest[room..])
-        part.store_le32(
-          at + checksum_size,
-          u32(if has_begun { min(rest.size, payload_size) } else { 0 }),
-        )
+        carried = if has_begun { min(rest.size, payload_size) } else { 0 }
+        part.store_le32(at + checksum_size, u32(carried))
         (at, room, has_begun) = (at + header_size, payload_size, true)
       }
     }

@@ -4,7 +4,7 @@ import ./record
 
 // A record reads back exactly, whatever lies before and after it.
 pub fn record_reads_back(before: [u8], name: [u8], value: [u8], after: [u8]) -> Bool {
-  tested claim result
+  claim result
 
   var records = copy before
   record.append(edit records, name, value)

@@ -16,7 +16,8 @@ pub data Batch { starts: [u64], size: Size }
 
 // Fills `room` with a record.
 pub inline fn write(edit room: [u8], name: [u8], value: [u8]) {
-  require room.size == size_of(name, value)
+  proved require room.size == size_of(name, value)
+  claim room == leb128.encoding(name.size) + leb128.encoding(value.size) + name + value
 
   if name.size < 128 and value.size < 1 << 14 {
     // A branch on whether the value's size takes a second byte would often be mispredicted.
@@ -34,6 +35,10 @@ pub inline fn write(edit room: [u8], name: [u8], value: [u8]) {
 }
 
 fn write_long_sizes(edit room: [u8], name_size: Size, value_size: Size) {
+  spec both = leb128.encoding(name_size) + leb128.encoding(value_size)
+
+  claim both.size <= room.size and room[..both.size] == both
+
   var sizes = List<u8>()
   leb128.put(edit sizes, u64(name_size))
   leb128.put(edit sizes, u64(value_size))
@@ -41,6 +46,9 @@ fn write_long_sizes(edit room: [u8], name_size: Size, value_size: Size) {
 }
 
 pub fn append(edit records: List<u8>, name: [u8], value: [u8]) {
+  claim records
+    == old records + leb128.encoding(name.size) + leb128.encoding(value.size) + name + value
+
   start = records.size
   records.grow_by(size_of(name, value), 0)
   write(edit records[start..], name, value)
@@ -48,6 +56,9 @@ pub fn append(edit records: List<u8>, name: [u8], value: [u8]) {
 
 // Returns how many bytes a record takes.
 pub inline fn size_of(name: [u8], value: [u8]) -> Int {
+  claim result
+    == leb128.encoding(name.size).size + leb128.encoding(value.size).size + name.size + value.size
+
   sizes = if name.size < 128 and value.size < 1 << 14 {
     2 + Int(value.size >= 128)
   } else {
@@ -57,7 +68,18 @@ pub inline fn size_of(name: [u8], value: [u8]) -> Int {
   sizes + name.size + value.size
 }
 
-fn leb128_size(number: Size) -> Int { (u64(number) | 1).bit_width().ceil_div(7) }
+fn leb128_size(number: Size) -> Int {
+  claim result == leb128.encoding(number).size
+
+  var size = 1, rest = number
+  while rest >= 128 {
+    invariant size - 1 + leb128.encoding(rest).size == leb128.encoding(number).size
+
+    (size, rest) = (size + 1, rest / 128)
+  }
+
+  size
+}
 
 // Returns the record that begins at `start`, or none if the bytes end before it does.
 pub inline fn parse(records: [u8], start: Size) -> Record? {
@@ -92,13 +114,16 @@ pub inline fn Record.value(self, records: [u8]) -> [u8] {
 
 // Returns the first record with this name. The last record may be cut short, and is then ignored.
 pub fn find(records: [u8], name: [u8]) -> Record? {
-  tested claim result == first_named(records, 0, name)
+  claim result == first_named(records, 0, name)
   claim if result is some(found) { found.end <= records.size and found.name(records) == name }
   claim never panics
   claim terminates
 
   var start: Size = 0
   loop {
+    invariant first_named(records, start, name) == first_named(records, 0, name)
+    decreases records.size - start
+
     found = try parse(records, skip_others(records, start, name))
     if found.name(records) == name { return found }
     start = found.end
@@ -110,24 +135,98 @@ pub fn find(records: [u8], name: [u8]) -> Record? {
 //
 // Whether a value's size takes one byte or two is hard to predict, and so is whether a name has the
 // right size. So neither gets a branch of its own.
-inline fn skip_others(records: [u8], first: Size, name: [u8]) -> Int {
+inline fn skip_others(records: [u8], first: Size, name: [u8]) -> Size {
+  require first <= records.size
+  claim result >= first
+  claim first_named(records, result, name) == first_named(records, first, name)
+
   // Names often begin alike, so it's their last 8 bytes that are compared.
   tail_start = max(name.size - 8, 0)
   tail = name[tail_start..].load_le64_padded()
-  tail_mask = if name.size < 8 { (u64(1) << (8 * name.size)) - 1 } else { u64.max_value() }
+  tail_mask = mask_for(name.size)
 
   var start: Int = first
   while start <= records.size - tail_start - 11 {
+    invariant start >= first
+    invariant first_named(records, min(start, records.size), name)
+      == first_named(records, first, name)
+
     (name_size, low, high) = (Int(records[start]), Int(records[start + 1]), Int(records[start + 2]))
     if name_size | (low & high) >= 128 { break }
 
     long = low >> 7
     other_tail = records.load_le64(start + 2 + long + tail_start) & tail_mask
-    if (other_tail ^ tail) | u64(name_size ^ name.size) == 0 { break }
-    start += 2 + name_size + low + ((128 * high - 127) & -long)
+    if are_both_equal(other_tail, tail, u64(name_size), u64(name.size)) { break }
+
+    // A long size's first byte has 128 too much, and its second byte takes up one more.
+    extra = (128 * high - 127) & -long
+    prove name_size < 128 and (low < 128 or high < 128)
+    prove (long, extra) == if low >= 128 { (1, 128 * high - 127) } else { (0, 0) }
+    proof short_sizes_parse(records, start)
+    proof same_names_have_same_tails(records, start + 2 + long, name)
+    start += 2 + name_size + low + extra
   }
 
-  start
+  // The last record may be cut short.
+  min(start, records.size)
+}
+
+// Takes one branch, where `and` would take two.
+inline fn are_both_equal(a: u64, b: u64, c: u64, d: u64) -> Bool {
+  claim result == (a == b and c == d)
+
+  (a ^ b) | (c ^ d) == 0
+}
+
+inline fn mask_for(size: Size) -> u64 {
+  if size < 8 { (u64(1) << (8 * size)) - 1 } else { u64.max_value() }
+}
+
+proof fn short_sizes_parse(records: [u8], start: Size) {
+  require start + 3 <= records.size, records[start] < 128
+  require records[start + 1] < 128 or records[start + 2] < 128
+
+  spec low = Int(records[start + 1])
+  spec name_start = start + if low >= 128 { 3 } else { 2 }
+  spec value_start = name_start + records[start]
+  spec end = value_start + if low >= 128 { low - 128 + 128 * Int(records[start + 2]) } else { low }
+
+  claim if end <= records.size {
+    parse(records, start) == Record { name_start, value_start, end }
+  }
+
+  claim if end > records.size { parse(records, start) is none }
+}
+
+proof fn same_names_have_same_tails(records: [u8], at: Size, name: [u8]) {
+  spec tail_start = max(name.size - 8, 0)
+
+  require at + tail_start + 8 <= records.size
+
+  claim if records[at..at + name.size] == name {
+    records.load_le64(at + tail_start) & mask_for(name.size)
+      == name[tail_start..].load_le64_padded()
+  }
+
+  if records[at..at + name.size] == name {
+    spec word = records.load_le64(at + tail_start)
+    spec tail = name[tail_start..].load_le64_padded()
+    prove every k in 0..8 { u8.wrap(word >> (8 * k)) == records[at + tail_start + k] }
+    prove every k in 0..8 {
+      u8.wrap(tail >> (8 * k)) == if k < name.size { u8.wrap(word >> (8 * k)) } else { 0 }
+    }
+
+    masks_to(word, tail, min(name.size, 8))
+  }
+}
+
+proof fn masks_to(word: u64, tail: u64, size: Size) {
+  require size <= 8
+  require every k in 0..8 {
+    u8.wrap(tail >> (8 * k)) == if k < size { u8.wrap(word >> (8 * k)) } else { 0 }
+  }
+
+  claim word & mask_for(size) == tail by { cases size }
 }
 
 spec fn first_named(records: [u8], start: Size, name: [u8]) -> Record? {

@@ -72,11 +72,7 @@ fn leb128_size(number: Size) -> Int {
   claim result == leb128.encoding(number).size
 
   var size = 1, rest = number
-  while rest >= 128 {
-    invariant size - 1 + leb128.encoding(rest).size == leb128.encoding(number).size
-
-    (size, rest) = (size + 1, rest / 128)
-  }
+  while rest >= 128 { (size, rest) = (size + 1, rest / 128) }
 
   size
 }
@@ -211,10 +207,6 @@ proof fn same_names_have_same_tails(records: [u8], at: Size, name: [u8]) {
   if records[at..at + name.size] == name {
     spec word = records.load_le64(at + tail_start)
     spec tail = name[tail_start..].load_le64_padded()
-    prove every k in 0..8 { u8.wrap(word >> (8 * k)) == records[at + tail_start + k] }
-    prove every k in 0..8 {
-      u8.wrap(tail >> (8 * k)) == if k < name.size { u8.wrap(word >> (8 * k)) } else { 0 }
-    }
 
     masks_to(word, tail, min(name.size, 8))
   }
@@ -226,7 +218,7 @@ proof fn masks_to(word: u64, tail: u64, size: Size) {
     u8.wrap(tail >> (8 * k)) == if k < size { u8.wrap(word >> (8 * k)) } else { 0 }
   }
 
-  claim word & mask_for(size) == tail by { cases size }
+  claim word & mask_for(size) == tail
 }
 
 spec fn first_named(records: [u8], start: Size, name: [u8]) -> Record? {

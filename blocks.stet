@@ -144,7 +144,7 @@ pub fn Packer.pack(
   end = bounds[batches.size]
   @buffer.grow_to(end, 0)
   owners = parallel.map_parts(edit @buffer, bounds, (k, edit part) => {
-    layout.pack_batch(records, batches[k].starts, positions[k], edit part, key_of)
+    layout.pack_batch(records, batches[k], positions[k], edit part, key_of)
   })
 
   // A block that's shared by several batches is sealed for the one that has its last byte.
@@ -161,12 +161,12 @@ pub fn Packer.pack(
   owners
 }
 
-// Fills `part` with the records at `starts`, which go at `position` in the stream, and with the
+// Fills `part` with the batch's records, which go at `position` in the stream, and with the
 // headers of the blocks that begin among them. It seals the blocks that are wholly inside it.
 fn Layout.pack_batch(
   self,
   records: [u8],
-  starts: [u64],
+  batch: Batch,
   position: Size,
   edit part: [u8],
   key_of: pure fn([u8]) -> u64,
@@ -178,18 +178,20 @@ fn Layout.pack_batch(
   first_header = first_block * payload_size - position
 
   // A record's size isn't known until it arrives, so as much is fetched as an average one spans.
-  lines = min(part.size / max(starts.size, 1) / 64 + 2, 8)
+  lines = min(part.size / max(batch.starts.size, 1) / 64 + 2, 8)
 
-  // `room` is what's left of the current block.
-  var owners = List<BlockOwner>(), at: Size = 0, room = first_header
-  for i, start in starts {
-    if starts.get(i + prefetch_distance) is some(later) {
+  // `room` is what remains of the current block, and `left` of the batch.
+  var owners = List<BlockOwner>(), at: Size = 0, room = first_header, left = batch.size
+  for i, start in batch.starts {
+    if batch.starts.get(i + prefetch_distance) is some(later) {
       for line in 0..lines { records.prefetch(Int(later) + 64 * line) }
     }
 
     record.prefetch_room(part, at)
     found = record.parse_whole(records, Size(start))
     var rest = records[Int(start)..found.end]
+    if rest.size > left { panic("a batch's records are larger than its size") }
+    left -= rest.size
     if rest.size > room {
       owners.push(BlockOwner {
         key: key_of(found.name(records)),
@@ -212,6 +214,8 @@ fn Layout.pack_batch(
     at += rest.size
     room -= rest.size
   }
+
+  if left > 0 { panic("a batch's records are smaller than its size") }
 
   for header in first_header..part.size by @block_size {
     number = first_block + (header - first_header) / @block_size

@@ -57,20 +57,26 @@ A byte for each block, plus 4 KB, is a good budget. The least is about 2.1 bits 
 demo/on_file.stet puts a real file behind `Device`, and saves the index for the next run.
 
 ## Speed
-`stet build bench/main.stet -o tmp/bench && tmp/bench 20000000 200 1` gives the second row. These were timed on four cores of a virtual Xeon, with the simulated disk and 6 bits a block. A lookup's time includes copying its blocks and checking their CRCs.
+These were timed on four cores of a virtual Xeon, with the simulated disk. The machine was shared, and its times varied by up to a factor of two.
 
-| Objects | Bytes in a value | Disk | Index | Build | `locate` | Hit | Miss | Blocks a lookup |
-|-:|-:|-:|-:|-:|-:|-:|-:|-:|
-| 200,000 | 0 to 20,000 | 2.0 GB | 365 KB | 5 s | 0.14 µs | 6.1 µs | 1.8 µs | 2.30 |
-| 20 million | 0 to 200 | 2.1 GB | 385 KB | 7 s | 0.17 µs | 2.4 µs | 2.5 µs | 1.09 |
-| 2 billion | 0 to 4 | 16.0 GB | 2.9 MB | 179 s | 0.29 µs | 4.4 µs | 6.1 µs | 1.07 |
+`stet build bench/paths.stet -o tmp/paths && tmp/paths 20000000 5000000` stores 20 million objects with names like paths in 3.55 GB, with a byte of index for each block. The build takes 3.6 s, the 5 million lookups take 7.9 s, and memory peaks at 3.87 GB. About two thirds of a lookup is the wait for its block to come from memory.
+
+`stet build bench/main.stet -o tmp/bench && tmp/bench 20000000 200 1` gives the second row below, at 6 bits a block. A lookup's time includes copying its blocks and checking their CRCs.
+
+| Objects | Bytes in a value | Disk | Index | Passes | Build | `locate` | Hit | Miss | Blocks a lookup |
+|-:|-:|-:|-:|-:|-:|-:|-:|-:|-:|
+| 200,000 | 0 to 20,000 | 2.0 GB | 365 KB | 1 | 1.1 s | 0.07 µs | 4.4 µs | 1.3 µs | 2.30 |
+| 20 million | 0 to 200 | 2.1 GB | 385 KB | 1 | 1.9 s | 0.05 µs | 1.4 µs | 1.7 µs | 1.09 |
+| 2 billion | 0 to 4 | 16.0 GB | 2.9 MB | 8 | 227 s | 0.06 µs | 2.5 µs | 3.6 µs | 1.07 |
+
+A build uses all the cores, apart from calling `source` and the device. It holds a pass's objects and 8 bytes more for each, and frees them as it writes. Under a task's memory limit, allow up to four times that, since spare capacity counts.
 
 ## What's proved, and what's only tested
 - **One read.** It's proved that `get` reads the device at most once, and never writes to it.
 - **The budget.** It's proved that an index's `memory_size()` is within its budget, and that this counts its whole list and at least 256 bytes more. That it also covers the index's fields and the allocator's rounding is only tested, against the runtime's own estimate.
 - **The bin count.** It's proved that the chosen count fits the budget and that one more wouldn't, unless there's already a bin for each byte of the disk, and that a budget is refused only if one bin for each block wouldn't fit. That the list is as small as this page says is only tested.
 - **Never another object.** It's proved that the search of the bytes that were read returns the first record with exactly the name that was asked for, or none, and that it can't panic or hang. That those bytes begin at a record is only tested.
-- **Exact bytes.** It's proved that one record reads back as it was written, and that, given the right ranks from the Elias-Fano list, a lookup's range has every block that may hold its bin and no other. The list, the sort, the packing into blocks, saving an index, and so the whole trip from `add` to `get`, are only tested, against plain lists and a Map.
+- **Exact bytes.** It's proved that one record reads back as it was written, and that, given the right ranks from the Elias-Fano list, a lookup's range has every block that may hold its bin and no other. The list, the sort, the packing into blocks, saving an index, and so the whole trip from `add` to `get`, are only tested, against plain lists, a Map, a plain builder and the bytes that the first version wrote.
 
 Each block's checksum is checked on every read. Indexes and sums that the compiler couldn't prove safe are checked at run time.
 

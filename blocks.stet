@@ -22,7 +22,9 @@ pub type BlockSize = Int where header_size < it <= 1 << 32
 pub data Layout {
   block_size: BlockSize,
   stream_size: Size,
-  salt: u32,  // Goes into each checksum, so that another store's blocks are refused.
+  // A digest of every name and value. It goes into each checksum, so that another store's blocks
+  // are refused.
+  salt: u32,
 }
 
 // A block doesn't hold what was written there. Either it was damaged, or this is the wrong disk.

@@ -11,7 +11,7 @@ pub data Options {
   passes: PassCount = 1,  // With n passes, a build holds about 1/n of the objects at a time.
 }
 
-// A later pass didn't add the same names, with values of the same sizes, as the first did.
+// A later pass didn't add the same objects as the first did.
 pub data SourceChanged {}
 
 SourceChanged is Shown {
@@ -32,17 +32,20 @@ pub fn build<E>(options: Options, source: fn(edit Builder) fails E) -> Index
 
   var builder = collect(options, 0, source)
   census = builder.sorter.census()
+  contents = builder.sorter.contents()
+  digest = contents.kept +% contents.in_later_shares
   layout = Layout {
     block_size: options.block_size,
     stream_size: census.stream_size,
-    salt: u32.wrap(census.digest),
+    salt: u32.wrap(digest),
   }
 
   var index = Index.new(layout, census.object_count, options.memory_budget, options.seed)
-  var packer = Packer.new(layout)
+  var packer = Packer.new(layout), written_digest: u64 = 0
   for pass in 0..options.passes {
     if pass > 0 { builder = collect(options, pass, source) }
     if builder.sorter.census() != census { fail SourceChanged {} }
+    written_digest +%= builder.sorter.contents().kept
 
     builder.sorter.drain((records, batches) => {
       for owners in packer.pack(records, batches, name => partition.hash_of(name, options.seed)) {
@@ -54,6 +57,8 @@ pub fn build<E>(options: Options, source: fn(edit Builder) fails E) -> Index
     })
   }
 
+  // The salt has to stand for the values that were written, and not just those of the first pass.
+  if written_digest != digest { fail SourceChanged {} }
   index
 }
 

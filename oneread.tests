@@ -164,6 +164,38 @@ test "an index refuses another index's disk" {
   expect stale.get("object 1") fails DamagedBlock { .. }
 }
 
+test "a block is refused if it's from a store that differs only in its values" {
+  options = Options { ..roomy, block_size: 16, passes: each(1, 2, 5) }
+  var ours = SimulatedDisk {}, theirs = SimulatedDisk {}
+  index = with Device = edit ours {
+    build(options, (edit builder) => builder.add("k", "a".repeat(20)))
+  }
+
+  _ = with Device = edit theirs {
+    build(options, (edit builder) => builder.add("k", "b".repeat(20)))
+  }
+
+  ours.bytes[16..32].copy_from(theirs.bytes[16..32])
+  with Device = edit ours { expect index.get("k") fails DamagedBlock { block: 1 } }
+}
+
+test "one changed byte in a value of any size changes the salt, which the passes don't" {
+  var objects = sample(20), value = List.filled(each(1, 100, 1_100_000), u8(0))
+  options = Options { ..roomy, block_size: 4096, passes: each(2, 3) }
+  name = "changed {each(0..3)}".into_bytes()
+  objects[name] = value
+  before = salt_of(objects, options)
+  expect before == salt_of(objects, Options { ..options, passes: 1 })
+
+  value[value.size - 1] = 1
+  objects[name] = value
+  expect salt_of(objects, options) != before
+}
+
+fn salt_of(objects: Objects, options: Options) -> u32 {
+  with Device = SimulatedDisk {} { build_from(objects, options).layout.salt }
+}
+
 test "a damaged byte fails some lookups, and misleads none" (position: u16) {
   objects = sample(30)
   var simulated = SimulatedDisk {}, failures = 0
@@ -237,7 +269,10 @@ fn from_base64(lines: [Str]) -> List<u8> {
   codec.from_base64(lines.join("")) else panic("the test's base64 is valid")
 }
 
-test "what the first version wrote still opens, and is still what's written" {
+const birds_salt: u32 = 1_740_938_762
+
+// The first version's salt left out the values, so its checksums differ.
+test "what the first version wrote still opens, and is still what's written but for the salt" {
   old_disk = from_base64([
     "KCzI3gAAAAAEF3Rlcm5mbGllcyBmcm9tnxUPEA0AAAAgcG9sZSB0byBwb2xlAAAFc6griBAAAAARaGVy",
     "b25zdGFuZHMgdmVy574LnAcAAAB5IHN0aWxs",
@@ -253,9 +288,21 @@ test "what the first version wrote still opens, and is still what's written" {
     for (name, value) in birds { builder.add(name, value) }
   })
 
-  expect Device.bytes == old_disk and built.to_bytes() == old_index
-  index = Index.from_bytes(old_index)
-  for (name, value) in birds { expect index.get(name) == copy value.bytes }
+  var index = Index.from_bytes(old_index)
+  with Device = SimulatedDisk { bytes: old_disk } {
+    for (name, value) in birds { expect index.get(name) == copy value.bytes }
+  }
+
+  expect index.to_bytes() == old_index
+  expect built.layout.salt == birds_salt
+  index.layout.salt = birds_salt
+  var resealed = copy old_disk
+  for start in 0..resealed.size by 24 {
+    body = resealed[start..].first_items(24)[4..]
+    resealed.store_le32(start, crc.crc32c(birds_salt ^ u32(start / 24), body))
+  }
+
+  expect Device.bytes == resealed and built.to_bytes() == index.to_bytes()
 }
 
 test "a source that changes between passes fails the build" {
@@ -272,6 +319,14 @@ test "a source that changes between passes fails the build" {
   expect build(Options { ..roomy, passes: 2 }, (edit builder) => {
     for (name, value) in if is_first { first } else { second } { builder.add(name, value) }
     is_first = false
+  }) fails SourceChanged {}
+}
+
+test "a value that changes before its pass fails the build, even if its size is the same" {
+  var pass = 0
+  expect build(Options { ..roomy, passes: 2 }, (edit builder) => {
+    for i in 0..20 { builder.add("{i}", "{pass}") }
+    pass += 1
   }) fails SourceChanged {}
 }
 

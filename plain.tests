@@ -2,19 +2,17 @@
 
 import crc
 import leb128
-import splitmix
 import xxh
 
 pub fn plain_disk(objects: Map<List<u8>, List<u8>>, block_size: Size, seed: u64) -> List<u8> {
   var stream = List<u8>(), bounds: List<Int> = [0], digest: u64 = 0
   for name in objects.keys().sorted_by(name => (xxh.xxh64(name, seed), name[..])) {
     value = objects.get(name) else panic("it's one of the keys")
-    start = stream.size
     leb128.put(edit stream, u64(name.size))
     leb128.put(edit stream, u64(value.size))
     stream.extend(name + value)
     bounds.push(stream.size)
-    digest +%= splitmix.mix(xxh.xxh64(name, seed) +% u64(stream.size - start))
+    digest +%= xxh.xxh64(value, xxh.xxh64(name, seed))
   }
 
   var disk = List<u8>(), offset = 0, number: u32 = 0

@@ -6,6 +6,7 @@
 
 import parallel
 import splitmix
+import xxh
 import ./partition { DuplicateName, Hashed, Partition, Sorted, hash_of }
 import ./record { Batch }
 
@@ -48,6 +49,12 @@ inline fn Census.add(edit self, more: Census) {
   @digest +%= more.digest
 }
 
+// A digest of some objects, values and all, is the sum of theirs. Most objects are in another
+// pass's share, and hashing them would hold up the caller, so only the first pass does that.
+pub data Contents { kept: u64 = 0, in_later_shares: u64 = 0 }
+
+fn digest_of(name_hash: u64, value: [u8]) -> u64 { xxh.xxh64(value, name_hash) }
+
 // Where a record lies on the stage. Its name ends where its value starts.
 data Staged { start: u32, name_start: u32, value_start: u32, end: u32 }
 
@@ -58,7 +65,8 @@ pub type Sorter {
   stage_end: Size = 0,
   staged: List<Staged> = [],
   partitions: List<Partition>,
-  counted: Census = Census {},  // Of every object but those on the stage.
+  counted: Census = Census {},       // Of every object but those on the stage.
+  digested: Contents = Contents {},  // Likewise.
 }
 
 pub fn Sorter.new(seed: u64, share: Share = Share { number: 0, count: 1 }) -> Sorter {
@@ -71,7 +79,10 @@ pub inline fn Sorter.add(edit self, name: [u8], value: [u8]) {
   if @share.count > 1 {
     // It's quicker to hash a name here than to copy an object that will be dropped.
     hash = hash_of(name, @seed)
-    if not @share.has(hash) { return @counted.add(Census.of_one(hash, size)) }
+    if not @share.has(hash) {
+      if @share.number == 0 { @digested.in_later_shares +%= digest_of(hash, value) }
+      return @counted.add(Census.of_one(hash, size))
+    }
   }
 
   if size > largest_staged { return @add_directly(name, value) }
@@ -93,6 +104,7 @@ pub inline fn Sorter.add(edit self, name: [u8], value: [u8]) {
 fn Sorter.add_directly(edit self, name: [u8], value: [u8]) {
   hash = hash_of(name, @seed)
   @counted.add(Census.of_one(hash, record.size_of(name, value)))
+  @digested.kept +%= digest_of(hash, value)
   place = @share.place_of(hash)
   @partitions[partition.number_of(place)].add(place, name, value)
 }
@@ -110,19 +122,20 @@ fn Sorter.make_room(edit self, size: Size) {
 }
 
 // Part of the stage, in groups. Partition p's is from `bounds[p]` to `bounds[p + 1]`.
-data Piece { hashed: List<Hashed>, bounds: [Int; partition_count + 1], census: Census }
+data Piece { hashed: List<Hashed>, bounds: [Int; partition_count + 1], census: Census, digest: u64 }
 
 fn Piece.of(stage: [u8], staged: [Staged], seed: u64, share: Share) -> Piece {
   var census = Census {}, ungrouped = List<Hashed>(), bounds = [0; partition_count + 1]
+  var digest: u64 = 0
   ungrouped.reserve_exact(staged.size)
   for i, one in staged {
     if staged.get(i + prefetch_distance) is some(later) {
-      stage.prefetch(later.name_start)
-      stage.prefetch(Int(later.value_start) - 1)
+      record.prefetch(stage, later.start, later.end)
     }
 
     hash = hash_of(stage[one.name_start..one.value_start], seed)
     census.add(Census.of_one(hash, one.end - one.start))
+    digest +%= digest_of(hash, stage[one.value_start..one.end])
     place = share.place_of(hash)
     ungrouped.push(Hashed { place, start: one.start, end: one.end })
     bounds[partition.number_of(place)] += 1
@@ -137,7 +150,7 @@ fn Piece.of(stage: [u8], staged: [Staged], seed: u64, share: Share) -> Piece {
     hashed[bound] = one
   }
 
-  Piece { hashed, bounds, census }
+  Piece { hashed, bounds, census, digest }
 }
 
 // Moves the stage's records to their partitions.
@@ -156,7 +169,11 @@ fn Sorter.deal(edit self) {
     target.add_staged(stage, mine)
   })
 
-  for piece in pieces { @counted.add(piece.census) }
+  for piece in pieces {
+    @counted.add(piece.census)
+    @digested.kept +%= piece.digest
+  }
+
   @staged.clear()
   @stage_end = 0
 }
@@ -165,6 +182,12 @@ fn Sorter.deal(edit self) {
 pub fn Sorter.census(edit self) -> Census {
   if not @staged.is_empty() { @deal() }
   @counted
+}
+
+// Returns the digests of all that has been added.
+pub fn Sorter.contents(edit self) -> Contents {
+  if not @staged.is_empty() { @deal() }
+  @digested
 }
 
 // Passes all the records to `visit`, some batches at a time, and frees them as it goes.

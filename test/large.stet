@@ -7,9 +7,9 @@ import oneread/disk { Device, SimulatedDisk }
 
 const small_count = 1_000_000
 
-// These are of what the package's first version wrote.
-const index_checksum = 3_731_136_545
-const disk_checksum = 167_312_562
+// These are of what the first version wrote, with the salt that now covers the values too.
+const index_checksum = 3_033_296_938
+const disk_checksum = 815_047_667
 
 fn check(holds: Bool) {
   if not holds { panic("a lookup broke one of the rules") }

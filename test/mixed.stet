@@ -45,11 +45,11 @@ fn main() {
   var rng = random.new(1)
   noise = rng.bytes(8 * object_count)
 
-  // The checksums are of what the package's first version wrote.
+  // These are of what the first version wrote, with the salt that now covers the values too.
   cases: List<(BlockSize, PassCount, u32)> = [
-    (4096, 1, 2_962_392_574),
-    (61, 3, 612_286_483),
-    (30_000_000, 1, 112_318_913),
+    (4096, 1, 2_031_524_570),
+    (61, 3, 3_831_334_628),
+    (30_000_000, 1, 3_435_015_933),
   ]
   for (block_size, passes, checksum) in cases {
     if build_and_check(noise, block_size, passes) != checksum { panic("the bytes have changed") }

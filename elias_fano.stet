@@ -3,23 +3,20 @@
 // Each value is cut in two. Its low bits are packed side by side in the lows. Its high bits name a
 // bucket, and the highs have each bucket in turn, as a 1 for each of its values and then a 0.
 
+import ./bits { Width, field_at, low_bits, max_width, skip_zeros }
+
 // The list remembers where every 512th bucket starts, so a search counts zeros in about 8 words.
 const buckets_per_sample = 512
 
-// A field of 56 bits can be read by one 64-bit load, at whichever bit of a byte it starts.
-const max_low_width = 56
-
 // A bucket with more values than this gets a binary search.
 const short_bucket = 8
-
-type LowWidth = Int where 0 <= it <= max_low_width
 
 pub type EliasFano {
   pub readonly size: Size,
   pub readonly capacity: Size,
   pub readonly limit: Size,  // Every value is less than this.
   last: Size,
-  low_width: LowWidth,
+  low_width: Width,
   values_per_sample: Size,  // On average, once the list is full.
   // The lows, the highs and the samples share one list, so that the allocator only rounds up once.
   bytes: List<u8>,
@@ -32,9 +29,9 @@ pub fn bytes_needed(capacity: Size, limit: Size) -> Int {
   bytes_at_width(capacity, limit, best_low_width(capacity, limit))
 }
 
-fn best_low_width(capacity: Size, limit: Size) -> LowWidth {
-  var best: LowWidth = 0
-  for width in 1..max_low_width + 1 {
+fn best_low_width(capacity: Size, limit: Size) -> Width {
+  var best: Width = 0
+  for width in 1..max_width + 1 {
     if bytes_at_width(capacity, limit, width) < bytes_at_width(capacity, limit, best) {
       best = width
     }
@@ -43,18 +40,18 @@ fn best_low_width(capacity: Size, limit: Size) -> LowWidth {
   best
 }
 
-fn bytes_at_width(capacity: Size, limit: Size, width: LowWidth) -> Int {
+fn bytes_at_width(capacity: Size, limit: Size, width: Width) -> Int {
   low_bytes(capacity, width) + 8 * (high_words(capacity, limit, width) + sample_count(limit, width))
 }
 
 // A 64-bit load of the last field runs on into the highs, which have at least one word.
-fn low_bytes(capacity: Size, width: LowWidth) -> Int { (capacity * width).ceil_div(8) }
+fn low_bytes(capacity: Size, width: Width) -> Int { (capacity * width).ceil_div(8) }
 
-fn high_words(capacity: Size, limit: Size, width: LowWidth) -> Int {
+fn high_words(capacity: Size, limit: Size, width: Width) -> Int {
   (capacity + (limit >> width)) / 64 + 1
 }
 
-fn sample_count(limit: Size, width: LowWidth) -> Int { (limit >> width) / buckets_per_sample + 1 }
+fn sample_count(limit: Size, width: Width) -> Int { (limit >> width) / buckets_per_sample + 1 }
 
 // Returns an empty list, which already has all the memory that it will use.
 pub fn EliasFano.new(capacity: Size, limit: Size) -> EliasFano {
@@ -186,52 +183,3 @@ fn EliasFano.first_at_least(self, low: u64, start: Size, end: Size) -> Size {
 
   left
 }
-
-fn field_at(lows: [u8], index: Size, width: LowWidth) -> u64 {
-  bit = index * width
-  low_bits(lows.load_le64(bit / 8) >> (bit % 8), width)
-}
-
-fn low_bits(bits: u64, width: LowWidth) -> u64 { bits & ((u64(1) << width) - 1) }
-
-// Starts at a bit, passes `count` zeros, and returns the position after the last of them.
-fn skip_zeros(bits: [u8], start: Size, count: Size) -> Size {
-  if count == 0 { return start }
-
-  var index = start / 64, remaining = count
-  var zeros = ~bits.load_le64(8 * index) & (u64.max_value() <<% (start % 64))
-  while zeros.count_ones() < remaining {
-    decreases bits.size - index
-
-    remaining -= zeros.count_ones()
-    index += 1
-    zeros = ~bits.load_le64(8 * index)
-  }
-
-  index * 64 + select_one(zeros, remaining - 1) + 1
-}
-
-// Returns the position of the 1 that has `rank` ones below it. The word must have such a bit.
-inline fn select_one(word: u64, rank: Int) -> Int {
-  require 0 <= rank < 64
-
-  // Each byte of `sums` counts the word's ones up to the end of that byte.
-  pairs = word -% ((word >> 1) & 0x5555_5555_5555_5555)
-  nibbles = (pairs & 0x3333_3333_3333_3333) +% ((pairs >> 2) & 0x3333_3333_3333_3333)
-  sums = ((nibbles +% (nibbles >> 4)) & 0x0f0f_0f0f_0f0f_0f0f) *% each_byte
-
-  // A byte's top bit survives the subtraction if its sum is more than the rank.
-  passed = ((sums | (each_byte << 7)) -% (u64(rank + 1) *% each_byte)) & (each_byte << 7)
-  shift = passed.trailing_zeros() - 7
-  rank_in_byte = rank - Int(u8.wrap((sums <<% 8) >> shift))
-  shift + ones_in_bytes[8 * Int(u8.wrap(word >> shift)) + rank_in_byte]
-}
-
-const each_byte: u64 = 0x0101_0101_0101_0101
-
-// For each byte in turn, the positions of its ones, padded to 8.
-const ones_in_bytes: List<u8> = List.filled_by(256 * 8, i => {
-  var byte = u8(i / 8)
-  for _ in 0..i % 8 { byte &= byte -% 1 }
-  u8(byte.trailing_zeros())
-})

@@ -44,16 +44,6 @@ test "long repeats and long gaps" {
   expect agrees_around_each(values, 100_000)
 }
 
-test "select_one finds every 1 of a word" (word: u64) {
-  var rank = 0
-  for position in 0..64 {
-    if (word >> position) & 1 == 1 {
-      expect select_one(word, rank) == position
-      rank += 1
-    }
-  }
-}
-
 test "a value takes a little over 2 bits, and one more each time that the limit doubles" {
   doublings = each(0..=12)
   bits = 8 * bytes_needed(1_000_000, 1_000_000 << doublings)

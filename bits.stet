@@ -18,23 +18,72 @@ pub spec fn zeros_before(row: [u8], position: Int) -> Int {
   zeros_before(row, position - 1) + Int(not is_set(row, position - 1))
 }
 
-pub fn field_at(lows: [u8], index: Size, width: Width) -> u64 {
+// The `width` bits from `first` on are the lowest bits of the value.
+pub spec fn holds_field(row: [u8], first: Int, width: Int, value: u64) -> Bool {
+  every k in 0..width { is_set(row, first + k) == has_bit(value, k) }
+}
+
+pub inline fn set(edit row: [u8], position: Size) {
+  proved require position < 8 * row.size
+  claim every other in 0..8 * row.size {
+    is_set(row, other) == (other == position or is_set(old row, other))
+  }
+
+  claim row[position / 8 + 1..] == (old row)[position / 8 + 1..]
+
+  row[position / 8] |= u8(1) << (position % 8)
+}
+
+// Sets the ones of a field, which should be clear.
+pub inline fn fill_field(edit row: [u8], first: Size, width: Width, value: u64) {
+  proved require first / 8 + 8 <= row.size
+  claim every other in 0..8 * row.size {
+    is_set(row, other)
+      == (is_set(old row, other) or (other < first + width and has_bit(value, other - first)))
+  }
+
+  claim row[first / 8 + 8..] == (old row)[first / 8 + 8..]
+
+  field = low_bits(value, width) << (first % 8)
+  proof shifted_field_has_bits(value, width, first % 8)
+  proof load_has_bits(row, first / 8)
+  row.store_le64(first / 8, row.load_le64(first / 8) | field)
+  proof load_has_bits(row, first / 8)
+}
+
+pub fn field_at(row: [u8], index: Size, width: Width) -> u64 {
   bit = index * width
-  low_bits(lows.load_le64(bit / 8) >> (bit % 8), width)
+  low_bits(row.load_le64(bit / 8) >> (bit % 8), width)
 }
 
 pub fn low_bits(bits: u64, width: Width) -> u64 { bits & ((u64(1) << width) - 1) }
+
+// Returns how many ones there are in a row, from a bit on. It sees no more than 57 bits for sure.
+pub inline fn count_leading_ones(row: [u8], start: Size) -> Int {
+  proved require start / 8 + 8 <= row.size
+  claim 0 <= result <= 64
+  claim every position in start..start + result { is_set(row, position) }
+  claim if result <= max_width { not is_set(row, start + result) }
+
+  proof shifted_load_has_bits(row, start)
+  word = row.load_le64(start / 8) >> (start % 8)
+  proof trailing_ones_are_ones(word)
+  (~word).trailing_zeros()
+}
 
 // Starts at a bit, passes `count` zeros, and returns the position after the last of them.
 pub fn skip_zeros(row: [u8], start: Size, count: Size) -> Size {
   spec wanted = zeros_before(row, start) + count
 
+  proved require row.size % 8 == 0 and wanted <= zeros_before(row, 8 * row.size)
   claim zeros_before(row, result) == wanted
   claim if count == 0 { result == start } else { result > 0 and not is_set(row, result - 1) }
+  claim never panics
   claim terminates
 
   if count == 0 { return start }
 
+  proof zeros_never_fall(row, 8 * row.size, start)
   var index = start / 64, remaining = count
   var zeros = ~row.load_le64(8 * index) & (u64.max_value() <<% (start % 64))
   spec var from: Int = start % 64

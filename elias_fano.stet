@@ -3,7 +3,11 @@
 // Each value is cut in two. Its low bits are packed side by side in the lows. Its high bits name a
 // bucket, and the highs have each bucket in turn, as a 1 for each of its values and then a 0.
 
-import ./bits { Width, field_at, low_bits, max_width, skip_zeros }
+part proofs/elias_fano
+
+import ./bits {
+  Width, field_at, holds_field, is_set, low_bits, max_width, skip_zeros, zeros_before,
+}
 
 // The list remembers where every 512th bucket starts, so a search counts zeros in about 8 words.
 const buckets_per_sample = 512
@@ -22,6 +26,37 @@ pub type EliasFano {
   bytes: List<u8>,
   highs_start: Size,
   samples_start: Size,
+  pub readonly values: ProofOnly<List<Size>>,  // All that were pushed.
+}
+  claim @values.size == @size <= @capacity and is_rising(@values)
+  claim every value in @values { value <= @last and value < @limit }
+  claim @last == if @size == 0 { 0 } else { @values[@size - 1] }
+  claim @highs_start == low_bytes(@capacity, @low_width)
+  claim @samples_start == @highs_start + 8 * high_words(@capacity, @limit, @low_width)
+  claim @bytes.size == @samples_start + 8 * sample_count(@limit, @low_width)
+  claim @values_per_sample <= @capacity
+  claim has_lows(@bytes, @highs_start, @values, @low_width)
+  claim has_highs(@bytes, @highs_start, @samples_start, @values, @low_width)
+  claim has_samples(@bytes, @samples_start, @values, @low_width, @last)
+
+// The other fields follow from these.
+EliasFano is Equal {
+  fn equals(self, other: EliasFano) -> Bool {
+    (@size, @capacity, @limit, @last) == (other.size, other.capacity, other.limit, other.last)
+      and (@low_width, @values_per_sample) == (other.low_width, other.values_per_sample)
+      and @bytes == other.bytes
+  }
+}
+
+pub spec fn is_rising(values: [Size]) -> Bool {
+  every j in 0..values.size {
+    every i in 0..j { values[i] <= values[j] }
+  }
+}
+
+// The first `rank` values are less than `bound`, and the rest aren't.
+pub spec fn is_rank(values: [Size], bound: Int, rank: Int) -> Bool {
+  0 <= rank <= values.size and every i in 0..values.size { (values[i] < bound) == (i < rank) }
 }
 
 // Returns the bytes that a list allocates to hold `capacity` values that are less than `limit`.
@@ -56,6 +91,7 @@ fn sample_count(limit: Size, width: Width) -> Int { (limit >> width) / buckets_p
 // Returns an empty list, which already has all the memory that it will use.
 pub fn EliasFano.new(capacity: Size, limit: Size) -> EliasFano {
   claim result.allocated_bytes() == bytes_needed(capacity, limit)
+  claim result.values == [] and result.capacity == capacity and result.limit == limit
 
   low_width = best_low_width(capacity, limit)
   highs_start = low_bytes(capacity, low_width)
@@ -69,6 +105,7 @@ pub fn EliasFano.new(capacity: Size, limit: Size) -> EliasFano {
     bytes: List.filled(bytes_at_width(capacity, limit, low_width), u8(0)),
     highs_start,
     samples_start: highs_start + 8 * high_words(capacity, limit, low_width),
+    values: proof_only([]),
   }
 }
 
@@ -77,22 +114,39 @@ pub fn EliasFano.allocated_bytes(self) -> Int { @bytes.size }
 pub fn EliasFano.push(edit self, value: Size) {
   require @size < @capacity, @last <= value < @limit
   claim @allocated_bytes() == (old self).allocated_bytes()
+  claim @values == old @values + [value]
+  claim @capacity == old @capacity and @limit == old @limit
+  claim never panics
 
+  spec before = @bytes
   bucket = value >> @low_width
+  proof shift_keeps_order(@last, value, @low_width)
+  proof shift_keeps_order(value, @limit, @low_width)
+  proof mul_monotonic(@size + 1, @capacity, @low_width)
   first_unset_sample = (@last >> @low_width) / buckets_per_sample + 1
-  for sample in first_unset_sample..=bucket / buckets_per_sample {
+  for sample in first_unset_sample..bucket / buckets_per_sample + 1 {
+    invariant @bytes.size == before.size
+    invariant @bytes[..@samples_start + 8 * first_unset_sample]
+      == before[..@samples_start + 8 * first_unset_sample]
+    invariant every done in first_unset_sample..sample {
+      sample_at(@bytes, @samples_start, done) == done * buckets_per_sample + @size
+    }
+
     @bytes.store_le64(@samples_start + 8 * sample, u64(sample * buckets_per_sample + @size))
   }
 
-  high_bit = bucket + @size
-  @bytes[@highs_start + high_bit / 8] |= u8(1) << (high_bit % 8)
-
-  low_bit = @size * @low_width
-  field = low_bits(u64(value), @low_width) << (low_bit % 8)
-  @bytes.store_le64(low_bit / 8, @bytes.load_le64(low_bit / 8) | field)
+  spec sampled = @bytes
+  proof same_bytes_have_same_bits(before, sampled, @samples_start)
+  proof samples_gain_value(before, sampled, @samples_start, @values, @low_width, @last, value)
+  bits.set(edit @bytes, 8 * @highs_start + bucket + @size)
+  bits.fill_field(edit @bytes, @size * @low_width, @low_width, u64(value))
+  proof lows_gain_value(before, @bytes, @highs_start, @values, @low_width, value)
+  proof highs_gain_value(before, @bytes, @highs_start, @samples_start, @values, @low_width, value)
+  proof samples_stay(sampled, @bytes, @samples_start, @values + [value], @low_width, value)
 
   @last = value
   @size += 1
+  @values = proof_only(@values + [value])
 }
 
 // Returns the lows and the highs, from which `decode` can rebuild a list that's full.
@@ -139,30 +193,56 @@ pub inline fn EliasFano.prefetch(self, value: Size) {
 
 // Returns how many values are less than `value`, and how many are no greater than it.
 pub fn EliasFano.ranks(self, value: Size) -> (Size, Size) {
+  claim is_rank(@values, value, result.0) and is_rank(@values, value + 1, result.1)
+  claim result.0 <= result.1
+  claim never panics
+  claim terminates
+
   // The samples beyond the last value aren't set yet.
   if value > @last { return (@size, @size) }
 
   bucket = value >> @low_width
   highs = @bytes[@highs_start..@samples_start]
+  spec stop = count_before(@values, @low_width, bucket + 1)
+  proof @bucket_is_in_highs(value)
+  proof @zeros_count_buckets(bucket - bucket % buckets_per_sample)
+  proof @zeros_count_buckets(bucket)
+  proof @zeros_count_buckets(bucket + 1)
   start_bit = skip_zeros(highs, @sample_before(bucket), bucket % buckets_per_sample)
+  proof @finds_bucket(bucket, start_bit)
 
   // Each earlier bucket has one 0, so the rest of the earlier bits are values.
   start = start_bit - bucket
   low = low_bits(u64(value), @low_width)
+  proof @lows_decide_order(value)
 
   // A short bucket is searched with branches, so that the processor can guess the answer, and start
   // on the caller's read while the lows are still on their way. The samples follow the highs, so
   // this load stays inside the list.
-  count = (~(@bytes.load_le64(@highs_start + start_bit / 8) >> (start_bit % 8))).trailing_zeros()
+  count = bits.count_leading_ones(@bytes, 8 * @highs_start + start_bit)
   if count <= short_bucket {
+    proof @ones_are_values(bucket, count)
     var below = start
-    while below < start + count and field_at(@bytes, below, @low_width) < low { below += 1 }
+    while below < start + count and @low_at(below) < low {
+      invariant start <= below <= stop and every i in 0..below { @values[i] < value }
+
+      below += 1
+    }
+
+    prove is_rank(@values, value, below)
     var up_to = below
-    while up_to < start + count and field_at(@bytes, up_to, @low_width) == low { up_to += 1 }
+    while up_to < start + count and @low_at(up_to) == low {
+      invariant below <= up_to <= stop and every i in 0..up_to { @values[i] <= value }
+
+      up_to += 1
+    }
+
     return (below, up_to)
   }
 
-  end = skip_zeros(highs, start_bit, 1) - 1 - bucket
+  end_bit = skip_zeros(highs, start_bit, 1)
+  proof @finds_bucket(bucket + 1, end_bit)
+  end = end_bit - 1 - bucket
   below = @first_at_least(low, start, end)
   (below, @first_at_least(low + 1, below, end))
 }
@@ -172,13 +252,33 @@ inline fn EliasFano.sample_before(self, bucket: Size) -> Size {
   Size(@bytes.load_le64(@samples_start + 8 * (bucket / buckets_per_sample)))
 }
 
+inline fn EliasFano.low_at(self, index: Size) -> u64 {
+  proved require index < @size
+  claim result == low_part(@values[index], @low_width)
+  claim never panics
+
+  proof mul_monotonic(index, @capacity, @low_width)
+  proof bits.field_reads_back(@bytes, index, @low_width, u64(@values[index]))
+  field_at(@bytes, index, @low_width)
+}
+
 // Searches one bucket for the first value whose low bits are at least `low`. A bucket usually has
 // a value or two, but a value that repeats can make it any size.
 fn EliasFano.first_at_least(self, low: u64, start: Size, end: Size) -> Size {
+  proved require start <= end <= @size and @lows_rise(start, end)
+  claim start <= result <= end
+  claim every i in start..end { (low_part(@values[i], @low_width) < low) == (i < result) }
+  claim never panics
+  claim terminates
+
   var left = start, right = end
   while left < right {
+    invariant start <= left <= right <= end
+    invariant every i in start..left { low_part(@values[i], @low_width) < low }
+    invariant every i in right..end { low_part(@values[i], @low_width) >= low }
+
     middle = (left + right) / 2
-    if field_at(@bytes, middle, @low_width) < low { left = middle + 1 } else { right = middle }
+    if @low_at(middle) < low { left = middle + 1 } else { right = middle }
   }
 
   left

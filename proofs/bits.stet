@@ -90,3 +90,57 @@ proof fn sums_around_byte(word: u64, sums: u64, shift: Int) {
   prove u8.wrap(sums >> shift) == byte_of(sums, shift / 8)
   prove u8.wrap((sums <<% 8) >> shift) == if shift == 0 { 0 } else { byte_of(sums, shift / 8 - 1) }
 }
+
+proof fn shifted_load_has_bits(row: [u8], start: Int) {
+  require 0 <= start, start / 8 + 8 <= row.size
+  claim every k in 0..64 {
+    has_bit(row.load_le64(start / 8) >> (start % 8), k)
+      == (k < 64 - start % 8 and is_set(row, start + k))
+  }
+
+  load_has_bits(row, start / 8)
+  prove every k in 0..64 {
+    has_bit(row.load_le64(start / 8) >> (start % 8), k)
+      == has_bit(row.load_le64(start / 8), k + start % 8)
+  }
+}
+
+proof fn trailing_ones_are_ones(word: u64) {
+  claim every k in 0..64 {
+    if k < (~word).trailing_zeros() { has_bit(word, k) }
+  }
+
+  claim not has_bit(word, (~word).trailing_zeros())
+}
+
+proof fn shifted_field_has_bits(value: u64, width: Width, shift: Int) {
+  require 0 <= shift < 8
+  claim every k in 0..64 {
+    has_bit(low_bits(value, width) <<% shift, k)
+      == (k < shift + width and has_bit(value, k - shift))
+  }
+}
+
+proof fn same_low_bits(a: u64, b: u64, width: Width) {
+  require every k in 0..64 {
+    if k < width { has_bit(a, k) == has_bit(b, k) }
+  }
+
+  claim low_bits(a, width) == low_bits(b, width) by bits
+}
+
+pub proof fn field_reads_back(row: [u8], index: Size, width: Width, value: u64) {
+  require index * width / 8 + 8 <= row.size, holds_field(row, index * width, width, value)
+  claim field_at(row, index, width) == low_bits(value, width)
+
+  spec first = index * width
+  shifted_load_has_bits(row, first)
+  same_low_bits(row.load_le64(first / 8) >> (first % 8), value, width)
+}
+
+pub proof fn slice_has_bits(row: [u8], start: Int, end: Int) {
+  require 0 <= start <= end <= row.size
+  claim every position in 0..8 * (end - start) {
+    is_set(row[start..end], position) == is_set(row, 8 * start + position)
+  }
+}

@@ -5,7 +5,10 @@
 //   bytes   the name
 //   bytes   the value
 
+part proofs/record
+
 import leb128
+import ./model { Object, start_of, stream_of, total_size }
 
 // Where the parts of a record lie in the bytes that hold it.
 pub data Record { name_start: Size, value_start: Size, end: Size }
@@ -178,50 +181,7 @@ inline fn mask_for(size: Size) -> u64 {
   if size < 8 { (u64(1) << (8 * size)) - 1 } else { u64.max_value() }
 }
 
-proof fn short_sizes_parse(records: [u8], start: Size) {
-  require start + 3 <= records.size, records[start] < 128
-  require records[start + 1] < 128 or records[start + 2] < 128
-
-  spec low = Int(records[start + 1])
-  spec name_start = start + if low >= 128 { 3 } else { 2 }
-  spec value_start = name_start + records[start]
-  spec end = value_start + if low >= 128 { low - 128 + 128 * Int(records[start + 2]) } else { low }
-
-  claim if end <= records.size {
-    parse(records, start) == Record { name_start, value_start, end }
-  }
-
-  claim if end > records.size { parse(records, start) is none }
-}
-
-proof fn same_names_have_same_tails(records: [u8], at: Size, name: [u8]) {
-  spec tail_start = max(name.size - 8, 0)
-
-  require at + tail_start + 8 <= records.size
-
-  claim if records[at..at + name.size] == name {
-    records.load_le64(at + tail_start) & mask_for(name.size)
-      == name[tail_start..].load_le64_padded()
-  }
-
-  if records[at..at + name.size] == name {
-    spec word = records.load_le64(at + tail_start)
-    spec tail = name[tail_start..].load_le64_padded()
-
-    masks_to(word, tail, min(name.size, 8))
-  }
-}
-
-proof fn masks_to(word: u64, tail: u64, size: Size) {
-  require size <= 8
-  require every k in 0..8 {
-    u8.wrap(tail >> (8 * k)) == if k < size { u8.wrap(word >> (8 * k)) } else { 0 }
-  }
-
-  claim word & mask_for(size) == tail
-}
-
-spec fn first_named(records: [u8], start: Size, name: [u8]) -> Record? {
+pub spec fn first_named(records: [u8], start: Size, name: [u8]) -> Record? {
   decreases records.size - start
 
   found = try parse(records, start)

@@ -7,8 +7,11 @@
 //
 // Both numbers are little-endian. The last block isn't padded, so it may be short.
 
+part proofs/join
+
 import crc
 import parallel
+import ./model { Cell, Object, cells_of, owner_of, start_of, stream_of, total_size }
 import ./record { Batch }
 
 const checksum_size = 4
@@ -45,24 +48,93 @@ fn Layout.disk_size_at(self, position: Size) -> Int {
   position + header_size * position.ceil_div(@payload_size())
 }
 
+// The format, for claims. It has the stream's bytes in order, with a header before each block's.
+// `bytes` is a piece of the disk that starts at `base`.
+spec fn Layout.has_cell(self, bytes: [u8], base: Int, position: Int, cell: Cell) -> Bool {
+  at = @offset_of(position) - base
+  0 <= at < bytes.size
+    and bytes[at] == cell.byte()
+    and if @begins_block(position) {
+      carried_in(bytes, at - header_size) == min(cell.tail(), @payload_size())
+    }
+}
+
+pub spec fn Layout.block_of(self, position: Int) -> Int {
+  opaque
+  position / @payload_size()
+}
+
+spec fn Layout.begins_block(self, position: Int) -> Bool {
+  opaque
+  position % @payload_size() == 0
+}
+
+spec fn Layout.offset_of(self, position: Int) -> Int {
+  position + header_size * (@block_of(position) + 1)
+}
+
+spec fn carried_in(bytes: [u8], header: Int) -> Int { le32_at(bytes, header + checksum_size) }
+
+spec fn le32_at(bytes: [u8], at: Int) -> Int {
+  if at < 0 or at + 4 > bytes.size { return -1 }
+  Int(bytes[at]) + 0x100 * bytes[at + 1] + 0x1_0000 * bytes[at + 2] + 0x100_0000 * bytes[at + 3]
+}
+
+spec fn Layout.has_cells(self, bytes: [u8], base: Int, position: Int, cells: [Cell]) -> Bool {
+  every i in 0..cells.size { @has_cell(bytes, base, position + i, cells[i]) }
+}
+
+// Apart from its checksums, the disk is these objects' records and the headers, and nothing else.
+pub spec fn Layout.lays_out(self, disk: [u8], objects: [Object]) -> Bool {
+  total_size(objects) == @stream_size
+    and disk.size == @disk_size()
+    and @has_cells(disk, 0, 0, cells_of(objects))
+}
+
+spec fn Layout.checksum_of(self, number: Int, body: [u8]) -> u32 {
+  opaque
+  crc.crc32c_of(@salt ^ u32(number.floor_mod(1 << 32)), body)
+}
+
+spec fn Layout.is_sealed(self, number: Int, block: [u8]) -> Bool {
+  block.size >= header_size and le32_at(block, 0) == @checksum_of(number, block[checksum_size..])
+}
+
+spec fn Layout.is_intact(self, number: Int, block: [u8]) -> Bool {
+  opaque
+  @is_sealed(number, block) and carried_in(block, 0) <= block.size - header_size
+}
+
+pub spec fn Layout.is_disk_of(self, disk: [u8], objects: [Object]) -> Bool {
+  @lays_out(disk, objects)
+    and every number in 0..@block_count() { @is_sealed(number, @block_in(disk, number)) }
+}
+
 // Returns the checksum that a block should have, and leaves its header spoiled. The block's number
 // is mixed in to catch a read from the wrong place.
 fn Layout.checksum(self, number: Size, edit block: [u8]) -> u32 {
   require block.size >= header_size
+  claim result == @checksum_of(number, (old block)[checksum_size..])
+  claim block[header_size..] == (old block)[header_size..]
 
   // A CRC is faster over a multiple of 64 bytes, so this one takes in the whole block. That gives
   // the same answer, because a CRC's register only gets xored into the next 4 bytes, and an empty
   // register stays empty over zeros. crc32c inverts its first argument to get the register.
   register = ~(@salt ^ u32.wrap(number))
   block.store_le64(0, u64(block.load_le32(checksum_size) ^ register) << 32)
+  proof register_can_lead(register, old block, block)
   crc.crc32c(u32.max_value(), block)
 }
 
 // Fills in the checksum of a block that's otherwise complete.
 fn Layout.seal(self, number: Size, edit block: [u8]) {
+  require block.size >= header_size
+  claim @is_sealed(number, block) and block[checksum_size..] == (old block)[checksum_size..]
+
   carried = block.load_le32(checksum_size)
   block.store_le32(0, @checksum(number, edit block))
   block.store_le32(checksum_size, carried)
+  prove block[checksum_size..] == (old block)[checksum_size..]
 }
 
 // Checks a run of blocks whose first has the number `first`, and closes up their payloads in place.
@@ -70,29 +142,55 @@ fn Layout.seal(self, number: Size, edit block: [u8]) {
 // may be inside one.
 pub fn Layout.join(self, first: Size, edit run: [u8]) -> (Size, Size) fails DamagedBlock {
   require run.size >= header_size
+  require first + run.size <= 1 << 56
   claim if succeeds { result.0 <= result.1 <= run.size }
+  claim succeeds == @is_intact_run(first, old run)
+  claim if succeeds { run[result.0..result.1] == @records_in(old run) }
+  claim never panics
+  claim terminates
 
-  var start: Size = header_size, end: Size = header_size
-  for offset in 0..run.size by @block_size {
-    invariant start <= end <= run.size and end <= offset + header_size
+  var start: Size = header_size, end: Size = header_size, offset = 0, number: Int = first
+  while offset < run.size {
+    invariant header_size <= start <= end <= run.size and end <= max(offset, header_size)
+    invariant number >= first and offset == (number - first) * @block_size
+    invariant number == first or offset - @block_size < run.size
+    invariant offset >= run.size or run[offset..] == (old run)[offset..]
+    invariant run[header_size..end] == @payloads(old run, number - first)
+    invariant start == header_size + @skipped(old run, number - first)
+    invariant every k in 0..number - first { @is_intact(first + k, @block_in(old run, k)) }
+    decreases max(run.size - offset, 0)
 
-    number = first + offset / @block_size
     block_end = min(offset + @block_size, run.size)
+    spec block = run[offset..block_end]
+    spec joined = run[header_size..end]
+    prove block == @block_in(old run, number - first)
+    proof @counts_blocks(run.size, number - first)
     carried = @open(number, edit run[offset..block_end]) else fail DamagedBlock { block: number }
     payload_size = block_end - offset - header_size
 
     // Until a record has begun, what's carried over is the tail of one from before the run.
     if start == end { start += carried }
+    prove run[offset + header_size..block_end] == block[header_size..]
+      and run[header_size..end] == joined
     if offset > 0 { run.copy_items(offset + header_size, end, payload_size) }
     end += payload_size
+    prove run[header_size..end] == joined + block[header_size..]
+    offset += @block_size
+    number += 1
   }
 
+  proof @counts_blocks(run.size, number - first)
+  proof @counts_blocks(run.size, number - first - 1)
   (start, end)
 }
 
 // Uses up a block's header, and returns how much is carried over, or none if the block is damaged.
 fn Layout.open(self, number: Size, edit block: [u8]) -> Size? {
   claim if result is some(carried) { carried <= block.size - header_size }
+  claim (result is not none) == @is_intact(number, old block)
+  claim if result is some(carried) {
+    carried == carried_in(old block, 0) and block[header_size..] == (old block)[header_size..]
+  }
 
   if block.size < header_size { return none }
   (stored, carried) = (block.load_le32(0), Int(block.load_le32(checksum_size)))

@@ -161,3 +161,27 @@ pub proof fn cell_is_its_owners(objects: [Object], position: Int) {
   object_is_in_stream(objects, i)
   prove cell == objects[i].cells()[position - start_of(objects, i)]
 }
+
+// The number of the first object that starts at this position or after it.
+pub spec fn first_from(objects: [Object], position: Int) -> Int {
+  claim 0 <= result <= objects.size
+
+  if not (0 <= position < total_size(objects)) { return objects.size }
+  owner = owner_of(objects, position)
+  if start_of(objects, owner) == position { owner } else { owner + 1 }
+}
+
+pub proof fn tail_shrinks(objects: [Object], earlier: Int, later: Int) {
+  spec tail = cells_of(objects)[earlier].tail()
+
+  require 0 <= earlier <= later < total_size(objects)
+
+  claim tail >= 0 and earlier + tail == start_of(objects, first_from(objects, earlier))
+  claim if later <= earlier + tail { cells_of(objects)[later].tail() == earlier + tail - later }
+
+  spec (a, b) = (owner_of(objects, earlier), owner_of(objects, later))
+  cell_is_its_owners(objects, earlier)
+  cell_is_its_owners(objects, later)
+  starts_rise(objects, a + 1, b)
+  starts_rise(objects, b + 1, a)
+}

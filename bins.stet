@@ -63,14 +63,24 @@ pub fn choose_count(layout: Layout, budget: Size) -> Size fails BudgetTooSmall {
 // sorted by hash are sorted by bin, however many bins there are.
 pub fn bin_of(hash: u64, bin_count: Size) -> Size {
   claim result < max(bin_count, 1)
+  claim result == scaled(hash, bin_count)
 
   Size(hash.mul_high(u64(bin_count)))
+}
+
+pub spec fn scaled(hash: u64, count: Size) -> Int {
+  opaque
+
+  claim 0 <= result < max(count, 1)
+
+  Int(hash) * count / (1 << 64)
 }
 
 pub proof fn bins_keep_hashes_in_order(smaller: u64, larger: u64, bin_count: Size) {
   require smaller <= larger
 
   claim bin_of(smaller, bin_count) <= bin_of(larger, bin_count)
+  claim scaled(smaller, bin_count) <= scaled(larger, bin_count)
 }
 
 // The blocks from `start` up to, but not including, `end`.

@@ -13,6 +13,47 @@ pub type Index {
   first_bins: EliasFano,
 }
   claim bins.memory_for(@first_bins.allocated_bytes()) <= @memory_budget
+  claim @first_bins.capacity == @layout.block_count()
+
+// Some objects, in the order that they're stored, and the bytes of a disk.
+internal spec data Store { objects: List<Object>, disk: List<u8> }
+
+// The disk has just the store's objects, and this index has the first bin of each of its blocks.
+// `build` proves this of what it writes, and `get` relies on it.
+internal spec fn Index.is_for(self, store: Store) -> Bool {
+  opaque
+  @layout.is_disk_of(store.disk, store.objects)
+    and model.is_in_hash_order(store.objects, @seed)
+    and model.has_distinct_names(store.objects)
+    and @first_bins.size == @layout.block_count()
+    and @has_first_bins(cells_of(store.objects))
+}
+
+spec fn Index.has_first_bins(self, cells: [model.Cell]) -> Bool {
+  every block in 0..@first_bins.size {
+    cells.get(block * @layout.payload_size()) is some(cell)
+      and @first_bins.values[block] == @bin_of_hash(cell.object.hash(@seed))
+  }
+}
+
+spec fn Index.bin_of_hash(self, hash: u64) -> Int { bins.scaled(hash, @bin_count()) }
+
+// Every read that succeeded gave the bytes that this disk has there.
+internal spec fn device_holds(contents: [u8]) -> Bool {
+  every Device.read(offset, into) returned answer {
+    if answer is :done {
+      offset + into.size <= contents.size and into == contents[offset..offset + into.size]
+    }
+  }
+}
+
+// A stored name gets its own value, and any other name gets none.
+internal spec fn is_answer(objects: [Object], name: [u8], answer: List<u8>?) -> Bool {
+  is_stored = any object in objects { object.name == name }
+  (answer is not none) == is_stored and every object in objects {
+    if object.name == name { answer == object.value }
+  }
+}
 
 // Returns an index that's waiting to be told of each of the layout's blocks.
 fn Index.new(layout: Layout, object_count: Size, memory_budget: Size, seed: u64) -> Index
@@ -45,12 +86,28 @@ pub fn Index.disk_size(self) -> Size { @layout.disk_size() }
 pub fn Index.get(self, name: [u8]) -> List<u8>? fails DeviceError | DamagedBlock uses Device {
   claim Device.read.calls.size <= 1
   claim Device.append never called
+  claim before Device.read(offset, into) {
+    range = @locate(name)
+    offset == range.start * @layout.block_size
+      and offset + into.size == min(range.end * @layout.block_size, @disk_size())
+  }
+
+  claim every store: Store {
+    if @is_for(store) and device_holds(store.disk) {
+      if succeeds {
+        is_answer(store.objects, name, result)
+      } else {
+        Device.read called and not Device.read returned :done
+      }
+    }
+  }
 
   // The buffer is cleared while the index's memory is on its way.
   bin = @bin_of(name)
   @first_bins.prefetch(bin)
   var on_stack = [u8(0); stack_buffer_size], on_heap = List<u8>()
   range = @blocks_of(bin)
+  proof @range_serves_every_store(name, range)
   if range.start == range.end { return none }
 
   offset = range.start * @layout.block_size
@@ -58,10 +115,12 @@ pub fn Index.get(self, name: [u8]) -> List<u8>? fails DeviceError | DamagedBlock
   if size > stack_buffer_size { on_heap = List.filled(size, u8(0)) }
   edit run = if size > stack_buffer_size { on_heap[..] } else { on_stack[..size] }
   disk.read(offset, edit run)
+  spec fetched = run
   (start, end) = @layout.join(range.start, edit run)
 
   // A record that the run cuts short is the next block's first, so it's in a later bin.
   records = run[start..end]
+  proof @search_serves_every_store(name, range, fetched, records)
   found = try record.find(records, name)
   found.value(records)
 }
@@ -69,6 +128,13 @@ pub fn Index.get(self, name: [u8]) -> List<u8>? fails DeviceError | DamagedBlock
 // Returns the blocks that `get` would read for this name, without using the device. If there are
 // none, the name is absent.
 pub fn Index.locate(self, name: [u8]) -> BlockRange {
+  claim @is_range_of(result, @bin_of_hash(model.hash_of_name(name, @seed)))
+  claim every store: Store {
+    if @is_for(store) { @covers(result, store.objects, name) }
+  } by {
+    @range_serves_every_store(name, result)
+  }
+
   claim never allocates
 
   bin = @bin_of(name)
@@ -76,11 +142,38 @@ pub fn Index.locate(self, name: [u8]) -> BlockRange {
   @blocks_of(bin)
 }
 
+// A block holds the bins from its own first bin to the next block's. The range has every block that
+// may hold the bin, and no other.
+spec fn Index.is_range_of(self, range: BlockRange, bin: Int) -> Bool {
+  firsts = @first_bins.values
+  range.end <= firsts.size
+    and (range.start == 0 or (range.start < range.end and firsts[range.start] < bin))
+    and (range.end == firsts.size or bin < firsts[range.end])
+    and every block in 0..firsts.size {
+      (range.start <= block < range.end)
+        == (firsts[block] <= bin and (block == firsts.size - 1 or bin <= firsts[block + 1]))
+    }
+}
+
+// If an object has this name, its whole record is in the range's blocks.
+spec fn Index.covers(self, range: BlockRange, objects: [Object], name: [u8]) -> Bool {
+  every i in 0..objects.size {
+    if objects[i].name == name {
+      @layout.position_of(range.start) <= start_of(objects, i)
+        and start_of(objects, i + 1) <= @layout.position_of(range.end)
+    }
+  }
+}
+
 fn Index.blocks_of(self, bin: Size) -> BlockRange {
+  claim @is_range_of(result, bin)
+
   (below, up_to) = @first_bins.ranks(bin)
   bins.block_range(below, up_to)
 }
 
 fn Index.bin_of(self, name: [u8]) -> Size {
+  claim result == @bin_of_hash(model.hash_of_name(name, @seed))
+
   bins.bin_of(partition.hash_of(name, @seed), @bin_count())
 }

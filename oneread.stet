@@ -3,13 +3,14 @@
 
 pub module
 
-part builder, index, saving
+part builder, index, saving, proofs/lookup
 
 import crc
 import ./bins
 import ./blocks { Layout, Packer }
 import ./disk { Device, DeviceError }
-import ./elias_fano { EliasFano }
+import ./elias_fano { EliasFano, is_rank }
+import ./model { Object, cells_of, owner_of, start_of, stream_of, total_size }
 import ./partition
 import ./record
 import ./sorter { Sorter }

@@ -2,6 +2,7 @@
 
 import xxh
 import sorted/numbers
+import ./model
 import ./record { Batch }
 
 // A record's place is any number that rises with its hash. These top bits choose its partition.
@@ -29,7 +30,11 @@ DuplicateName is Shown {
   fn text(self) -> Text { "two objects are named \"{@name.utf8_lossy()}\"" }
 }
 
-pub inline fn hash_of(name: [u8], seed: u64) -> u64 { xxh.xxh64(name, seed) }
+pub inline fn hash_of(name: [u8], seed: u64) -> u64 {
+  claim result == model.hash_of_name(name, seed)
+
+  xxh.xxh64(name, seed)
+}
 
 pub inline fn number_of(place: u64) -> Int { Int(place >> (64 - number_bits)) }
 

@@ -181,6 +181,11 @@ inline fn mask_for(size: Size) -> u64 {
   if size < 8 { (u64(1) << (8 * size)) - 1 } else { u64.max_value() }
 }
 
+pub spec fn value_named(records: [u8], name: [u8]) -> List<u8>? {
+  found = try first_named(records, 0, name)
+  if found.end <= records.size { records[found.value_start..found.end] } else { none }
+}
+
 pub spec fn first_named(records: [u8], start: Size, name: [u8]) -> Record? {
   decreases records.size - start
 

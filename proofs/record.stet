@@ -109,12 +109,13 @@ pub proof fn search_finds_object(
   objects: [Object],
   first: Int,
   next: Int,
+  at: Int,
 ) {
   spec from = start_of(objects, first)
-  spec found = first_named(records, start_of(objects, next) - from, name)
+  spec found = first_named(records, at, name)
 
-  require 0 <= first <= next <= objects.size
-  require from <= start_of(objects, next) <= from + records.size <= total_size(objects)
+  require 0 <= first <= next <= objects.size, 0 <= at <= records.size <= 1 << 48
+  require start_of(objects, next) == from + at <= from + records.size <= total_size(objects)
   require records == stream_of(objects)[from..from + records.size]
 
   claim if found is some(record) {
@@ -131,14 +132,13 @@ pub proof fn search_finds_object(
 
   decreases objects.size - next
 
-  if next < objects.size {
-    spec at = start_of(objects, next) - from
+  if objects.get(next) is some(object) {
     model.object_is_in_stream(objects, next)
-    if at + objects[next].size() <= records.size {
-      parse_finds_object(records, at, objects[next])
-      search_finds_object(records, name, objects, first, next + 1)
+    if at + object.size() <= records.size {
+      parse_finds_object(records, at, object)
+      search_finds_object(records, name, objects, first, next + 1, at + object.size())
     } else {
-      parse_refuses_part_of_object(records, at, objects[next])
+      parse_refuses_part_of_object(records, at, object)
       prove every i in next..objects.size { start_of(objects, i + 1) > from + records.size } by {
         model.starts_rise(objects, next + 1, i + 1)
       }

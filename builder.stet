@@ -63,7 +63,7 @@ pub fn build<E>(options: Options, source: fn(edit Builder) fails E) -> Index
 }
 
 fn collect<E>(options: Options, pass: Size, source: fn(edit Builder) fails E) -> Builder fails E {
-  share = sorter.Share { number: pass, count: options.passes }
+  share = Share { number: pass, count: options.passes }
   var builder = Builder { sorter: Sorter.new(options.seed, share) }
   source(edit builder)
   builder

@@ -13,6 +13,7 @@ import ./elias_fano { EliasFano, is_rank }
 import ./model { Object, cells_of, owner_of, start_of, stream_of, total_size }
 import ./partition
 import ./record
+import ./shares { Share }
 import ./sorter { Sorter }
 
 pub type BlockRange = bins.BlockRange

@@ -1,4 +1,5 @@
 import ./record
+import ./shares { Scope, Share }
 
 // Different hashes only tie in a huge partition, so these keys have no bits of the hash at all.
 test "keys that tie are put in the order of their whole hashes" {
@@ -14,7 +15,8 @@ test "keys that tie are put in the order of their whole hashes" {
 }
 
 test "a partition keeps its records when it moves to a larger list" {
-  var partition = Partition.new(), expected = List<u8>()
+  scope = Scope { seed: 0, share: Share { number: 0, count: 1 }, number: 0 }
+  var partition = Partition.new(scope), expected = List<u8>()
   for name in ["a", "b", "c"] {
     value = name.repeat(large_size / 2)
     partition.add(0, name, value)

@@ -94,6 +94,16 @@ pub inline fn parse(records: [u8], start: Size) -> Record? {
 
 // Returns the record that begins at `start`, in bytes that came straight from `append`.
 pub inline fn parse_whole(records: [u8], start: Size) -> Record {
+  claim if is_record_at(records, start) {
+    result.is_of(object_at(records, start), start)
+      and result.end <= records.size
+      and records[result.name_start..result.value_start] == object_at(records, start).name
+  }
+
+  proof if is_record_at(records, start) {
+    parse_finds_object(records, start, object_at(records, start))
+  }
+
   parse(records, start) else panic("a record that was just written is cut short")
 }
 
@@ -179,6 +189,28 @@ inline fn are_both_equal(a: u64, b: u64, c: u64, d: u64) -> Bool {
 
 inline fn mask_for(size: Size) -> u64 {
   if size < 8 { (u64(1) << (8 * size)) - 1 } else { u64.max_value() }
+}
+
+// The object whose record is at `start`, if there's one.
+pub spec fn object_at(records: [u8], start: Int) -> Object {
+  opaque
+  nothing = Object { name: [], value: [] }
+  if not (0 <= start <= records.size <= 1 << 48) { return nothing }
+  found = parse(records, start) else return nothing
+  Object {
+    name: records[found.name_start..found.value_start],
+    value: records[found.value_start..found.end],
+  }
+}
+
+pub spec fn is_record_at(records: [u8], start: Int) -> Bool {
+  object = object_at(records, start)
+  0 <= start <= records.size - object.size()
+    and records[start..start + object.size()] == object.record()
+}
+
+pub spec fn objects_at(records: [u8], starts: [u64]) -> List<Object> {
+  starts.map(start => object_at(records, start))
 }
 
 pub spec fn value_named(records: [u8], name: [u8]) -> List<u8>? {

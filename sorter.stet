@@ -9,8 +9,7 @@ import splitmix
 import xxh
 import ./partition { DuplicateName, Hashed, Partition, Sorted, hash_of }
 import ./record { Batch }
-
-const partition_count = 1 << partition.number_bits
+import ./shares { Scope, Share, partition_count, partition_of }
 
 // About how many bytes of records `drain` gives out at a time.
 const visit_size = 8 << 20
@@ -26,14 +25,6 @@ const largest_staged = stage_size / 8
 const piece_records = 2048
 
 const prefetch_distance = 8
-
-// One of `count` equal ranges that the hashes are divided into, numbered from the lowest.
-pub data Share { number: Size, count: Size } where number < count
-
-inline fn Share.has(self, hash: u64) -> Bool { hash.mul_high(u64(@count)) == u64(@number) }
-
-// Stretches the share's hashes over all of a u64, keeping their order.
-inline fn Share.place_of(self, hash: u64) -> u64 { hash *% u64(@count) }
 
 // What's known of the objects as a whole, in every share. The digest covers their names and sizes,
 // which decide the layout, and doesn't depend on their order.
@@ -70,7 +61,15 @@ pub type Sorter {
 }
 
 pub fn Sorter.new(seed: u64, share: Share = Share { number: 0, count: 1 }) -> Sorter {
-  Sorter { seed, share, partitions: List.filled(partition_count, Partition.new()) }
+  Sorter {
+    seed,
+    share,
+    partitions: List.filled_by(partition_count, number => Partition.new(Scope {
+      seed,
+      share,
+      number,
+    })),
+  }
 }
 
 // Counts the object, and keeps it if it's in this sorter's share.
@@ -106,7 +105,7 @@ fn Sorter.add_directly(edit self, name: [u8], value: [u8]) {
   @counted.add(Census.of_one(hash, record.size_of(name, value)))
   @digested.kept +%= digest_of(hash, value)
   place = @share.place_of(hash)
-  @partitions[partition.number_of(place)].add(place, name, value)
+  @partitions[partition_of(place)].add(place, name, value)
 }
 
 // The stage starts small, so that a small build is cheap.
@@ -138,14 +137,14 @@ fn Piece.of(stage: [u8], staged: [Staged], seed: u64, share: Share) -> Piece {
     digest +%= digest_of(hash, stage[one.value_start..one.end])
     place = share.place_of(hash)
     ungrouped.push(Hashed { place, start: one.start, end: one.end })
-    bounds[partition.number_of(place)] += 1
+    bounds[partition_of(place)] += 1
   }
 
   // Each bound is first its group's end, and moves back as the group is filled.
   for p in 1..bounds.size { bounds[p] += bounds[p - 1] }
   var hashed = copy ungrouped
   for one in reverse ungrouped {
-    edit bound = bounds[partition.number_of(one.place)]
+    edit bound = bounds[partition_of(one.place)]
     bound -= 1
     hashed[bound] = one
   }
@@ -196,11 +195,10 @@ pub fn Sorter.drain<E>(edit self, visit: fn([u8], [Batch]) fails E | DuplicateNa
   if not @staged.is_empty() { @deal() }
   (@stage, @staged) = ([], [])
 
-  seed = @seed
   edit partitions = @partitions[..]
   var all_sorted = List<Sorted?>.filled(partition_count, none)
   parallel.each_index(partition_count, p => {
-    all_sorted[p] = replace(edit partitions[p], Partition.new()).sorted(seed)
+    all_sorted[p] = replace(edit partitions[p], Partition.new(partitions[p].scope)).sorted()
   })
 
   for edit slot in all_sorted {

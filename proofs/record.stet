@@ -64,6 +64,14 @@ pub proof fn parse_finds_object(records: [u8], start: Size, object: Object) {
   leb128.reads_back(records[second..], u64(object.value.size))
 }
 
+pub proof fn record_gives_object(records: [u8], start: Int, object: Object) {
+  require 0 <= start, start + object.size() <= records.size <= 1 << 48
+  require records[start..start + object.size()] == object.record()
+  claim object_at(records, start) == object and is_record_at(records, start)
+
+  parse_finds_object(records, start, object)
+}
+
 proof fn only_last_byte_ends_number(number: Int) {
   require number >= 0
   claim every i in 0..leb128.encoding(number).size - 1 { leb128.encoding(number)[i] >= 128 }

@@ -23,8 +23,7 @@ internal spec data Store { objects: List<Object>, disk: List<u8> }
 internal spec fn Index.is_for(self, store: Store) -> Bool {
   opaque
   @layout.is_disk_of(store.disk, store.objects)
-    and model.is_in_hash_order(store.objects, @seed)
-    and model.has_distinct_names(store.objects)
+    and model.is_in_order(store.objects, @seed)
     and @first_bins.size == @layout.block_count()
     and @has_first_bins(cells_of(store.objects))
 }

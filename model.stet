@@ -66,16 +66,15 @@ pub spec fn cells_of(objects: [Object]) -> List<Cell> {
   cells_of(objects[..objects.size - 1]) + last.cells()
 }
 
-pub spec fn is_in_hash_order(objects: [Object], seed: u64) -> Bool {
+// The hashes never fall, and no name comes twice.
+pub spec fn is_in_order(objects: [Object], seed: u64) -> Bool {
   every j in 0..objects.size {
-    every i in 0..j { objects[i].hash(seed) <= objects[j].hash(seed) }
+    every i in 0..j { objects[i].may_precede(objects[j], seed) }
   }
 }
 
-pub spec fn has_distinct_names(objects: [Object]) -> Bool {
-  every j in 0..objects.size {
-    every i in 0..j { objects[i].name != objects[j].name }
-  }
+pub spec fn Object.may_precede(self, later: Object, seed: u64) -> Bool {
+  @hash(seed) <= later.hash(seed) and @name != later.name
 }
 
 // Where an object's record starts in the stream.

@@ -150,19 +150,75 @@ inline fn with_low_bits(key: u64, mask: u64, low: Size) -> u64 {
 
 // The records haven't moved, but `starts` has them in order. Each batch is the next few of those.
 pub type Sorted { pub readonly records: List<u8>, starts: List<u64>, batch_sizes: List<Tally> }
+  claim every start in @starts { is_record_at(@records, start) }
+  claim @batch_sizes.sum(tally => tally.count) == @starts.size
 
 data Tally { count: Size = 0, size: Size = 0 }
 
+pub spec fn Sorted.objects(self) -> List<Object> { objects_at(@records, @starts) }
+
 // Orders the records by their hashes, and then by their names.
 pub fn Partition.sorted(take self) -> Sorted fails DuplicateName {
-  var Partition { scope, records, keys, .. } = take self
+  claim if succeeds { is_permutation(result.objects(), @objects) }
+  claim if succeeds { model.is_in_order(result.objects(), @scope.seed) }
+
+  var Partition { scope, records, keys, objects } = take self
   if keys.is_empty() { return Sorted { records, starts: keys, batch_sizes: [] } }
 
   // Where a record starts takes the place of its size, and of as much of its place as it needs.
-  start_mask = size_mask | ((u64(1) << u64(records.size).bit_width()) - 1)
+  start_mask = size_mask | mask_above(records.size)
+  spec with_sizes = keys
+  batch_sizes = put_starts_in_keys(edit keys, start_mask, records, objects)
+  spec unsorted = keys
+  proof keys_point_at_objects(scope, records, objects, with_sizes, keys, start_mask)
+  numbers.sort_u64s(edit keys)
+  break_ties(edit keys, start_mask, records, scope.seed)
+  proof sorted_keys_are_in_order(scope, records, keys, start_mask)
+  proof permutation_map(keys, unsorted, key => keyed_object(records, key, start_mask))
+
+  spec ordered = keys
+  for i, edit key in keys {
+    invariant keys.size == ordered.size and keys[i..] == ordered[i..]
+    invariant every done in 0..i { keys[done] == ordered[done] & start_mask }
+
+    key &= start_mask
+  }
+
+  prove objects_at(records, keys) == keyed_objects(records, ordered, start_mask)
+  Sorted { records, starts: keys, batch_sizes }
+}
+
+// Returns how many records and bytes each batch will have.
+fn put_starts_in_keys(
+  edit keys: [u64],
+  start_mask: u64,
+  records: [u8],
+  objects: ProofOnly<List<Object>>,
+) -> List<Tally> {
+  proved require is_mask(start_mask) and records.size <= start_mask
+  proved require records == stream_of(objects) and keys.size == objects.size
+  proved require every i in 0..keys.size {
+    keys[i] & size_mask == min(objects[i].size(), size_mask)
+  }
+
+  claim every i in 0..keys.size {
+    has_start(keys[i], (old keys)[i], start_mask, start_of(objects, i))
+  }
+
+  claim result.sum(tally => tally.count) == keys.size
+
   bits = min(u64(records.size / batch_size).bit_width(), batch_bits)
   var batch_sizes = List.filled(1 << bits, Tally {}), start: Size = 0
-  for edit key in keys {
+  for i, edit key in keys {
+    invariant start == start_of(objects, i) and keys[i..] == (old keys)[i..]
+    invariant every done in 0..i {
+      has_start(keys[done], (old keys)[done], start_mask, start_of(objects, done))
+    }
+
+    invariant batch_sizes.size == 1 << bits and batch_sizes.sum(tally => tally.count) == i
+
+    proof model.object_is_in_stream(objects, i)
+    proof record.record_gives_object(records, start, objects[i])
     size = if key & size_mask < size_mask {
       Int(key & size_mask)
     } else {
@@ -172,20 +228,27 @@ pub fn Partition.sorted(take self) -> Sorted fails DuplicateName {
     edit tally = batch_sizes[Int(key >> (64 - batch_bits)) >> (batch_bits - bits)]
     tally.count += 1
     tally.size += size
-    key = (key & ~start_mask) | u64(start)
+    key = with_low_bits(key, start_mask, start)
     start += size
   }
 
-  numbers.sort_u64s(edit keys)
-  break_ties(edit keys, start_mask, records, scope.seed)
-  for edit key in keys { key &= start_mask }
-  Sorted { records, starts: keys, batch_sizes }
+  batch_sizes
 }
 
 pub fn Sorted.batches(self) -> List<Batch> {
+  claim record.are_batches_in(@records, result)
+  claim record.batched_objects(@records, result) == @objects()
+
   var batches = List<Batch>(), first: Size = 0
-  for tally in @batch_sizes {
-    batches.push(Batch { starts: @starts[first..first + tally.count], size: tally.size })
+  for i, tally in @batch_sizes {
+    invariant first == @batch_sizes[..i].sum(earlier => earlier.count) <= @starts.size
+    invariant record.are_batches_in(@records, batches)
+    invariant record.batched_objects(@records, batches) == @objects()[..first]
+
+    batch = Batch { starts: @starts[first..first + tally.count], size: tally.size }
+    prove objects_at(@records, batch.starts) == @objects()[first..first + tally.count]
+    prove (batches + [batch])[..batches.size] == batches
+    batches.push(batch)
     first += tally.count
   }
 
@@ -195,23 +258,74 @@ pub fn Sorted.batches(self) -> List<Batch> {
 // Sorts each run of keys that tie, by whole hashes and then by names. Equal names always tie, so
 // this is where they're found.
 fn break_ties(edit keys: [u64], start_mask: u64, records: [u8], seed: u64) fails DuplicateName {
+  proved require is_mask(start_mask) and keys.is_sorted()
+  proved require every key in keys { is_record_at(records, key & start_mask) }
+  claim if succeeds {
+    is_permutation(keys, old keys) and are_untied(records, keys, start_mask, seed)
+  }
+
+  proof prefixes_rise(keys, start_mask)
   var run_start = 0
-  for end in 1..=keys.size {
-    if end < keys.size and keys[end] ^ keys[run_start] <= start_mask { continue }
-
-    if end - run_start > 1 {
-      var run = keys[run_start..end].map(key => {
-        name = record.parse_whole(records, Size(key & start_mask)).name(records)
-        (hash_of(name, seed), name, key)
-      })
-
-      run.sort()
-      for i, (_, name, key) in run {
-        if i > 0 and run[i - 1].1 == name { fail DuplicateName { name } }
-        keys[run_start + i] = key
-      }
+  for end in 1..keys.size + 1 {
+    invariant 0 <= run_start < end and (end <= keys.size or run_start == keys.size)
+    invariant is_permutation(keys, old keys) and keys[run_start..] == (old keys)[run_start..]
+    invariant are_untied(records, keys[..run_start], start_mask, seed)
+    invariant every i in 0..run_start {
+      run_start == keys.size
+        or prefix_of(keys[i], start_mask) < prefix_of(keys[run_start], start_mask)
     }
 
+    invariant every i in run_start..min(end, keys.size) {
+      prefix_of(keys[i], start_mask) == prefix_of(keys[run_start], start_mask)
+    }
+
+    if end < keys.size and are_tied(keys[end], keys[run_start], start_mask) { continue }
+
+    spec before = keys
+    if end - run_start > 1 {
+      sort_run(edit keys[run_start..end], start_mask, records, seed)
+    }
+
+    proof run_joins_untied(records, before, keys, start_mask, seed, run_start, end)
     run_start = end
   }
+}
+
+inline fn are_tied(a: u64, b: u64, start_mask: u64) -> Bool {
+  claim if is_mask(start_mask) {
+    result == (prefix_of(a, start_mask) == prefix_of(b, start_mask))
+  }
+
+  a ^ b <= start_mask
+}
+
+fn sort_run(edit keys: [u64], start_mask: u64, records: [u8], seed: u64) fails DuplicateName {
+  proved require every key in keys { is_record_at(records, key & start_mask) }
+  claim is_permutation(keys, old keys)
+  claim if succeeds {
+    model.is_in_order(keyed_objects(records, keys, start_mask), seed)
+  }
+
+  var run = keys.map(key => {
+    name = record.parse_whole(records, Size(key & start_mask)).name(records)
+    (hash_of(name, seed), name, key)
+  })
+
+  spec unsorted = run
+  prove every (hash, name, key) in run {
+    name == keyed_object(records, key, start_mask).name and hash == model.hash_of_name(name, seed)
+  }
+
+  run.sort()
+  for i in 1..run.size {
+    invariant every j in 0..min(i, run.size) {
+      every k in 0..j { (run[k].0, run[k].1) < (run[j].0, run[j].1) }
+    }
+
+    if run[i - 1].1 == run[i].1 { fail DuplicateName { name: run[i].1 } }
+  }
+
+  proof permutation_map(run, unsorted, entry => entry.2)
+  prove unsorted.map(entry => entry.2) == keys
+  keys.copy_from(run.map(entry => entry.2))
 }

@@ -213,6 +213,17 @@ pub spec fn objects_at(records: [u8], starts: [u64]) -> List<Object> {
   starts.map(start => object_at(records, start))
 }
 
+pub spec fn are_batches_in(records: [u8], batches: [Batch]) -> Bool {
+  every batch in batches {
+    every start in batch.starts { is_record_at(records, start) }
+  }
+}
+
+pub spec fn batched_objects(records: [u8], batches: [Batch]) -> List<Object> {
+  last = batches.last() else return []
+  batched_objects(records, batches[..batches.size - 1]) + objects_at(records, last.starts)
+}
+
 pub spec fn value_named(records: [u8], name: [u8]) -> List<u8>? {
   found = try first_named(records, 0, name)
   if found.end <= records.size { records[found.value_start..found.end] } else { none }

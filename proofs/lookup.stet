@@ -80,7 +80,7 @@ proof fn Index.search_gives_answer(
 
   spec objects = store.objects
   spec first = model.first_from(objects, @layout.position_of(range.start))
-  prove @layout.is_disk_of(store.disk, objects) and model.has_distinct_names(objects)
+  prove @layout.is_disk_of(store.disk, objects) and model.is_in_order(objects, @seed)
   @layout.run_has_records(store.disk, objects, range.start, range.end)
   @layout.places_block(range.start)
   prove every i in 0..objects.size {

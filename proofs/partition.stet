@@ -63,3 +63,148 @@ proof fn order_has_every_object(
   permutation_map(order, unsorted, key => object_for(stage, hashed, key, index_mask))
   prove objects_in_order(stage, hashed, unsorted, index_mask) == staged_objects(stage, hashed)
 }
+
+spec fn prefix_of(key: u64, start_mask: u64) -> u64 {
+  opaque
+  key & ~start_mask
+}
+
+spec fn has_start(key: u64, old_key: u64, start_mask: u64, start: Int) -> Bool {
+  key & start_mask == start and key & ~start_mask == old_key & ~start_mask
+}
+
+spec fn keyed_object(records: [u8], key: u64, start_mask: u64) -> Object {
+  object_at(records, key & start_mask)
+}
+
+spec fn keyed_objects(records: [u8], keys: [u64], start_mask: u64) -> List<Object> {
+  keys.map(key => keyed_object(records, key, start_mask))
+}
+
+// The key is as much of a record's place as fits, and then where that record starts.
+spec fn is_sort_key(scope: Scope, records: [u8], key: u64, start_mask: u64) -> Bool {
+  object = keyed_object(records, key, start_mask)
+  is_record_at(records, key & start_mask)
+    and scope.has(object)
+    and prefix_of(key, start_mask) == prefix_of(scope.place(object) <<% number_bits, start_mask)
+}
+
+spec fn are_untied(records: [u8], keys: [u64], start_mask: u64, seed: u64) -> Bool {
+  every j in 0..keys.size {
+    every i in 0..j {
+      prefix_of(keys[i], start_mask) < prefix_of(keys[j], start_mask)
+        or keyed_object(records, keys[i], start_mask)
+          .may_precede(keyed_object(records, keys[j], start_mask), seed)
+    }
+  }
+}
+
+proof fn prefixes_keep_order(a: u64, b: u64, start_mask: u64) {
+  require is_mask(start_mask)
+  claim if a <= b { prefix_of(a, start_mask) <= prefix_of(b, start_mask) }
+}
+
+proof fn prefixes_rise(keys: [u64], start_mask: u64) {
+  require is_mask(start_mask), keys.is_sorted()
+  claim every j in 0..keys.size {
+    every i in 0..j {
+      prefix_of(keys[i], start_mask) <= prefix_of(keys[j], start_mask)
+    }
+  } by {
+    prefixes_keep_order(keys[i], keys[j], start_mask)
+  }
+}
+
+proof fn keys_point_at_objects(
+  scope: Scope,
+  records: [u8],
+  objects: [Object],
+  old_keys: [u64],
+  keys: [u64],
+  start_mask: u64,
+) {
+  require holds_objects(scope, records, old_keys, objects), keys.size == old_keys.size
+  require start_mask & size_mask == size_mask, records.size <= 1 << 48
+  require every i in 0..keys.size {
+    has_start(keys[i], old_keys[i], start_mask, start_of(objects, i))
+  }
+
+  claim keyed_objects(records, keys, start_mask) == objects
+  claim every key in keys { is_sort_key(scope, records, key, start_mask) }
+
+  prove every i in 0..keys.size {
+    keyed_object(records, keys[i], start_mask) == objects[i]
+      and is_sort_key(scope, records, keys[i], start_mask)
+  } by {
+    model.object_is_in_stream(objects, i)
+    record.record_gives_object(records, start_of(objects, i), objects[i])
+    wider_mask_keeps_prefix(
+      old_keys[i],
+      scope.place(objects[i]) <<% number_bits,
+      keys[i],
+      start_mask,
+    )
+  }
+}
+
+proof fn wider_mask_keeps_prefix(old_key: u64, place: u64, key: u64, start_mask: u64) {
+  require start_mask & size_mask == size_mask
+  require old_key & ~size_mask == place & ~size_mask, key & ~start_mask == old_key & ~start_mask
+  claim prefix_of(key, start_mask) == prefix_of(place, start_mask)
+}
+
+proof fn run_joins_untied(
+  records: [u8],
+  before: [u64],
+  keys: [u64],
+  start_mask: u64,
+  seed: u64,
+  start: Int,
+  end: Int,
+) {
+  spec prefix = prefix_of(before[start], start_mask)
+
+  require 0 <= start < end <= keys.size == before.size
+  require keys[..start] == before[..start], keys[end..] == before[end..]
+  require is_permutation(keys[start..end], before[start..end])
+  require model.is_in_order(keyed_objects(records, keys[start..end], start_mask), seed)
+  require are_untied(records, before[..start], start_mask, seed)
+  require every i in 0..start { prefix_of(before[i], start_mask) < prefix }
+  require every i in start..end { prefix_of(before[i], start_mask) == prefix }
+
+  claim is_permutation(keys, before) and are_untied(records, keys[..end], start_mask, seed)
+  claim every i in 0..end { prefix_of(keys[i], start_mask) <= prefix }
+
+  prove keys == keys[..start] + keys[start..end] + keys[end..]
+  prove before == before[..start] + before[start..end] + before[end..]
+  prove every key in keys[start..end] { prefix_of(key, start_mask) == prefix }
+  prove every i in start..end {
+    prefix_of(keys[i], start_mask) == prefix
+      and keyed_object(records, keys[i], start_mask)
+        == keyed_objects(records, keys[start..end], start_mask)[i - start]
+  }
+}
+
+proof fn sorted_keys_are_in_order(scope: Scope, records: [u8], keys: [u64], start_mask: u64) {
+  spec objects = keyed_objects(records, keys, start_mask)
+
+  require is_mask(start_mask), are_untied(records, keys, start_mask, scope.seed)
+  require every key in keys { is_sort_key(scope, records, key, start_mask) }
+
+  claim model.is_in_order(objects, scope.seed)
+
+  prove every j in 0..keys.size {
+    every i in 0..j { objects[i].may_precede(objects[j], scope.seed) }
+  } by {
+    prefixes_keep_order(
+      scope.place(objects[j]) <<% number_bits,
+      scope.place(objects[i]) <<% number_bits,
+      start_mask,
+    )
+    shares.places_keep_order(
+      objects[i].hash(scope.seed),
+      objects[j].hash(scope.seed),
+      scope.share.count,
+    )
+  }
+}

@@ -2,6 +2,9 @@
 
 part of oneread
 
+// About how many bytes of records are packed and written at a time.
+const write_size = 8 << 20
+
 pub type PassCount = Size where it >= 1
 
 pub data Options {
@@ -47,14 +50,23 @@ pub fn build<E>(options: Options, source: fn(edit Builder) fails E) -> Index
     if builder.sorter.census() != census { fail SourceChanged {} }
     written_digest +%= builder.sorter.contents().kept
 
-    builder.sorter.drain((records, batches) => {
-      for owners in packer.pack(records, batches, name => partition.hash_of(name, options.seed)) {
-        for owner in owners { index.add_blocks(owner.key, owner.count) }
-      }
+    // Each partition is freed once it has been written.
+    for sorted in take replace(edit builder.sorter, Sorter.new(0)).finish() {
+      batches = sorted.batches()
+      per_write = max(batches.size / (1 + sorted.records.size / write_size), 16)
+      for some_batches in batches.chunks(per_write) {
+        for owners in packer.pack(
+          sorted.records,
+          some_batches,
+          name => partition.hash_of(name, options.seed),
+        ) {
+          for owner in owners { index.add_blocks(owner.key, owner.count) }
+        }
 
-      (offset, packed) = packer.completed()
-      if not packed.is_empty() { disk.append(offset, packed) }
-    })
+        (offset, packed) = packer.completed()
+        if not packed.is_empty() { disk.append(offset, packed) }
+      }
+    }
   }
 
   // The salt has to stand for the values that were written, and not just those of the first pass.

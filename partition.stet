@@ -155,6 +155,8 @@ pub type Sorted { pub readonly records: List<u8>, starts: List<u64>, batch_sizes
 
 data Tally { count: Size = 0, size: Size = 0 }
 
+pub fn Sorted.empty() -> Sorted { Sorted { records: [], starts: [], batch_sizes: [] } }
+
 pub spec fn Sorted.objects(self) -> List<Object> { objects_at(@records, @starts) }
 
 // Orders the records by their hashes, and then by their names.

@@ -27,6 +27,10 @@ pub inline fn Share.place_of(self, hash: u64) -> u64 {
 
 pub inline fn partition_of(place: u64) -> Int { Int(place >> (64 - number_bits)) }
 
+pub spec fn Share.holds(self, object: Object, seed: u64) -> Bool {
+  range_of(object.hash(seed), @count) / partition_count == @number
+}
+
 // The hashes of one partition.
 pub data Scope { seed: u64, share: Share, number: Size }
 

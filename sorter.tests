@@ -2,10 +2,11 @@ import ./helpers { colliding_names }
 import ./partition { DuplicateName, hash_of }
 import ./record
 
-fn drained(edit sorter: Sorter) -> List<u8> {
+fn drained(take sorter: Sorter) -> List<u8> {
   var records = List<u8>()
-  sorter.drain((unsorted, batches) => {
-    for batch in batches {
+  for sorted in sorter.finish() {
+    unsorted = sorted.records
+    for batch in sorted.batches() {
       size_before = records.size
       for start in batch.starts {
         records.extend(unsorted[Int(start)..record.parse_whole(unsorted, Size(start)).end])
@@ -13,7 +14,7 @@ fn drained(edit sorter: Sorter) -> List<u8> {
 
       expect records.size - size_before == batch.size
     }
-  })
+  }
 
   records
 }
@@ -25,7 +26,7 @@ fn sorts_like_a_plain_list(names: [List<u8>], seed: u64) -> Bool {
     record.append(edit expected, name, name.reversed())
   }
 
-  drained(edit sorter) == expected
+  drained(sorter) == expected
 }
 
 test "objects come out in the order of their hashes" (names: Set<List<u8>>, seed: u64) {
@@ -49,7 +50,7 @@ test "records that are too large to stage are sorted and counted with the rest" 
   }
 
   expect sorter.census() == census
-  expect drained(edit sorter) == kept.sorted().flat_map(pair => pair.1)
+  expect drained(sorter) == kept.sorted().flat_map(pair => pair.1)
 }
 
 test "the order holds when a partition has several batches, and a record too large for its key" {
@@ -63,7 +64,7 @@ test "a name that's added twice is refused, whatever its values" {
   sorter.add("heron", "1")
   for i in 0..5000 { sorter.add("{i}", "") }
   sorter.add("heron", each("1", "2"))
-  expect drained(edit sorter) fails DuplicateName { name } and name == "heron".bytes
+  expect drained(sorter) fails DuplicateName { name } and name == "heron".bytes
 }
 
 test "names with the same hash aren't duplicates, and don't hide one" {
@@ -72,11 +73,11 @@ test "names with the same hash aren't duplicates, and don't hide one" {
 
   var sorter = Sorter.new(0)
   for i in [0, 1, 2, 0] { sorter.add(colliding_names[i], "") }
-  expect drained(edit sorter) fails DuplicateName { name } and name == colliding_names[0].bytes
+  expect drained(sorter) fails DuplicateName { name } and name == colliding_names[0].bytes
 }
 
 test "a sorter holds only its share" {
   var sorter = Sorter.new(0, Share { number: each(0..5), count: 5 })
   for i in 10_000..20_000 { sorter.add("{i}", "abc") }
-  expect 18_000 < drained(edit sorter).size < 22_000
+  expect 18_000 < drained(sorter).size < 22_000
 }

@@ -7,12 +7,13 @@
 //
 // Both numbers are little-endian. The last block isn't padded, so it may be short.
 
-part proofs/join
+part proofs/join, proofs/packing
 
 import crc
 import parallel
 import ./model { Cell, Object, cells_of, owner_of, start_of, stream_of, total_size }
-import ./record { Batch }
+import ./partition { hash_of }
+import ./record { Batch, batched_objects, is_record_at, object_at, objects_at }
 
 const checksum_size = 4
 pub const header_size = 8
@@ -45,7 +46,16 @@ pub fn Layout.disk_size(self) -> Int { @stream_size + header_size * @block_count
 
 // Returns how many bytes the disk has, once this much of the stream is on it.
 fn Layout.disk_size_at(self, position: Size) -> Int {
+  claim result == @size_at(position)
+
   position + header_size * position.ceil_div(@payload_size())
+}
+
+// Where a block ends on the disk.
+fn Layout.block_end(self, number: Size) -> Int {
+  claim result == @end_of(number)
+
+  min((number + 1) * @block_size, @disk_size())
 }
 
 // The format, for claims. It has the stream's bytes in order, with a header before each block's.
@@ -137,6 +147,17 @@ fn Layout.seal(self, number: Size, edit block: [u8]) {
   prove block[checksum_size..] == (old block)[checksum_size..]
 }
 
+// Seals one block of a piece of the disk that starts at `base`.
+fn Layout.seal_in(self, edit bytes: [u8], base: Size, number: Size) {
+  claim @agree_but_for_checksums(old bytes, bytes, base)
+  claim @has_sealed(bytes, base, number) and @keeps_seals(old bytes, bytes, base)
+
+  (start, end) = (number * @block_size - base, @block_end(number) - base)
+  @seal(number, edit bytes[start..end])
+  prove bytes[start + checksum_size..end] == (old bytes)[start + checksum_size..end]
+  proof @sealing_spares_the_rest(old bytes, bytes, base, number)
+}
+
 // Checks a run of blocks whose first has the number `first`, and closes up their payloads in place.
 // Returns where the records then start and end. The start is that of a whole record, but the end
 // may be inside one.
@@ -218,12 +239,12 @@ pub fn Packer.new(layout: Layout) -> Packer {
 pub fn Packer.completed(self) -> (Size, [u8]) { (@buffer_start, @buffer[..@complete_size]) }
 
 // Packs each batch on a core of its own. For each batch, it returns the records that have the first
-// byte of any blocks, by the keys that `key_of` gives for their names.
+// byte of any blocks, by the hashes of their names.
 pub fn Packer.pack(
   edit self,
   records: [u8],
   batches: [Batch],
-  key_of: pure fn([u8]) -> u64,
+  seed: u64,
 ) -> List<List<BlockOwner>> {
   require @packed_size + batches.sum(batch => batch.size) <= @layout.stream_size
 
@@ -244,7 +265,7 @@ pub fn Packer.pack(
   end = bounds[batches.size]
   @buffer.grow_to(end, 0)
   owners = parallel.map_parts(edit @buffer, bounds, (k, edit part) => {
-    layout.pack_batch(records, batches[k], positions[k], edit part, key_of)
+    layout.pack_batch(records, batches[k], positions[k], edit part, seed)
   })
 
   // A block that's shared by several batches is sealed for the one that has its last byte.
@@ -269,59 +290,158 @@ fn Layout.pack_batch(
   batch: Batch,
   position: Size,
   edit part: [u8],
-  key_of: pure fn([u8]) -> u64,
+  seed: u64,
 ) -> List<BlockOwner> {
+  spec objects = objects_at(records, batch.starts)
+
+  proved require every start in batch.starts { is_record_at(records, start) }
+  proved require part.size == @size_at(position + batch.size) - @size_at(position)
+  claim total_size(objects) == batch.size and @is_packed(part, position, objects)
+  claim keys_of(result) == @first_hashes(cells_of(objects), position, seed)
+  claim terminates
+
+  owners = @put_records(records, batch, position, edit part, seed)
+  base = @disk_size_at(position)
+  spec unsealed = part
+  first = position.ceil_div(@payload_size())
+  end = (position + batch.size).ceil_div(@payload_size())
+  for number in first..end {
+    invariant @agree_but_for_checksums(unsealed, part, base)
+    invariant every done in first..number {
+      if @end_of(done) <= base + part.size { @has_sealed(part, base, done) }
+    }
+
+    if @block_end(number) <= base + part.size { @seal_in(edit part, base, number) }
+  }
+
+  proof @sealing_completes_part(unsealed, part, position, objects, first, end)
+  owners
+}
+
+inline fn Layout.put_records(
+  self,
+  records: [u8],
+  batch: Batch,
+  position: Size,
+  edit part: [u8],
+  seed: u64,
+) -> List<BlockOwner> {
+  spec objects = objects_at(records, batch.starts)
+
+  proved require every start in batch.starts { is_record_at(records, start) }
+  claim total_size(objects) == batch.size
+  claim @has_cells(part, @size_at(position), position, cells_of(objects))
+  claim keys_of(result) == @first_hashes(cells_of(objects), position, seed)
   claim terminates
 
   payload_size = @payload_size()
-  first_block = position.ceil_div(payload_size)
-  first_header = first_block * payload_size - position
 
   // A record's size isn't known until it arrives, so as much is fetched as an average one spans.
   lines = min(part.size / max(batch.starts.size, 1) / 64 + 2, 8)
 
   // `room` is what remains of the current block, and `left` of the batch.
-  var owners = List<BlockOwner>(), at: Size = 0, room = first_header, left = batch.size
+  var owners = List<BlockOwner>(), at: Size = 0, left = batch.size
+  var room = position.ceil_div(payload_size) * payload_size - position
+  spec base = @size_at(position)
+  prove room == @room_at(position)
   for i, start in batch.starts {
+    spec done = objects[..i]
+    spec here = position + total_size(done)
+
+    invariant left == batch.size - total_size(done) and at <= part.size
+    invariant at == @size_at(here) - base and room == @room_at(here)
+    invariant @has_cells(part, base, position, cells_of(done))
+    invariant keys_of(owners) == @first_hashes(cells_of(done), position, seed)
+
     if batch.starts.get(i + prefetch_distance) is some(later) {
       for line in 0..lines { records.prefetch(Int(later) + 64 * line) }
     }
 
     record.prefetch_room(part, at)
+    spec (object, earlier, from, before, owners_before) =
+      (objects[i], objects[..i], position + total_size(objects[..i]), part, owners)
+    prove object == object_at(records, start) and objects[..i + 1] == earlier + [object]
     found = record.parse_whole(records, Size(start))
-    var rest = records[Int(start)..found.end]
-    if rest.size > left { panic("a batch's records are larger than its size") }
-    left -= rest.size
-    if rest.size > room {
+    bytes = records[Int(start)..found.end]
+    if bytes.size > left { panic("a batch's records are larger than its size") }
+    left -= bytes.size
+    proof @counts_blocks_begun(from, bytes.size)
+    if bytes.size > room {
       owners.push(BlockOwner {
-        key: key_of(found.name(records)),
-        count: (rest.size - room).ceil_div(payload_size),
+        key: hash_of(found.name(records), seed),
+        count: (bytes.size - room).ceil_div(payload_size),
       })
 
-      var has_begun = room > 0
-      while rest.size > room {
-        decreases 2 * rest.size + Int(room == 0)
-
-        part[at..at + room].copy_from(rest[..room])
-        (at, rest) = (at + room, rest[room..])
-        carried = if has_begun { min(rest.size, payload_size) } else { 0 }
-        part.store_le32(at + checksum_size, u32(carried))
-        (at, room, has_begun) = (at + header_size, payload_size, true)
-      }
+      prove owners[..owners.size - 1] == owners_before
     }
 
-    part[at..at + rest.size].copy_from(rest)
-    at += rest.size
-    room -= rest.size
+    prove keys_of(owners)
+      == keys_of(owners_before)
+        + repeated(object.hash(seed), @blocks_before(from + bytes.size) - @blocks_before(from))
+    (at, room) = @put_record(edit part, at, room, bytes, proof_only(object), proof_only(from))
+    proof @part_gains_object(before, part, position, earlier, object, seed)
   }
 
   if left > 0 { panic("a batch's records are smaller than its size") }
+  prove objects[..batch.starts.size] == objects
+  owners
+}
 
-  for header in first_header..part.size by @block_size {
-    number = first_block + (header - first_header) / @block_size
-    end = header + min(@block_size, @disk_size() - number * @block_size)
-    if end <= part.size { @seal(number, edit part[header..end]) }
+// Copies a record to `part`, from `start` on, with a header for each block that begins inside it.
+// Returns where it ends, and the room that's then left in its last block.
+inline fn Layout.put_record(
+  self,
+  edit part: [u8],
+  start: Size,
+  first_room: Size,
+  bytes: [u8],
+  object: ProofOnly<Object>,
+  position: ProofOnly<Int>,
+) -> (Size, Size) {
+  spec base = @size_at(position) - start
+
+  proved require bytes == object.record()
+    and position >= 0
+    and first_room == @room_at(position)
+    and start <= part.size
+  claim result.0 == @size_at(position + bytes.size) - base and result.0 <= part.size
+  claim result.1 == @room_at(position + bytes.size)
+  claim part[..start] == (old part)[..start] and @has_cells(part, base, position, object.cells())
+  claim terminates
+
+  payload_size = @payload_size()
+  var at = start, room = first_room, rest = bytes
+  spec var begun = @blocks_before(position)
+  proof @starts_pen(part, base, position, object)
+  while rest.size > room {
+    invariant 0 < rest.size <= bytes.size and rest == bytes[bytes.size - rest.size..]
+    invariant start <= at <= part.size and part[..start] == (old part)[..start]
+    invariant @is_pen_at(part, base, position, object, bytes.size - rest.size, begun, at, room)
+    decreases 2 * rest.size + Int(room == 0)
+
+    spec (before, from, copied) = (part, at, bytes.size - rest.size)
+    part[at..at + room].copy_from(rest[..room])
+    (at, rest) = (at + room, rest[room..])
+    carried = if rest.size < bytes.size { min(rest.size, payload_size) } else { 0 }
+    part.store_le32(at + checksum_size, u32(carried))
+    prove carried_in(part, at) == carried
+    proof @pen_fills_block(before, part, base, position, object, copied, begun, from, room)
+    (at, room) = (at + header_size, payload_size)
+    spec begun += 1
   }
 
-  owners
+  spec before = part
+  part[at..at + rest.size].copy_from(rest)
+  proof @pen_ends_record(
+    before,
+    part,
+    base,
+    position,
+    object,
+    bytes.size - rest.size,
+    begun,
+    at,
+    room,
+  )
+  (at + rest.size, room - rest.size)
 }

@@ -1,4 +1,5 @@
 import crc
+import ./partition { hash_of }
 import ./record { Batch }
 
 type SmallBlock = Int where 9 <= it <= 40
@@ -19,12 +20,12 @@ fn pack_sizes(value_sizes: [u8], block_size: BlockSize) -> Packed {
   })
 
   layout = Layout { block_size, stream_size: stream.size, salt: 7 }
+  names = List.filled_by(value_sizes.size, i => "{i}")
   var packer = Packer.new(layout), disk = List<u8>(), first_names = List<Text>()
   for some_batches in batches.chunks(3) {
-    for owner in packer
-        .pack(stream, some_batches, name => name.to_u64() else panic("it's a number"))
-        .flatten() {
-      first_names.grow_by(owner.count, "{owner.key}")
+    for owner in packer.pack(stream, some_batches, 0).flatten() {
+      name = names.first_where(one => hash_of(one, 0) == owner.key) else panic("it's a name's hash")
+      first_names.grow_by(owner.count, name)
     }
 
     (offset, completed) = packer.completed()

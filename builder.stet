@@ -55,11 +55,7 @@ pub fn build<E>(options: Options, source: fn(edit Builder) fails E) -> Index
       batches = sorted.batches()
       per_write = max(batches.size / (1 + sorted.records.size / write_size), 16)
       for some_batches in batches.chunks(per_write) {
-        for owners in packer.pack(
-          sorted.records,
-          some_batches,
-          name => partition.hash_of(name, options.seed),
-        ) {
+        for owners in packer.pack(sorted.records, some_batches, options.seed) {
           for owner in owners { index.add_blocks(owner.key, owner.count) }
         }
 

@@ -7,7 +7,7 @@
 //
 // Both numbers are little-endian. The last block isn't padded, so it may be short.
 
-part proofs/join, proofs/packing
+part proofs/join, proofs/packing, proofs/packer
 
 import crc
 import parallel
@@ -49,6 +49,13 @@ fn Layout.disk_size_at(self, position: Size) -> Int {
   claim result == @size_at(position)
 
   position + header_size * position.ceil_div(@payload_size())
+}
+
+// Returns how many of those are in complete blocks.
+fn Layout.complete_size_at(self, position: Size) -> Int {
+  claim result == @complete_at(position)
+
+  if position == @stream_size { @disk_size() } else { position / @payload_size() * @block_size }
 }
 
 // Where a block ends on the disk.
@@ -224,62 +231,187 @@ pub data BlockOwner { key: u64, count: Size }
 
 // Takes the stream some batches at a time, and holds back the block that isn't complete yet.
 pub type Packer {
-  layout: Layout,
+  pub readonly layout: Layout,
   packed_size: Size,  // Of the stream.
   buffer: List<u8>,
-  buffer_start: Size,   // Where on the disk the buffer's first byte goes.
+  buffer_start: Size,  // Where on the disk the buffer's first byte goes.
   complete_size: Size,  // The buffer begins with this many bytes of complete blocks.
+  pub readonly objects: ProofOnly<List<Object>>,  // All that were packed.
+  pub readonly output: ProofOnly<List<u8>>,  // All the complete blocks so far.
 }
+  claim @packed_size == total_size(@objects) <= @layout.stream_size
+  claim @output.size == @buffer_start + @complete_size == @layout.complete_at(@packed_size)
+  claim @complete_size <= @layout.size_at(@packed_size) - @buffer_start <= @buffer.size
+    and @output[@buffer_start..] == @buffer[..@complete_size]
+    and @layout.is_packed(
+      @output + @buffer[@complete_size..@layout.size_at(@packed_size) - @buffer_start],
+      0,
+      @objects,
+    )
 
 pub fn Packer.new(layout: Layout) -> Packer {
-  Packer { layout, packed_size: 0, buffer: [], buffer_start: 0, complete_size: 0 }
+  claim result.layout == layout and result.objects == [] and result.output == []
+
+  proof layout.nothing_is_packed()
+  Packer {
+    layout,
+    packed_size: 0,
+    buffer: [],
+    buffer_start: 0,
+    complete_size: 0,
+    objects: proof_only([]),
+    output: proof_only([]),
+  }
 }
 
 // Returns the blocks that the last call of `pack` completed, and where on the disk they go.
 pub fn Packer.completed(self) -> (Size, [u8]) { (@buffer_start, @buffer[..@complete_size]) }
 
-// Packs each batch on a core of its own. For each batch, it returns the records that have the first
-// byte of any blocks, by the hashes of their names.
-pub fn Packer.pack(
-  edit self,
+// Returns whether the whole stream has been packed.
+pub fn Packer.is_finished(self) -> Bool {
+  claim if result { @layout.is_disk_of(@output, @objects) }
+
+  proof if @packed_size == @layout.stream_size { @layout.packing_makes_disk(@output, @objects) }
+  @packed_size == @layout.stream_size
+}
+
+// Adds the batches to the stream. Returns the records that have the first byte of any blocks, by
+// the hashes of their names.
+pub fn Packer.pack(edit self, records: [u8], batches: [Batch], seed: u64) -> List<BlockOwner> {
+  spec batched = batched_objects(records, batches)
+
+  proved require record.are_batches_in(records, batches)
+  claim @layout == old @layout and @objects == old @objects + batched
+  claim @completed().0 == (old @output).size and @output == old @output + @completed().1
+  claim keys_of(result) == @layout.first_hashes(cells_of(batched), total_size(old @objects), seed)
+
+  (layout, position) = (@layout, @packed_size)
+  base = @buffer_start + @complete_size
+  held_size = layout.disk_size_at(position) - base
+  spec held = @buffer[@complete_size..@complete_size + held_size]
+  if @complete_size > 0 { @buffer.copy_items(@complete_size, 0, held_size) }
+
+  @packed_size += batches.sum(batch => batch.size)
+  if @packed_size > layout.stream_size { panic("there are more records than were counted") }
+  end = layout.disk_size_at(@packed_size) - base
+  proof layout.sizes_rise(position, @packed_size)
+  @buffer.grow_to(end, 0)
+  prove @buffer[..end][..held_size] == held
+  owners = layout.pack_batches(records, batches, position, edit @buffer[..end], seed)
+  proof layout.disk_gains_piece(@output, held, @buffer[..end], @objects, batched)
+
+  (@buffer_start, @complete_size) = (base, layout.complete_size_at(@packed_size) - base)
+  prove @output + @buffer[..@complete_size] + @buffer[@complete_size..end]
+    == @output + @buffer[..end]
+  @objects = proof_only(@objects + batched)
+  @output = proof_only(@output + @buffer[..@complete_size])
+  owners
+}
+
+// Packs each batch on a core of its own. They go at `position` in the stream, and `piece` is the
+// disk from the start of that block to their end.
+fn Layout.pack_batches(
+  self,
   records: [u8],
   batches: [Batch],
+  position: Size,
+  edit piece: [u8],
   seed: u64,
-) -> List<List<BlockOwner>> {
-  require @packed_size + batches.sum(batch => batch.size) <= @layout.stream_size
+) -> List<BlockOwner> {
+  spec objects = batched_objects(records, batches)
+  spec size = batches.sum(batch => batch.size)
 
-  layout = @layout
-  if @complete_size > 0 {
-    @buffer_start += @complete_size
-    @buffer.copy_items(@complete_size, 0, layout.disk_size_at(@packed_size) - @buffer_start)
+  proved require record.are_batches_in(records, batches) and position + size <= @stream_size
+  proved require piece.size == @size_at(position + size) - @complete_at(position)
+  claim total_size(objects) == size and @is_piece(old piece, piece, position, objects)
+  claim keys_of(result) == @first_hashes(cells_of(objects), position, seed)
+
+  // Each batch's place is known in advance, both in the stream and in the piece.
+  base = @complete_size_at(position)
+  var positions: List<Size> = [position]
+  for k, batch in batches {
+    invariant positions.size == k + 1 and are_positions(positions, position, batches[..k])
+
+    positions.push(positions[k] + batch.size)
   }
 
-  // Each batch's place is known in advance, both in the stream and in the buffer.
-  var positions: List<Size> = [@packed_size]
-  for batch in batches {
-    @packed_size += batch.size
-    positions.push(@packed_size)
-  }
-
-  bounds = positions.map(position => layout.disk_size_at(position) - @buffer_start)
-  end = bounds[batches.size]
-  @buffer.grow_to(end, 0)
-  owners = parallel.map_parts(edit @buffer, bounds, (k, edit part) => {
-    layout.pack_batch(records, batches[k], positions[k], edit part, seed)
-  })
+  bounds = positions.map(start => @disk_size_at(start) - base)
+  proof @bounds_rise(positions, bounds, position, batches)
+  owner_lists = @pack_parts(records, batches, positions, bounds, edit piece, seed)
 
   // A block that's shared by several batches is sealed for the one that has its last byte.
-  is_last = @packed_size == layout.stream_size
-  @complete_size = if is_last { end } else { end.round_down(layout.block_size) }
-  for k in 0..batches.size {
-    start = bounds[k].round_down(layout.block_size)
-    block_end = min(start + layout.block_size, layout.disk_size() - @buffer_start)
-    if start < bounds[k] < block_end <= bounds[k + 1] {
-      layout.seal((@buffer_start + start) / layout.block_size, edit @buffer[start..block_end])
+  spec packed = piece
+  var owners = List<BlockOwner>()
+  proof @held_block_is_open(position)
+  for k, list in owner_lists {
+    spec done = batched_objects(records, batches[..k])
+
+    invariant position + total_size(done) == positions[k]
+    invariant keys_of(owners) == @first_hashes(cells_of(done), position, seed)
+    invariant @has_cells(packed, base, position, cells_of(done))
+    invariant @agree_but_for_checksums(packed, piece, base) and @keeps_seals(packed, piece, base)
+    invariant @has_sealed_up_to(piece, base, base + bounds[k])
+
+    prove @has_batch(packed[bounds[k]..bounds[k + 1]], positions[k], records, batches[k])
+    proof unfold @has_batch(packed[bounds[k]..bounds[k + 1]], positions[k], records, batches[k])
+    prove @are_owners(list, positions[k], records, batches[k], seed)
+    proof @piece_gains_batch(packed, base, position, records, batches, k, seed)
+    proof keys_join(owners, list)
+    owners.extend(list)
+
+    spec before = piece
+    shared = positions[k] / @payload_size()
+    if positions[k] % @payload_size() != 0
+        and base + bounds[k] < @block_end(shared) <= base + bounds[k + 1] {
+      @seal_in(edit piece, base, shared)
     }
+
+    proof @seals_reach_next_bound(
+      packed,
+      before,
+      piece,
+      base,
+      positions[k],
+      objects_at(records, batches[k].starts),
+    )
   }
 
+  prove batches[..batches.size] == batches
+  proof @cells_move(packed, base, piece, base, position, cells_of(objects))
   owners
+}
+
+fn Layout.pack_parts(
+  self,
+  records: [u8],
+  batches: [Batch],
+  positions: [Size],
+  bounds: [Int],
+  edit piece: [u8],
+  seed: u64,
+) -> List<List<BlockOwner>> {
+  proved require record.are_batches_in(records, batches)
+    and positions.size == bounds.size == batches.size + 1
+  proved require every j in 0..bounds.size {
+    every i in 0..j + 1 { 0 <= bounds[i] <= bounds[j] <= piece.size }
+  }
+
+  proved require every k in 0..batches.size {
+    bounds[k + 1] - bounds[k] == @size_at(positions[k] + batches[k].size) - @size_at(positions[k])
+  }
+
+  claim result.size == batches.size and piece[..bounds[0]] == (old piece)[..bounds[0]]
+  claim every k in 0..batches.size {
+    @has_batch(piece[bounds[k]..bounds[k + 1]], positions[k], records, batches[k])
+  }
+
+  claim every k in 0..batches.size {
+    @are_owners(result[k], positions[k], records, batches[k], seed)
+  }
+
+  parallel.map_parts(edit piece, bounds, (k, edit part) => {
+    @pack_batch(records, batches[k], positions[k], edit part, seed)
+  })
 }
 
 // Fills `part` with the batch's records, which go at `position` in the stream, and with the
@@ -296,8 +428,8 @@ fn Layout.pack_batch(
 
   proved require every start in batch.starts { is_record_at(records, start) }
   proved require part.size == @size_at(position + batch.size) - @size_at(position)
-  claim total_size(objects) == batch.size and @is_packed(part, position, objects)
-  claim keys_of(result) == @first_hashes(cells_of(objects), position, seed)
+  claim @has_batch(part, position, records, batch)
+    and @are_owners(result, position, records, batch, seed)
   claim terminates
 
   owners = @put_records(records, batch, position, edit part, seed)

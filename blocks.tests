@@ -23,7 +23,7 @@ fn pack_sizes(value_sizes: [u8], block_size: BlockSize) -> Packed {
   names = List.filled_by(value_sizes.size, i => "{i}")
   var packer = Packer.new(layout), disk = List<u8>(), first_names = List<Text>()
   for some_batches in batches.chunks(3) {
-    for owner in packer.pack(stream, some_batches, 0).flatten() {
+    for owner in packer.pack(stream, some_batches, 0) {
       name = names.first_where(one => hash_of(one, 0) == owner.key) else panic("it's a name's hash")
       first_names.grow_by(owner.count, name)
     }

@@ -55,8 +55,8 @@ pub fn build<E>(options: Options, source: fn(edit Builder) fails E) -> Index
       batches = sorted.batches()
       per_write = max(batches.size / (1 + sorted.records.size / write_size), 16)
       for some_batches in batches.chunks(per_write) {
-        for owners in packer.pack(sorted.records, some_batches, options.seed) {
-          for owner in owners { index.add_blocks(owner.key, owner.count) }
+        for owner in packer.pack(sorted.records, some_batches, options.seed) {
+          index.add_blocks(owner.key, owner.count)
         }
 
         (offset, packed) = packer.completed()

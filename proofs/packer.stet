@@ -1,0 +1,261 @@
+// Why the batches' parts, and the pieces from each call of `pack`, add up to a disk.
+
+part of blocks
+
+spec fn Layout.complete_at(self, position: Int) -> Int {
+  opaque
+  if position == @stream_size { @disk_size() } else { @start_of(@block_of(position)) }
+}
+
+spec fn are_positions(positions: [Size], first: Int, batches: [Batch]) -> Bool {
+  positions.size == batches.size + 1
+    and positions[0] == first
+    and positions[batches.size] == first + batches.sum(batch => batch.size)
+    and every k in 0..batches.size {
+      positions[k + 1] == positions[k] + batches[k].size <= positions[batches.size]
+    }
+}
+
+spec fn Layout.has_batch(self, part: [u8], position: Int, records: [u8], batch: Batch) -> Bool {
+  opaque
+  objects = objects_at(records, batch.starts)
+  total_size(objects) == batch.size and @is_packed(part, position, objects)
+}
+
+spec fn Layout.are_owners(
+  self,
+  owners: [BlockOwner],
+  position: Int,
+  records: [u8],
+  batch: Batch,
+  seed: u64,
+) -> Bool {
+  keys_of(owners) == @first_hashes(cells_of(objects_at(records, batch.starts)), position, seed)
+}
+
+// The piece has gained the objects, after the bytes that it held, and its whole blocks are sealed.
+spec fn Layout.is_piece(self, before: [u8], piece: [u8], position: Int, objects: [Object]) -> Bool {
+  base = @complete_at(position)
+  held_size = @size_at(position) - base
+  0 <= held_size <= piece.size == before.size
+    and @agree_but_for_checksums(before[..held_size], piece[..held_size], base)
+    and @has_cells(piece, base, position, cells_of(objects))
+    and @has_all_sealed(piece, base)
+}
+
+spec fn Layout.has_sealed_up_to(self, bytes: [u8], base: Int, end: Int) -> Bool {
+  every number in 0..@block_count() {
+    if @is_within(number, base, end) { @has_sealed(bytes, base, number) }
+  }
+}
+
+proof fn Layout.locates(self, position: Int) {
+  spec number = @block_of(position)
+  spec index = position % @payload_size()
+
+  require 0 <= position <= @stream_size
+
+  claim number >= 0 and @start_of(number) >= 0 and number == position / @payload_size()
+  claim @size_at(position) == @start_of(number) + if index == 0 { 0 } else { header_size + index }
+  claim @size_at(position) + @stream_size - position <= @disk_size() == @size_at(@stream_size)
+
+  @finds_blocks_before(position, number + Int(index > 0))
+  @sizes_rise(position, @stream_size)
+  @has_begun(0, position)
+}
+
+// Every block is either complete, or ends after this position.
+proof fn Layout.held_block_is_open(self, position: Int) {
+  spec base = @complete_at(position)
+
+  require 0 <= position <= @stream_size
+
+  claim 0 <= base <= @size_at(position)
+  claim every number in 0..@block_count() {
+    @start_of(number) < @end_of(number)
+      and if @start_of(number) < base {
+        @end_of(number) <= base
+      } else {
+        @end_of(number) > @size_at(position)
+      }
+  } by {
+    @locates(position)
+    @has_begun(number, @stream_size)
+    @starts_rise(number, @block_of(position))
+  }
+
+  @locates(position)
+}
+
+proof fn Layout.nothing_is_packed(self) {
+  claim @complete_at(0) == 0 and @size_at(0) == 0 and @is_packed([], 0, [])
+
+  @finds_blocks_before(0, 0)
+  @held_block_is_open(0)
+}
+
+proof fn Layout.bounds_rise(
+  self,
+  positions: [Size],
+  bounds: [Int],
+  position: Int,
+  batches: [Batch],
+) {
+  require are_positions(positions, position, batches), positions[batches.size] <= @stream_size
+  require bounds.size == positions.size
+  require every k in 0..bounds.size { bounds[k] == @size_at(positions[k]) - @complete_at(position) }
+  claim every j in 0..bounds.size {
+    every i in 0..j + 1 { 0 <= bounds[i] <= bounds[j] <= bounds[batches.size] }
+  } by {
+    @held_block_is_open(position)
+    prove every later in 0..bounds.size { position <= positions[later] }
+    prove every later in i..bounds.size { positions[i] <= positions[later] }
+    @sizes_rise(position, positions[i])
+    @sizes_rise(positions[i], positions[j])
+    @sizes_rise(positions[j], positions[batches.size])
+  }
+}
+
+pub proof fn keys_join(a: [BlockOwner], b: [BlockOwner]) {
+  claim keys_of(a + b) == keys_of(a) + keys_of(b)
+  decreases b.size
+
+  if b.size > 0 {
+    keys_join(a, b[..b.size - 1])
+    prove (a + b)[..a.size + b.size - 1] == a + b[..b.size - 1]
+  }
+}
+
+proof fn Layout.piece_gains_batch(
+  self,
+  piece: [u8],
+  base: Int,
+  position: Int,
+  records: [u8],
+  batches: [Batch],
+  k: Int,
+  seed: u64,
+) {
+  spec done = batched_objects(records, batches[..k])
+  spec more = objects_at(records, batches[k].starts)
+  spec both = batched_objects(records, batches[..k + 1])
+  spec here = position + total_size(done)
+  spec start = @size_at(here) - base
+  spec end = @size_at(here + total_size(more)) - base
+
+  require 0 <= k < batches.size, position >= 0, 0 <= start <= end <= piece.size
+  require @has_cells(piece, base, position, cells_of(done)),
+    @is_packed(piece[start..end], here, more)
+
+  claim total_size(both) == total_size(done) + total_size(more)
+  claim @has_cells(piece, base, position, cells_of(both))
+  claim @first_hashes(cells_of(both), position, seed)
+    == @first_hashes(cells_of(done), position, seed) + @first_hashes(cells_of(more), here, seed)
+
+  prove batches[..k + 1][..k] == batches[..k]
+  prove both == done + more
+  unfold @is_packed(piece[start..end], here, more)
+  model.streams_join(done, more)
+  @cells_move(piece[start..end], base + start, piece, base, here, cells_of(more))
+  @cells_join(piece, base, position, cells_of(done), cells_of(more))
+  @hashes_join(cells_of(done), cells_of(more), position, seed)
+}
+
+proof fn Layout.seals_reach_next_bound(
+  self,
+  packed: [u8],
+  before: [u8],
+  after: [u8],
+  base: Int,
+  position: Int,
+  objects: [Object],
+) {
+  spec start = @size_at(position)
+  spec end = @size_at(position + total_size(objects))
+  spec shared = position / @payload_size()
+
+  require 0 <= position <= @stream_size, base <= start <= end <= base + packed.size
+  require @is_packed(packed[start - base..end - base], position, objects)
+  require @keeps_seals(packed, before, base), @keeps_seals(before, after, base)
+  require @has_sealed_up_to(before, base, start)
+  require if position % @payload_size() != 0 and start < @end_of(shared) <= end {
+    @has_sealed(after, base, shared)
+  }
+
+  claim @has_sealed_up_to(after, base, end)
+
+  unfold @is_packed(packed[start - base..end - base], position, objects)
+  @locates(position)
+  prove every number in 0..@block_count() {
+    if @is_within(number, base, end) { @has_sealed(after, base, number) }
+  } by {
+    @has_begun(number, @stream_size)
+    if @start_of(number) >= start {
+      @seal_moves(packed[start - base..end - base], start, packed, base, number)
+    } else {
+      @starts_rise(number, shared)
+      @starts_rise(shared, number)
+    }
+  }
+}
+
+proof fn Layout.disk_gains_piece(
+  self,
+  output: [u8],
+  held: [u8],
+  piece: [u8],
+  objects: [Object],
+  more: [Object],
+) {
+  spec position = total_size(objects)
+  spec base = @complete_at(position)
+  spec end = position + total_size(more)
+
+  require end <= @stream_size, output.size == base, @is_packed(output + held, 0, objects)
+  require held.size <= piece.size == @size_at(end) - base
+  require @agree_but_for_checksums(held, piece[..held.size], base)
+  require @has_cells(piece, base, position, cells_of(more)), @has_all_sealed(piece, base)
+
+  claim total_size(objects + more) == end and @is_packed(output + piece, 0, objects + more)
+  claim base <= @complete_at(end) <= @size_at(end)
+
+  unfold @is_packed(output + held, 0, objects)
+  model.streams_join(objects, more)
+  @nothing_is_packed()
+  @held_block_is_open(position)
+  @held_block_is_open(end)
+  @locates(position)
+  @locates(end)
+  prove @block_of(position) <= @block_of(end)
+  @starts_rise(@block_of(position), @block_of(end))
+  prove every offset in base..base + held.size {
+    held[offset - base] == piece[offset - base] or @is_checksum(offset)
+  }
+
+  @cells_move(output + held, 0, output + piece, 0, 0, cells_of(objects))
+  @cells_move(piece, base, output + piece, 0, position, cells_of(more))
+  @cells_join(output + piece, 0, 0, cells_of(objects), cells_of(more))
+  prove every number in 0..@block_count() {
+    if @is_within(number, 0, @size_at(end)) { @has_sealed(output + piece, 0, number) }
+  } by {
+    if @start_of(number) < base {
+      @seal_moves(output + held, 0, output + piece, 0, number)
+    } else {
+      @seal_moves(piece, base, output + piece, 0, number)
+    }
+  }
+}
+
+proof fn Layout.packing_makes_disk(self, disk: [u8], objects: [Object]) {
+  require total_size(objects) == @stream_size, @is_packed(disk, 0, objects)
+  claim @is_disk_of(disk, objects)
+
+  unfold @is_packed(disk, 0, objects)
+  @nothing_is_packed()
+  @locates(@stream_size)
+  prove every number in 0..@block_count() { @is_sealed(number, @block_in(disk, number)) } by {
+    prove @start_of(number) == number * @block_size >= 0
+    prove @has_sealed(disk, 0, number)
+    unfold @has_sealed(disk, 0, number)
+  }
+}

@@ -2,9 +2,6 @@
 
 part of oneread
 
-// About how many bytes of records are packed and written at a time.
-const write_size = 8 << 20
-
 pub type PassCount = Size where it >= 1
 
 pub data Options {
@@ -24,7 +21,23 @@ SourceChanged is Shown {
 // Collects the objects of one pass.
 pub type Builder { sorter: Sorter }
 
-pub fn Builder.add(edit self, name: [u8], value: [u8]) { @sorter.add(name, value) }
+pub fn Builder.add(edit self, name: [u8], value: [u8]) {
+  claim @added() == (old self).added() + [Object { name, value }]
+
+  @sorter.add(name, value)
+}
+
+internal spec fn Builder.added(self) -> List<Object> { @sorter.added }
+
+// Each object is in both lists the same number of times.
+internal spec fn has_same_objects(a: [Object], b: [Object]) -> Bool {
+  every object: Object { a.count_of(object) == b.count_of(object) }
+}
+
+// Each pass so far has added just these objects, in any order.
+internal spec fn source_added(objects: [Object]) -> Bool {
+  every collect(_, _, _) returned builder { has_same_objects(builder.added(), objects) }
+}
 
 // Writes the objects that `source` adds to an empty device, and returns their index. `source` is
 // called once for each pass, and has to add the same objects each time, in any order. If the build
@@ -33,9 +46,18 @@ pub fn build<E>(options: Options, source: fn(edit Builder) fails E) -> Index
     fails E | BudgetTooSmall | DuplicateName | SourceChanged | DeviceError uses Device {
   claim if succeeds { result.memory_size() <= options.memory_budget }
 
-  var builder = collect(options, 0, source)
-  census = builder.sorter.census()
-  contents = builder.sorter.contents()
+  // The index is for the bytes that were written, which hold the source's objects and no others.
+  claim if succeeds {
+    any store: Store {
+      result.is_for(store) and store.disk == appended() and every objects: List<Object> {
+        if source_added(objects) { has_same_objects(store.objects, objects) }
+      }
+    }
+  }
+
+  var first = collect(options, 0, source)
+  census = first.sorter.census()
+  contents = first.sorter.contents()
   digest = contents.kept +% contents.in_later_shares
   layout = Layout {
     block_size: options.block_size,
@@ -43,36 +65,47 @@ pub fn build<E>(options: Options, source: fn(edit Builder) fails E) -> Index
     salt: u32.wrap(digest),
   }
 
-  var index = Index.new(layout, census.object_count, options.memory_budget, options.seed)
-  var packer = Packer.new(layout), written_digest: u64 = 0
-  for pass in 0..options.passes {
-    if pass > 0 { builder = collect(options, pass, source) }
-    if builder.sorter.census() != census { fail SourceChanged {} }
-    written_digest +%= builder.sorter.contents().kept
-
-    // Each partition is freed once it has been written.
-    for sorted in take replace(edit builder.sorter, Sorter.new(0)).finish() {
-      batches = sorted.batches()
-      per_write = max(batches.size / (1 + sorted.records.size / write_size), 16)
-      for some_batches in batches.chunks(per_write) {
-        for owner in packer.pack(sorted.records, some_batches, options.seed) {
-          index.add_blocks(owner.key, owner.count)
-        }
-
-        (offset, packed) = packer.completed()
-        if not packed.is_empty() { disk.append(offset, packed) }
-      }
+  index = Index.new(layout, census.object_count, options.memory_budget, options.seed)
+  var writer = Writer { index, packer: Packer.new(layout) }, written_digest = contents.kept
+  spec first_added = first.added()
+  writer.write_share(take first.sorter)
+  proof next_share_is_gained([], writer.packer.objects, first_added, options, 0)
+  for pass in 1..options.passes {
+    invariant writer.index.seed == options.seed
+      and writer.index.memory_budget == options.memory_budget
+    invariant writer.packer.output == appended()
+    invariant are_below(writer.packer.objects, options.seed, options.passes, pass * partition_count)
+    invariant every objects: List<Object> {
+      if source_added(objects) { has_shares(writer.packer.objects, objects, options, pass) }
     }
+
+    var later = collect(options, pass, source)
+    if later.sorter.census() != census { fail SourceChanged {} }
+    written_digest +%= later.sorter.contents().kept
+    spec (before, added) = (writer.packer.objects, later.added())
+    writer.write_share(take later.sorter)
+    proof next_share_is_gained(before, writer.packer.objects, added, options, pass)
   }
 
   // The salt has to stand for the values that were written, and not just those of the first pass.
-  if written_digest != digest { fail SourceChanged {} }
-  index
+  if written_digest != digest or not writer.packer.is_finished() { fail SourceChanged {} }
+  proof writer.makes_store()
+  take writer.index
 }
 
-fn collect<E>(options: Options, pass: Size, source: fn(edit Builder) fails E) -> Builder fails E {
+fn collect<E>(options: Options, pass: Size, source: fn(edit Builder) fails E) -> Builder
+    fails E | SourceChanged {
+  require pass < options.passes
+  claim if succeeds {
+    result.sorter.seed == options.seed
+      and result.sorter.share == Share { number: pass, count: options.passes }
+  }
+
   share = Share { number: pass, count: options.passes }
   var builder = Builder { sorter: Sorter.new(options.seed, share) }
   source(edit builder)
+
+  // A source could swap its builder for one that it kept from another pass or another build.
+  if builder.sorter.seed != options.seed or builder.sorter.share != share { fail SourceChanged {} }
   builder
 }

@@ -61,10 +61,31 @@ fn Index.new(layout: Layout, object_count: Size, memory_budget: Size, seed: u64)
   Index { object_count, memory_budget, seed, layout, first_bins }
 }
 
-// Records that the next `count` blocks each begin with a byte of the object that has this hash.
-fn Index.add_blocks(edit self, hash: u64, count: Size) {
-  bin = bins.bin_of(hash, @bin_count())
-  for _ in 0..count { @first_bins.push(bin) }
+// The index has a block for each of these hashes, whose first bin is that hash's.
+spec fn Index.has_bins_of(self, hashes: [u64]) -> Bool {
+  @first_bins.size == hashes.size
+    and every i in 0..hashes.size { @first_bins.values[i] == @bin_of_hash(hashes[i]) }
+}
+
+// Records the first bins of the blocks that come next.
+fn Index.add_blocks(edit self, owners: [BlockOwner], earlier: ProofOnly<List<u64>>) {
+  proved require @has_bins_of(earlier)
+  claim @has_bins_of(earlier + keys_of(owners))
+
+  for i, owner in owners {
+    invariant @has_bins_of(earlier + keys_of(owners[..i]))
+
+    prove owners[..i + 1][..i] == owners[..i]
+    bin = bins.bin_of(owner.key, @bin_count())
+    for count in 0..owner.count {
+      invariant bin == @bin_of_hash(owner.key)
+      invariant @has_bins_of(earlier + keys_of(owners[..i]) + repeated(owner.key, count))
+
+      @first_bins.push(bin)
+    }
+  }
+
+  prove owners[..owners.size] == owners
 }
 
 // The bytes of memory that the index keeps.

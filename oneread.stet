@@ -3,17 +3,17 @@
 
 pub module
 
-part builder, index, saving, proofs/lookup
+part builder, index, saving, writer, proofs/building, proofs/lookup
 
 import crc
 import ./bins
-import ./blocks { Layout, Packer }
+import ./blocks { BlockOwner, Layout, Packer, keys_of, repeated }
 import ./disk { Device, DeviceError }
 import ./elias_fano { EliasFano, is_rank }
 import ./model { Object, cells_of, owner_of, start_of, stream_of, total_size }
-import ./partition
-import ./record
-import ./shares { Share }
+import ./partition { Sorted }
+import ./record { Batch, batched_objects }
+import ./shares { Scope, Share, partition_count }
 import ./sorter { Sorter }
 
 pub type BlockRange = bins.BlockRange

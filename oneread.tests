@@ -330,6 +330,22 @@ test "a value that changes before its pass fails the build, even if its size is 
   }) fails SourceChanged {}
 }
 
+test "a source that swaps in a builder from another pass or build fails the build" {
+  var kept: Builder? = none
+  _ = with Device = SimulatedDisk {} {
+    build(Options { ..roomy, seed: each(0, 1), passes: 2 }, (edit builder) => {
+      for i in 0..100 { builder.add("{i}", "") }
+      kept = builder
+    })
+  }
+
+  expect build(roomy, (edit builder) => {
+    builder = copy kept else panic("it was kept")
+  }) fails SourceChanged {}
+
+  expect Device.bytes.is_empty()
+}
+
 test "a saved index comes back the same, and reads the same disk" {
   objects = sample(each(0, 1, 2000))
   built = build_from(objects, Options { ..roomy, seed: u64.max_value() })

@@ -259,3 +259,40 @@ proof fn Layout.packing_makes_disk(self, disk: [u8], objects: [Object]) {
     unfold @has_sealed(disk, 0, number)
   }
 }
+
+proof fn Layout.has_hash_for_block(self, cells: [Cell], seed: u64, number: Int) {
+  spec hashes = @first_hashes(cells, 0, seed)
+
+  claim hashes.size == @blocks_before(cells.size)
+  claim if 0 <= number < hashes.size {
+    cells.get(number * @payload_size()) is some(cell) and hashes[number] == cell.object.hash(seed)
+  }
+
+  decreases cells.size
+
+  if cells.size > 0 {
+    @has_hash_for_block(cells[..cells.size - 1], seed, number)
+    @steps_one_byte(cells.size - 1)
+    if @begins_block(cells.size - 1) {
+      prove @blocks_before(cells.size - 1) * @payload_size() == cells.size - 1
+    }
+  } else {
+    @finds_blocks_before(0, 0)
+  }
+}
+
+pub proof fn Layout.has_hash_for_each_block(self, cells: [Cell], seed: u64) {
+  spec hashes = @first_hashes(cells, 0, seed)
+
+  require cells.size == @stream_size
+
+  claim hashes.size == @block_count()
+  claim every number in 0..hashes.size {
+    cells.get(number * @payload_size()) is some(cell) and hashes[number] == cell.object.hash(seed)
+  } by {
+    @has_hash_for_block(cells, seed, number)
+  }
+
+  @has_hash_for_block(cells, seed, 0)
+  @has_begun(0, 0)
+}

@@ -1,0 +1,88 @@
+// Writes sorted objects to the device, and tells their index the first bin of each block.
+
+part of oneread
+
+// About how many bytes of records are packed and written at a time.
+const write_size = 8 << 20
+
+type Writer { index: Index, packer: Packer }
+  claim @packer.layout == @index.layout
+  claim @index.has_bins_of(@index.layout.first_hashes(cells_of(@packer.objects), 0, @index.seed))
+  claim every method {
+    @index.seed == old @index.seed and @index.memory_budget == old @index.memory_budget
+  }
+
+// All the bytes that the device has been given, in order.
+internal spec fn appended() -> List<u8> { Device.append.calls.flat_map(call => call.args.bytes) }
+
+// Adds a share's objects, after those of all the earlier shares.
+fn Writer.write_share(edit self, take sorter: Sorter) fails DuplicateName | DeviceError {
+  spec seed = old sorter.seed
+  spec share = old sorter.share
+
+  proved require seed == @index.seed
+  proved require are_below(@packer.objects, seed, share.count, share.number * partition_count)
+  claim if succeeds { @packer.output == old @packer.output + appended() }
+  claim if succeeds {
+    has_gained(old @packer.objects, @packer.objects, sorter.added, seed, share, partition_count)
+  }
+
+  spec added = sorter.added
+  proof nothing_is_gained(@packer.objects, added, seed, share)
+  all_sorted = sorter.finish()
+
+  // Each partition is freed once it has been written.
+  for number, sorted in take all_sorted {
+    invariant @index.seed == seed and @index.memory_budget == old @index.memory_budget
+    invariant @packer.output == old @packer.output + appended()
+    invariant has_gained(old @packer.objects, @packer.objects, added, seed, share, number)
+
+    proof next_partition_is_gained(
+      old @packer.objects,
+      @packer.objects,
+      sorted.objects(),
+      added,
+      Scope { seed, share, number },
+    )
+    @write_partition(sorted)
+  }
+}
+
+fn Writer.write_partition(edit self, sorted: Sorted) fails DeviceError {
+  claim if succeeds { @packer.output == old @packer.output + appended() }
+  claim if succeeds { @packer.objects == old @packer.objects + sorted.objects() }
+
+  batches = sorted.batches()
+  per_write = max(batches.size / (1 + sorted.records.size / write_size), 16)
+  var first = 0
+  while first < batches.size {
+    invariant 0 <= first <= batches.size
+    invariant @index.seed == old @index.seed and @index.memory_budget == old @index.memory_budget
+    invariant @packer.output == old @packer.output + appended()
+    invariant @packer.objects
+      == old @packer.objects + batched_objects(sorted.records, batches[..first])
+
+    end = min(first + per_write, batches.size)
+    proof batches_join(sorted.records, batches, first, end)
+    @write_batches(sorted.records, batches[first..end])
+    first = end
+  }
+
+  prove batches[..first] == batches
+}
+
+fn Writer.write_batches(edit self, records: [u8], batches: [Batch]) fails DeviceError {
+  spec batched = batched_objects(records, batches)
+
+  proved require record.are_batches_in(records, batches)
+  claim if succeeds { @packer.output == old @packer.output + appended() }
+  claim @packer.objects == old @packer.objects + batched
+
+  spec earlier = cells_of(@packer.objects)
+  proof model.streams_join(@packer.objects, batched)
+  proof @index.layout.hashes_join(earlier, cells_of(batched), 0, @index.seed)
+  owners = @packer.pack(records, batches, @index.seed)
+  @index.add_blocks(owners, proof_only(@index.layout.first_hashes(earlier, 0, @index.seed)))
+  (offset, packed) = @packer.completed()
+  if not packed.is_empty() { disk.append(offset, packed) }
+}

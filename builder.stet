@@ -55,6 +55,19 @@ pub fn build<E>(options: Options, source: fn(edit Builder) fails E) -> Index
     }
   }
 
+  // No padding: the disk has the objects' records, a header for each block, and not a byte more.
+  claim every objects: List<Object> {
+    stream_size = total_size(objects)
+    if succeeds and source_added(objects) {
+      appended().size == stream_size + 8 * stream_size.ceil_div(options.block_size - 8)
+    }
+  }
+
+  // Each write goes where the last one ended, and none of them failed.
+  claim before Device.append(offset, _) { offset == appended().size }
+  claim if succeeds { all_appends_worked() }
+  claim Device.read never called
+
   var first = collect(options, 0, source)
   census = first.sorter.census()
   contents = first.sorter.contents()
@@ -72,8 +85,9 @@ pub fn build<E>(options: Options, source: fn(edit Builder) fails E) -> Index
   proof next_share_is_gained([], writer.packer.objects, first_added, options, 0)
   for pass in 1..options.passes {
     invariant writer.index.seed == options.seed
+      and writer.index.layout == layout
       and writer.index.memory_budget == options.memory_budget
-    invariant writer.packer.output == appended()
+    invariant writer.packer.output == appended() and all_appends_worked()
     invariant are_below(writer.packer.objects, options.seed, options.passes, pass * partition_count)
     invariant every objects: List<Object> {
       if source_added(objects) { has_shares(writer.packer.objects, objects, options, pass) }
@@ -90,6 +104,7 @@ pub fn build<E>(options: Options, source: fn(edit Builder) fails E) -> Index
   // The salt has to stand for the values that were written, and not just those of the first pass.
   if written_digest != digest or not writer.packer.is_finished() { fail SourceChanged {} }
   proof writer.makes_store()
+  proof same_objects_have_same_size(writer.packer.objects)
   take writer.index
 }
 

@@ -1,5 +1,8 @@
 // Laws about several calls. This file is only here for its proofs, and users can't import it.
 
+import ./disk { Device }
+import ./model { Object }
+import ./oneread { Builder, Options }
 import ./record
 
 // A record reads back exactly, whatever lies before and after it.
@@ -13,4 +16,41 @@ pub fn record_reads_back(before: [u8], name: [u8], value: [u8], after: [u8]) -> 
 
   found = record.parse(records, before.size) else return false
   found.name(records) == name and found.value(records) == value and found.end == end
+}
+
+// The whole trip. After a build, each stored name gets its own value and any other name gets none,
+// as long as the device reads back what it was given.
+pub fn build_and_get<E>(options: Options, source: fn(edit Builder) fails E, name: [u8]) -> List<u8>?
+    uses Device {
+  claim every objects: List<Object> {
+    if succeeds and oneread.source_added(objects) and oneread.device_holds(oneread.appended()) {
+      oneread.is_answer(objects, name, result)
+    }
+  }
+
+  index = oneread.build(options, source)
+  spec disk = oneread.appended()
+  answer = index.get(name)
+  prove oneread.appended() == disk
+  proof answer_ignores_order(name, answer)
+  answer
+}
+
+proof fn answer_ignores_order(name: [u8], answer: List<u8>?) {
+  claim every store: oneread.Store {
+    every objects: List<Object> {
+      if oneread.has_same_objects(store.objects, objects)
+          and oneread.is_answer(store.objects, name, answer) {
+        oneread.is_answer(objects, name, answer)
+      }
+    }
+  } by {
+    prove every object in objects { store.objects.has(object) } by {
+      prove objects.count_of(object) > 0
+    }
+
+    prove every object in store.objects { objects.has(object) } by {
+      prove store.objects.count_of(object) > 0
+    }
+  }
 }

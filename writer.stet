@@ -9,11 +9,20 @@ type Writer { index: Index, packer: Packer }
   claim @packer.layout == @index.layout
   claim @index.has_bins_of(@index.layout.first_hashes(cells_of(@packer.objects), 0, @index.seed))
   claim every method {
-    @index.seed == old @index.seed and @index.memory_budget == old @index.memory_budget
+    @index.seed == old @index.seed
+      and @index.memory_budget == old @index.memory_budget
+      and @index.layout == old @index.layout
+      and if succeeds {
+        @packer.output == old @packer.output + appended() and all_appends_worked()
+      }
   }
 
 // All the bytes that the device has been given, in order.
 internal spec fn appended() -> List<u8> { Device.append.calls.flat_map(call => call.args.bytes) }
+
+spec fn all_appends_worked() -> Bool {
+  every Device.append(_, _) returned answer { answer is :done }
+}
 
 // Adds a share's objects, after those of all the earlier shares.
 fn Writer.write_share(edit self, take sorter: Sorter) fails DuplicateName | DeviceError {
@@ -22,7 +31,6 @@ fn Writer.write_share(edit self, take sorter: Sorter) fails DuplicateName | Devi
 
   proved require seed == @index.seed
   proved require are_below(@packer.objects, seed, share.count, share.number * partition_count)
-  claim if succeeds { @packer.output == old @packer.output + appended() }
   claim if succeeds {
     has_gained(old @packer.objects, @packer.objects, sorter.added, seed, share, partition_count)
   }
@@ -33,8 +41,10 @@ fn Writer.write_share(edit self, take sorter: Sorter) fails DuplicateName | Devi
 
   // Each partition is freed once it has been written.
   for number, sorted in take all_sorted {
-    invariant @index.seed == seed and @index.memory_budget == old @index.memory_budget
-    invariant @packer.output == old @packer.output + appended()
+    invariant @index.seed == seed
+      and @index.memory_budget == old @index.memory_budget
+      and @index.layout == old @index.layout
+    invariant @packer.output == old @packer.output + appended() and all_appends_worked()
     invariant has_gained(old @packer.objects, @packer.objects, added, seed, share, number)
 
     proof next_partition_is_gained(
@@ -49,7 +59,6 @@ fn Writer.write_share(edit self, take sorter: Sorter) fails DuplicateName | Devi
 }
 
 fn Writer.write_partition(edit self, sorted: Sorted) fails DeviceError {
-  claim if succeeds { @packer.output == old @packer.output + appended() }
   claim if succeeds { @packer.objects == old @packer.objects + sorted.objects() }
 
   batches = sorted.batches()
@@ -57,8 +66,10 @@ fn Writer.write_partition(edit self, sorted: Sorted) fails DeviceError {
   var first = 0
   while first < batches.size {
     invariant 0 <= first <= batches.size
-    invariant @index.seed == old @index.seed and @index.memory_budget == old @index.memory_budget
-    invariant @packer.output == old @packer.output + appended()
+    invariant @index.seed == old @index.seed
+      and @index.memory_budget == old @index.memory_budget
+      and @index.layout == old @index.layout
+    invariant @packer.output == old @packer.output + appended() and all_appends_worked()
     invariant @packer.objects
       == old @packer.objects + batched_objects(sorted.records, batches[..first])
 
@@ -75,7 +86,6 @@ fn Writer.write_batches(edit self, records: [u8], batches: [Batch]) fails Device
   spec batched = batched_objects(records, batches)
 
   proved require record.are_batches_in(records, batches)
-  claim if succeeds { @packer.output == old @packer.output + appended() }
   claim @packer.objects == old @packer.objects + batched
 
   spec earlier = cells_of(@packer.objects)

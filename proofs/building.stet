@@ -132,3 +132,11 @@ proof fn Writer.makes_store(self) {
   @index.layout.has_hash_for_each_block(cells, @index.seed)
   prove @index.has_first_bins(cells)
 }
+
+proof fn same_objects_have_same_size(stored: [Object]) {
+  claim every objects: List<Object> {
+    if has_same_objects(stored, objects) { total_size(stored) == total_size(objects) }
+  } by {
+    permutation_sum(stored, objects, object => object.size())
+  }
+}

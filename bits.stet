@@ -71,6 +71,30 @@ pub inline fn count_leading_ones(row: [u8], start: Size) -> Int {
   (~word).trailing_zeros()
 }
 
+pub spec fn is_next_one(row: [u8], start: Int, found: Size?) -> Bool {
+  (every position in start..(found else (8 * row.size)) { not is_set(row, position) })
+    and if found is some(position) { position >= start and is_set(row, position) }
+}
+
+// Returns the position of the first 1 from this bit on.
+pub fn next_one(row: [u8], start: Size) -> Size? {
+  proved require row.size % 8 == 0
+  claim is_next_one(row, start, result)
+
+  var at: Int = start
+  while at < 8 * row.size {
+    invariant at >= start and every position in start..at { not is_set(row, position) }
+
+    word = row.load_le64(at / 64 * 8) >> (at % 64)
+    proof shifted_word_has_bits(row, at)
+    proof finds_lowest_one(word)
+    if word != 0 { return at + word.trailing_zeros() }
+    at += 64 - at % 64
+  }
+
+  none
+}
+
 // Starts at a bit, passes `count` zeros, and returns the position after the last of them.
 pub fn skip_zeros(row: [u8], start: Size, count: Size) -> Size {
   spec wanted = zeros_before(row, start) + count

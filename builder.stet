@@ -105,6 +105,12 @@ pub fn build<E>(options: Options, source: fn(edit Builder) fails E) -> Index
   if written_digest != digest or not writer.packer.is_finished() { fail SourceChanged {} }
   proof writer.makes_store()
   proof same_objects_have_same_size(writer.packer.objects)
+  prove every objects: List<Object> {
+    if source_added(objects) { has_same_objects(writer.packer.objects, objects) }
+  }
+
+  prove total_size(writer.packer.objects) == layout.stream_size
+    and appended().size == layout.disk_size()
   take writer.index
 }
 

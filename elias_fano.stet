@@ -31,6 +31,8 @@ pub type EliasFano {
   claim @values.size == @size <= @capacity and is_rising(@values)
   claim every value in @values { value <= @last and value < @limit }
   claim @last == if @size == 0 { 0 } else { @values[@size - 1] }
+  claim @low_width == best_low_width(@capacity, @limit)
+  claim @bytes.size == bytes_needed(@capacity, @limit)
   claim @highs_start == low_bytes(@capacity, @low_width)
   claim @samples_start == @highs_start + 8 * high_words(@capacity, @limit, @low_width)
   claim @bytes.size == @samples_start + 8 * sample_count(@limit, @low_width)
@@ -46,6 +48,18 @@ EliasFano is Equal {
       and (@low_width, @values_per_sample) == (other.low_width, other.values_per_sample)
       and @bytes == other.bytes
   }
+}
+
+// These bytes are the lows and the highs of a full list of these values.
+pub spec fn encodes(encoded: [u8], values: [Size], limit: Size) -> Bool {
+  if values.size > 1 << 56 { return false }
+  width = best_low_width(values.size, limit)
+  highs_start = low_bytes(values.size, width)
+  encoded.size == highs_start + 8 * high_words(values.size, limit, width)
+    and is_rising(values)
+    and (every value in values { value < limit })
+    and has_lows(encoded, highs_start, values, width)
+    and has_highs(encoded, highs_start, encoded.size, values, width)
 }
 
 pub spec fn is_rising(values: [Size]) -> Bool {
@@ -150,28 +164,60 @@ pub fn EliasFano.push(edit self, value: Size) {
 }
 
 // Returns the lows and the highs, from which `decode` can rebuild a list that's full.
-pub fn EliasFano.encoded(self) -> [u8] { @bytes[..@samples_start] }
+pub fn EliasFano.encoded(self) -> [u8] {
+  claim if @size == @capacity { encodes(result, @values, @limit) }
+
+  proof if @size == @capacity { @prefix_encodes_values() }
+  @bytes[..@samples_start]
+}
 
 // Returns none unless the bytes hold `size` values that never fall and are less than `limit`.
 pub fn EliasFano.decode(encoded: [u8], size: Size, limit: Size) -> EliasFano? {
+  claim if result is some(list) {
+    list.size == list.capacity == size
+      and list.limit == limit
+      and list.allocated_bytes() == bytes_needed(size, limit)
+  }
+
+  claim every original: EliasFano {
+    values = original.values
+    if values.size == size and encodes(encoded, values, limit) {
+      result is some(list) and list.values == values
+    }
+  }
+
   width = best_low_width(size, limit)
   highs_start = low_bytes(size, width)
   word_count = high_words(size, limit, width)
   if encoded.size != highs_start + 8 * word_count { return none }
 
   var list = EliasFano.new(size, limit)
-  for index in 0..word_count {
-    var ones = encoded.load_le64(highs_start + 8 * index)
-    for _ in 0..ones.count_ones() {
-      bucket = index * 64 + ones.trailing_zeros() - list.size
-      if list.size == size or bucket > limit >> width { return none }
-      value = (bucket << width) | Int(field_at(encoded, list.size, width))
-      if value < list.last or value >= limit { return none }
-      list.push(value)
-      ones &= ones - 1
-    }
+  highs = encoded[highs_start..]
+  var next = bits.next_one(highs, 0)
+  proof nothing_is_decoded(encoded, size, limit)
+  spec var from = 0
+  while next is some(position) {
+    invariant list.capacity == size
+      and list.limit == limit
+      and list.allocated_bytes() == bytes_needed(size, limit)
+    invariant 0 <= from <= 8 * highs.size
+      and bits.is_next_one(highs, from, next)
+      and from >= list.size
+    invariant is_decoded_up_to(encoded, size, limit, list.values, from)
+    decreases 8 * highs.size - from
+
+    bucket = position - list.size
+    proof next_one_is_next_value(encoded, size, limit, list.values, from, position)
+    if list.size == size or bucket > limit >> width { return none }
+    proof mul_monotonic(list.size, size, width)
+    value = (bucket << width) + Int(field_at(encoded, list.size, width))
+    if value < list.last or value >= limit { return none }
+    list.push(value)
+    spec from = position + 1
+    next = bits.next_one(highs, position + 1)
   }
 
+  proof last_one_is_last_value(encoded, size, limit, list.values, from)
   if list.size == size { list } else { none }
 }
 

@@ -13,7 +13,7 @@ pub type Index {
   first_bins: EliasFano,
 }
   claim bins.memory_for(@first_bins.allocated_bytes()) <= @memory_budget
-  claim @first_bins.capacity == @layout.block_count()
+  claim @first_bins.capacity == @layout.block_count() and @layout.disk_size() <= 1 << 56
 
 // Some objects, in the order that they're stored, and the bytes of a disk.
 internal spec data Store { objects: List<Object>, disk: List<u8> }
@@ -57,6 +57,8 @@ internal spec fn is_answer(objects: [Object], name: [u8], answer: List<u8>?) -> 
 // Returns an index that's waiting to be told of each of the layout's blocks.
 fn Index.new(layout: Layout, object_count: Size, memory_budget: Size, seed: u64) -> Index
     fails BudgetTooSmall {
+  require layout.disk_size() <= 1 << 56
+
   first_bins = EliasFano.new(layout.block_count(), bins.choose_count(layout, memory_budget))
   Index { object_count, memory_budget, seed, layout, first_bins }
 }
@@ -106,6 +108,7 @@ pub fn Index.disk_size(self) -> Size { @layout.disk_size() }
 pub fn Index.get(self, name: [u8]) -> List<u8>? fails DeviceError | DamagedBlock uses Device {
   claim Device.read.calls.size <= 1
   claim Device.append never called
+  claim never panics except [disk.SimulatedDisk.read]  // Its counts could overflow.
   claim before Device.read(offset, into) {
     range = @locate(name)
     offset == range.start * @layout.block_size

@@ -195,7 +195,7 @@ inline fn mask_for(size: Size) -> u64 {
 pub spec fn object_at(records: [u8], start: Int) -> Object {
   opaque
   nothing = Object { name: [], value: [] }
-  if not (0 <= start <= records.size <= 1 << 48) { return nothing }
+  if not (0 <= start <= records.size <= Size.max_items()) { return nothing }
   found = parse(records, start) else return nothing
   Object {
     name: records[found.name_start..found.value_start],

@@ -17,7 +17,47 @@ DamagedIndex is Shown {
   fn text(self) -> Text { "these bytes aren't a saved index, or they've been damaged" }
 }
 
+// The format, for claims.
+spec fn Index.is_saved_as(self, saved: [u8]) -> Bool {
+  saved.size >= saved_header_size + 4
+    and @is_body(saved[..saved.size - 4])
+    and saved.load_le32(saved.size - 4) == crc.crc32c_of(0, saved[..saved.size - 4])
+}
+
+spec fn Index.is_body(self, body: [u8]) -> Bool {
+  body.size >= saved_header_size
+    and body[..8] == saved_format.bytes
+    and body.load_le64(8) == @object_count
+    and body.load_le64(16) == @memory_budget
+    and body.load_le64(24) == @seed
+    and body.load_le64(32) == @layout.block_size
+    and body.load_le64(40) == @layout.stream_size
+    and body.load_le64(48) == @layout.salt
+    and body.load_le64(56) == @bin_count()
+    and @first_bins.size == @layout.block_count()
+    and elias_fano.encodes(body[saved_header_size..], @first_bins.values, @bin_count())
+}
+
+spec fn Index.is_same_as(self, other: Index) -> Bool {
+  (@object_count, @memory_budget, @seed, @layout)
+      == (other.object_count, other.memory_budget, other.seed, other.layout)
+    and @bin_count() == other.bin_count()
+    and @first_bins.values == other.first_bins.values
+}
+
+// A saved index always loads, and is then for the same store.
+internal fn Index.saved_and_loaded(self) -> Index fails DamagedIndex {
+  claim every store: Store {
+    if @is_for(store) { succeeds and result.is_for(store) }
+  }
+
+  saved = @to_bytes()
+  Index.from_bytes(saved)
+}
+
 pub fn Index.to_bytes(self) -> List<u8> {
+  claim if @first_bins.size == @layout.block_count() { @is_saved_as(result) }
+
   numbers = [
     u64(@object_count),
     u64(@memory_budget),
@@ -29,19 +69,40 @@ pub fn Index.to_bytes(self) -> List<u8> {
   ]
 
   var saved = copy saved_format.bytes
-  for number in numbers { saved.put_le64(number) }
+  for i, number in numbers {
+    invariant saved.size == 8 + 8 * i and saved[..8] == saved_format.bytes
+    invariant every done in 0..i { saved.load_le64(8 + 8 * done) == numbers[done] }
+
+    saved.put_le64(number)
+  }
+
   saved.extend(@first_bins.encoded())
+  spec body = saved
+  prove body[saved_header_size..] == @first_bins.encoded()
+  prove if @first_bins.size == @layout.block_count() { @is_body(body) }
   saved.put_le32(crc.crc32c(0, saved))
+  prove saved[..saved.size - 4] == body
   saved
 }
 
 pub fn Index.from_bytes(saved: [u8]) -> Index fails DamagedIndex {
+  claim every index: Index {
+    if index.is_saved_as(saved) { succeeds and result.is_same_as(index) }
+  }
+
+  claim never panics
+  claim terminates
+
   body = saved.slice(0, saved.size - 4) else fail DamagedIndex {}
   if saved.load_le32(body.size) != crc.crc32c(0, body) { fail DamagedIndex {} }
   parse_index(body) else fail DamagedIndex {}
 }
 
 fn parse_index(body: [u8]) -> Index? {
+  claim every index: Index {
+    if index.is_body(body) { result is some(loaded) and loaded.is_same_as(index) }
+  }
+
   if body.size < saved_header_size or not body.starts_with(saved_format) { return none }
 
   numbers = body[saved_format.size..saved_header_size].load_le64s(number => number)

@@ -130,7 +130,8 @@ proof fn same_low_bits(a: u64, b: u64, width: Width) {
 }
 
 pub proof fn field_reads_back(row: [u8], index: Size, width: Width, value: u64) {
-  require index * width / 8 + 8 <= row.size, holds_field(row, index * width, width, value)
+  require index * width / 8 + 8 <= row.size <= Size.max_items()
+  require holds_field(row, index * width, width, value)
   claim field_at(row, index, width) == low_bits(value, width)
 
   spec first = index * width
@@ -143,4 +144,28 @@ pub proof fn slice_has_bits(row: [u8], start: Int, end: Int) {
   claim every position in 0..8 * (end - start) {
     is_set(row[start..end], position) == is_set(row, 8 * start + position)
   }
+}
+
+proof fn shifted_word_has_bits(row: [u8], start: Int) {
+  spec word = row.load_le64(start / 64 * 8)
+
+  require 0 <= start < 8 * row.size, row.size % 8 == 0
+
+  claim every position in start..start + 64 {
+    has_bit(word >> (start % 64), position - start)
+      == (position < start + 64 - start % 64 and is_set(row, position))
+  }
+
+  load_has_bits(row, start / 64 * 8)
+  prove every k in 0..64 {
+    has_bit(word >> (start % 64), k) == has_bit(word, k + start % 64)
+  }
+}
+
+proof fn finds_lowest_one(word: u64) {
+  claim every k in 0..64 {
+    if k < word.trailing_zeros() { not has_bit(word, k) }
+  }
+
+  claim if word == 0 { word.trailing_zeros() == 64 } else { has_bit(word, word.trailing_zeros()) }
 }

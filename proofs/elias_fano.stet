@@ -362,3 +362,119 @@ proof fn EliasFano.lows_decide_order(self, value: Size) {
     parts_decide_order(@values[i], value, @low_width)
   }
 }
+
+proof fn EliasFano.prefix_encodes_values(self) {
+  spec encoded = @bytes[..@samples_start]
+
+  require @size == @capacity
+
+  claim encodes(encoded, @values, @limit)
+
+  bits.slice_has_bits(@bytes, 0, @samples_start)
+  prove every i in 0..@size {
+    holds_field(encoded, i * @low_width, @low_width, u64(@values[i]))
+  } by {
+    mul_monotonic(i + 1, @size, @low_width)
+    prove holds_field(@bytes, i * @low_width, @low_width, u64(@values[i]))
+  }
+}
+
+// If the bytes encode any values, `done` has those whose ones come before this bit of the highs.
+spec fn is_decoded_up_to(encoded: [u8], size: Size, limit: Size, done: [Size], from: Int) -> Bool {
+  every original: EliasFano {
+    values = original.values
+    if values.size == size and encodes(encoded, values, limit) {
+      has_ones_before(values, best_low_width(size, limit), done, from)
+    }
+  }
+}
+
+spec fn has_ones_before(values: [Size], width: Width, done: [Size], from: Int) -> Bool {
+  done.size <= values.size
+    and done == values[..done.size]
+    and every i in 0..values.size { (bucket_of(values[i], width) + i < from) == (i < done.size) }
+}
+
+proof fn nothing_is_decoded(encoded: [u8], size: Size, limit: Size) {
+  claim is_decoded_up_to(encoded, size, limit, [], 0)
+}
+
+// The next value's 1 is in the highs, and comes before those of the later values.
+proof fn next_value_has_one(encoded: [u8], values: [Size], limit: Size, i: Int) {
+  spec width = best_low_width(values.size, limit)
+  spec position = bucket_of(values[i], width) + i
+
+  require 0 <= i < values.size <= 1 << 56, encodes(encoded, values, limit)
+
+  claim is_set(encoded[low_bytes(values.size, width)..], position)
+  claim every j in i + 1..values.size { bucket_of(values[j], width) + j > position } by {
+    shift_keeps_order(values[i], values[j], width)
+  }
+
+  shift_keeps_order(values[i], limit, width)
+  bits.slice_has_bits(encoded, low_bytes(values.size, width), encoded.size)
+  prove is_one(values, width, position)
+}
+
+proof fn parts_make_value(value: Size, width: Width) {
+  claim (bucket_of(value, width) << width) + low_part(value, width) == value
+  claim low_part(value, width) == low_bits(u64(value), width)
+}
+
+proof fn next_one_is_next_value(
+  encoded: [u8],
+  size: Size,
+  limit: Size,
+  done: [Size],
+  from: Int,
+  position: Size,
+) {
+  spec width = best_low_width(size, limit)
+  spec highs_start = low_bytes(size, width)
+
+  require encoded.size <= Size.max_items(),
+    highs_start <= encoded.size,
+    done.size <= size,
+    from >= 0
+  require is_decoded_up_to(encoded, size, limit, done, from)
+  require bits.is_next_one(encoded[highs_start..], from, position)
+
+  claim every original: EliasFano {
+    values = original.values
+    if values.size == size and encodes(encoded, values, limit) {
+      done.size < size
+        and position - done.size <= limit >> width
+        and values[done.size]
+          == ((position - done.size) << width) + field_at(encoded, done.size, width)
+        and has_ones_before(values, width, done + [values[done.size]], position + 1)
+    }
+  } by {
+    spec values = original.values
+    prove has_ones_before(values, width, done, from)
+    bits.slice_has_bits(encoded, highs_start, encoded.size)
+    prove is_one(values, width, position)
+    prove done.size < size
+    next_value_has_one(encoded, values, limit, done.size)
+    prove position == bucket_of(values[done.size], width) + done.size
+    shift_keeps_order(values[done.size], limit, width)
+    mul_monotonic(done.size, size, width)
+    bits.field_reads_back(encoded, done.size, width, u64(values[done.size]))
+    parts_make_value(values[done.size], width)
+  }
+}
+
+proof fn last_one_is_last_value(encoded: [u8], size: Size, limit: Size, done: [Size], from: Int) {
+  spec highs_start = low_bytes(size, best_low_width(size, limit))
+
+  require highs_start <= encoded.size, is_decoded_up_to(encoded, size, limit, done, from)
+  require bits.is_next_one(encoded[highs_start..], from, none)
+
+  claim every original: EliasFano {
+    values = original.values
+    if values.size == size and encodes(encoded, values, limit) { done == values }
+  } by {
+    spec values = original.values
+    prove has_ones_before(values, best_low_width(size, limit), done, from)
+    if done.size < size { next_value_has_one(encoded, values, limit, done.size) }
+  }
+}

@@ -74,7 +74,7 @@ proof fn Index.search_gives_answer(
 ) {
   require @is_for(store), @covers(range, store.objects, name)
   require range.start < range.end <= @layout.block_count()
-  require name.size <= 1 << 48, records.size <= 1 << 48  // As every list in code is.
+  require name.size <= Size.max_items(), records.size <= Size.max_items()
   require records == @layout.records_in(@layout.run_of(store.disk, range.start, range.end))
   claim is_answer(store.objects, name, record.value_named(records, name))
 
@@ -144,7 +144,7 @@ proof fn Index.search_serves_every_store(
   records: [u8],
 ) {
   require range.start < range.end <= @layout.block_count(), records == @layout.records_in(run)
-  require name.size <= 1 << 48, records.size <= 1 << 48
+  require name.size <= Size.max_items(), records.size <= Size.max_items()
   claim every store: Store {
     if @is_for(store)
         and @covers(range, store.objects, name)

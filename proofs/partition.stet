@@ -124,7 +124,7 @@ proof fn keys_point_at_objects(
   start_mask: u64,
 ) {
   require holds_objects(scope, records, old_keys, objects), keys.size == old_keys.size
-  require start_mask & size_mask == size_mask, records.size <= 1 << 48
+  require start_mask & size_mask == size_mask, records.size <= Size.max_items()
   require every i in 0..keys.size {
     has_start(keys[i], old_keys[i], start_mask, start_of(objects, i))
   }

@@ -65,7 +65,7 @@ pub proof fn parse_finds_object(records: [u8], start: Size, object: Object) {
 }
 
 pub proof fn record_gives_object(records: [u8], start: Int, object: Object) {
-  require 0 <= start, start + object.size() <= records.size <= 1 << 48
+  require 0 <= start, start + object.size() <= records.size <= Size.max_items()
   require records[start..start + object.size()] == object.record()
   claim object_at(records, start) == object and is_record_at(records, start)
 
@@ -122,7 +122,7 @@ pub proof fn search_finds_object(
   spec from = start_of(objects, first)
   spec found = first_named(records, at, name)
 
-  require 0 <= first <= next <= objects.size, 0 <= at <= records.size <= 1 << 48
+  require 0 <= first <= next <= objects.size, 0 <= at <= records.size <= Size.max_items()
   require start_of(objects, next) == from + at <= from + records.size <= total_size(objects)
   require records == stream_of(objects)[from..from + records.size]
 

@@ -222,7 +222,7 @@ proof fn groups_have_objects(
 ) {
   spec all = all_hashed(stage, staged, seed, share)
 
-  require stage.size <= 1 << 48, is_stage_of(stage, staged, objects)
+  require stage.size <= Size.max_items(), is_stage_of(stage, staged, objects)
   require every object in objects { share.holds(object, seed) }
 
   claim are_hashed_from(stage, all, objects, seed, share)

@@ -52,6 +52,8 @@ pub inline fn fill_field(edit row: [u8], first: Size, width: Width, value: u64) 
 }
 
 pub fn field_at(row: [u8], index: Size, width: Width) -> u64 {
+  require index * width / 8 + 8 <= row.size
+
   bit = index * width
   low_bits(row.load_le64(bit / 8) >> (bit % 8), width)
 }

@@ -29,6 +29,16 @@ pub data Layout {
   // A digest of every name and value. It goes into each checksum, so that another store's blocks
   // are refused.
   salt: u32,
+} where disk_size_for(block_size, stream_size) <= 1 << 56
+
+// Returns none if the disk would be too large to address.
+pub fn Layout.new(block_size: BlockSize, stream_size: Size, salt: u32) -> Layout? {
+  if disk_size_for(block_size, stream_size) > 1 << 56 { return none }
+  Layout { block_size, stream_size, salt }
+}
+
+fn disk_size_for(block_size: BlockSize, stream_size: Size) -> Int {
+  stream_size + header_size * stream_size.ceil_div(block_size - header_size)
 }
 
 // A block doesn't hold what was written there. Either it was damaged, or this is the wrong disk.
@@ -42,7 +52,7 @@ pub fn Layout.payload_size(self) -> Size { @block_size - header_size }
 
 pub fn Layout.block_count(self) -> Size { @stream_size.ceil_div(@payload_size()) }
 
-pub fn Layout.disk_size(self) -> Int { @stream_size + header_size * @block_count() }
+pub fn Layout.disk_size(self) -> Size { disk_size_for(@block_size, @stream_size) }
 
 // Returns how many bytes the disk has, once this much of the stream is on it.
 fn Layout.disk_size_at(self, position: Size) -> Int {
@@ -60,8 +70,10 @@ fn Layout.complete_size_at(self, position: Size) -> Int {
 
 // Where a block ends on the disk.
 fn Layout.block_end(self, number: Size) -> Int {
+  proved require number < @block_count()
   claim result == @end_of(number)
 
+  proof @places_block(number)
   min((number + 1) * @block_size, @disk_size())
 }
 
@@ -156,9 +168,11 @@ fn Layout.seal(self, number: Size, edit block: [u8]) {
 
 // Seals one block of a piece of the disk that starts at `base`.
 fn Layout.seal_in(self, edit bytes: [u8], base: Size, number: Size) {
+  proved require number < @block_count() and @is_within(number, base, base + bytes.size)
   claim @agree_but_for_checksums(old bytes, bytes, base)
   claim @has_sealed(bytes, base, number) and @keeps_seals(old bytes, bytes, base)
 
+  proof @places_block(number)
   (start, end) = (number * @block_size - base, @block_end(number) - base)
   @seal(number, edit bytes[start..end])
   prove bytes[start + checksum_size..end] == (old bytes)[start + checksum_size..end]
@@ -291,8 +305,9 @@ pub fn Packer.pack(edit self, records: [u8], batches: [Batch], seed: u64) -> Lis
   spec held = @buffer[@complete_size..@complete_size + held_size]
   if @complete_size > 0 { @buffer.copy_items(@complete_size, 0, held_size) }
 
-  @packed_size += batches.sum(batch => batch.size)
-  if @packed_size > layout.stream_size { panic("there are more records than were counted") }
+  @packed_size = layout.position_after(position, batches)
+  proof layout.locates(position)
+  proof layout.locates(@packed_size)
   end = layout.disk_size_at(@packed_size) - base
   proof layout.sizes_rise(position, @packed_size)
   @buffer.grow_to(end, 0)
@@ -306,6 +321,21 @@ pub fn Packer.pack(edit self, records: [u8], batches: [Batch], seed: u64) -> Lis
   @objects = proof_only(@objects + batched)
   @output = proof_only(@output + @buffer[..@complete_size])
   owners
+}
+
+fn Layout.position_after(self, start: Size, batches: [Batch]) -> Size {
+  proved require start <= @stream_size
+  claim result == start + batches.sum(batch => batch.size) <= @stream_size
+
+  var position = start
+  for k, batch in batches {
+    invariant position == start + batches[..k].sum(earlier => earlier.size) <= @stream_size
+
+    if batch.size > @stream_size - position { panic("there are more records than were counted") }
+    position += batch.size
+  }
+
+  position
 }
 
 // Packs each batch on a core of its own. They go at `position` in the stream, and `piece` is the
@@ -327,6 +357,8 @@ fn Layout.pack_batches(
   claim keys_of(result) == @first_hashes(cells_of(objects), position, seed)
 
   // Each batch's place is known in advance, both in the stream and in the piece.
+  proof @held_block_is_open(position)
+  proof @locates(position)
   base = @complete_size_at(position)
   var positions: List<Size> = [position]
   for k, batch in batches {
@@ -342,7 +374,6 @@ fn Layout.pack_batches(
   // A block that's shared by several batches is sealed for the one that has its last byte.
   spec packed = piece
   var owners = List<BlockOwner>()
-  proof @held_block_is_open(position)
   for k, list in owner_lists {
     spec done = batched_objects(records, batches[..k])
 
@@ -361,6 +392,7 @@ fn Layout.pack_batches(
 
     spec before = piece
     shared = positions[k] / @payload_size()
+    proof @shared_block_is_in_piece(position, positions[k])
     if positions[k] % @payload_size() != 0
         and base + bounds[k] < @block_end(shared) <= base + bounds[k + 1] {
       @seal_in(edit piece, base, shared)
@@ -398,6 +430,7 @@ fn Layout.pack_parts(
 
   proved require every k in 0..batches.size {
     bounds[k + 1] - bounds[k] == @size_at(positions[k] + batches[k].size) - @size_at(positions[k])
+      and positions[k] + batches[k].size <= @stream_size
   }
 
   claim result.size == batches.size and piece[..bounds[0]] == (old piece)[..bounds[0]]
@@ -428,6 +461,7 @@ fn Layout.pack_batch(
 
   proved require every start in batch.starts { is_record_at(records, start) }
   proved require part.size == @size_at(position + batch.size) - @size_at(position)
+  proved require position + batch.size <= @stream_size
   claim @has_batch(part, position, records, batch)
     and @are_owners(result, position, records, batch, seed)
   claim terminates
@@ -437,12 +471,16 @@ fn Layout.pack_batch(
   spec unsealed = part
   first = position.ceil_div(@payload_size())
   end = (position + batch.size).ceil_div(@payload_size())
+  proof @locates(position)
+  proof @sizes_rise(position + batch.size, @stream_size)
+  prove first == @blocks_before(position) and end == @blocks_before(position + batch.size)
   for number in first..end {
     invariant @agree_but_for_checksums(unsealed, part, base)
     invariant every done in first..number {
       if @end_of(done) <= base + part.size { @has_sealed(part, base, done) }
     }
 
+    proof @has_begun(number, position)
     if @block_end(number) <= base + part.size { @seal_in(edit part, base, number) }
   }
 
@@ -461,6 +499,7 @@ inline fn Layout.put_records(
   spec objects = objects_at(records, batch.starts)
 
   proved require every start in batch.starts { is_record_at(records, start) }
+  proved require part.size == @size_at(position + batch.size) - @size_at(position)
   claim total_size(objects) == batch.size
   claim @has_cells(part, @size_at(position), position, cells_of(objects))
   claim keys_of(result) == @first_hashes(cells_of(objects), position, seed)
@@ -498,6 +537,7 @@ inline fn Layout.put_records(
     if bytes.size > left { panic("a batch's records are larger than its size") }
     left -= bytes.size
     proof @counts_blocks_begun(from, bytes.size)
+    proof @sizes_rise(from + bytes.size, position + batch.size)
     if bytes.size > room {
       owners.push(BlockOwner {
         key: hash_of(found.name(records), seed),
@@ -535,7 +575,7 @@ inline fn Layout.put_record(
   proved require bytes == object.record()
     and position >= 0
     and first_room == @room_at(position)
-    and start <= part.size
+    and @size_at(position + bytes.size) - base <= part.size
   claim result.0 == @size_at(position + bytes.size) - base and result.0 <= part.size
   claim result.1 == @room_at(position + bytes.size)
   claim part[..start] == (old part)[..start] and @has_cells(part, base, position, object.cells())
@@ -545,6 +585,7 @@ inline fn Layout.put_record(
   var at = start, room = first_room, rest = bytes
   spec var begun = @blocks_before(position)
   proof @starts_pen(part, base, position, object)
+  proof @sizes_rise(position, position + bytes.size)
   while rest.size > room {
     invariant 0 < rest.size <= bytes.size and rest == bytes[bytes.size - rest.size..]
     invariant start <= at <= part.size and part[..start] == (old part)[..start]
@@ -552,6 +593,7 @@ inline fn Layout.put_record(
     decreases 2 * rest.size + Int(room == 0)
 
     spec (before, from, copied) = (part, at, bytes.size - rest.size)
+    proof @pen_stays_in_record(part, base, position, object, copied, begun, at, room)
     part[at..at + room].copy_from(rest[..room])
     (at, rest) = (at + room, rest[room..])
     carried = if rest.size < bytes.size { min(rest.size, payload_size) } else { 0 }
@@ -563,6 +605,7 @@ inline fn Layout.put_record(
   }
 
   spec before = part
+  proof @pen_stays_in_record(part, base, position, object, bytes.size - rest.size, begun, at, room)
   part[at..at + rest.size].copy_from(rest)
   proof @pen_ends_record(
     before,

@@ -72,12 +72,8 @@ pub fn build<E>(options: Options, source: fn(edit Builder) fails E) -> Index
   census = first.sorter.census()
   contents = first.sorter.contents()
   digest = contents.kept +% contents.in_later_shares
-  layout = Layout {
-    block_size: options.block_size,
-    stream_size: census.stream_size,
-    salt: u32.wrap(digest),
-  }
-
+  layout =
+    Layout.new(options.block_size, census.stream_size, u32.wrap(digest)) else record.too_large()
   index = Index.new(layout, census.object_count, options.memory_budget, options.seed)
   var writer = Writer { index, packer: Packer.new(layout) }, written_digest = contents.kept
   spec first_added = first.added()

@@ -61,7 +61,7 @@ pub SimulatedDisk is Device {
     if offset + into.size > @bytes.size { return :failed("the read goes past the disk's end") }
     copy_lines(@bytes[offset..offset + into.size], edit into)
     @read_count += 1
-    @bytes_read += into.size
+    @bytes_read = @bytes_read.checked_add(into.size) else panic("over 2^63 bytes have been read")
     :done
   }
 

@@ -125,8 +125,12 @@ pub fn EliasFano.new(capacity: Size, limit: Size) -> EliasFano {
 
 pub fn EliasFano.allocated_bytes(self) -> Int { @bytes.size }
 
+pub fn EliasFano.accepts(self, value: Size) -> Bool {
+  @size < @capacity and @last <= value < @limit
+}
+
 pub fn EliasFano.push(edit self, value: Size) {
-  require @size < @capacity, @last <= value < @limit
+  require @accepts(value)
   claim @allocated_bytes() == (old self).allocated_bytes()
   claim @values == old @values + [value]
   claim @capacity == old @capacity and @limit == old @limit

@@ -13,7 +13,7 @@ pub type Index {
   first_bins: EliasFano,
 }
   claim bins.memory_for(@first_bins.allocated_bytes()) <= @memory_budget
-  claim @first_bins.capacity == @layout.block_count() and @layout.disk_size() <= 1 << 56
+  claim @first_bins.capacity == @layout.block_count()
 
 // Some objects, in the order that they're stored, and the bytes of a disk.
 internal spec data Store { objects: List<Object>, disk: List<u8> }
@@ -57,8 +57,6 @@ internal spec fn is_answer(objects: [Object], name: [u8], answer: List<u8>?) -> 
 // Returns an index that's waiting to be told of each of the layout's blocks.
 fn Index.new(layout: Layout, object_count: Size, memory_budget: Size, seed: u64) -> Index
     fails BudgetTooSmall {
-  require layout.disk_size() <= 1 << 56
-
   first_bins = EliasFano.new(layout.block_count(), bins.choose_count(layout, memory_budget))
   Index { object_count, memory_budget, seed, layout, first_bins }
 }
@@ -83,6 +81,7 @@ fn Index.add_blocks(edit self, owners: [BlockOwner], earlier: ProofOnly<List<u64
       invariant bin == @bin_of_hash(owner.key)
       invariant @has_bins_of(earlier + keys_of(owners[..i]) + repeated(owner.key, count))
 
+      if not @first_bins.accepts(bin) { panic("the blocks are too many, or out of order") }
       @first_bins.push(bin)
     }
   }

@@ -3,6 +3,8 @@
 
 pub module
 
+must only panic explicitly
+
 part builder, index, saving, writer, proofs/building, proofs/lookup
 
 import crc

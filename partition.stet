@@ -78,7 +78,9 @@ pub fn Partition.add_staged(edit self, stage: [u8], hashed: [Hashed]) {
   numbers.sort_u64s(edit order)
   proof order_has_every_object(stage, hashed, unsorted, order, index_mask)
 
-  @reserve(hashed.sum(one => Int(one.end - one.start)))
+  var size: Size = 0
+  for one in hashed { size = record.add_sizes(size, one.end - one.start) }
+  @reserve(size)
   for i, key in order {
     invariant @scope == old @scope and holds_objects(@scope, @records, @keys, @objects)
     invariant @objects == old @objects + objects_in_order(stage, hashed, order, index_mask)[..i]
@@ -229,7 +231,7 @@ fn put_starts_in_keys(
 
     edit tally = batch_sizes[Int(key >> (64 - batch_bits)) >> (batch_bits - bits)]
     tally.count += 1
-    tally.size += size
+    tally.size = record.add_sizes(tally.size, size)
     key = with_low_bits(key, start_mask, start)
     start += size
   }

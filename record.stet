@@ -40,7 +40,8 @@ pub inline fn write(edit room: [u8], name: [u8], value: [u8]) {
 fn write_long_sizes(edit room: [u8], name_size: Size, value_size: Size) {
   spec both = leb128.encoding(name_size) + leb128.encoding(value_size)
 
-  claim both.size <= room.size and room[..both.size] == both
+  proved require both.size <= room.size
+  claim room[..both.size] == both
 
   var sizes = List<u8>()
   leb128.put(edit sizes, u64(name_size))
@@ -70,6 +71,10 @@ pub inline fn size_of(name: [u8], value: [u8]) -> Int {
 
   sizes + name.size + value.size
 }
+
+pub inline fn add_sizes(a: Size, b: Size) -> Size { Size.of(a + b) else too_large() }
+
+pub fn too_large() -> never { panic("the objects take more than 2^56 bytes") }
 
 fn leb128_size(number: Size) -> Int {
   claim result == leb128.encoding(number).size

@@ -109,15 +109,10 @@ fn parse_index(body: [u8]) -> Index? {
   object_count = try Size.of(numbers[0])
   memory_budget = try Size.of(numbers[1])
   seed = numbers[2]
-  layout = Layout {
-    block_size: try BlockSize.of(numbers[3]),
-    stream_size: try Size.of(numbers[4]),
-    salt: try u32.of(numbers[5]),
-  }
-
+  layout =
+    try Layout.new(try BlockSize.of(numbers[3]), try Size.of(numbers[4]), try u32.of(numbers[5]))
   bin_count = try Size.of(numbers[6])
   first_bins = try EliasFano.decode(body[saved_header_size..], layout.block_count(), bin_count)
-  if Size.of(layout.disk_size()) is none { return none }
   if bins.memory_for(first_bins.allocated_bytes()) > memory_budget { return none }
   Index { object_count, memory_budget, seed, layout, first_bins }
 }

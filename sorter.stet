@@ -35,8 +35,8 @@ inline fn Census.of_one(hash: u64, size: Size) -> Census {
 }
 
 inline fn Census.add(edit self, more: Census) {
-  @object_count += more.object_count
-  @stream_size += more.stream_size
+  @object_count = record.add_sizes(@object_count, more.object_count)
+  @stream_size = record.add_sizes(@stream_size, more.stream_size)
   @digest +%= more.digest
 }
 
@@ -62,7 +62,8 @@ pub type Sorter {
   on_stage: ProofOnly<List<Object>> = proof_only([]),
 }
   claim has_scopes(@partitions, @seed, @share)
-  claim @stage_end <= @stage.size and is_stage_of(@stage[..@stage_end], @staged, @on_stage)
+  claim @stage_end <= @stage.size <= stage_size
+    and is_stage_of(@stage[..@stage_end], @staged, @on_stage)
   claim every object in @on_stage { @share.holds(object, @seed) }
   // Each object of the share is in its partition or on the stage, as many times as it was added.
   claim every object: Object {
@@ -141,6 +142,8 @@ fn Sorter.add_directly(edit self, name: [u8], value: [u8]) {
 
 // The stage starts small, so that a small build is cheap.
 fn Sorter.make_room(edit self, size: Size) {
+  proved require size <= largest_staged
+  claim @stage_end + size <= @stage.size
   claim @added == old @added and @seed == old @seed and @share == old @share
 
   if @stage_end + size > stage_size or @staged.size == stage_records { @deal() }
@@ -157,6 +160,10 @@ fn Sorter.make_room(edit self, size: Size) {
 data Piece { hashed: List<Hashed>, bounds: [Int; partition_count + 1], census: Census, digest: u64 }
 
 fn Piece.of(stage: [u8], staged: [Staged], seed: u64, share: Share) -> Piece {
+  proved require every one in staged {
+    one.start <= one.name_start <= one.value_start <= one.end <= stage.size
+  }
+
   claim is_grouped(result.hashed, result.bounds, all_hashed(stage, staged, seed, share))
 
   var census = Census {}, ungrouped = List<Hashed>(), digest: u64 = 0

@@ -87,6 +87,22 @@ proof fn Layout.held_block_is_open(self, position: Int) {
   @locates(position)
 }
 
+proof fn Layout.shared_block_is_in_piece(self, first: Int, position: Int) {
+  spec number = position / @payload_size()
+
+  require 0 <= first <= position <= @stream_size
+
+  claim if position % @payload_size() != 0 {
+    number < @block_count()
+      and (@end_of(number) <= @size_at(position) or @complete_at(first) <= @start_of(number))
+  }
+
+  @locates(position)
+  @has_begun(number, @stream_size)
+  @held_block_is_open(first)
+  @sizes_rise(first, position)
+}
+
 proof fn Layout.nothing_is_packed(self) {
   claim @complete_at(0) == 0 and @size_at(0) == 0 and @is_packed([], 0, [])
 
@@ -104,11 +120,11 @@ proof fn Layout.bounds_rise(
   require are_positions(positions, position, batches), positions[batches.size] <= @stream_size
   require bounds.size == positions.size
   require every k in 0..bounds.size { bounds[k] == @size_at(positions[k]) - @complete_at(position) }
+  claim every k in 0..positions.size { position <= positions[k] }
   claim every j in 0..bounds.size {
     every i in 0..j + 1 { 0 <= bounds[i] <= bounds[j] <= bounds[batches.size] }
   } by {
     @held_block_is_open(position)
-    prove every later in 0..bounds.size { position <= positions[later] }
     prove every later in i..bounds.size { positions[i] <= positions[later] }
     @sizes_rise(position, positions[i])
     @sizes_rise(positions[i], positions[j])

@@ -264,6 +264,31 @@ proof fn Layout.starts_pen(self, part: [u8], base: Int, position: Int, object: O
   )
 }
 
+proof fn Layout.pen_stays_in_record(
+  self,
+  part: [u8],
+  base: Int,
+  position: Int,
+  object: Object,
+  copied: Int,
+  begun: Int,
+  at: Int,
+  room: Int,
+) {
+  spec left = object.size() - copied
+
+  require @is_pen_at(part, base, position, object, copied, begun, at, room)
+
+  claim room >= 0
+    and base + at + left + (if left > room { header_size } else { 0 })
+      <= @size_at(position + object.size())
+
+  unfold @is_pen_at(part, base, position, object, copied, begun, at, room)
+  @finds_blocks_before(begun * @payload_size() + 1, begun + 1)
+  @sizes_rise(begun * @payload_size() + 1, position + object.size())
+  if left <= room { @finds_blocks_before(position + object.size(), begun) }
+}
+
 proof fn Layout.pen_copies(
   self,
   before: [u8],

@@ -13,7 +13,7 @@ import crc
 import parallel
 import ./model { Cell, Object, cells_of, owner_of, start_of, stream_of, total_size }
 import ./partition { hash_of }
-import ./record { Batch, batched_objects, is_record_at, object_at, objects_at }
+import ./record { Batch, batched_objects, object_at, objects_at }
 
 const checksum_size = 4
 pub const header_size = 8
@@ -298,6 +298,7 @@ pub fn Packer.pack(edit self, records: [u8], batches: [Batch], seed: u64) -> Lis
   claim @layout == old @layout and @objects == old @objects + batched
   claim @completed().0 == (old @output).size and @output == old @output + @completed().1
   claim keys_of(result) == @layout.first_hashes(cells_of(batched), total_size(old @objects), seed)
+  claim terminates
 
   (layout, position) = (@layout, @packed_size)
   base = @buffer_start + @complete_size
@@ -442,6 +443,9 @@ fn Layout.pack_parts(
     @are_owners(result[k], positions[k], records, batches[k], seed)
   }
 
+  claim never panics
+  claim terminates
+
   parallel.map_parts(edit piece, bounds, (k, edit part) => {
     @pack_batch(records, batches[k], positions[k], edit part, seed)
   })
@@ -459,7 +463,7 @@ fn Layout.pack_batch(
 ) -> List<BlockOwner> {
   spec objects = objects_at(records, batch.starts)
 
-  proved require every start in batch.starts { is_record_at(records, start) }
+  proved require batch.is_in(records)
   proved require part.size == @size_at(position + batch.size) - @size_at(position)
   proved require position + batch.size <= @stream_size
   claim @has_batch(part, position, records, batch)
@@ -498,9 +502,8 @@ inline fn Layout.put_records(
 ) -> List<BlockOwner> {
   spec objects = objects_at(records, batch.starts)
 
-  proved require every start in batch.starts { is_record_at(records, start) }
+  proved require batch.is_in(records)
   proved require part.size == @size_at(position + batch.size) - @size_at(position)
-  claim total_size(objects) == batch.size
   claim @has_cells(part, @size_at(position), position, cells_of(objects))
   claim keys_of(result) == @first_hashes(cells_of(objects), position, seed)
   claim terminates
@@ -532,6 +535,9 @@ inline fn Layout.put_records(
     spec (object, earlier, from, before, owners_before) =
       (objects[i], objects[..i], position + total_size(objects[..i]), part, owners)
     prove object == object_at(records, start) and objects[..i + 1] == earlier + [object]
+    proof model.streams_join(objects[..i + 1], objects[i + 1..])
+    proof model.streams_gain_object(earlier, object)
+    prove objects[..i + 1] + objects[i + 1..] == objects
     found = record.parse_whole(records, Size(start))
     bytes = records[Int(start)..found.end]
     if bytes.size > left { panic("a batch's records are larger than its size") }
@@ -554,8 +560,8 @@ inline fn Layout.put_records(
     proof @part_gains_object(before, part, position, earlier, object, seed)
   }
 
-  if left > 0 { panic("a batch's records are smaller than its size") }
   prove objects[..batch.starts.size] == objects
+  if left > 0 { panic("a batch's records are smaller than its size") }
   owners
 }
 

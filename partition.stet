@@ -4,7 +4,7 @@ part proofs/partition
 
 import xxh
 import sorted/numbers
-import ./model { Object, start_of, stream_of }
+import ./model { Object, start_of, stream_of, total_size }
 import ./record { Batch, is_record_at, object_at, objects_at }
 import ./shares { Scope, number_bits }
 
@@ -154,6 +154,7 @@ inline fn with_low_bits(key: u64, mask: u64, low: Size) -> u64 {
 pub type Sorted { pub readonly records: List<u8>, starts: List<u64>, batch_sizes: List<Tally> }
   claim every start in @starts { is_record_at(@records, start) }
   claim @batch_sizes.sum(tally => tally.count) == @starts.size
+  claim are_tallies_of(@batch_sizes, objects_at(@records, @starts))
 
 data Tally { count: Size = 0, size: Size = 0 }
 
@@ -172,7 +173,8 @@ pub fn Partition.sorted(take self) -> Sorted fails DuplicateName {
   // Where a record starts takes the place of its size, and of as much of its place as it needs.
   start_mask = size_mask | mask_above(records.size)
   spec with_sizes = keys
-  batch_sizes = put_starts_in_keys(edit keys, start_mask, records, objects)
+  bits = min(u64(records.size / batch_size).bit_width(), batch_bits)
+  batch_sizes = put_starts_in_keys(edit keys, start_mask, records, bits, scope, objects)
   spec unsorted = keys
   proof keys_point_at_objects(scope, records, objects, with_sizes, keys, start_mask)
   numbers.sort_u64s(edit keys)
@@ -189,6 +191,7 @@ pub fn Partition.sorted(take self) -> Sorted fails DuplicateName {
   }
 
   prove objects_at(records, keys) == keyed_objects(records, ordered, start_mask)
+  proof sorted_objects_match_tallies(scope, bits, batch_sizes, objects, objects_at(records, keys))
   Sorted { records, starts: keys, batch_sizes }
 }
 
@@ -197,21 +200,19 @@ fn put_starts_in_keys(
   edit keys: [u64],
   start_mask: u64,
   records: [u8],
+  bits: Int,
+  scope: Scope,
   objects: ProofOnly<List<Object>>,
 ) -> List<Tally> {
   proved require is_mask(start_mask) and records.size <= start_mask
-  proved require records == stream_of(objects) and keys.size == objects.size
-  proved require every i in 0..keys.size {
-    keys[i] & size_mask == min(objects[i].size(), size_mask)
-  }
-
+  proved require 0 <= bits <= batch_bits and holds_objects(scope, records, keys, objects)
   claim every i in 0..keys.size {
     has_start(keys[i], (old keys)[i], start_mask, start_of(objects, i))
   }
 
   claim result.sum(tally => tally.count) == keys.size
+  claim result.size == 1 << bits and has_tallied(result, scope, bits, objects)
 
-  bits = min(u64(records.size / batch_size).bit_width(), batch_bits)
   var batch_sizes = List.filled(1 << bits, Tally {}), start: Size = 0
   for i, edit key in keys {
     invariant start == start_of(objects, i) and keys[i..] == (old keys)[i..]
@@ -221,6 +222,10 @@ fn put_starts_in_keys(
 
     invariant batch_sizes.size == 1 << bits and batch_sizes.sum(tally => tally.count) == i
 
+    invariant has_tallied(batch_sizes, scope, bits, objects[..i])
+
+    proof tallies_gain_object(batch_sizes, scope, bits, objects, i, key)
+    spec (tallied, number) = (batch_sizes, batch_of(scope, bits, objects[i]))
     proof model.object_is_in_stream(objects, i)
     proof record.record_gives_object(records, start, objects[i])
     size = if key & size_mask < size_mask {
@@ -229,14 +234,22 @@ fn put_starts_in_keys(
       record.parse_whole(records, start).end - start
     }
 
-    edit tally = batch_sizes[Int(key >> (64 - batch_bits)) >> (batch_bits - bits)]
+    edit tally = batch_sizes[batch_number(key, bits)]
     tally.count += 1
     tally.size = record.add_sizes(tally.size, size)
+    prove batch_sizes == tallied.with_item_at(number, batch_sizes[number])
     key = with_low_bits(key, start_mask, start)
     start += size
   }
 
+  prove objects[..keys.size] == objects
   batch_sizes
+}
+
+inline fn batch_number(key: u64, bits: Int) -> Int {
+  require 0 <= bits <= batch_bits
+
+  Int(key >> (64 - batch_bits)) >> (batch_bits - bits)
 }
 
 pub fn Sorted.batches(self) -> List<Batch> {
@@ -251,6 +264,7 @@ pub fn Sorted.batches(self) -> List<Batch> {
 
     batch = Batch { starts: @starts[first..first + tally.count], size: tally.size }
     prove objects_at(@records, batch.starts) == @objects()[first..first + tally.count]
+    prove batch.is_in(@records)
     prove (batches + [batch])[..batches.size] == batches
     batches.push(batch)
     first += tally.count

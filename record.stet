@@ -218,10 +218,13 @@ pub spec fn objects_at(records: [u8], starts: [u64]) -> List<Object> {
   starts.map(start => object_at(records, start))
 }
 
+pub spec fn Batch.is_in(self, records: [u8]) -> Bool {
+  total_size(objects_at(records, @starts)) == @size
+    and every start in @starts { is_record_at(records, start) }
+}
+
 pub spec fn are_batches_in(records: [u8], batches: [Batch]) -> Bool {
-  every batch in batches {
-    every start in batch.starts { is_record_at(records, start) }
-  }
+  every batch in batches { batch.is_in(records) }
 }
 
 pub spec fn batched_objects(records: [u8], batches: [Batch]) -> List<Object> {

@@ -208,3 +208,140 @@ proof fn sorted_keys_are_in_order(scope: Scope, records: [u8], keys: [u64], star
     )
   }
 }
+
+spec fn batch_of(scope: Scope, bits: Int, object: Object) -> Int {
+  opaque
+
+  claim result >= 0
+
+  if 0 <= bits <= batch_bits { batch_number(scope.place(object) <<% number_bits, bits) } else { 0 }
+}
+
+spec fn before_batch(scope: Scope, bits: Int, objects: [Object], number: Int) -> List<Object> {
+  opaque
+  objects.filter(object => batch_of(scope, bits, object) < number)
+}
+
+// Each tally counts the objects of its batch, in whatever order they are.
+spec fn has_tallied(tallies: [Tally], scope: Scope, bits: Int, objects: [Object]) -> Bool {
+  every number in 0..tallies.size {
+    (earlier, through) =
+      (before_batch(scope, bits, objects, number), before_batch(scope, bits, objects, number + 1))
+    tallies[number].count == through.size - earlier.size
+      and tallies[number].size == total_size(through) - total_size(earlier)
+  }
+}
+
+// Each tally counts the objects that come next.
+spec fn are_tallies_of(tallies: [Tally], objects: [Object]) -> Bool {
+  every number in 0..tallies.size {
+    first = tallies[..number].sum(tally => tally.count)
+    end = first + tallies[number].count
+    0 <= first and end <= objects.size and total_size(objects[first..end]) == tallies[number].size
+  }
+}
+
+proof fn batch_gains_object(
+  scope: Scope,
+  bits: Int,
+  objects: [Object],
+  object: Object,
+  number: Int,
+) {
+  spec before = before_batch(scope, bits, objects, number)
+  spec after = before_batch(scope, bits, objects + [object], number)
+
+  claim after == if batch_of(scope, bits, object) < number { before + [object] } else { before }
+  claim total_size(before + [object]) == total_size(before) + object.size()
+}
+
+proof fn tallies_gain_object(
+  tallies: [Tally],
+  scope: Scope,
+  bits: Int,
+  objects: [Object],
+  i: Int,
+  key: u64,
+) {
+  spec own = batch_of(scope, bits, objects[i])
+
+  require 0 <= bits <= batch_bits, tallies.size == 1 << bits, 0 <= i < objects.size
+  require has_tallied(tallies, scope, bits, objects[..i]),
+    is_key(key, scope.place(objects[i]), objects[i].size())
+
+  claim own == batch_number(key, bits) and own < tallies.size
+  claim every tally: Tally {
+    if tally.count == tallies[own].count + 1
+        and tally.size == tallies[own].size + objects[i].size() {
+      has_tallied(tallies.with_item_at(own, tally), scope, bits, objects[..i + 1])
+    }
+  }
+
+  prove objects[..i + 1] == objects[..i] + [objects[i]]
+  prove every number in 0..tallies.size + 1 {
+    (before, after) = (
+      before_batch(scope, bits, objects[..i], number),
+      before_batch(scope, bits, objects[..i + 1], number),
+    )
+    after.size == before.size + Int(own < number)
+      and total_size(after) == total_size(before) + if own < number { objects[i].size() } else { 0 }
+  } by {
+    batch_gains_object(scope, bits, objects[..i], objects[i], number)
+  }
+}
+
+proof fn batches_keep_order(scope: Scope, bits: Int, a: Object, b: Object) {
+  require scope.has(a), scope.has(b), a.hash(scope.seed) <= b.hash(scope.seed)
+  claim batch_of(scope, bits, a) <= batch_of(scope, bits, b)
+
+  shares.places_keep_order(b.hash(scope.seed), a.hash(scope.seed), scope.share.count)
+}
+
+proof fn earlier_batches_come_first(scope: Scope, bits: Int, objects: [Object], number: Int) {
+  spec earlier = before_batch(scope, bits, objects, number)
+
+  require model.is_in_order(objects, scope.seed), every object in objects { scope.has(object) }
+
+  claim earlier.size <= objects.size and earlier == objects[..earlier.size]
+
+  decreases objects.size
+
+  if objects.last() is some(last) {
+    spec rest = objects[..objects.size - 1]
+    earlier_batches_come_first(scope, bits, rest, number)
+    batch_gains_object(scope, bits, rest, last, number)
+    prove objects == rest + [last]
+    prove every i in 0..rest.size {
+      batch_of(scope, bits, rest[i]) <= batch_of(scope, bits, last)
+    } by {
+      batches_keep_order(scope, bits, rest[i], last)
+    }
+  }
+}
+
+proof fn sorted_objects_match_tallies(
+  scope: Scope,
+  bits: Int,
+  tallies: [Tally],
+  unsorted: [Object],
+  objects: [Object],
+) {
+  require has_tallied(tallies, scope, bits, unsorted), is_permutation(objects, unsorted)
+  require model.is_in_order(objects, scope.seed), every object in unsorted { scope.has(object) }
+  claim are_tallies_of(tallies, objects)
+
+  prove every number in 0..tallies.size + 1 {
+    earlier = before_batch(scope, bits, unsorted, number)
+    earlier.size <= objects.size and total_size(objects[..earlier.size]) == total_size(earlier)
+  } by {
+    earlier_batches_come_first(scope, bits, objects, number)
+    prove is_permutation(
+      before_batch(scope, bits, objects, number),
+      before_batch(scope, bits, unsorted, number),
+    )
+  }
+
+  prove every number in 0..tallies.size + 1 {
+    tallies[..number].sum(tally => tally.count) == before_batch(scope, bits, unsorted, number).size
+  }
+}

@@ -105,3 +105,8 @@ test "a block that carries more than it holds is refused, even with a good check
   layout.seal(0, edit block)
   expect joined(layout, 0, block) fails DamagedBlock { block: 0 }
 }
+
+test "a layout is refused if its disk would have more than 2^56 bytes" {
+  expect Layout.new(16, 1 << 55, 0) is some(layout) and layout.disk_size() == 1 << 56
+  expect Layout.new(16, (1 << 55) + 1, 0) is none
+}

@@ -108,12 +108,22 @@ pub fn Index.get(self, name: [u8]) -> List<u8>? fails DeviceError | DamagedBlock
   claim Device.read.calls.size <= 1
   claim Device.append never called
   claim never panics except [disk.SimulatedDisk.read]  // Its counts could overflow.
+
+  // It reads just the blocks that `locate` gives.
   claim before Device.read(offset, into) {
     range = @locate(name)
     offset == range.start * @layout.block_size
       and offset + into.size == min(range.end * @layout.block_size, @disk_size())
   }
 
+  // Whatever the device holds, an answer is never made from a failed read or an unchecked block.
+  claim if succeeds {
+    every Device.read(_, into) returned answer {
+      answer is :done and @layout.is_intact_run(@locate(name).start, into)
+    }
+  }
+
+  // On a device that holds its store, the answer is right, and only a failed read can prevent one.
   claim every store: Store {
     if @is_for(store) and device_holds(store.disk) {
       if succeeds {

@@ -12,6 +12,7 @@ import ./plain { plain_disk }
 with Device = SimulatedDisk {}
 
 type Objects = Map<List<u8>, List<u8>>
+type FewPasses = Int where 1 <= it <= 3
 type SmallBlock = Int where 9 <= it <= 80
 
 const roomy = Options { memory_budget: 1 << 20, block_size: 64 }
@@ -52,9 +53,10 @@ test "an index answers as a Map does" (
   block_size: SmallBlock,
   spare_memory: u8,
   seed: u64,
+  passes: FewPasses,
 ) {
   memory_budget = least_budget(objects, block_size) + spare_memory
-  index = build_from(objects, Options { memory_budget, block_size, seed })
+  index = build_from(objects, Options { memory_budget, block_size, seed, passes })
   expect index.object_count == objects.size and index.memory_size() <= memory_budget
   for name in objects.keys() + others { expect is_right_in_one_read(index, objects, name) }
 }
@@ -143,6 +145,14 @@ test "a duplicate name fails the build" {
   expect build(roomy, (edit builder) => {
     for value in ["1", "2"] { builder.add("heron", value) }
   }) fails DuplicateName { .. }
+}
+
+test "a duplicate is found in whichever pass has it, even if its values are equal" {
+  repeated_name = "{each(0..6)}"
+  expect build(Options { ..roomy, passes: 3 }, (edit builder) => {
+    for i in 0..6 { builder.add("{i}", "same") }
+    builder.add(repeated_name, "same")
+  }) fails DuplicateName { name } and name == repeated_name.bytes
 }
 
 data SourceBroke {}

@@ -93,17 +93,3 @@ pub fn block_range(below: Size, up_to: Size) -> BlockRange {
 
   BlockRange { start: max(below - 1, 0), end: up_to }
 }
-
-// A block holds the bins from its own first bin to the next block's. So the range has every block
-// that may hold the bin, and no other.
-pub proof fn range_is_exact(first_bins: [Size], bin: Size, below: Size, up_to: Size, block: Size) {
-  require below <= up_to <= first_bins.size, block < first_bins.size
-  require every i, first in first_bins {
-    (first < bin) == (i < below) and (first <= bin) == (i < up_to)
-  }
-
-  spec range = block_range(below, up_to)
-  spec reaches_bin = block == first_bins.size - 1 or bin <= first_bins[block + 1]
-
-  claim (range.start <= block < range.end) == (first_bins[block] <= bin and reaches_bin)
-}

@@ -45,7 +45,6 @@ pub inline fn fill_field(edit row: [u8], first: Size, width: Width, value: u64) 
   claim row[first / 8 + 8..] == (old row)[first / 8 + 8..]
 
   field = low_bits(value, width) << (first % 8)
-  proof shifted_field_has_bits(value, width, first % 8)
   proof load_has_bits(row, first / 8)
   row.store_le64(first / 8, row.load_le64(first / 8) | field)
   proof load_has_bits(row, first / 8)
@@ -109,13 +108,14 @@ pub fn skip_zeros(row: [u8], start: Size, count: Size) -> Size {
 
   if count == 0 { return start }
 
-  proof zeros_never_fall(row, 8 * row.size, start)
   var index = start / 64, remaining = count
   var zeros = ~row.load_le64(8 * index) & (u64.max_value() <<% (start % 64))
   spec var from: Int = start % 64
   proof word_marks_zeros(row, index, from)
   while zeros.count_ones() < remaining {
     invariant 0 <= index and 8 * index + 8 <= row.size and 0 <= from < 64 and remaining > 0
+
+    // `zeros` has a 1 for each 0 of this word that's still to be passed.
     invariant marks_zeros(zeros, row, 64 * index, from)
     invariant zeros_before(row, 64 * index + from) + remaining == wanted
     decreases row.size - index
@@ -165,8 +165,6 @@ inline fn ones_through_each_byte(word: u64) -> u64 {
   pairs = word -% ((word >> 1) & 0x5555_5555_5555_5555)
   nibbles = (pairs & 0x3333_3333_3333_3333) +% ((pairs >> 2) & 0x3333_3333_3333_3333)
   counts = (nibbles +% (nibbles >> 4)) & 0x0f0f_0f0f_0f0f_0f0f
-  prove every k in 0..8 { byte_of(counts, k) == byte_of(word, k).count_ones() } by bits
-  proof product_adds_bytes(word, counts)
   counts *% each_byte
 }
 
@@ -181,8 +179,6 @@ inline fn first_byte_above(sums: u64, rank: Int) -> Int {
   passed = ((sums | (each_byte << 7)) -% (u64(rank + 1) *% each_byte)) & (each_byte << 7)
   prove every k in 0..8 {
     byte_of(passed, k) == if byte_of(sums, k) > rank { 128 } else { 0 }
-  } by {
-    cases rank
   }
 
   passed.trailing_zeros() - 7

@@ -73,7 +73,6 @@ fn Layout.block_end(self, number: Size) -> Int {
   proved require number < @block_count()
   claim result == @end_of(number)
 
-  proof @places_block(number)
   min((number + 1) * @block_size, @disk_size())
 }
 
@@ -163,7 +162,6 @@ fn Layout.seal(self, number: Size, edit block: [u8]) {
   carried = block.load_le32(checksum_size)
   block.store_le32(0, @checksum(number, edit block))
   block.store_le32(checksum_size, carried)
-  prove block[checksum_size..] == (old block)[checksum_size..]
 }
 
 // Seals one block of a piece of the disk that starts at `base`.
@@ -172,10 +170,8 @@ fn Layout.seal_in(self, edit bytes: [u8], base: Size, number: Size) {
   claim @agree_but_for_checksums(old bytes, bytes, base)
   claim @has_sealed(bytes, base, number) and @keeps_seals(old bytes, bytes, base)
 
-  proof @places_block(number)
   (start, end) = (number * @block_size - base, @block_end(number) - base)
   @seal(number, edit bytes[start..end])
-  prove bytes[start + checksum_size..end] == (old bytes)[start + checksum_size..end]
   proof @sealing_spares_the_rest(old bytes, bytes, base, number)
 }
 
@@ -203,20 +199,13 @@ pub fn Layout.join(self, first: Size, edit run: [u8]) -> (Size, Size) fails Dama
     decreases max(run.size - offset, 0)
 
     block_end = min(offset + @block_size, run.size)
-    spec block = run[offset..block_end]
-    spec joined = run[header_size..end]
-    prove block == @block_in(old run, number - first)
-    proof @counts_blocks(run.size, number - first)
     carried = @open(number, edit run[offset..block_end]) else fail DamagedBlock { block: number }
     payload_size = block_end - offset - header_size
 
     // Until a record has begun, what's carried over is the tail of one from before the run.
     if start == end { start += carried }
-    prove run[offset + header_size..block_end] == block[header_size..]
-      and run[header_size..end] == joined
     if offset > 0 { run.copy_items(offset + header_size, end, payload_size) }
     end += payload_size
-    prove run[header_size..end] == joined + block[header_size..]
     offset += @block_size
     number += 1
   }
@@ -266,7 +255,6 @@ pub type Packer {
 pub fn Packer.new(layout: Layout) -> Packer {
   claim result.layout == layout and result.objects == [] and result.output == []
 
-  proof layout.nothing_is_packed()
   Packer {
     layout,
     packed_size: 0,
@@ -307,18 +295,13 @@ pub fn Packer.pack(edit self, records: [u8], batches: [Batch], seed: u64) -> Lis
   if @complete_size > 0 { @buffer.copy_items(@complete_size, 0, held_size) }
 
   @packed_size = layout.position_after(position, batches)
-  proof layout.locates(position)
   proof layout.locates(@packed_size)
   end = layout.disk_size_at(@packed_size) - base
-  proof layout.sizes_rise(position, @packed_size)
   @buffer.grow_to(end, 0)
-  prove @buffer[..end][..held_size] == held
   owners = layout.pack_batches(records, batches, position, edit @buffer[..end], seed)
   proof layout.disk_gains_piece(@output, held, @buffer[..end], @objects, batched)
 
   (@buffer_start, @complete_size) = (base, layout.complete_size_at(@packed_size) - base)
-  prove @output + @buffer[..@complete_size] + @buffer[@complete_size..end]
-    == @output + @buffer[..end]
   @objects = proof_only(@objects + batched)
   @output = proof_only(@output + @buffer[..@complete_size])
   owners
@@ -329,9 +312,7 @@ fn Layout.position_after(self, start: Size, batches: [Batch]) -> Size {
   claim result == start + batches.sum(batch => batch.size) <= @stream_size
 
   var position = start
-  for k, batch in batches {
-    invariant position == start + batches[..k].sum(earlier => earlier.size) <= @stream_size
-
+  for batch in batches {
     if batch.size > @stream_size - position { panic("there are more records than were counted") }
     position += batch.size
   }
@@ -359,7 +340,6 @@ fn Layout.pack_batches(
 
   // Each batch's place is known in advance, both in the stream and in the piece.
   proof @held_block_is_open(position)
-  proof @locates(position)
   base = @complete_size_at(position)
   var positions: List<Size> = [position]
   for k, batch in batches {
@@ -385,8 +365,6 @@ fn Layout.pack_batches(
     invariant @has_sealed_up_to(piece, base, base + bounds[k])
 
     prove @has_batch(packed[bounds[k]..bounds[k + 1]], positions[k], records, batches[k])
-    proof unfold @has_batch(packed[bounds[k]..bounds[k + 1]], positions[k], records, batches[k])
-    prove @are_owners(list, positions[k], records, batches[k], seed)
     proof @piece_gains_batch(packed, base, position, records, batches, k, seed)
     proof keys_join(owners, list)
     owners.extend(list)
@@ -409,7 +387,6 @@ fn Layout.pack_batches(
     )
   }
 
-  prove batches[..batches.size] == batches
   proof @cells_move(packed, base, piece, base, position, cells_of(objects))
   owners
 }
@@ -475,15 +452,9 @@ fn Layout.pack_batch(
   spec unsealed = part
   first = position.ceil_div(@payload_size())
   end = (position + batch.size).ceil_div(@payload_size())
-  proof @locates(position)
   proof @sizes_rise(position + batch.size, @stream_size)
   prove first == @blocks_before(position) and end == @blocks_before(position + batch.size)
   for number in first..end {
-    invariant @agree_but_for_checksums(unsealed, part, base)
-    invariant every done in first..number {
-      if @end_of(done) <= base + part.size { @has_sealed(part, base, done) }
-    }
-
     proof @has_begun(number, position)
     if @block_end(number) <= base + part.size { @seal_in(edit part, base, number) }
   }
@@ -590,11 +561,8 @@ inline fn Layout.put_record(
   payload_size = @payload_size()
   var at = start, room = first_room, rest = bytes
   spec var begun = @blocks_before(position)
-  proof @starts_pen(part, base, position, object)
-  proof @sizes_rise(position, position + bytes.size)
   while rest.size > room {
-    invariant 0 < rest.size <= bytes.size and rest == bytes[bytes.size - rest.size..]
-    invariant start <= at <= part.size and part[..start] == (old part)[..start]
+    // What has been copied so far has the format, and so does the header of the current block.
     invariant @is_pen_at(part, base, position, object, bytes.size - rest.size, begun, at, room)
     decreases 2 * rest.size + Int(room == 0)
 
@@ -604,14 +572,12 @@ inline fn Layout.put_record(
     (at, rest) = (at + room, rest[room..])
     carried = if rest.size < bytes.size { min(rest.size, payload_size) } else { 0 }
     part.store_le32(at + checksum_size, u32(carried))
-    prove carried_in(part, at) == carried
     proof @pen_fills_block(before, part, base, position, object, copied, begun, from, room)
     (at, room) = (at + header_size, payload_size)
     spec begun += 1
   }
 
   spec before = part
-  proof @pen_stays_in_record(part, base, position, object, bytes.size - rest.size, begun, at, room)
   part[at..at + rest.size].copy_from(rest)
   proof @pen_ends_record(
     before,

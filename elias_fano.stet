@@ -171,7 +171,6 @@ pub fn EliasFano.push(edit self, value: Size) {
 pub fn EliasFano.encoded(self) -> [u8] {
   claim if @size == @capacity { encodes(result, @values, @limit) }
 
-  proof if @size == @capacity { @prefix_encodes_values() }
   @bytes[..@samples_start]
 }
 
@@ -256,7 +255,6 @@ pub fn EliasFano.ranks(self, value: Size) -> (Size, Size) {
   spec stop = count_before(@values, @low_width, bucket + 1)
   proof @bucket_is_in_highs(value)
   proof @zeros_count_buckets(bucket - bucket % buckets_per_sample)
-  proof @zeros_count_buckets(bucket)
   proof @zeros_count_buckets(bucket + 1)
   start_bit = skip_zeros(highs, @sample_before(bucket), bucket % buckets_per_sample)
   proof @finds_bucket(bucket, start_bit)
@@ -307,7 +305,6 @@ inline fn EliasFano.low_at(self, index: Size) -> u64 {
   claim result == low_part(@values[index], @low_width)
   claim never panics
 
-  proof mul_monotonic(index, @capacity, @low_width)
   proof bits.field_reads_back(@bytes, index, @low_width, u64(@values[index]))
   field_at(@bytes, index, @low_width)
 }

@@ -73,20 +73,14 @@ fn Index.add_blocks(edit self, owners: [BlockOwner], earlier: ProofOnly<List<u64
   claim @has_bins_of(earlier + keys_of(owners))
 
   for i, owner in owners {
-    invariant @has_bins_of(earlier + keys_of(owners[..i]))
-
-    prove owners[..i + 1][..i] == owners[..i]
     bin = bins.bin_of(owner.key, @bin_count())
     for count in 0..owner.count {
-      invariant bin == @bin_of_hash(owner.key)
       invariant @has_bins_of(earlier + keys_of(owners[..i]) + repeated(owner.key, count))
 
       if not @first_bins.accepts(bin) { panic("the blocks are too many, or out of order") }
       @first_bins.push(bin)
     }
   }
-
-  prove owners[..owners.size] == owners
 }
 
 // The bytes of memory that the index keeps.

@@ -111,9 +111,6 @@ pub proof fn streams_join(a: [Object], b: [Object]) {
   if b.last() is some(last) {
     spec rest = b[..b.size - 1]
     streams_join(a, rest)
-    streams_gain_object(a + rest, last)
-    streams_gain_object(rest, last)
-    prove rest + [last] == b and a + rest + [last] == a + b
   }
 }
 
@@ -141,10 +138,7 @@ pub proof fn object_is_in_stream(objects: [Object], i: Int) {
   claim stream_of(objects)[start..end] == objects[i].record()
   claim cells_of(objects)[start..end] == objects[i].cells()
 
-  streams_gain_object(objects[..i], objects[i])
   streams_join(objects[..i + 1], objects[i + 1..])
-  prove objects[..i] + [objects[i]] == objects[..i + 1]
-  prove objects[..i + 1] + objects[i + 1..] == objects
 }
 
 pub proof fn cell_is_its_owners(objects: [Object], position: Int) {
@@ -156,9 +150,6 @@ pub proof fn cell_is_its_owners(objects: [Object], position: Int) {
   claim cell == Cell { object: objects[i], index: position - start_of(objects, i) }
   claim cell.byte() == stream_of(objects)[position]
   claim start_of(objects, i + 1) == start_of(objects, i) + objects[i].size()
-
-  object_is_in_stream(objects, i)
-  prove cell == objects[i].cells()[position - start_of(objects, i)]
 }
 
 // The number of the first object that starts at this position or after it.
@@ -178,9 +169,5 @@ pub proof fn tail_shrinks(objects: [Object], earlier: Int, later: Int) {
   claim tail >= 0 and earlier + tail == start_of(objects, first_from(objects, earlier))
   claim if later <= earlier + tail { cells_of(objects)[later].tail() == earlier + tail - later }
 
-  spec (a, b) = (owner_of(objects, earlier), owner_of(objects, later))
   cell_is_its_owners(objects, earlier)
-  cell_is_its_owners(objects, later)
-  starts_rise(objects, a + 1, b)
-  starts_rise(objects, b + 1, a)
 }

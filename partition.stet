@@ -74,7 +74,6 @@ pub fn Partition.add_staged(edit self, stage: [u8], hashed: [Hashed]) {
   index_mask = mask_above(hashed.size)
   var order = List.filled_by(hashed.size, i => with_low_bits(hashed[i].place, index_mask, i))
   spec unsorted = order
-  prove every i in 0..order.size { order[i] & index_mask == i }
   numbers.sort_u64s(edit order)
   proof order_has_every_object(stage, hashed, unsorted, order, index_mask)
 
@@ -111,7 +110,6 @@ pub fn Partition.add(edit self, place: u64, name: [u8], value: [u8]) {
   size = record.size_of(name, value)
   @reserve(size)
   proof unfold object.record()
-  proof partition_gains_object(@scope, @records, @keys, @objects, object)
   record.append(edit @records, name, value)
   @keys.push(key_of(place, size))
   @objects = proof_only(@objects + [object])
@@ -175,16 +173,13 @@ pub fn Partition.sorted(take self) -> Sorted fails DuplicateName {
   spec with_sizes = keys
   bits = min(u64(records.size / batch_size).bit_width(), batch_bits)
   batch_sizes = put_starts_in_keys(edit keys, start_mask, records, bits, scope, objects)
-  spec unsorted = keys
   proof keys_point_at_objects(scope, records, objects, with_sizes, keys, start_mask)
   numbers.sort_u64s(edit keys)
   break_ties(edit keys, start_mask, records, scope.seed)
   proof sorted_keys_are_in_order(scope, records, keys, start_mask)
-  proof permutation_map(keys, unsorted, key => keyed_object(records, key, start_mask))
 
   spec ordered = keys
   for i, edit key in keys {
-    invariant keys.size == ordered.size and keys[i..] == ordered[i..]
     invariant every done in 0..i { keys[done] == ordered[done] & start_mask }
 
     key &= start_mask
@@ -216,16 +211,8 @@ fn put_starts_in_keys(
   var batch_sizes = List.filled(1 << bits, Tally {}), start: Size = 0
   for i, edit key in keys {
     invariant start == start_of(objects, i) and keys[i..] == (old keys)[i..]
-    invariant every done in 0..i {
-      has_start(keys[done], (old keys)[done], start_mask, start_of(objects, done))
-    }
-
-    invariant batch_sizes.size == 1 << bits and batch_sizes.sum(tally => tally.count) == i
-
-    invariant has_tallied(batch_sizes, scope, bits, objects[..i])
 
     proof tallies_gain_object(batch_sizes, scope, bits, objects, i, key)
-    spec (tallied, number) = (batch_sizes, batch_of(scope, bits, objects[i]))
     proof model.object_is_in_stream(objects, i)
     proof record.record_gives_object(records, start, objects[i])
     size = if key & size_mask < size_mask {
@@ -237,12 +224,10 @@ fn put_starts_in_keys(
     edit tally = batch_sizes[batch_number(key, bits)]
     tally.count += 1
     tally.size = record.add_sizes(tally.size, size)
-    prove batch_sizes == tallied.with_item_at(number, batch_sizes[number])
     key = with_low_bits(key, start_mask, start)
     start += size
   }
 
-  prove objects[..keys.size] == objects
   batch_sizes
 }
 
@@ -259,13 +244,10 @@ pub fn Sorted.batches(self) -> List<Batch> {
   var batches = List<Batch>(), first: Size = 0
   for i, tally in @batch_sizes {
     invariant first == @batch_sizes[..i].sum(earlier => earlier.count) <= @starts.size
-    invariant record.are_batches_in(@records, batches)
     invariant record.batched_objects(@records, batches) == @objects()[..first]
 
     batch = Batch { starts: @starts[first..first + tally.count], size: tally.size }
     prove objects_at(@records, batch.starts) == @objects()[first..first + tally.count]
-    prove batch.is_in(@records)
-    prove (batches + [batch])[..batches.size] == batches
     batches.push(batch)
     first += tally.count
   }
@@ -287,14 +269,12 @@ fn break_ties(edit keys: [u64], start_mask: u64, records: [u8], seed: u64) fails
   for end in 1..keys.size + 1 {
     invariant 0 <= run_start < end and (end <= keys.size or run_start == keys.size)
     invariant is_permutation(keys, old keys) and keys[run_start..] == (old keys)[run_start..]
+
+    // The keys before this run are in their final order, and none of them ties with it.
     invariant are_untied(records, keys[..run_start], start_mask, seed)
     invariant every i in 0..run_start {
       run_start == keys.size
         or prefix_of(keys[i], start_mask) < prefix_of(keys[run_start], start_mask)
-    }
-
-    invariant every i in run_start..min(end, keys.size) {
-      prefix_of(keys[i], start_mask) == prefix_of(keys[run_start], start_mask)
     }
 
     if end < keys.size and are_tied(keys[end], keys[run_start], start_mask) { continue }
@@ -343,7 +323,6 @@ fn sort_run(edit keys: [u64], start_mask: u64, records: [u8], seed: u64) fails D
     if run[i - 1].1 == run[i].1 { fail DuplicateName { name: run[i].1 } }
   }
 
-  proof permutation_map(run, unsorted, entry => entry.2)
   prove unsorted.map(entry => entry.2) == keys
   keys.copy_from(run.map(entry => entry.2))
 }

@@ -29,9 +29,7 @@ pub fn build_and_get<E>(options: Options, source: fn(edit Builder) fails E, name
   }
 
   index = oneread.build(options, source)
-  spec disk = oneread.appended()
   answer = index.get(name)
-  prove oneread.appended() == disk
   proof answer_ignores_order(name, answer)
   answer
 }
@@ -43,14 +41,6 @@ proof fn answer_ignores_order(name: [u8], answer: List<u8>?) {
           and oneread.is_answer(store.objects, name, answer) {
         oneread.is_answer(objects, name, answer)
       }
-    }
-  } by {
-    prove every object in objects { store.objects.has(object) } by {
-      prove objects.count_of(object) > 0
-    }
-
-    prove every object in store.objects { objects.has(object) } by {
-      prove store.objects.count_of(object) > 0
     }
   }
 }

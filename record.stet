@@ -161,7 +161,6 @@ inline fn skip_others(records: [u8], first: Size, name: [u8]) -> Size {
 
   var start: Int = first
   while start <= records.size - tail_start - 11 {
-    invariant start >= first
     invariant first_named(records, min(start, records.size), name)
       == first_named(records, first, name)
 

@@ -78,10 +78,8 @@ pub fn Index.to_bytes(self) -> List<u8> {
 
   saved.extend(@first_bins.encoded())
   spec body = saved
-  prove body[saved_header_size..] == @first_bins.encoded()
   prove if @first_bins.size == @layout.block_count() { @is_body(body) }
   saved.put_le32(crc.crc32c(0, saved))
-  prove saved[..saved.size - 4] == body
   saved
 }
 

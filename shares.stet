@@ -56,12 +56,6 @@ pub spec fn Scope.has(self, object: Object) -> Bool {
 
 pub spec fn Scope.place(self, object: Object) -> u64 { place_in(object.hash(@seed), @share.count) }
 
-pub proof fn ranges_keep_order(a: u64, b: u64, share_count: Size) {
-  claim if range_of(a, share_count) < range_of(b, share_count) { a < b }
-
-  if b <= a { mul_monotonic(b, a, share_count) }
-}
-
 pub proof fn places_keep_order(a: u64, b: u64, share_count: Size) {
   require range_of(a, share_count) == range_of(b, share_count)
   claim if place_in(a, share_count) <<% number_bits < place_in(b, share_count) <<% number_bits {

@@ -104,7 +104,6 @@ pub inline fn Sorter.add(edit self, name: [u8], value: [u8]) {
     }
   }
 
-  prove @share.holds(object, @seed)
   if size > largest_staged { return @add_directly(name, value) }
   if @stage_end + size > @stage.size or @staged.size == stage_records { @make_room(size) }
 
@@ -119,8 +118,7 @@ pub inline fn Sorter.add(edit self, name: [u8], value: [u8]) {
     end: u32(end),
   }
 
-  prove @stage[..end] == before + object.record() by { unfold object.record() }
-  proof stage_gains_object(before, @staged, @on_stage, one, object)
+  prove @stage[..end] == before + object.record()
   @staged.push(one)
   @stage_end = end
   (@added, @on_stage) = (proof_only(@added + [object]), proof_only(@on_stage + [object]))
@@ -193,7 +191,6 @@ fn group(ungrouped: [Hashed]) -> (List<Hashed>, [Int; partition_count + 1]) {
   for i, one in ungrouped {
     invariant every p in 0..partition_count + 1 { bounds[p] == group_of(ungrouped[..i], p).size }
 
-    proof groups_gain_one(ungrouped, i)
     bounds[partition_of(one.place)] += 1
   }
 
@@ -208,20 +205,16 @@ fn group(ungrouped: [Hashed]) -> (List<Hashed>, [Int; partition_count + 1]) {
   }
 
   var hashed = copy ungrouped
-  proof filling_begins(hashed, bounds, ungrouped)
   for i, one in reverse ungrouped {
+    // The items from `i` on are at the ends of their groups.
     invariant is_filled_from(hashed, bounds, ungrouped, i)
 
     proof filling_gains_one(hashed, bounds, ungrouped, i)
-    spec (hashed_before, bounds_before, p) = (hashed, bounds, partition_of(one.place))
     edit bound = bounds[partition_of(one.place)]
     bound -= 1
     hashed[bound] = one
-    prove bounds[..] == bounds_before[..].with_item_at(p, bounds_before[p] - 1)
-    prove hashed == hashed_before.with_item_at(bounds[p], one)
   }
 
-  proof filling_ends(hashed, bounds, ungrouped)
   (hashed, bounds)
 }
 
@@ -232,10 +225,7 @@ fn gather(pieces: [Piece], p: Size, all: ProofOnly<List<Hashed>>) -> List<Hashed
 
   var mine = List<Hashed>()
   for k, piece in pieces {
-    invariant mine == group_of(all[..min(k * piece_records, all.size)], p)
-
     proof groups_join(all, k * piece_records, min((k + 1) * piece_records, all.size), p)
-    prove is_grouped(piece.hashed, piece.bounds, piece_of(all, k))
     mine.extend(piece.hashed[piece.bounds[p]..piece.bounds[p + 1]])
   }
 
@@ -257,15 +247,7 @@ fn add_pieces(
     has_gained(partitions[p], (old partitions)[p], stage, group_of(all, p))
   }
 
-  partitions.parallel_each((p, edit target) => {
-    invariant every q in 0..p {
-      has_gained(partitions[q], (old partitions)[q], stage, group_of(all, q))
-    }
-
-    invariant every q in p..partition_count { identical(partitions[q], (old partitions)[q]) }
-
-    target.add_staged(stage, gather(pieces, p, all))
-  })
+  partitions.parallel_each((p, edit target) => target.add_staged(stage, gather(pieces, p, all)))
 }
 
 // Moves the stage's records to their partitions.
@@ -281,8 +263,6 @@ fn Sorter.deal(edit self) {
 
   prove every k in 0..pieces.size {
     is_grouped(pieces[k].hashed, pieces[k].bounds, piece_of(all, k))
-  } by {
-    prove all_hashed(stage, staged.chunk_up_to(k, piece_records), seed, share) == piece_of(all, k)
   }
 
   proof groups_have_objects(stage, staged, @on_stage, seed, share)

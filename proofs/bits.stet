@@ -26,9 +26,7 @@ proof fn word_marks_zeros(row: [u8], index: Int, from: Int) {
 
 proof fn one_more_bit(word: u64, count: Int) {
   require 0 <= count < 64
-  claim ones_below(word, count + 1) == ones_below(word, count) + Int(has_bit(word, count)) by {
-    cases count
-  }
+  claim ones_below(word, count + 1) == ones_below(word, count) + Int(has_bit(word, count))
 }
 
 proof fn marks_count_zeros(word: u64, row: [u8], first: Int, from: Int, count: Int) {
@@ -60,26 +58,6 @@ proof fn ones_split(word: u64, shift: Int, count: Int) {
   }
 }
 
-proof fn product_adds_bytes(word: u64, counts: u64) {
-  require every k in 0..8 { byte_of(counts, k) == byte_of(word, k).count_ones() }
-  claim every k in 0..8 {
-    byte_of(counts *% each_byte, k) == ones_below(word, 8 * k + 8)
-  }
-
-  spec sums = counts *% each_byte
-  prove every k in 0..8 { byte_of(counts, k) <= 8 }
-  prove byte_of(sums, 0) == byte_of(counts, 0)
-  prove every k in 1..8 {
-    byte_of(sums, k) == byte_of(sums, k - 1) + byte_of(counts, k)
-  }
-
-  prove every k in 0..8 {
-    ones_below(word, 8 * k + 8) == ones_below(word, 8 * k) + byte_of(counts, k)
-  } by {
-    ones_split(word, 8 * k, 8)
-  }
-}
-
 proof fn sums_around_byte(word: u64, sums: u64, shift: Int) {
   require 0 <= shift <= 56, shift % 8 == 0
   require every k in 0..8 { byte_of(sums, k) == ones_below(word, 8 * k + 8) }
@@ -99,10 +77,6 @@ proof fn shifted_load_has_bits(row: [u8], start: Int) {
   }
 
   load_has_bits(row, start / 8)
-  prove every k in 0..64 {
-    has_bit(row.load_le64(start / 8) >> (start % 8), k)
-      == has_bit(row.load_le64(start / 8), k + start % 8)
-  }
 }
 
 proof fn trailing_ones_are_ones(word: u64) {
@@ -111,14 +85,6 @@ proof fn trailing_ones_are_ones(word: u64) {
   }
 
   claim not has_bit(word, (~word).trailing_zeros())
-}
-
-proof fn shifted_field_has_bits(value: u64, width: Width, shift: Int) {
-  require 0 <= shift < 8
-  claim every k in 0..64 {
-    has_bit(low_bits(value, width) <<% shift, k)
-      == (k < shift + width and has_bit(value, k - shift))
-  }
 }
 
 proof fn same_low_bits(a: u64, b: u64, width: Width) {
@@ -157,9 +123,6 @@ proof fn shifted_word_has_bits(row: [u8], start: Int) {
   }
 
   load_has_bits(row, start / 64 * 8)
-  prove every k in 0..64 {
-    has_bit(word >> (start % 64), k) == has_bit(word, k + start % 64)
-  }
 }
 
 proof fn finds_lowest_one(word: u64) {

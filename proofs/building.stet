@@ -61,17 +61,6 @@ proof fn next_partition_is_gained(
     sorter.is_sorted_from(more, added, scope)
 
   claim has_gained(before, now + more, added, seed, share, scope.number + 1)
-
-  unfold has_gained(before, now, added, seed, share, scope.number)
-  unfold sorter.is_sorted_from(more, added, scope)
-  prove every object in more { scope.has(object) } by { prove more.count_of(object) > 0 }
-  prove every j in 0..more.size {
-    every i in 0..now.size { now[i].may_precede(more[j], seed) }
-  } by {
-    shares.ranges_keep_order(now[i].hash(seed), more[j].hash(seed), share.count)
-  }
-
-  prove model.is_in_order(now + more, seed)
 }
 
 proof fn next_share_is_gained(
@@ -96,15 +85,6 @@ proof fn next_share_is_gained(
       has_shares(now, objects, options, pass + 1)
     }
   }
-
-  unfold has_gained(
-    before,
-    now,
-    added,
-    options.seed,
-    Share { number: pass, count: options.passes },
-    partition_count,
-  )
 }
 
 proof fn batches_join(records: [u8], batches: [Batch], middle: Int, end: Int) {
@@ -113,11 +93,7 @@ proof fn batches_join(records: [u8], batches: [Batch], middle: Int, end: Int) {
     == batched_objects(records, batches[..middle]) + batched_objects(records, batches[middle..end])
   decreases end - middle
 
-  if middle < end {
-    batches_join(records, batches, middle, end - 1)
-    prove batches[..end][..end - 1] == batches[..end - 1]
-    prove batches[middle..end][..end - 1 - middle] == batches[middle..end - 1]
-  }
+  if middle < end { batches_join(records, batches, middle, end - 1) }
 }
 
 proof fn Writer.makes_store(self) {
@@ -130,7 +106,6 @@ proof fn Writer.makes_store(self) {
   claim @index.is_for(store)
 
   @index.layout.has_hash_for_each_block(cells, @index.seed)
-  prove @index.has_first_bins(cells)
 }
 
 proof fn same_objects_have_same_size(stored: [Object]) {

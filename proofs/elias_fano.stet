@@ -100,21 +100,6 @@ proof fn lows_gain_value(
   }
 
   claim has_lows(after, end, values + [value], width)
-
-  prove every i in 0..values.size { holds_field(after, i * width, width, u64(values[i])) } by {
-    mul_monotonic(i + 1, values.size, width)
-    prove holds_field(before, i * width, width, u64(values[i]))
-  }
-
-  prove holds_field(after, first, width, u64(value))
-}
-
-proof fn one_more_one(values: [Size], width: Width, value: Size, position: Int) {
-  claim is_one(values + [value], width, position)
-    == (is_one(values, width, position) or position == bucket_of(value, width) + values.size)
-
-  prove (values + [value])[values.size] == value
-  prove every i in 0..values.size { (values + [value])[i] == values[i] }
 }
 
 proof fn highs_gain_value(
@@ -133,12 +118,6 @@ proof fn highs_gain_value(
   }
 
   claim has_highs(after, start, end, values + [value], width)
-
-  prove every position in 8 * start..8 * end {
-    is_set(after, position) == is_one(values + [value], width, position - 8 * start)
-  } by {
-    one_more_one(values, width, value, position - 8 * start)
-  }
 }
 
 proof fn count_gains_value(values: [Size], width: Width, last: Size, value: Size, bucket: Int) {
@@ -147,9 +126,7 @@ proof fn count_gains_value(values: [Size], width: Width, last: Size, value: Size
     == count_before(values, width, bucket) + Int(bucket_of(value, width) < bucket)
   claim if bucket_of(last, width) < bucket { count_before(values, width, bucket) == values.size }
 
-  prove every other in values { bucket_of(other, width) <= bucket_of(last, width) } by {
-    shift_keeps_order(other, last, width)
-  }
+  prove every other in values { bucket_of(other, width) <= bucket_of(last, width) }
 }
 
 proof fn samples_gain_value(
@@ -174,11 +151,6 @@ proof fn samples_gain_value(
 
   claim has_samples(after, start, values + [value], width, value)
 
-  shift_keeps_order(last, value, width)
-  prove every sample in 0..first_unset {
-    sample_at(after, start, sample) == sample_at(before, start, sample)
-  }
-
   prove every sample in 0..count {
     sample_at(after, start, sample)
       == bucket_start(values + [value], width, sample * buckets_per_sample)
@@ -198,10 +170,6 @@ proof fn samples_stay(
   require 0 <= start <= before.size == after.size, before[start..] == after[start..]
   require has_samples(before, start, values, width, last)
   claim has_samples(after, start, values, width, last)
-
-  prove every sample in 0..bucket_of(last, width) / buckets_per_sample + 1 {
-    sample_at(after, start, sample) == sample_at(before, start, sample)
-  }
 }
 
 // The values of the earlier buckets come first.
@@ -216,8 +184,6 @@ proof fn count_is_rank(values: [Size], width: Width, bucket: Int) {
   if values.last() is some(last) {
     spec rest = values[..values.size - 1]
     count_is_rank(rest, width, bucket)
-    count_gains_value(rest, width, last, last, bucket)
-    prove values == rest + [last]
   }
 }
 
@@ -233,7 +199,6 @@ proof fn bucket_has_ones(values: [Size], width: Width, bucket: Int, position: In
 
   count_is_rank(values, width, bucket)
   count_is_rank(values, width, bucket + 1)
-  if end <= start { prove bucket_of(values[end - bucket - 1], width) < bucket }
   if start <= position < end - 1 { prove bucket_of(values[position - bucket], width) == bucket }
 }
 
@@ -248,14 +213,10 @@ proof fn EliasFano.bucket_has_bits(self, bucket: Int) {
     is_set(@highs(), position) == (position < @start_of(bucket + 1) - 1)
   }
 
-  bits.slice_has_bits(@bytes, @highs_start, @samples_start)
-  bucket_has_ones(@values, @low_width, bucket, 0)
-  prove @start_of(bucket + 1) <= 8 * @highs().size
   prove every position in @start_of(bucket)..@start_of(bucket + 1) {
     is_set(@highs(), position) == (position < @start_of(bucket + 1) - 1)
   } by {
     bucket_has_ones(@values, @low_width, bucket, position)
-    prove is_set(@bytes, 8 * @highs_start + position) == is_one(@values, @low_width, position)
   }
 }
 
@@ -283,11 +244,7 @@ proof fn EliasFano.zeros_count_buckets(self, bucket: Int) {
     @zeros_count_buckets(bucket - 1)
     @bucket_has_bits(bucket - 1)
     ones_add_no_zeros(@highs(), @start_of(bucket - 1), @start_of(bucket) - 1)
-  } else {
-    unfold count_before(@values, @low_width, bucket)
   }
-
-  bits.zeros_never_fall(@highs(), @start_of(bucket), 8 * @highs().size)
 }
 
 // Only a bucket's start comes just after that many zeros.
@@ -312,7 +269,6 @@ proof fn EliasFano.bucket_is_in_highs(self, value: Size) {
 
   shift_keeps_order(value, @last, @low_width)
   shift_keeps_order(value, @limit, @low_width)
-  @bucket_has_bits(bucket)
 }
 
 proof fn EliasFano.ones_are_values(self, bucket: Int, count: Int) {
@@ -325,10 +281,6 @@ proof fn EliasFano.ones_are_values(self, bucket: Int, count: Int) {
 
   @bucket_has_bits(bucket)
   bits.slice_has_bits(@bytes, @highs_start, @samples_start)
-  prove not is_set(@highs(), @start_of(bucket + 1) - 1)
-  if @start_of(bucket) + count < @start_of(bucket + 1) - 1 {
-    prove is_set(@highs(), @start_of(bucket) + count)
-  }
 }
 
 // Earlier buckets have smaller values, and later ones larger. In a value's own, the lows decide.
@@ -345,37 +297,16 @@ proof fn EliasFano.lows_decide_order(self, value: Size) {
   }
 
   shift_keeps_order(value, value, @low_width)
-  bucket_has_ones(@values, @low_width, bucket, 0)
   count_is_rank(@values, @low_width, bucket)
   count_is_rank(@values, @low_width, bucket + 1)
-  prove every i in 0..start { @values[i] < value } by {
-    parts_decide_order(@values[i], value, @low_width)
-  }
+  prove every i in 0..start { @values[i] < value }
 
-  prove every i in end..@size { @values[i] > value } by {
-    parts_decide_order(@values[i], value, @low_width)
-  }
+  prove every i in end..@size { @values[i] > value }
 
   prove every i in start..end {
     Int(low_part(@values[i], @low_width)) - Int(low_part(value, @low_width)) == @values[i] - value
   } by {
     parts_decide_order(@values[i], value, @low_width)
-  }
-}
-
-proof fn EliasFano.prefix_encodes_values(self) {
-  spec encoded = @bytes[..@samples_start]
-
-  require @size == @capacity
-
-  claim encodes(encoded, @values, @limit)
-
-  bits.slice_has_bits(@bytes, 0, @samples_start)
-  prove every i in 0..@size {
-    holds_field(encoded, i * @low_width, @low_width, u64(@values[i]))
-  } by {
-    mul_monotonic(i + 1, @size, @low_width)
-    prove holds_field(@bytes, i * @low_width, @low_width, u64(@values[i]))
   }
 }
 
@@ -407,13 +338,9 @@ proof fn next_value_has_one(encoded: [u8], values: [Size], limit: Size, i: Int) 
   require 0 <= i < values.size <= 1 << 56, encodes(encoded, values, limit)
 
   claim is_set(encoded[low_bytes(values.size, width)..], position)
-  claim every j in i + 1..values.size { bucket_of(values[j], width) + j > position } by {
-    shift_keeps_order(values[i], values[j], width)
-  }
+  claim every j in i + 1..values.size { bucket_of(values[j], width) + j > position }
 
   shift_keeps_order(values[i], limit, width)
-  bits.slice_has_bits(encoded, low_bytes(values.size, width), encoded.size)
-  prove is_one(values, width, position)
 }
 
 proof fn parts_make_value(value: Size, width: Width) {
@@ -450,14 +377,9 @@ proof fn next_one_is_next_value(
     }
   } by {
     spec values = original.values
-    prove has_ones_before(values, width, done, from)
-    bits.slice_has_bits(encoded, highs_start, encoded.size)
     prove is_one(values, width, position)
-    prove done.size < size
     next_value_has_one(encoded, values, limit, done.size)
-    prove position == bucket_of(values[done.size], width) + done.size
     shift_keeps_order(values[done.size], limit, width)
-    mul_monotonic(done.size, size, width)
     bits.field_reads_back(encoded, done.size, width, u64(values[done.size]))
     parts_make_value(values[done.size], width)
   }
@@ -474,7 +396,6 @@ proof fn last_one_is_last_value(encoded: [u8], size: Size, limit: Size, done: [S
     if values.size == size and encodes(encoded, values, limit) { done == values }
   } by {
     spec values = original.values
-    prove has_ones_before(values, best_low_width(size, limit), done, from)
     if done.size < size { next_value_has_one(encoded, values, limit, done.size) }
   }
 }

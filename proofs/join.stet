@@ -73,12 +73,10 @@ proof fn Layout.block_has_stream(self, disk: [u8], objects: [Object], number: In
   claim block[header_size..] == stream_of(objects)[start..end]
   claim carried_in(block, 0) == min(cells_of(objects)[start].tail(), end - start)
 
-  @places_block(number)
   @places_block(number + 1)
   prove every i in 0..end - start { block[header_size + i] == stream_of(objects)[start + i] } by {
     @places_byte(number, i)
     model.cell_is_its_owners(objects, start + i)
-    prove @has_cell(disk, 0, start + i, cells_of(objects)[start + i])
   }
 
   @places_byte(number, 0)
@@ -98,11 +96,7 @@ proof fn Layout.run_has_block(self, disk: [u8], first: Int, end: Int, k: Int) {
   claim @blocks_in(@run_of(disk, first, end).size) == end - first
 
   @places_block(first + k)
-  @places_block(end - 1)
   mul_monotonic(first + k + 1, end, @block_size)
-  mul_monotonic(first, first + k, @block_size)
-  @counts_blocks(@run_of(disk, first, end).size, end - first)
-  @counts_blocks(@run_of(disk, first, end).size, end - first - 1)
 }
 
 proof fn Layout.run_has_stream(
@@ -125,7 +119,6 @@ proof fn Layout.run_has_stream(
 
   decreases count
 
-  @places_block(first)
   model.cell_is_its_owners(objects, from)
   if count > 0 {
     spec middle = (first + count - 1) * @payload_size()
@@ -179,7 +172,6 @@ proof fn first_word_joins_register(register: u32, data: [u8], word: u32, count: 
     crc.shift_bits_add(register ^ word, crc32c_polynomial, 8 * (count - 1), 8)
     crc.shift_byte_splits(rest, crc32c_polynomial)
     crc.shift_bits_xor(before ^ u32(data[count - 1]), rest & 0xffff_ff00, crc32c_polynomial, 8)
-    prove data[count - 1] == u8.wrap(rest)
     prove (before ^ u32(data[count - 1])) ^ (rest & 0xffff_ff00) == before ^ rest
     prove rest >> 8 == u32.wrap(u64(word) >> (8 * count))
   }
@@ -203,10 +195,7 @@ proof fn register_can_lead(register: u32, block: [u8], spoiled: [u8]) {
   claim crc.crc32c_of(u32.max_value(), spoiled) == crc.crc32c_of(~register, block[checksum_size..])
 
   spec carried = block.load_le32(checksum_size)
-  loaded_word_has_bytes(spoiled, 0)
-  crc.shift_bits_zero(crc32c_polynomial, 32)
   skips_first_word(0, spoiled, 0)
   skips_first_word(0, spoiled[4..], carried ^ register)
   skips_first_word(register, block[4..], carried)
-  prove spoiled[4..][4..] == block[4..][4..]
 }

@@ -18,17 +18,12 @@ proof fn Index.first_bin_divides(self, store: Store, block: Int, i: Int) {
   }
 
   unfold @is_for(store)
-  @layout.places_block(block)
   spec owner = owner_of(store.objects, @layout.position_of(block))
   spec (hash, first_hash) = (store.objects[i].hash(@seed), store.objects[owner].hash(@seed))
   model.cell_is_its_owners(store.objects, @layout.position_of(block))
   prove @first_bins.values[block] == @bin_of_hash(first_hash)
   if i <= owner {
     bins.bins_keep_hashes_in_order(hash, first_hash, @bin_count())
-  }
-
-  if i >= owner {
-    bins.bins_keep_hashes_in_order(first_hash, hash, @bin_count())
   }
 
   model.starts_rise(store.objects, i + 1, owner)
@@ -44,7 +39,6 @@ proof fn Index.range_covers_name(self, store: Store, name: [u8], range: BlockRan
 
   prove @first_bins.size == @layout.block_count()
     and total_size(store.objects) == @layout.stream_size
-  @layout.places_block(range.end)
   prove every i in 0..store.objects.size {
     if store.objects[i].name == name {
       @layout.position_of(range.start) <= start_of(store.objects, i)
@@ -53,15 +47,6 @@ proof fn Index.range_covers_name(self, store: Store, name: [u8], range: BlockRan
   } by {
     if range.start > 0 { @first_bin_divides(store, range.start, i) }
     if range.end < @first_bins.size { @first_bin_divides(store, range.end, i) }
-  }
-}
-
-proof fn Index.empty_range_has_nothing(self, store: Store, name: [u8], range: BlockRange) {
-  require @covers(range, store.objects, name), range.start == range.end
-  claim is_answer(store.objects, name, none)
-
-  prove every i in 0..store.objects.size { store.objects[i].name != name } by {
-    model.object_is_in_stream(store.objects, i)
   }
 }
 
@@ -115,9 +100,6 @@ proof fn Index.range_serves_every_store(self, name: [u8], range: BlockRange) {
 
   claim every store: Store {
     if @is_for(store) and range.start == range.end { is_answer(store.objects, name, none) }
-  } by {
-    @range_covers_name(store, name, range)
-    @empty_range_has_nothing(store, name, range)
   }
 
   claim every store: Store {
@@ -126,13 +108,7 @@ proof fn Index.range_serves_every_store(self, name: [u8], range: BlockRange) {
         and @layout.is_intact_run(range.start, @layout.run_of(store.disk, range.start, range.end))
     }
   } by {
-    unfold @is_for(store)
     @layout.run_has_records(store.disk, store.objects, range.start, range.end)
-  }
-
-  @layout.places_block(range.start)
-  if range.start < range.end {
-    mul_monotonic(range.start + 1, range.end, @layout.block_size)
   }
 }
 

@@ -60,8 +60,6 @@ proof fn Layout.locates(self, position: Int) {
   claim @size_at(position) + @stream_size - position <= @disk_size() == @size_at(@stream_size)
 
   @finds_blocks_before(position, number + Int(index > 0))
-  @sizes_rise(position, @stream_size)
-  @has_begun(0, position)
 }
 
 // Every block is either complete, or ends after this position.
@@ -78,13 +76,7 @@ proof fn Layout.held_block_is_open(self, position: Int) {
       } else {
         @end_of(number) > @size_at(position)
       }
-  } by {
-    @locates(position)
-    @has_begun(number, @stream_size)
-    @starts_rise(number, @block_of(position))
   }
-
-  @locates(position)
 }
 
 proof fn Layout.shared_block_is_in_piece(self, first: Int, position: Int) {
@@ -97,17 +89,11 @@ proof fn Layout.shared_block_is_in_piece(self, first: Int, position: Int) {
       and (@end_of(number) <= @size_at(position) or @complete_at(first) <= @start_of(number))
   }
 
-  @locates(position)
   @has_begun(number, @stream_size)
-  @held_block_is_open(first)
-  @sizes_rise(first, position)
 }
 
 proof fn Layout.nothing_is_packed(self) {
   claim @complete_at(0) == 0 and @size_at(0) == 0 and @is_packed([], 0, [])
-
-  @finds_blocks_before(0, 0)
-  @held_block_is_open(0)
 }
 
 proof fn Layout.bounds_rise(
@@ -126,7 +112,6 @@ proof fn Layout.bounds_rise(
   } by {
     @held_block_is_open(position)
     prove every later in i..bounds.size { positions[i] <= positions[later] }
-    @sizes_rise(position, positions[i])
     @sizes_rise(positions[i], positions[j])
     @sizes_rise(positions[j], positions[batches.size])
   }
@@ -136,10 +121,7 @@ pub proof fn keys_join(a: [BlockOwner], b: [BlockOwner]) {
   claim keys_of(a + b) == keys_of(a) + keys_of(b)
   decreases b.size
 
-  if b.size > 0 {
-    keys_join(a, b[..b.size - 1])
-    prove (a + b)[..a.size + b.size - 1] == a + b[..b.size - 1]
-  }
+  if b.size > 0 { keys_join(a, b[..b.size - 1]) }
 }
 
 proof fn Layout.piece_gains_batch(
@@ -168,12 +150,8 @@ proof fn Layout.piece_gains_batch(
   claim @first_hashes(cells_of(both), position, seed)
     == @first_hashes(cells_of(done), position, seed) + @first_hashes(cells_of(more), here, seed)
 
-  prove batches[..k + 1][..k] == batches[..k]
-  prove both == done + more
-  unfold @is_packed(piece[start..end], here, more)
   model.streams_join(done, more)
   @cells_move(piece[start..end], base + start, piece, base, here, cells_of(more))
-  @cells_join(piece, base, position, cells_of(done), cells_of(more))
   @hashes_join(cells_of(done), cells_of(more), position, seed)
 }
 
@@ -201,16 +179,11 @@ proof fn Layout.seals_reach_next_bound(
   claim @has_sealed_up_to(after, base, end)
 
   unfold @is_packed(packed[start - base..end - base], position, objects)
-  @locates(position)
   prove every number in 0..@block_count() {
     if @is_within(number, base, end) { @has_sealed(after, base, number) }
   } by {
-    @has_begun(number, @stream_size)
     if @start_of(number) >= start {
       @seal_moves(packed[start - base..end - base], start, packed, base, number)
-    } else {
-      @starts_rise(number, shared)
-      @starts_rise(shared, number)
     }
   }
 }
@@ -235,30 +208,15 @@ proof fn Layout.disk_gains_piece(
   claim total_size(objects + more) == end and @is_packed(output + piece, 0, objects + more)
   claim base <= @complete_at(end) <= @size_at(end)
 
-  unfold @is_packed(output + held, 0, objects)
   model.streams_join(objects, more)
   @nothing_is_packed()
   @held_block_is_open(position)
-  @held_block_is_open(end)
-  @locates(position)
   @locates(end)
-  prove @block_of(position) <= @block_of(end)
-  @starts_rise(@block_of(position), @block_of(end))
-  prove every offset in base..base + held.size {
-    held[offset - base] == piece[offset - base] or @is_checksum(offset)
-  }
 
   @cells_move(output + held, 0, output + piece, 0, 0, cells_of(objects))
   @cells_move(piece, base, output + piece, 0, position, cells_of(more))
-  @cells_join(output + piece, 0, 0, cells_of(objects), cells_of(more))
   prove every number in 0..@block_count() {
     if @is_within(number, 0, @size_at(end)) { @has_sealed(output + piece, 0, number) }
-  } by {
-    if @start_of(number) < base {
-      @seal_moves(output + held, 0, output + piece, 0, number)
-    } else {
-      @seal_moves(piece, base, output + piece, 0, number)
-    }
   }
 }
 
@@ -267,12 +225,10 @@ proof fn Layout.packing_makes_disk(self, disk: [u8], objects: [Object]) {
   claim @is_disk_of(disk, objects)
 
   unfold @is_packed(disk, 0, objects)
-  @nothing_is_packed()
   @locates(@stream_size)
   prove every number in 0..@block_count() { @is_sealed(number, @block_in(disk, number)) } by {
     prove @start_of(number) == number * @block_size >= 0
     prove @has_sealed(disk, 0, number)
-    unfold @has_sealed(disk, 0, number)
   }
 }
 
@@ -289,11 +245,6 @@ proof fn Layout.has_hash_for_block(self, cells: [Cell], seed: u64, number: Int) 
   if cells.size > 0 {
     @has_hash_for_block(cells[..cells.size - 1], seed, number)
     @steps_one_byte(cells.size - 1)
-    if @begins_block(cells.size - 1) {
-      prove @blocks_before(cells.size - 1) * @payload_size() == cells.size - 1
-    }
-  } else {
-    @finds_blocks_before(0, 0)
   }
 }
 
@@ -310,5 +261,4 @@ pub proof fn Layout.has_hash_for_each_block(self, cells: [Cell], seed: u64) {
   }
 
   @has_hash_for_block(cells, seed, 0)
-  @has_begun(0, 0)
 }

@@ -106,41 +106,16 @@ proof fn Layout.steps_one_byte(self, position: Int) {
   claim if @begins_block(position) {
     every k in 1..5 { not @is_checksum(@offset_of(position) - k) }
   }
-
-  spec (number, index) = (position / @payload_size(), position % @payload_size())
-  @places_byte(number, index)
-  @finds_blocks_before(position + 1, number + 1)
-  @finds_blocks_before(position, number + Int(index > 0))
-  @finds_checksum(number, header_size + index)
-  prove every k in 1..5 { not @is_checksum(@start_of(number) + header_size - k) } by {
-    @finds_checksum(number, header_size - k)
-  }
-
-  prove @offset_of(position) == @start_of(number) + header_size + index
-}
-
-proof fn Layout.finds_checksum(self, number: Int, index: Int) {
-  require number >= 0, 0 <= index < @block_size
-  claim @is_checksum(@start_of(number) + index) == (index < checksum_size)
 }
 
 proof fn Layout.sizes_rise(self, earlier: Int, later: Int) {
   claim if earlier <= later { @blocks_before(earlier) <= @blocks_before(later) }
 }
 
-proof fn Layout.starts_rise(self, earlier: Int, later: Int) {
-  claim if earlier < later { @start_of(earlier) + @block_size <= @start_of(later) }
-}
-
 proof fn Layout.has_begun(self, number: Int, position: Int) {
   require number >= 0, position >= 0
   claim (number < @blocks_before(position)) == (@start_of(number) < @size_at(position))
   claim @blocks_before(@stream_size) == @block_count()
-
-  @starts_rise(number, @blocks_before(position) - 1)
-  @starts_rise(@blocks_before(position), number)
-  prove @size_at(position) == @start_of(@blocks_before(position)) - @room_at(position)
-  prove @start_of(@blocks_before(position) - 1) == @start_of(@blocks_before(position)) - @block_size
 }
 
 proof fn Layout.counts_blocks_begun(self, position: Int, size: Int) {
@@ -151,12 +126,6 @@ proof fn Layout.counts_blocks_begun(self, position: Int, size: Int) {
   claim @blocks_before(position + size)
     == @blocks_before(position)
       + if size > room { (size - room).ceil_div(@payload_size()) } else { 0 }
-
-  @finds_blocks_before(
-    position + size,
-    @blocks_before(position)
-      + if size > room { (size - room).ceil_div(@payload_size()) } else { 0 },
-  )
 }
 
 // Cells don't depend on the bytes around them, on the checksums, or on where a piece was cut.
@@ -181,23 +150,9 @@ proof fn Layout.cells_move(
   claim @has_cells(b, b_base, position, cells)
 
   prove every i in 0..cells.size { @has_cell(b, b_base, position + i, cells[i]) } by {
-    spec at = @offset_of(position + i)
-    prove @has_cell(a, a_base, position + i, cells[i])
     @steps_one_byte(position + i)
-    @sizes_rise(position, position + i)
     @sizes_rise(position + i + 1, position + cells.size)
-    prove a[at - a_base] == b[at - b_base]
-    if @begins_block(position + i) {
-      prove every k in 1..5 { a[at - k - a_base] == b[at - k - b_base] }
-    }
   }
-}
-
-proof fn Layout.cells_join(self, bytes: [u8], base: Int, position: Int, a: [Cell], b: [Cell]) {
-  require @has_cells(bytes, base, position, a), @has_cells(bytes, base, position + a.size, b)
-  claim @has_cells(bytes, base, position, a + b)
-
-  prove every i in a.size..a.size + b.size { @has_cell(bytes, base, position + i, b[i - a.size]) }
 }
 
 pub proof fn Layout.hashes_join(self, a: [Cell], b: [Cell], position: Int, seed: u64) {
@@ -205,10 +160,7 @@ pub proof fn Layout.hashes_join(self, a: [Cell], b: [Cell], position: Int, seed:
     == @first_hashes(a, position, seed) + @first_hashes(b, position + a.size, seed)
   decreases b.size
 
-  if b.size > 0 {
-    @hashes_join(a, b[..b.size - 1], position, seed)
-    prove (a + b)[..a.size + b.size - 1] == a + b[..b.size - 1]
-  }
+  if b.size > 0 { @hashes_join(a, b[..b.size - 1], position, seed) }
 }
 
 proof fn Layout.object_has_one_hash(self, cells: [Cell], position: Int, object: Object, seed: u64) {
@@ -220,7 +172,6 @@ proof fn Layout.object_has_one_hash(self, cells: [Cell], position: Int, object: 
   if cells.size > 0 {
     @object_has_one_hash(cells[..cells.size - 1], position, object, seed)
     @steps_one_byte(position + cells.size - 1)
-    @sizes_rise(position, position + cells.size - 1)
   }
 }
 
@@ -250,20 +201,6 @@ spec fn Layout.is_pen_at(
     }
 }
 
-proof fn Layout.starts_pen(self, part: [u8], base: Int, position: Int, object: Object) {
-  require position >= 0, base <= @size_at(position)
-  claim @is_pen_at(
-    part,
-    base,
-    position,
-    object,
-    0,
-    @blocks_before(position),
-    @size_at(position) - base,
-    @room_at(position),
-  )
-}
-
 proof fn Layout.pen_stays_in_record(
   self,
   part: [u8],
@@ -282,11 +219,6 @@ proof fn Layout.pen_stays_in_record(
   claim room >= 0
     and base + at + left + (if left > room { header_size } else { 0 })
       <= @size_at(position + object.size())
-
-  unfold @is_pen_at(part, base, position, object, copied, begun, at, room)
-  @finds_blocks_before(begun * @payload_size() + 1, begun + 1)
-  @sizes_rise(begun * @payload_size() + 1, position + object.size())
-  if left <= room { @finds_blocks_before(position + object.size(), begun) }
 }
 
 proof fn Layout.pen_copies(
@@ -313,16 +245,9 @@ proof fn Layout.pen_copies(
 
   unfold @is_pen_at(before, base, position, object, copied, begun, at, room)
   spec (cells, here) = (object.cells(), position + copied)
-  @finds_blocks_before(here, begun - Int(room == @payload_size()))
-  @cells_move(before, base, after, base, position, cells[..copied])
   prove every i in 0..count { @has_cell(after, base, here + i, cells[copied + i]) } by {
     @places_byte(begun - 1, @payload_size() - room + i)
-    prove @offset_of(here + i) - base == at + i
-    prove after[at + i] == cells[copied + i].byte()
   }
-
-  @cells_join(after, base, position, cells[..copied], cells[copied..copied + count])
-  prove cells[..copied] + cells[copied..copied + count] == cells[..copied + count]
 }
 
 proof fn Layout.pen_fills_block(
@@ -358,7 +283,6 @@ proof fn Layout.pen_fills_block(
     @payload_size(),
   )
 
-  unfold @is_pen_at(before, base, position, object, copied, begun, at, room)
   @pen_copies(before, after, base, position, object, copied, begun, at, room, room)
 }
 
@@ -384,9 +308,7 @@ proof fn Layout.pen_ends_record(
   claim @size_at(position + object.size()) == base + at + count
     and @room_at(position + object.size()) == room - count
 
-  unfold @is_pen_at(before, base, position, object, copied, begun, at, room)
   @pen_copies(before, after, base, position, object, copied, begun, at, room, count)
-  @finds_blocks_before(position + object.size(), begun)
 }
 
 proof fn Layout.part_gains_object(
@@ -412,9 +334,7 @@ proof fn Layout.part_gains_object(
     == @first_hashes(cells_of(objects), position, seed)
       + repeated(object.hash(seed), @blocks_before(here + object.size()) - @blocks_before(here))
 
-  model.streams_gain_object(objects, object)
   @cells_move(before, base, after, base, position, cells_of(objects))
-  @cells_join(after, base, position, cells_of(objects), object.cells())
   @hashes_join(cells_of(objects), object.cells(), position, seed)
   @object_has_one_hash(object.cells(), here, object, seed)
 }
@@ -441,19 +361,6 @@ proof fn Layout.sealing_spares_the_rest(self, before: [u8], after: [u8], base: I
 
   claim @agree_but_for_checksums(before, after, base)
   claim @has_sealed(after, base, number) and @keeps_seals(before, after, base)
-
-  prove every i in 0..checksum_size { @is_checksum(base + start + i) } by {
-    @finds_checksum(number, i)
-  }
-
-  prove every other: Size {
-    if other != number and @has_sealed(before, base, other) { @has_sealed(after, base, other) }
-  } by {
-    unfold @has_sealed(before, base, other)
-    @starts_rise(other, number)
-    @starts_rise(number, other)
-    @seal_moves(before, base, after, base, other)
-  }
 }
 
 proof fn Layout.sealing_completes_part(
@@ -479,12 +386,4 @@ proof fn Layout.sealing_completes_part(
   claim @is_packed(part, position, objects)
 
   @cells_move(unsealed, base, part, base, position, cells_of(objects))
-  prove first == @blocks_before(position) and end == @blocks_before(last)
-  prove every number in 0..@block_count() {
-    if @is_within(number, base, base + part.size) { first <= number < end }
-  } by {
-    @has_begun(number, position)
-    @has_begun(number, last)
-    @has_begun(number, @stream_size)
-  }
 }

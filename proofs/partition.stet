@@ -28,8 +28,6 @@ proof fn partition_gains_object(
       holds_objects(scope, records + object.record(), keys + [key], objects + [object])
     }
   }
-
-  model.streams_gain_object(objects, object)
 }
 
 spec fn object_for(stage: [u8], hashed: [Hashed], key: u64, index_mask: u64) -> Object {
@@ -60,7 +58,6 @@ proof fn order_has_every_object(
   )
   claim order.size == hashed.size and every key in order { key & index_mask < hashed.size }
 
-  permutation_map(order, unsorted, key => object_for(stage, hashed, key, index_mask))
   prove objects_in_order(stage, hashed, unsorted, index_mask) == staged_objects(stage, hashed)
 }
 
@@ -175,9 +172,6 @@ proof fn run_joins_untied(
   claim is_permutation(keys, before) and are_untied(records, keys[..end], start_mask, seed)
   claim every i in 0..end { prefix_of(keys[i], start_mask) <= prefix }
 
-  prove keys == keys[..start] + keys[start..end] + keys[end..]
-  prove before == before[..start] + before[start..end] + before[end..]
-  prove every key in keys[start..end] { prefix_of(key, start_mask) == prefix }
   prove every i in start..end {
     prefix_of(keys[i], start_mask) == prefix
       and keyed_object(records, keys[i], start_mask)
@@ -285,16 +279,12 @@ proof fn tallies_gain_object(
     )
     after.size == before.size + Int(own < number)
       and total_size(after) == total_size(before) + if own < number { objects[i].size() } else { 0 }
-  } by {
-    batch_gains_object(scope, bits, objects[..i], objects[i], number)
   }
 }
 
 proof fn batches_keep_order(scope: Scope, bits: Int, a: Object, b: Object) {
   require scope.has(a), scope.has(b), a.hash(scope.seed) <= b.hash(scope.seed)
   claim batch_of(scope, bits, a) <= batch_of(scope, bits, b)
-
-  shares.places_keep_order(b.hash(scope.seed), a.hash(scope.seed), scope.share.count)
 }
 
 proof fn earlier_batches_come_first(scope: Scope, bits: Int, objects: [Object], number: Int) {

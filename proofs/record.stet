@@ -58,26 +58,13 @@ pub proof fn parse_finds_object(records: [u8], start: Size, object: Object) {
     and records[found.name_start..found.value_start] == object.name
     and records[found.value_start..found.end] == object.value
 
-  unfold object.record()
-  spec second = start + leb128.encoding(object.name.size).size
   leb128.reads_back(records[start..], u64(object.name.size))
-  leb128.reads_back(records[second..], u64(object.value.size))
 }
 
 pub proof fn record_gives_object(records: [u8], start: Int, object: Object) {
   require 0 <= start, start + object.size() <= records.size <= Size.max_items()
   require records[start..start + object.size()] == object.record()
   claim object_at(records, start) == object and is_record_at(records, start)
-
-  parse_finds_object(records, start, object)
-}
-
-proof fn only_last_byte_ends_number(number: Int) {
-  require number >= 0
-  claim every i in 0..leb128.encoding(number).size - 1 { leb128.encoding(number)[i] >= 128 }
-  decreases number
-
-  if number >= 128 { only_last_byte_ends_number(number / 128) }
 }
 
 proof fn number_is_cut_short(bytes: [u8], number: Int, from: Int) {
@@ -86,7 +73,6 @@ proof fn number_is_cut_short(bytes: [u8], number: Int, from: Int) {
   claim leb128.end(bytes, from) == 0
   decreases max(10 - from, 0)
 
-  only_last_byte_ends_number(number)
   if from < 10 { number_is_cut_short(bytes, number, from + 1) }
 }
 
@@ -95,16 +81,12 @@ proof fn parse_refuses_part_of_object(records: [u8], start: Size, object: Object
   require records[start..] == object.record()[..records.size - start]
   claim parse(records, start) is none
 
-  unfold object.record()
   spec second = start + leb128.encoding(object.name.size).size
   if records.size < second {
     number_is_cut_short(records[start..], object.name.size, 0)
   } else {
-    leb128.reads_back(records[start..], u64(object.name.size))
     if records.size < second + leb128.encoding(object.value.size).size {
       number_is_cut_short(records[second..], object.value.size, 0)
-    } else {
-      leb128.reads_back(records[second..], u64(object.value.size))
     }
   }
 }
@@ -147,9 +129,6 @@ pub proof fn search_finds_object(
       search_finds_object(records, name, objects, first, next + 1, at + object.size())
     } else {
       parse_refuses_part_of_object(records, at, object)
-      prove every i in next..objects.size { start_of(objects, i + 1) > from + records.size } by {
-        model.starts_rise(objects, next + 1, i + 1)
-      }
     }
   }
 }

@@ -29,19 +29,6 @@ spec fn is_stage_of(stage: [u8], staged: [Staged], objects: [Object]) -> Bool {
   staged.size == objects.size and every i in 0..staged.size { staged[i].is_of(stage, objects[i]) }
 }
 
-proof fn stage_gains_object(
-  stage: [u8],
-  staged: [Staged],
-  objects: [Object],
-  one: Staged,
-  object: Object,
-) {
-  require is_stage_of(stage, staged, objects), one.is_of(stage + object.record(), object)
-  claim is_stage_of(stage + object.record(), staged + [one], objects + [object])
-
-  prove every i in 0..staged.size { staged[i].is_of(stage + object.record(), objects[i]) }
-}
-
 spec fn hashed_of(stage: [u8], one: Staged, seed: u64, share: Share) -> Hashed {
   name = if one.name_start <= one.value_start <= stage.size {
     stage[one.name_start..one.value_start]
@@ -86,8 +73,6 @@ spec fn is_grouped(hashed: [Hashed], bounds: [Int], all: [Hashed]) -> Bool {
 proof fn groups_join(all: [Hashed], middle: Int, end: Int, p: Int) {
   require 0 <= middle <= end <= all.size
   claim group_of(all[..end], p) == group_of(all[..middle], p) + group_of(all[middle..end], p)
-
-  prove all[..end] == all[..middle] + all[middle..end]
 }
 
 proof fn groups_gain_one(all: [Hashed], i: Int) {
@@ -97,15 +82,11 @@ proof fn groups_gain_one(all: [Hashed], i: Int) {
 
   claim every p in 0..partition_count + 1 {
     group_of(all[..i + 1], p).size == group_of(all[..i], p).size + Int(p == own)
-  } by {
-    prove all[..i + 1] == all[..i] + [all[i]]
   }
 
   claim every p in 0..partition_count + 1 {
     group_of(all[i..], p)
       == if p == own { [all[i]] + group_of(all[i + 1..], p) } else { group_of(all[i + 1..], p) }
-  } by {
-    prove all[i..] == [all[i]] + all[i + 1..]
   }
 }
 
@@ -140,14 +121,6 @@ spec fn is_group_filled(hashed: [Hashed], bound: Int, all: [Hashed], i: Int, p: 
     and hashed[bound..group_start(all, p + 1)] == group_of(all[i..], p)
 }
 
-proof fn filling_begins(hashed: [Hashed], bounds: [Int], all: [Hashed]) {
-  require hashed.size == all.size, bounds.size == partition_count + 1
-  require every p in 0..partition_count + 1 { bounds[p] == group_start(all, p + 1) }
-  claim is_filled_from(hashed, bounds, all, all.size)
-
-  groups_lie_in_turn(all)
-}
-
 proof fn filling_gains_one(hashed: [Hashed], bounds: [Int], all: [Hashed], i: Int) {
   spec own = partition_of(all[i].place)
   spec at = bounds[own] - 1
@@ -159,25 +132,7 @@ proof fn filling_gains_one(hashed: [Hashed], bounds: [Int], all: [Hashed], i: In
   claim 0 <= at < hashed.size
   claim is_filled_from(hashed.with_item_at(at, all[i]), bounds.with_item_at(own, at), all, i)
 
-  unfold is_filled_from(hashed, bounds, all, i + 1)
   groups_gain_one(all, i)
-  prove is_group_filled(hashed, bounds[own], all, i + 1, own)
-  prove group_start(all, own) <= at < group_start(all, own + 1)
-  prove every p in 0..partition_count + 1 {
-    is_group_filled(hashed.with_item_at(at, all[i]), bounds.with_item_at(own, at)[p], all, i, p)
-  } by {
-    prove is_group_filled(hashed, bounds[p], all, i + 1, p)
-    group_ends_at_next(all, p + 1, own)
-    group_ends_at_next(all, own + 1, p)
-  }
-}
-
-proof fn filling_ends(hashed: [Hashed], bounds: [Int], all: [Hashed]) {
-  require is_filled_from(hashed, bounds, all, 0)
-  claim is_grouped(hashed, bounds, all)
-
-  unfold is_filled_from(hashed, bounds, all, 0)
-  prove every p in 0..partition_count + 1 { bounds[p] == group_start(all, p) }
 }
 
 spec fn piece_of(all: [Hashed], k: Int) -> [Hashed] {
@@ -235,8 +190,6 @@ proof fn groups_have_objects(
       and partition_of(all[i].place) == partition_for(objects[i], seed, share)
       and all[i].is_for(stage, Scope { seed, share, number: partition_of(all[i].place) })
   } by {
-    prove staged[i].is_of(stage, objects[i])
-    record.record_gives_object(stage, staged[i].start, objects[i])
     record.parse_finds_object(stage, staged[i].start, objects[i])
     prove all[i].place == share.place_of(objects[i].hash(seed))
   }
@@ -286,13 +239,7 @@ proof fn dealing_keeps_counts(
     count_in(now, object, seed, share)
       == count_in(before, object, seed, share) + objects.count_of(object)
   } by {
-    spec p = partition_for(object, seed, share)
     group_keeps_count(stage, all, objects, seed, share, object)
-    permutation_count_of(
-      now[p].objects,
-      before[p].objects + partition.staged_objects(stage, group_of(all, p)),
-      object,
-    )
   }
 }
 
@@ -308,13 +255,5 @@ proof fn Sorter.sorting_keeps_counts(self, all_sorted: [Sorted]) {
 
   prove every p in 0..partition_count {
     is_sorted_from(all_sorted[p].objects(), @added, @partitions[p].scope)
-  } by {
-    prove every object: Object {
-      all_sorted[p].objects().count_of(object)
-        == if @partitions[p].scope.has(object) { @added.count_of(object) } else { 0 }
-    } by {
-      permutation_count_of(all_sorted[p].objects(), @partitions[p].objects, object)
-      prove every held in @partitions[p].objects { @partitions[p].scope.has(held) }
-    }
   }
 }

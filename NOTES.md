@@ -22,5 +22,5 @@
 - A lookup reads its whole bin, so any name that shares a bin with a huge object pays for reading it.
 - A failed read isn't retried, and a damaged block fails the lookup. Neither is reported as an absent name.
 - A block from another store is refused, even if the two differ only in their values, but for a chance of 1 in 2^32. A store that was built before the checksums covered values still opens, and has to be built again to gain this.
-- A build in several passes fails if it would write other values than the first pass gave.
+- A build in several passes fails if it would write other values than the first pass gave, and any build fails if the source swaps its builder for one with another pass or seed.
 - The bytes on the disk depend only on the objects, the block size and the seed, and not on their order, the passes or the budget.

@@ -72,12 +72,22 @@ These were timed on four cores of a virtual Xeon, with the simulated disk. The m
 A build uses all the cores, apart from calling `source` and the device. It holds a pass's objects and 8 bytes more for each, and frees them as it writes. Under a task's memory limit, allow up to four times that, since spare capacity counts.
 
 ## What's proved, and what's only tested
-- **One read.** It's proved that `get` reads the device at most once, and never writes to it.
-- **The budget.** It's proved that an index's `memory_size()` is within its budget, and that this counts its whole list and at least 256 bytes more. That it also covers the index's fields and the allocator's rounding is only tested, against the runtime's own estimate.
-- **The bin count.** It's proved that the chosen count fits the budget and that one more wouldn't, unless there's already a bin for each byte of the disk, and that a budget is refused only if one bin for each block wouldn't fit. That the list is as small as this page says is only tested.
-- **Never another object.** It's proved that the search of the bytes that were read returns the first record with exactly the name that was asked for, or none, and that it can't panic or hang. That those bytes begin at a record is only tested.
-- **Exact bytes.** It's proved that one record reads back as it was written, and that, given the right ranks from the Elias-Fano list, a lookup's range has every block that may hold its bin and no other. The list, the sort, the packing into blocks, saving an index, and so the whole trip from `add` to `get`, are only tested, against plain lists, a Map, a plain builder and the bytes that the first version wrote.
+These are proved for any objects, block size, seed, budget and number of passes:
+- **Exact bytes, and never another object.** After a build succeeds, `get` returns each stored name's own value, and none for any other name, even if hashes collide. It can only fail if the read does. That supposes that the device reads back what it was given, and that every pass added the same objects. The proof covers the whole trip: the sort, the packer, the Elias-Fano list, joining the blocks and searching them. `build_and_get` in proved.stet puts the claims of `build` and `get` together.
+- **One read.** `get` reads the device at most once, and never writes to it. It reads just the range that `locate` gives, which has every block that may hold the name's bin and no other.
+- **No padding.** A build that succeeds has written the objects' records end to end, 8 bytes of header for each block, and nothing else. Each write goes where the last one ended.
+- **The budget.** An index's `memory_size()` is within its budget, and counts its whole list and at least 256 bytes more. The bin count that's chosen fits the budget and one more wouldn't, unless there's already a bin for each byte of the disk. That choice refuses a budget only if one bin for each block wouldn't fit.
+- **Duplicates.** A build can't succeed if each pass adds some name twice.
+- **Saving.** A built index that's saved always loads, and the first point then holds for it too.
+- **Bad input.** Whatever the bytes, `from_bytes` doesn't panic or hang, and `get` doesn't panic unless the device does. `get` never answers, even with none, after a failed read or a block whose checksum is wrong.
 
-Each block's checksum is checked on every read. Indexes and sums that the compiler couldn't prove safe are checked at run time.
+The proofs take Stet's own libraries as given, and that memory doesn't run out. These are only tested:
+- That a build succeeds when it should, and which failure it gives when it doesn't. Of its steps, packing is proved to end, but sorting isn't.
+- That `memory_size()` also covers the index's fields and the allocator's rounding, against the runtime's own estimate. So are the bits a block and the blocks a lookup that this page gives.
+- That the checksums catch damage, and blocks from another place or another store. They have 32 bits and no secret, so one bad block in 4 billion passes, and so can a forged one. A store that was built before they covered values accepts blocks from one with the same names and sizes, until it's built again.
+- That a source which changes between passes is noticed, which rests on 64-bit digests.
+- `object_count`, the simulated disk, and that the bytes are the same for any order and any number of passes. Tests compare them with a plain builder's, and with those of the first version.
 
-The formats are described at the tops of record.stet, blocks.stet and saving.stet.
+Every index and sum in the package is proved safe, or has an explicit panic. A build checks at run time that its objects take at most 2^56 bytes, that no more arrive than were counted, and that the blocks' first bins are in order and fit the list.
+
+The formats are described at the tops of record.stet, blocks.stet and saving.stet. model.stet has the words that the claims use, and proofs/ has the lemmas. A program that imports the package proves some of them again in its first release, which takes about half a minute.

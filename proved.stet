@@ -2,7 +2,7 @@
 
 import ./disk { Device }
 import ./model { Object }
-import ./oneread { Builder, Options }
+import ./oneread { Builder, Index, Options }
 import ./record
 
 // A record reads back exactly, whatever lies before and after it.
@@ -43,4 +43,13 @@ proof fn answer_ignores_order(name: [u8], answer: List<u8>?) {
       }
     }
   }
+}
+
+// A saved index always loads, and is then for the same store.
+pub fn save_and_load(index: Index) -> Index {
+  claim every store: oneread.Store {
+    if index.is_for(store) { succeeds and result.is_for(store) }
+  }
+
+  Index.from_bytes(index.to_bytes())
 }

@@ -45,16 +45,6 @@ spec fn Index.is_same_as(self, other: Index) -> Bool {
     and @first_bins.values == other.first_bins.values
 }
 
-// A saved index always loads, and is then for the same store.
-internal fn Index.saved_and_loaded(self) -> Index fails DamagedIndex {
-  claim every store: Store {
-    if @is_for(store) { succeeds and result.is_for(store) }
-  }
-
-  saved = @to_bytes()
-  Index.from_bytes(saved)
-}
-
 pub fn Index.to_bytes(self) -> List<u8> {
   claim if @first_bins.size == @layout.block_count() { @is_saved_as(result) }
 

@@ -72,6 +72,7 @@ fn Writer.write_partition(edit self, sorted: Sorted) fails DeviceError {
     invariant @packer.output == old @packer.output + appended() and all_appends_worked()
     invariant @packer.objects
       == old @packer.objects + batched_objects(sorted.records, batches[..first])
+    decreases batches.size - first
 
     end = min(first + per_write, batches.size)
     proof batches_join(sorted.records, batches, first, end)

@@ -69,6 +69,8 @@ These were timed on four cores of a virtual Xeon, with the simulated disk. The m
 | 20 million | 0 to 200 | 2.1 GB | 385 KB | 1 | 1.9 s | 0.05 µs | 1.4 µs | 1.7 µs | 1.09 |
 | 2 billion | 0 to 4 | 16.0 GB | 2.9 MB | 8 | 227 s | 0.06 µs | 2.5 µs | 3.6 µs | 1.07 |
 
+The builds were timed before they hashed the values for the checksums, which adds up to about a tenth.
+
 A build uses all the cores, apart from calling `source` and the device. It holds a pass's objects and 8 bytes more for each, and frees them as it writes. Under a task's memory limit, allow up to four times that, since spare capacity counts.
 
 ## What's proved, and what's only tested

@@ -170,7 +170,8 @@ fn Piece.of(stage: [u8], staged: [Staged], seed: u64, share: Share) -> Piece {
     invariant ungrouped == all_hashed(stage, staged, seed, share)[..i]
 
     if staged.get(i + prefetch_distance) is some(later) {
-      record.prefetch(stage, later.start, later.end)
+      stage.prefetch(later.name_start)
+      stage.prefetch(Int(later.end) - 1)
     }
 
     hash = hash_of(stage[one.name_start..one.value_start], seed)

@@ -13,7 +13,7 @@ import crc
 import parallel
 import ./model { Cell, Object, cells_of, owner_of, start_of, stream_of, total_size }
 import ./partition { hash_of }
-import ./record { Batch, batched_objects, object_at, objects_at }
+import ./record { Batch, batched_objects, object_at }
 
 const checksum_size = 4
 pub const header_size = 8

@@ -16,14 +16,14 @@ fn pack_sizes(value_sizes: [u8], block_size: BlockSize) -> Packed {
 
   batches = List.filled_by(value_sizes.size / 2 + 1, k => {
     end = min(2 * k + 2, value_sizes.size)
-    Batch { starts: bounds[2 * k..end], size: Size(bounds[end] - bounds[2 * k]) }
+    Batch { records: stream, starts: bounds[2 * k..end], size: Size(bounds[end] - bounds[2 * k]) }
   })
 
   layout = Layout { block_size, stream_size: stream.size, salt: 7 }
   names = List.filled_by(value_sizes.size, i => "{i}")
   var packer = Packer.new(layout), disk = List<u8>(), first_names = List<Text>()
   for some_batches in batches.chunks(3) {
-    for owner in packer.pack(stream, some_batches, 0) {
+    for owner in packer.pack(some_batches, 0) {
       name = names.first_where(one => hash_of(one, 0) == owner.key) else panic("it's a name's hash")
       first_names.grow_by(owner.count, name)
     }

@@ -54,10 +54,10 @@ pub fn Packer.is_finished(self) -> Bool {
 
 // Adds the batches to the stream. Returns the records that have the first byte of any blocks, by
 // the hashes of their names.
-pub fn Packer.pack(edit self, records: [u8], batches: [Batch], seed: u64) -> List<BlockOwner> {
-  spec batched = batched_objects(records, batches)
+pub fn Packer.pack(edit self, batches: [Batch], seed: u64) -> List<BlockOwner> {
+  spec batched = batched_objects(batches)
 
-  proved require record.are_batches_in(records, batches)
+  proved require record.are_whole(batches)
   claim @layout == old @layout and @objects == old @objects + batched
   claim @completed().0 == (old @output).size and @output == old @output + @completed().1
   claim keys_of(result) == @layout.first_hashes(cells_of(batched), total_size(old @objects), seed)
@@ -73,7 +73,7 @@ pub fn Packer.pack(edit self, records: [u8], batches: [Batch], seed: u64) -> Lis
   proof layout.locates(@packed_size)
   end = layout.disk_size_at(@packed_size) - base
   @buffer.grow_to(end, 0)
-  owners = layout.pack_batches(records, batches, position, edit @buffer[..end], seed)
+  owners = layout.pack_batches(batches, position, edit @buffer[..end], seed)
   proof layout.disk_gains_piece(@output, held, @buffer[..end], @objects, batched)
 
   (@buffer_start, @complete_size) = (base, layout.complete_size_at(@packed_size) - base)
@@ -99,16 +99,15 @@ fn Layout.position_after(self, start: Size, batches: [Batch]) -> Size {
 // disk from the start of that block to their end.
 fn Layout.pack_batches(
   self,
-  records: [u8],
   batches: [Batch],
   position: Size,
   edit piece: [u8],
   seed: u64,
 ) -> List<BlockOwner> {
-  spec objects = batched_objects(records, batches)
+  spec objects = batched_objects(batches)
   spec size = batches.sum(batch => batch.size)
 
-  proved require record.are_batches_in(records, batches) and position + size <= @stream_size
+  proved require record.are_whole(batches) and position + size <= @stream_size
   proved require piece.size == @size_at(position + size) - @complete_at(position)
   claim total_size(objects) == size and @is_piece(old piece, piece, position, objects)
   claim keys_of(result) == @first_hashes(cells_of(objects), position, seed)
@@ -125,13 +124,13 @@ fn Layout.pack_batches(
 
   bounds = positions.map(start => @disk_size_at(start) - base)
   proof @bounds_rise(positions, bounds, position, batches)
-  owner_lists = @pack_parts(records, batches, positions, bounds, edit piece, seed)
+  owner_lists = @pack_parts(batches, positions, bounds, edit piece, seed)
 
   // A block that's shared by several batches is sealed for the one that has its last byte.
   spec packed = piece
   var owners = List<BlockOwner>()
   for k, list in owner_lists {
-    spec done = batched_objects(records, batches[..k])
+    spec done = batched_objects(batches[..k])
 
     invariant position + total_size(done) == positions[k]
     invariant keys_of(owners) == @first_hashes(cells_of(done), position, seed)
@@ -139,8 +138,8 @@ fn Layout.pack_batches(
     invariant @agree_but_for_checksums(packed, piece, base) and @keeps_seals(packed, piece, base)
     invariant @has_sealed_up_to(piece, base, base + bounds[k])
 
-    prove @has_batch(packed[bounds[k]..bounds[k + 1]], positions[k], records, batches[k])
-    proof @piece_gains_batch(packed, base, position, records, batches, k, seed)
+    prove @has_batch(packed[bounds[k]..bounds[k + 1]], positions[k], batches[k])
+    proof @piece_gains_batch(packed, base, position, batches, k, seed)
     proof keys_join(owners, list)
     owners.extend(list)
 
@@ -152,14 +151,7 @@ fn Layout.pack_batches(
       @seal_in(edit piece, base, shared)
     }
 
-    proof @seals_reach_next_bound(
-      packed,
-      before,
-      piece,
-      base,
-      positions[k],
-      objects_at(records, batches[k].starts),
-    )
+    proof @seals_reach_next_bound(packed, before, piece, base, positions[k], batches[k].objects())
   }
 
   proof @cells_move(packed, base, piece, base, position, cells_of(objects))
@@ -168,15 +160,13 @@ fn Layout.pack_batches(
 
 fn Layout.pack_parts(
   self,
-  records: [u8],
   batches: [Batch],
   positions: [Size],
   bounds: [Int],
   edit piece: [u8],
   seed: u64,
 ) -> List<List<BlockOwner>> {
-  proved require record.are_batches_in(records, batches)
-    and positions.size == bounds.size == batches.size + 1
+  proved require record.are_whole(batches) and positions.size == bounds.size == batches.size + 1
   proved require every j in 0..bounds.size {
     every i in 0..j + 1 { 0 <= bounds[i] <= bounds[j] <= piece.size }
   }
@@ -188,18 +178,16 @@ fn Layout.pack_parts(
 
   claim result.size == batches.size and piece[..bounds[0]] == (old piece)[..bounds[0]]
   claim every k in 0..batches.size {
-    @has_batch(piece[bounds[k]..bounds[k + 1]], positions[k], records, batches[k])
+    @has_batch(piece[bounds[k]..bounds[k + 1]], positions[k], batches[k])
   }
 
-  claim every k in 0..batches.size {
-    @are_owners(result[k], positions[k], records, batches[k], seed)
-  }
+  claim every k in 0..batches.size { @are_owners(result[k], positions[k], batches[k], seed) }
 
   claim never panics
   claim terminates
 
   parallel.map_parts(edit piece, bounds, (k, edit part) => {
-    @pack_batch(records, batches[k], positions[k], edit part, seed)
+    @pack_batch(batches[k], positions[k], edit part, seed)
   })
 }
 
@@ -207,22 +195,20 @@ fn Layout.pack_parts(
 // headers of the blocks that begin among them. It seals the blocks that are wholly inside it.
 fn Layout.pack_batch(
   self,
-  records: [u8],
   batch: Batch,
   position: Size,
   edit part: [u8],
   seed: u64,
 ) -> List<BlockOwner> {
-  spec objects = objects_at(records, batch.starts)
+  spec objects = batch.objects()
 
-  proved require batch.is_in(records)
+  proved require batch.is_whole()
   proved require part.size == @size_at(position + batch.size) - @size_at(position)
   proved require position + batch.size <= @stream_size
-  claim @has_batch(part, position, records, batch)
-    and @are_owners(result, position, records, batch, seed)
+  claim @has_batch(part, position, batch) and @are_owners(result, position, batch, seed)
   claim terminates
 
-  owners = @put_records(records, batch, position, edit part, seed)
+  owners = @put_records(batch, position, edit part, seed)
   base = @disk_size_at(position)
   spec unsealed = part
   first = position.ceil_div(@payload_size())
@@ -240,21 +226,20 @@ fn Layout.pack_batch(
 
 inline fn Layout.put_records(
   self,
-  records: [u8],
   batch: Batch,
   position: Size,
   edit part: [u8],
   seed: u64,
 ) -> List<BlockOwner> {
-  spec objects = objects_at(records, batch.starts)
+  spec objects = batch.objects()
 
-  proved require batch.is_in(records)
+  proved require batch.is_whole()
   proved require part.size == @size_at(position + batch.size) - @size_at(position)
   claim @has_cells(part, @size_at(position), position, cells_of(objects))
   claim keys_of(result) == @first_hashes(cells_of(objects), position, seed)
   claim terminates
 
-  payload_size = @payload_size()
+  (records, payload_size) = (batch.records, @payload_size())
 
   // A record's size isn't known until it arrives, so as much is fetched as an average one spans.
   lines = min(part.size / max(batch.starts.size, 1) / 64 + 2, 8)

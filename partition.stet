@@ -238,15 +238,20 @@ inline fn batch_number(key: u64, bits: Int) -> Int {
 }
 
 pub fn Sorted.batches(self) -> List<Batch> {
-  claim record.are_batches_in(@records, result)
-  claim record.batched_objects(@records, result) == @objects()
+  claim record.are_whole(result)
+  claim record.batched_objects(result) == @objects()
 
   var batches = List<Batch>(), first: Size = 0
   for i, tally in @batch_sizes {
     invariant first == @batch_sizes[..i].sum(earlier => earlier.count) <= @starts.size
-    invariant record.batched_objects(@records, batches) == @objects()[..first]
+    invariant record.batched_objects(batches) == @objects()[..first]
 
-    batch = Batch { starts: @starts[first..first + tally.count], size: tally.size }
+    batch = Batch {
+      records: @records,
+      starts: @starts[first..first + tally.count],
+      size: tally.size,
+    }
+
     prove objects_at(@records, batch.starts) == @objects()[first..first + tally.count]
     batches.push(batch)
     first += tally.count

@@ -15,7 +15,7 @@ pub data Record { name_start: Size, value_start: Size, end: Size }
   where name_start <= value_start <= end
 
 // Some of the records in a list, in the order that they're wanted, and how many bytes they take.
-pub data Batch { starts: [u64], size: Size }
+pub data Batch { records: [u8], starts: [u64], size: Size }
 
 // Fills `room` with a record.
 pub inline fn write(edit room: [u8], name: [u8], value: [u8]) {
@@ -217,18 +217,19 @@ pub spec fn objects_at(records: [u8], starts: [u64]) -> List<Object> {
   starts.map(start => object_at(records, start))
 }
 
-pub spec fn Batch.is_in(self, records: [u8]) -> Bool {
-  total_size(objects_at(records, @starts)) == @size
-    and every start in @starts { is_record_at(records, start) }
+pub spec fn Batch.objects(self) -> List<Object> { objects_at(@records, @starts) }
+
+pub spec fn Batch.is_whole(self) -> Bool {
+  total_size(@objects()) == @size and every start in @starts { is_record_at(@records, start) }
 }
 
-pub spec fn are_batches_in(records: [u8], batches: [Batch]) -> Bool {
-  every batch in batches { batch.is_in(records) }
+pub spec fn are_whole(batches: [Batch]) -> Bool {
+  every batch in batches { batch.is_whole() }
 }
 
-pub spec fn batched_objects(records: [u8], batches: [Batch]) -> List<Object> {
+pub spec fn batched_objects(batches: [Batch]) -> List<Object> {
   last = batches.last() else return []
-  batched_objects(records, batches[..batches.size - 1]) + objects_at(records, last.starts)
+  batched_objects(batches[..batches.size - 1]) + last.objects()
 }
 
 pub spec fn value_named(records: [u8], name: [u8]) -> List<u8>? {

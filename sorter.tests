@@ -5,8 +5,8 @@ import ./record
 fn drained(take sorter: Sorter) -> List<u8> {
   var records = List<u8>()
   for sorted in sorter.finish() {
-    unsorted = sorted.records
     for batch in sorted.batches() {
+      unsorted = batch.records
       size_before = records.size
       for start in batch.starts {
         records.extend(unsorted[Int(start)..record.parse_whole(unsorted, Size(start)).end])

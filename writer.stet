@@ -70,29 +70,28 @@ fn Writer.write_partition(edit self, sorted: Sorted) fails DeviceError {
       and @index.memory_budget == old @index.memory_budget
       and @index.layout == old @index.layout
     invariant @packer.output == old @packer.output + appended() and all_appends_worked()
-    invariant @packer.objects
-      == old @packer.objects + batched_objects(sorted.records, batches[..first])
+    invariant @packer.objects == old @packer.objects + batched_objects(batches[..first])
     decreases batches.size - first
 
     end = min(first + per_write, batches.size)
-    proof batches_join(sorted.records, batches, first, end)
-    @write_batches(sorted.records, batches[first..end])
+    proof batches_join(batches, first, end)
+    @write_batches(batches[first..end])
     first = end
   }
 
   prove batches[..first] == batches
 }
 
-fn Writer.write_batches(edit self, records: [u8], batches: [Batch]) fails DeviceError {
-  spec batched = batched_objects(records, batches)
+fn Writer.write_batches(edit self, batches: [Batch]) fails DeviceError {
+  spec batched = batched_objects(batches)
 
-  proved require record.are_batches_in(records, batches)
+  proved require record.are_whole(batches)
   claim @packer.objects == old @packer.objects + batched
 
   spec earlier = cells_of(@packer.objects)
   proof model.streams_join(@packer.objects, batched)
   proof @index.layout.hashes_join(earlier, cells_of(batched), 0, @index.seed)
-  owners = @packer.pack(records, batches, @index.seed)
+  owners = @packer.pack(batches, @index.seed)
   @index.add_blocks(owners, proof_only(@index.layout.first_hashes(earlier, 0, @index.seed)))
   (offset, packed) = @packer.completed()
   if not packed.is_empty() { disk.append(offset, packed) }

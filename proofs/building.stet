@@ -87,13 +87,13 @@ proof fn next_share_is_gained(
   }
 }
 
-proof fn batches_join(records: [u8], batches: [Batch], middle: Int, end: Int) {
+proof fn batches_join(batches: [Batch], middle: Int, end: Int) {
   require 0 <= middle <= end <= batches.size
-  claim batched_objects(records, batches[..end])
-    == batched_objects(records, batches[..middle]) + batched_objects(records, batches[middle..end])
+  claim batched_objects(batches[..end])
+    == batched_objects(batches[..middle]) + batched_objects(batches[middle..end])
   decreases end - middle
 
-  if middle < end { batches_join(records, batches, middle, end - 1) }
+  if middle < end { batches_join(batches, middle, end - 1) }
 }
 
 proof fn Writer.makes_store(self) {

@@ -16,9 +16,9 @@ spec fn are_positions(positions: [Size], first: Int, batches: [Batch]) -> Bool {
     }
 }
 
-spec fn Layout.has_batch(self, part: [u8], position: Int, records: [u8], batch: Batch) -> Bool {
+spec fn Layout.has_batch(self, part: [u8], position: Int, batch: Batch) -> Bool {
   opaque
-  objects = objects_at(records, batch.starts)
+  objects = batch.objects()
   total_size(objects) == batch.size and @is_packed(part, position, objects)
 }
 
@@ -26,11 +26,10 @@ spec fn Layout.are_owners(
   self,
   owners: [BlockOwner],
   position: Int,
-  records: [u8],
   batch: Batch,
   seed: u64,
 ) -> Bool {
-  keys_of(owners) == @first_hashes(cells_of(objects_at(records, batch.starts)), position, seed)
+  keys_of(owners) == @first_hashes(cells_of(batch.objects()), position, seed)
 }
 
 // The piece has gained the objects, after the bytes that it held, and its whole blocks are sealed.
@@ -129,14 +128,13 @@ proof fn Layout.piece_gains_batch(
   piece: [u8],
   base: Int,
   position: Int,
-  records: [u8],
   batches: [Batch],
   k: Int,
   seed: u64,
 ) {
-  spec done = batched_objects(records, batches[..k])
-  spec more = objects_at(records, batches[k].starts)
-  spec both = batched_objects(records, batches[..k + 1])
+  spec done = batched_objects(batches[..k])
+  spec more = batches[k].objects()
+  spec both = batched_objects(batches[..k + 1])
   spec here = position + total_size(done)
   spec start = @size_at(here) - base
   spec end = @size_at(here + total_size(more)) - base

@@ -79,7 +79,7 @@ These are proved for any objects, block size, seed, budget and number of passes:
 - **One read.** `get` reads the device at most once, and never writes to it. It reads just the range that `locate` gives, which has every block that may hold the name's bin and no other.
 - **No padding.** A build that succeeds has written the objects' records end to end, 8 bytes of header for each block, and nothing else. Each write goes where the last one ended.
 - **The budget.** An index's `memory_size()` is within its budget, and counts its whole list and at least 256 bytes more. The bin count that's chosen fits the budget and one more wouldn't, unless there's already a bin for each byte of the disk. That choice refuses a budget only if one bin for each block wouldn't fit.
-- **Duplicates.** A build can't succeed if each pass adds some name twice.
+- **Duplicates.** A build can't succeed if its passes add the same objects, and two of those share a name.
 - **Saving.** A built index that's saved always loads, and the first point then holds for it too.
 - **Bad input.** Whatever the bytes, `from_bytes` doesn't panic or hang, and `get` doesn't panic unless the device does. `get` never answers, even with none, after a failed read or a block whose checksum is wrong.
 
@@ -90,6 +90,6 @@ The proofs take Stet's own libraries as given, and that memory doesn't run out. 
 - That a source which changes between passes is noticed, which rests on 64-bit digests.
 - `object_count`, the simulated disk, and that the bytes are the same for any order and any number of passes. Tests compare them with a plain builder's, and with those of the first version.
 
-Every index and sum in the package is proved safe, or has an explicit panic. A build checks at run time that its objects take at most 2^56 bytes, that no more arrive than were counted, and that the blocks' first bins are in order and fit the list.
+Apart from counts that go up by one, every index and sum in the package is proved safe, or has an explicit panic. A build checks at run time that its objects take at most 2^56 bytes, that no more arrive than were counted, and that the blocks' first bins are in order and fit the list.
 
-The formats are described at the tops of record.stet, blocks.stet and saving.stet. model.stet has the words that the claims use, and proofs/ has the lemmas. A program that imports the package proves some of them again in its first release, which takes about half a minute.
+The formats are described at the tops of record.stet, blocks.stet and saving.stet. model.stet has the words that the claims use, and proofs/ has the lemmas. A program that imports the package proves some of them again in its first release, which has taken 10 to 70 s.

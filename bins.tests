@@ -41,3 +41,7 @@ test "the allocator never rounds a list up further than memory_for allows" {
       and measured + 200 <= memory_for(size)
   }
 }
+
+test "the charge for a list covers the memory that its index was measured to take" {
+  expect memory_for(5_496_832) >= 6_361_088
+}

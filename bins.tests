@@ -34,7 +34,7 @@ test "no larger count fits the budget" (spare: u8) {
 
 test "a huge budget isn't all spent" { expect choose_count(layout_of(1000), 1 << 56) == 4_096_000 }
 
-test "the allocator never rounds a list up further than memory_for allows" {
+test "the charge for a list covers the runtime's estimate of it" {
   for size in 0..70_000 by 7 {
     // This leaves 200 of the fixed bytes for the index's other fields.
     expect bytes.memory_size(List.filled(size, u8(0))) is some(measured)
@@ -42,6 +42,21 @@ test "the allocator never rounds a list up further than memory_for allows" {
   }
 }
 
+// These are from slow/memory.sh, for each way that the allocator keeps a list.
 test "the charge for a list covers the memory that its index was measured to take" {
-  expect memory_for(5_496_832) >= 6_361_088
+  (list_bytes, measured) = each(
+    (2048, 2250),
+    (4096, 4505),
+    (8192, 8915),
+    (12_288, 13_243),
+    (61_440, 61_745),
+    (77_824, 82_287),
+    (2_097_152, 2_103_588),
+    (3_624_960, 3_633_152),
+    (5_496_832, 6_361_088),
+    (6_291_456, 6_361_088),
+    (7_520_256, 8_458_240),
+  )
+
+  expect memory_for(list_bytes) >= measured
 }

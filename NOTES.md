@@ -15,7 +15,8 @@
 
 ## Other rules
 - A large budget may not all be spent, since the builder stops at one bin for each byte of the disk.
-- The budget is charged for the allocator's rounding, so it buys bins in steps: powers of two up to 4 KiB, and then whole pages.
+- The budget is charged for what the allocator takes, so it buys bins in steps: powers of two up to 4 KiB, then whole pages, and from 4 MiB whole huge pages of 2 MiB. From 4 KiB, up to 16 KiB more goes to the allocator, and from 4 MiB, 128 KiB.
+- A saved index from a version that charged less still loads. Its `memory_budget` is then raised to its `memory_size()`, and it has to be built again to fit the first budget.
 - A budget that's too small is refused before anything is written. Any other failed build may leave bytes on the device, which should be discarded.
 - A build fails if it would write to a device that isn't empty.
 - The last block isn't padded, so the last write, and a read of that block, may be short.

@@ -8,6 +8,7 @@ import ./elias_fano
 const fixed_bytes = 256
 
 const page_size = 4096
+const huge_page_size = 2 << 20
 
 // The budget can't hold an index with one bin for each block. One of `needed` bytes would.
 pub data BudgetTooSmall { budget: Size, needed: Int }
@@ -19,12 +20,22 @@ BudgetTooSmall is Shown {
 }
 
 // Returns the most memory that an index takes, if its list has this many bytes. The allocator
-// rounds a list up, at worst to a power of two if it's small, and otherwise to whole pages.
+// doesn't promise any of this, so slow/memory.sh measures it.
 pub fn memory_for(list_bytes: Size) -> Int {
   claim result >= list_bytes + fixed_bytes
 
+  // A list is rounded up, at worst to a power of two if it's small, and otherwise to whole pages.
   step = min(1 << u64(max(list_bytes - 1, 0)).bit_width(), page_size)
-  fixed_bytes + list_bytes.round_up(step)
+  rounded = list_bytes.round_up(step)
+  if rounded < page_size { return fixed_bytes + rounded }
+
+  // It then wastes part of a slab, or has a page for its header.
+  if rounded < 2 * huge_page_size {
+    return fixed_bytes + rounded + min(rounded / 4, 4 * page_size)
+  }
+
+  // The largest lists are in huge pages, after a header of 64 KiB.
+  fixed_bytes + rounded.round_up(huge_page_size) + (128 << 10)
 }
 
 pub fn index_bytes(layout: Layout, bin_count: Size) -> Int {

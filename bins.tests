@@ -12,9 +12,10 @@ test bin_of {
   0xffff_ffff_ffff_ffff, 10 => 9
 }
 
-test "a byte for each block buys over 56 bins a block, up to a trillion blocks" {
+test "a byte for each block and 16 KiB buy over 56 bins a block, up to a trillion blocks" {
   block_count = each(1_000_000, 1_000_000_000, 1_000_000_000_000)
-  expect 56 * block_count < choose_count(layout_of(block_count), block_count) < 64 * block_count
+  bin_count = choose_count(layout_of(block_count), block_count + 4 * page_size)
+  expect 56 * block_count < bin_count < 64 * block_count
 }
 
 test "the budget that a refusal asks for is the least that works" {
@@ -30,6 +31,11 @@ test "no larger count fits the budget" (spare: u8) {
   chosen = choose_count(layout, budget)
   expect index_bytes(layout, chosen) <= budget
   for larger in chosen + 1..=layout.disk_size() by 7 { expect index_bytes(layout, larger) > budget }
+}
+
+// The search for the most bins relies on this.
+test "a longer list is never charged less" {
+  for size in 0..9 << 20 by 512 { expect memory_for(size) <= memory_for(size + 1) }
 }
 
 test "a huge budget isn't all spent" { expect choose_count(layout_of(1000), 1 << 56) == 4_096_000 }

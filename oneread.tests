@@ -364,6 +364,26 @@ test "a saved index comes back the same, and reads the same disk" {
   expect objects.all((name, _) => is_right_in_one_read(index, objects, name))
 }
 
+fn with_budget(saved: [u8], memory_budget: u64) -> List<u8> {
+  var changed = copy saved[..saved.size - 4]
+  changed.store_le64(16, memory_budget)
+  changed.put_le32(crc.crc32c(0, changed))
+  changed
+}
+
+test "an index that an earlier version charged less for still loads, with the budget it needs" {
+  objects = sample(100)
+  built = build_from(objects, Options { memory_budget: 6000, block_size: 9 })
+  list_bytes = u64(built.first_bins.allocated_bytes())
+  expect 2048 < list_bytes <= 4096
+
+  index = Index.from_bytes(with_budget(built.to_bytes(), 4096 + 256))
+  expect index.memory_budget == index.memory_size() == built.memory_size()
+  expect index.memory_budget > 4096 + 256
+  expect objects.all((name, _) => is_right_in_one_read(index, objects, name))
+  expect Index.from_bytes(with_budget(built.to_bytes(), list_bytes - 1)) fails DamagedIndex {}
+}
+
 test "a saved index that's cut short or has a damaged byte is refused" {
   saved = build_from(sample(20), roomy).to_bytes()
   for position in 0..saved.size {

@@ -95,12 +95,16 @@ fn parse_index(body: [u8]) -> Index? {
 
   numbers = body[saved_format.size..saved_header_size].load_le64s(number => number)
   object_count = try Size.of(numbers[0])
-  memory_budget = try Size.of(numbers[1])
+  saved_budget = try Size.of(numbers[1])
   seed = numbers[2]
   layout =
     try Layout.new(try BlockSize.of(numbers[3]), try Size.of(numbers[4]), try u32.of(numbers[5]))
   bin_count = try Size.of(numbers[6])
   first_bins = try EliasFano.decode(body[saved_header_size..], layout.block_count(), bin_count)
-  if bins.memory_for(first_bins.allocated_bytes()) > memory_budget { return none }
+  if first_bins.allocated_bytes() > saved_budget { return none }
+
+  // The version that saved it may have charged less for the allocator. Refusing the index would
+  // lose the whole store, so it gets the budget that it needs.
+  memory_budget = max(saved_budget, try Size.of(bins.memory_for(first_bins.allocated_bytes())))
   Index { object_count, memory_budget, seed, layout, first_bins }
 }

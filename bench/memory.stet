@@ -15,9 +15,9 @@ const loaded_bytes = 16 << 20
 type Budget = Int where 400 <= it <= 1 << 30
 
 fn save(memory_budget: Budget, file: Path) {
-  // A block of 9 bytes holds one of a record's, and this many get 2.5 to 5 bits each. With records
+  // A block of 9 bytes holds one of a record's, and this many get 2 to 6 bits each. With records
   // of 50 bytes, every page of the index is written to.
-  block_count = (memory_budget - 256) * 8 / 5
+  block_count = (memory_budget - 256) * 7 / 5
   index = with Device = SimulatedDisk {} {
     oneread.build(Options { memory_budget, block_size: 9 }, (edit builder) => {
       for i in 0..block_count / 50 { builder.add(u32(i).le_bytes(), [u8(0); 44]) }

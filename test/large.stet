@@ -7,8 +7,8 @@ import oneread/disk { Device, SimulatedDisk }
 
 const small_count = 1_000_000
 
-// These are of what the first version wrote, with the salt that now covers the values too.
-const index_checksum = 3_033_296_938
+// These change if the format does, or the number of bins that the budget buys.
+const index_checksum = 715_999_481
 const disk_checksum = 815_047_667
 
 fn check(holds: Bool) {

@@ -45,10 +45,10 @@ fn main() {
   var rng = random.new(1)
   noise = rng.bytes(8 * object_count)
 
-  // These are of what the first version wrote, with the salt that now covers the values too.
+  // The checksums change if the format does, or the number of bins that the budget buys.
   cases: List<(BlockSize, PassCount, u32)> = [
     (4096, 1, 2_031_524_570),
-    (61, 3, 3_831_334_628),
+    (61, 3, 3_510_781_095),
     (30_000_000, 1, 3_435_015_933),
   ]
   for (block_size, passes, checksum) in cases {

@@ -332,6 +332,21 @@ test "a source that changes between passes fails the build" {
   }) fails SourceChanged {}
 }
 
+// The census has only the sum of each object's hash and size. These names hash to 2^63 - 1 and
+// 2^64 - 1, and then to 2^63 and 2^64 - 2, so the first object moves to the second pass's share.
+test "a source that changes fails the build, even if it's crafted to keep the same census" {
+  passes: List<List<(u64, Str)>> = [
+    [(0x845f_4a09_0fd2_fb35, "x"), (0xf873_1319_cf89_371e, "")],
+    [(0x2e9e_2b79_67a5_d0d3, ""), (0x44c1_483c_1e93_b471, "x")],
+  ]
+
+  var pass = 0
+  expect build(Options { ..roomy, passes: 2 }, (edit builder) => {
+    for (name, value) in passes[pass] { builder.add(name.le_bytes(), value) }
+    pass += 1
+  }) fails SourceChanged {}
+}
+
 test "a value that changes before its pass fails the build, even if its size is the same" {
   var pass = 0
   expect build(Options { ..roomy, passes: 2 }, (edit builder) => {

@@ -58,6 +58,7 @@ pub fn Packer.pack(edit self, batches: [Batch], seed: u64) -> List<BlockOwner> {
   spec batched = batched_objects(batches)
 
   proved require record.are_whole(batches)
+  proved require total_size(@objects) + batches.sum(batch => batch.size) <= @layout.stream_size
   claim @layout == old @layout and @objects == old @objects + batched
   claim @completed().0 == (old @output).size and @output == old @output + @completed().1
   claim keys_of(result) == @layout.first_hashes(cells_of(batched), total_size(old @objects), seed)

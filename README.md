@@ -88,9 +88,9 @@ The proofs take Stet's own libraries as given, and that memory doesn't run out. 
 - That `memory_size()` also covers the index's fields and what the allocator adds. slow/memory.sh measures that on Linux, with pages of 4 KiB and huge pages only on request. Other systems, and programs that call `cores.use_huge_pages()`, weren't measured.
 - The bits a block and the blocks a lookup that this page gives.
 - That the checksums catch damage, and blocks from another place or another store. They have 32 bits and no secret, so one bad block in 4 billion passes, and so can a forged one. A store that was built before they covered values accepts blocks from one with the same names and sizes, until it's built again.
-- That a source which changes between passes is noticed, which rests on 64-bit digests.
+- That a source which changes between passes is noticed. That rests on 64-bit digests with no secret, so a crafted change can pass. Nor is a value checked again after the pass that writes it.
 - `object_count`, the simulated disk, and that the bytes are the same for any order and any number of passes. Tests compare them with a plain builder's, and with those of the first version.
 
-Apart from counts that go up by one, every index and sum in the package is proved safe, or has an explicit panic. A build checks at run time that its objects take at most 2^56 bytes, that no more arrive than were counted, and that the blocks' first bins are in order and fit the list.
+Apart from counts that go up by one, every index and sum in the package is proved safe, or has an explicit panic. A build checks at run time that its objects take at most 2^56 bytes, and that the blocks' first bins are in order and fit the list.
 
 The formats are described at the tops of record.stet, blocks.stet and saving.stet. model.stet has the words that the claims use, and proofs/ has the lemmas. A program that imports the package proves some of them again in its first release, which has taken 10 to 70 s.

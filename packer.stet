@@ -52,6 +52,12 @@ pub fn Packer.is_finished(self) -> Bool {
   @packed_size == @layout.stream_size
 }
 
+pub fn Packer.has_room_for(self, batches: [Batch]) -> Bool {
+  claim result == (total_size(@objects) + batches.sum(batch => batch.size) <= @layout.stream_size)
+
+  batches.sum(batch => i128(batch.size)) <= @layout.stream_size - @packed_size
+}
+
 // Adds the batches to the stream. Returns the records that have the first byte of any blocks, by
 // the hashes of their names.
 pub fn Packer.pack(edit self, batches: [Batch], seed: u64) -> List<BlockOwner> {
@@ -70,7 +76,7 @@ pub fn Packer.pack(edit self, batches: [Batch], seed: u64) -> List<BlockOwner> {
   spec held = @buffer[@complete_size..@complete_size + held_size]
   if @complete_size > 0 { @buffer.copy_items(@complete_size, 0, held_size) }
 
-  @packed_size = layout.position_after(position, batches)
+  @packed_size = position + batches.sum(batch => batch.size)
   proof layout.locates(@packed_size)
   end = layout.disk_size_at(@packed_size) - base
   @buffer.grow_to(end, 0)
@@ -81,19 +87,6 @@ pub fn Packer.pack(edit self, batches: [Batch], seed: u64) -> List<BlockOwner> {
   @objects = proof_only(@objects + batched)
   @output = proof_only(@output + @buffer[..@complete_size])
   owners
-}
-
-fn Layout.position_after(self, start: Size, batches: [Batch]) -> Size {
-  proved require start <= @stream_size
-  claim result == start + batches.sum(batch => batch.size) <= @stream_size
-
-  var position = start
-  for batch in batches {
-    if batch.size > @stream_size - position { panic("there are more records than were counted") }
-    position += batch.size
-  }
-
-  position
 }
 
 // Packs each batch on a core of its own. They go at `position` in the stream, and `piece` is the

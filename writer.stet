@@ -25,7 +25,8 @@ spec fn all_appends_worked() -> Bool {
 }
 
 // Adds a share's objects, after those of all the earlier shares.
-fn Writer.write_share(edit self, take sorter: Sorter) fails DuplicateName | DeviceError {
+fn Writer.write_share(edit self, take sorter: Sorter)
+    fails DuplicateName | SourceChanged | DeviceError {
   spec seed = old sorter.seed
   spec share = old sorter.share
 
@@ -58,7 +59,7 @@ fn Writer.write_share(edit self, take sorter: Sorter) fails DuplicateName | Devi
   }
 }
 
-fn Writer.write_partition(edit self, sorted: Sorted) fails DeviceError {
+fn Writer.write_partition(edit self, sorted: Sorted) fails SourceChanged | DeviceError {
   claim if succeeds { @packer.objects == old @packer.objects + sorted.objects() }
 
   batches = sorted.batches()
@@ -82,11 +83,14 @@ fn Writer.write_partition(edit self, sorted: Sorted) fails DeviceError {
   prove batches[..first] == batches
 }
 
-fn Writer.write_batches(edit self, batches: [Batch]) fails DeviceError {
+fn Writer.write_batches(edit self, batches: [Batch]) fails SourceChanged | DeviceError {
   spec batched = batched_objects(batches)
 
   proved require record.are_whole(batches)
-  claim @packer.objects == old @packer.objects + batched
+  claim if succeeds { @packer.objects == old @packer.objects + batched }
+
+  // A later pass can be crafted to have the first one's census, and yet more bytes in its share.
+  if not @packer.has_room_for(batches) { fail SourceChanged {} }
 
   spec earlier = cells_of(@packer.objects)
   proof model.streams_join(@packer.objects, batched)

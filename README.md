@@ -78,12 +78,13 @@ These are proved for any objects, block size, seed, budget and number of passes:
 - **Exact bytes, and never another object.** After a build succeeds, `get` returns each stored name's own value, and none for any other name, even if hashes collide. It can only fail if the read does. That supposes that the device reads back what it was given, and that every pass added the same objects. The proof covers the whole trip: the sort, the packer, the Elias-Fano list, joining the blocks and searching them. `build_and_get` in proved.stet puts the claims of `build` and `get` together.
 - **One read.** `get` reads the device at most once, and never writes to it. It reads just the range that `locate` gives, which has every block that may hold the name's bin and no other.
 - **No padding.** A build that succeeds has written the objects' records end to end, 8 bytes of header for each block, and nothing else. Each write goes where the last one ended.
-- **The budget.** An index's `memory_size()` is within its budget, and counts its whole list and at least 256 bytes more. The bin count that's chosen fits the budget and one more wouldn't, unless there's already a bin for each byte of the disk. That choice refuses a budget only if one bin for each block wouldn't fit.
+- **The budget.** An index's `memory_size()` is within its budget, and counts its whole list and at least 256 bytes more. A built index's bins fit the budget and one more wouldn't, unless there's already a bin for each byte of the disk. The choice of that count refuses a budget only if one bin for each block wouldn't fit.
 - **Duplicates.** A build can't succeed if its passes add the same objects, and two of those share a name.
 - **Saving.** A built index that's saved always loads, and the first point then holds for it too.
 - **Bad input.** Whatever the bytes, `from_bytes` doesn't panic or hang, and `get` doesn't panic unless the device does. `get` never answers, even with none, after a failed read or a block whose checksum is wrong.
 
 The proofs take Stet's own libraries as given, and that memory doesn't run out. These are only tested:
+- That a pass's objects are just those that `source` added. The proofs start from the builder that's been filled, and don't cover handing an empty one to `source`.
 - That a build succeeds when it should, and which failure it gives when it doesn't. Of its steps, packing is proved to end, but sorting isn't.
 - That `memory_size()` also covers the index's fields and what the allocator adds. slow/memory.sh measures that on Linux, with pages of 4 KiB and huge pages only on request. Other systems, and programs that call `cores.use_huge_pages()`, weren't measured.
 - The bits a block and the blocks a lookup that this page gives.

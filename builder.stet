@@ -39,12 +39,22 @@ internal spec fn source_added(objects: [Object]) -> Bool {
   every collect(_, _, _) returned builder { has_same_objects(builder.added(), objects) }
 }
 
+// The objects' records, a header for each block, and not a byte more.
+spec fn unpadded_size(objects: [Object], block_size: BlockSize) -> Int {
+  opaque
+  stream_size = total_size(objects)
+  stream_size + 8 * stream_size.ceil_div(block_size - 8)
+}
+
 // Writes the objects that `source` adds to an empty device, and returns their index. `source` is
 // called once for each pass, and has to add the same objects each time, in any order. If the build
 // fails, discard whatever it wrote.
 pub fn build<E>(options: Options, source: fn(edit Builder) fails E) -> Index
     fails E | BudgetTooSmall | DuplicateName | SourceChanged | DeviceError uses Device {
   claim if succeeds { result.memory_size() <= options.memory_budget }
+  claim if succeeds {
+    result.memory_budget == options.memory_budget and result.has_most_bins()
+  }
 
   // The index is for the bytes that were written, which hold the source's objects and no others.
   claim if succeeds {
@@ -55,11 +65,10 @@ pub fn build<E>(options: Options, source: fn(edit Builder) fails E) -> Index
     }
   }
 
-  // No padding: the disk has the objects' records, a header for each block, and not a byte more.
+  // No padding.
   claim every objects: List<Object> {
-    stream_size = total_size(objects)
     if succeeds and source_added(objects) {
-      appended().size == stream_size + 8 * stream_size.ceil_div(options.block_size - 8)
+      appended().size == unpadded_size(objects, options.block_size)
     }
   }
 
@@ -100,13 +109,11 @@ pub fn build<E>(options: Options, source: fn(edit Builder) fails E) -> Index
   // The salt has to stand for the values that were written, and not just those of the first pass.
   if written_digest != digest or not writer.packer.is_finished() { fail SourceChanged {} }
   proof writer.makes_store()
-  proof same_objects_have_same_size(writer.packer.objects)
+  proof same_objects_fill_disk(writer.packer.objects, writer.packer.output, layout)
   prove every objects: List<Object> {
     if source_added(objects) { has_same_objects(writer.packer.objects, objects) }
   }
 
-  prove total_size(writer.packer.objects) == layout.stream_size
-    and appended().size == layout.disk_size()
   take writer.index
 }
 

@@ -54,9 +54,21 @@ internal spec fn is_answer(objects: [Object], name: [u8], answer: List<u8>?) -> 
   }
 }
 
+// The bins fit the budget and one more wouldn't, unless there's one for each byte of the disk.
+spec fn Index.has_most_bins(self) -> Bool { are_most_bins(@bin_count(), @layout, @memory_budget) }
+
+spec fn are_most_bins(count: Size, layout: Layout, budget: Size) -> Bool {
+  opaque
+  layout.block_count() <= count <= layout.disk_size()
+    and bins.index_bytes(layout, count) <= budget
+    and (count == layout.disk_size() or bins.index_bytes(layout, count + 1) > budget)
+}
+
 // Returns an index that's waiting to be told of each of the layout's blocks.
 fn Index.new(layout: Layout, object_count: Size, memory_budget: Size, seed: u64) -> Index
     fails BudgetTooSmall {
+  claim if succeeds { result.has_most_bins() }
+
   first_bins = EliasFano.new(layout.block_count(), bins.choose_count(layout, memory_budget))
   Index { object_count, memory_budget, seed, layout, first_bins }
 }
@@ -70,7 +82,7 @@ spec fn Index.has_bins_of(self, hashes: [u64]) -> Bool {
 // Records the first bins of the blocks that come next.
 fn Index.add_blocks(edit self, owners: [BlockOwner], earlier: ProofOnly<List<u64>>) {
   proved require @has_bins_of(earlier)
-  claim @has_bins_of(earlier + keys_of(owners))
+  claim @has_bins_of(earlier + keys_of(owners)) and @bin_count() == (old self).bin_count()
 
   for i, owner in owners {
     bin = bins.bin_of(owner.key, @bin_count())
@@ -85,7 +97,7 @@ fn Index.add_blocks(edit self, owners: [BlockOwner], earlier: ProofOnly<List<u64
 
 // The bytes of memory that the index keeps.
 pub fn Index.memory_size(self) -> Int {
-  claim result <= @memory_budget
+  claim @first_bins.allocated_bytes() + 256 <= result <= @memory_budget
 
   bins.memory_for(@first_bins.allocated_bytes())
 }

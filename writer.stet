@@ -7,6 +7,7 @@ const write_size = 8 << 20
 
 type Writer { index: Index, packer: Packer }
   claim @packer.layout == @index.layout
+  claim @index.has_most_bins()
   claim @index.has_bins_of(@index.layout.first_hashes(cells_of(@packer.objects), 0, @index.seed))
   claim every method {
     @index.seed == old @index.seed

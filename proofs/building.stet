@@ -108,10 +108,12 @@ proof fn Writer.makes_store(self) {
   @index.layout.has_hash_for_each_block(cells, @index.seed)
 }
 
-proof fn same_objects_have_same_size(stored: [Object]) {
+proof fn same_objects_fill_disk(stored: [Object], disk: [u8], layout: Layout) {
+  require layout.is_disk_of(disk, stored)
   claim every objects: List<Object> {
-    if has_same_objects(stored, objects) { total_size(stored) == total_size(objects) }
+    if has_same_objects(stored, objects) { disk.size == unpadded_size(objects, layout.block_size) }
   } by {
     permutation_sum(stored, objects, object => object.size())
+    unfold unpadded_size(objects, layout.block_size)
   }
 }

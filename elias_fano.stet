@@ -199,19 +199,24 @@ pub fn EliasFano.decode(encoded: [u8], size: Size, limit: Size) -> EliasFano? {
   var next = bits.next_one(highs, 0)
   proof nothing_is_decoded(encoded, size, limit)
   spec var from = 0
-  while next is some(position) {
-    invariant list.capacity == size
+  for count in 0..size {
+    invariant list.size == count
+      and list.capacity == size
       and list.limit == limit
       and list.allocated_bytes() == bytes_needed(size, limit)
     invariant 0 <= from <= 8 * highs.size
       and bits.is_next_one(highs, from, next)
       and from >= list.size
     invariant is_decoded_up_to(encoded, size, limit, list.values, from)
-    decreases 8 * highs.size - from
 
+    proof if next is none {
+      last_one_is_last_value(encoded, size, limit, list.values, from)
+    }
+
+    position = try next
     bucket = position - list.size
     proof next_one_is_next_value(encoded, size, limit, list.values, from, position)
-    if list.size == size or bucket > limit >> width { return none }
+    if bucket > limit >> width { return none }
     proof mul_monotonic(list.size, size, width)
     value = (bucket << width) + Int(field_at(encoded, list.size, width))
     if value < list.last or value >= limit { return none }
@@ -220,8 +225,11 @@ pub fn EliasFano.decode(encoded: [u8], size: Size, limit: Size) -> EliasFano? {
     next = bits.next_one(highs, position + 1)
   }
 
-  proof last_one_is_last_value(encoded, size, limit, list.values, from)
-  if list.size == size { list } else { none }
+  proof if next is some(extra) {
+    next_one_is_next_value(encoded, size, limit, list.values, from, extra)
+  }
+
+  if next is none { list } else { none }
 }
 
 // Starts to fetch the memory that `ranks` will need for this value. It would otherwise wait for the

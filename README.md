@@ -85,7 +85,7 @@ These are proved for any objects, block size, seed, budget and number of passes:
 
 The proofs take Stet's own libraries as given, and that memory doesn't run out. These are only tested:
 - That a pass's objects are just those that `source` added. The proofs start from the builder that's been filled, and don't cover handing an empty one to `source`.
-- That a build succeeds when it should, and which failure it gives when it doesn't. Of its steps, packing is proved to end, but sorting isn't.
+- That a build succeeds when it should, and which failure it gives when it doesn't. Of its steps, packing and sorting a partition are proved to end, but the parallel loops that fill the partitions and start their sorts aren't.
 - That `memory_size()` also covers the index's fields and what the allocator adds. slow/memory.sh measures that on Linux, with pages of 4 KiB and huge pages only on request. Other systems, and programs that call `cores.use_huge_pages()`, weren't measured.
 - The bits a block and the blocks a lookup that this page gives.
 - That the checksums catch damage, and blocks from another place or another store. They have 32 bits and no secret, so one bad block in 4 billion passes, and so can a forged one. A store that was built before they covered values accepts blocks from one with the same names and sizes, until it's built again.

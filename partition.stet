@@ -164,6 +164,7 @@ pub spec fn Sorted.objects(self) -> List<Object> { objects_at(@records, @starts)
 pub fn Partition.sorted(take self) -> Sorted fails DuplicateName {
   claim if succeeds { is_permutation(result.objects(), @objects) }
   claim if succeeds { model.is_in_order(result.objects(), @scope.seed) }
+  claim terminates
 
   var Partition { scope, records, keys, objects } = take self
   if keys.is_empty() { return Sorted { records, starts: keys, batch_sizes: [] } }

@@ -59,19 +59,17 @@ demo/on_file.stet puts a real file behind `Device`, and saves the index for the 
 ## Speed
 These were timed on four cores of a virtual Xeon, with the simulated disk. The machine was shared, and its times varied by up to a factor of two.
 
-`stet build bench/paths.stet -o tmp/paths && tmp/paths 20000000 5000000` stores 20 million objects with names like paths in 3.55 GB, with a byte of index for each block. The build takes 3.6 s, the 5 million lookups take 7.9 s, and memory peaks at 3.87 GB. About two thirds of a lookup is the wait for its block to come from memory.
+`stet build bench/paths.stet -o tmp/paths && tmp/paths 20000000 5000000` stores 20 million objects with names like paths in 3.55 GB, with a byte of index for each block. The build takes 4.8 s, the 5 million lookups take 6.6 s, and memory peaks at 3.87 GB. About two thirds of a lookup is the wait for its block to come from memory.
 
 `stet build bench/main.stet -o tmp/bench && tmp/bench 20000000 200 1` gives the second row below, at 6 bits a block. A lookup's time includes copying its blocks and checking their CRCs.
 
 | Objects | Bytes in a value | Disk | Index | Passes | Build | `locate` | Hit | Miss | Blocks a lookup |
 |-:|-:|-:|-:|-:|-:|-:|-:|-:|-:|
-| 200,000 | 0 to 20,000 | 2.0 GB | 365 KB | 1 | 1.1 s | 0.07 µs | 4.4 µs | 1.3 µs | 2.30 |
-| 20 million | 0 to 200 | 2.1 GB | 385 KB | 1 | 1.9 s | 0.05 µs | 1.4 µs | 1.7 µs | 1.09 |
-| 2 billion | 0 to 4 | 16.0 GB | 2.9 MB | 8 | 227 s | 0.06 µs | 2.5 µs | 3.6 µs | 1.07 |
+| 200,000 | 0 to 20,000 | 2.0 GB | 365 KB | 1 | 1.6 s | 0.13 µs | 3.8 µs | 1.0 µs | 2.31 |
+| 20 million | 0 to 200 | 2.1 GB | 385 KB | 1 | 2.9 s | 0.10 µs | 1.4 µs | 1.2 µs | 1.10 |
+| 2 billion | 0 to 4 | 16.0 GB | 2.9 MB | 8 | 414 s | 0.11 µs | 3.2 µs | 4.7 µs | 1.07 |
 
-The builds were timed before they hashed the values for the checksums, which adds up to about a tenth.
-
-A build uses all the cores, apart from calling `source` and the device. It holds a pass's objects and 8 bytes more for each, and frees them as it writes. Under a task's memory limit, allow up to four times that, since spare capacity counts.
+A build uses all the cores, apart from calling `source` and the device. It holds a pass's objects and 8 bytes more for each, and frees them as it writes. Under a task's memory limit, allow up to four times that, since spare capacity counts. Its buffers take more: 8 MB or so, and a copy of the largest object. A few large objects won't divide evenly among the passes.
 
 ## What's proved, and what's only tested
 These are proved for any objects, block size, seed, budget and number of passes:

@@ -1,10 +1,13 @@
 # Notes
 
 ## Open questions about the spec
-- **What does the memory budget cover?** It's taken to be the bytes that a finished index keeps. The builder's working memory and the buffer of a lookup are outside it.
+- **What does the memory budget cover?** It's taken to be the memory that a finished index keeps, with what the allocator adds. The builder's working memory and the buffer of a lookup are outside it.
 - **What if the budget is tiny?** The builder refuses a budget that can't hold one bin for each block, and says how many bytes would do. Fewer bins would save about one bit a block at most, while each lookup grew toward a read of the whole disk.
 - **What if two objects have the same name?** The build fails, even if their values are equal. Keeping one could lose the other's bytes.
 - **Is the disk only ever simulated?** The simulated disk sits behind a port, so that a real one can take its place. For that case blocks have checksums and an index can be saved, though the spec asks for neither.
+- **Will a store have more than 2^32 blocks?** That's 16 TiB at the default size, and 2 TiB with blocks of 512 bytes. A checksum covers only the low 32 bits of its block's number, so if a device's addresses wrapped there, stored names would be reported absent. Covering the rest would change the format of those stores.
+- **Can a saved index come from a stranger?** It's taken not to. `get` makes room for a whole range before it reads, so a forged index of 76 bytes can make it ask for 240 GiB, which ends the program. To refuse that, `from_bytes` would have to be told the device's size.
+- **Should stores from before the checksums covered values be refused?** They open, and nothing in a saved index tells them from newer ones. A new version number in the format would, and could come with the change for 2^32 blocks.
 
 ## Rules that must always hold
 1. A lookup costs me at most one contiguous read, however many blocks the object spans.

@@ -79,14 +79,14 @@ These are proved for any objects, block size, seed, budget and number of passes:
 - **The budget.** An index's `memory_size()` is within its budget, and counts its whole list and at least 256 bytes more. A built index's bins fit the budget and one more wouldn't, unless there's already a bin for each byte of the disk. The choice of that count refuses a budget only if one bin for each block wouldn't fit.
 - **Duplicates.** A build can't succeed if its passes add the same objects, and two of those share a name.
 - **Saving.** A built index that's saved always loads, and the first point then holds for it too.
-- **Bad input.** Whatever the bytes, `from_bytes` doesn't panic or hang, and `get` doesn't panic unless the device does. `get` never answers, even with none, after a failed read or a block whose checksum is wrong.
+- **Bad input.** Whatever the bytes, `from_bytes` doesn't panic or hang, and `get` doesn't panic unless the device does. But a forged index can make `get` run out of memory, so only load one that you trust. `get` never answers, even with none, after a failed read or a block whose checksum is wrong.
 
 The proofs take Stet's own libraries as given, and that memory doesn't run out. These are only tested:
 - That a pass's objects are just those that `source` added. The proofs start from the builder that's been filled, and don't cover handing an empty one to `source`.
 - That a build succeeds when it should, and which failure it gives when it doesn't. Of its steps, packing and sorting a partition are proved to end, but the parallel loops that fill the partitions and start their sorts aren't.
 - That `memory_size()` also covers the index's fields and what the allocator adds. slow/memory.sh measures that on Linux, with pages of 4 KiB and huge pages only on request. Other systems, and programs that call `cores.use_huge_pages()`, weren't measured.
 - The bits a block and the blocks a lookup that this page gives.
-- That the checksums catch damage, and blocks from another place or another store. They have 32 bits and no secret, so one bad block in 4 billion passes, and so can a forged one. A store that was built before they covered values accepts blocks from one with the same names and sizes, until it's built again.
+- That the checksums catch damage, and blocks from another place or another store. They have 32 bits and no secret, so one bad block in 4 billion passes, and so can a forged one. A block that's misplaced by a multiple of 2^32 blocks always passes. A store that was built before they covered values accepts blocks from one with the same names and sizes, until it's built again.
 - That a source which changes between passes is noticed. That rests on 64-bit digests with no secret, so a crafted change can pass. Nor is a value checked again after the pass that writes it.
 - `object_count`, the simulated disk, and that the bytes are the same for any order and any number of passes. Tests compare them with a plain builder's, and with those of the first version.
 

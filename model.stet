@@ -137,8 +137,6 @@ pub proof fn object_is_in_stream(objects: [Object], i: Int) {
   claim end == start + objects[i].size()
   claim stream_of(objects)[start..end] == objects[i].record()
   claim cells_of(objects)[start..end] == objects[i].cells()
-
-  streams_join(objects[..i + 1], objects[i + 1..])
 }
 
 pub proof fn cell_is_its_owners(objects: [Object], position: Int) {

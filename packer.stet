@@ -207,10 +207,8 @@ fn Layout.pack_batch(
   spec unsealed = part
   first = position.ceil_div(@payload_size())
   end = (position + batch.size).ceil_div(@payload_size())
-  proof @sizes_rise(position + batch.size, @stream_size)
   prove first == @blocks_before(position) and end == @blocks_before(position + batch.size)
   for number in first..end {
-    proof @has_begun(number, position)
     if @block_end(number) <= base + part.size { @seal_in(edit part, base, number) }
   }
 

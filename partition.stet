@@ -81,7 +81,6 @@ pub fn Partition.add_staged(edit self, stage: [u8], hashed: [Hashed]) {
   for one in hashed { size = record.add_sizes(size, one.end - one.start) }
   @reserve(size)
   for i, key in order {
-    invariant @scope == old @scope and holds_objects(@scope, @records, @keys, @objects)
     invariant @objects == old @objects + objects_in_order(stage, hashed, order, index_mask)[..i]
 
     if order.get(i + prefetch_distance) is some(later_key) {
@@ -180,11 +179,7 @@ pub fn Partition.sorted(take self) -> Sorted fails DuplicateName {
   proof sorted_keys_are_in_order(scope, records, keys, start_mask)
 
   spec ordered = keys
-  for i, edit key in keys {
-    invariant every done in 0..i { keys[done] == ordered[done] & start_mask }
-
-    key &= start_mask
-  }
+  for edit key in keys { key &= start_mask }
 
   prove objects_at(records, keys) == keyed_objects(records, ordered, start_mask)
   proof sorted_objects_match_tallies(scope, bits, batch_sizes, objects, objects_at(records, keys))

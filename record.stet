@@ -173,7 +173,6 @@ inline fn skip_others(records: [u8], first: Size, name: [u8]) -> Size {
 
     // A long size's first byte has 128 too much, and its second byte takes up one more.
     extra = (128 * high - 127) & -long
-    prove name_size < 128 and (low < 128 or high < 128)
     prove (long, extra) == if low >= 128 { (1, 128 * high - 127) } else { (0, 0) }
     proof short_sizes_parse(records, start)
     proof same_names_have_same_tails(records, start + 2 + long, name)

@@ -167,6 +167,7 @@ fn Piece.of(stage: [u8], staged: [Staged], seed: u64, share: Share) -> Piece {
   var census = Census {}, ungrouped = List<Hashed>(), digest: u64 = 0
   ungrouped.reserve_exact(staged.size)
   for i, one in staged {
+    // Each record so far has its place, and they're still in the stage's order.
     invariant ungrouped == all_hashed(stage, staged, seed, share)[..i]
 
     if staged.get(i + prefetch_distance) is some(later) {
@@ -261,10 +262,6 @@ fn Sorter.deal(edit self) {
   pieces = parallel.filled_by(staged.size.ceil_div(piece_records), k => {
     Piece.of(stage, staged.chunk_up_to(k, piece_records), seed, share)
   })
-
-  prove every k in 0..pieces.size {
-    is_grouped(pieces[k].hashed, pieces[k].bounds, piece_of(all, k))
-  }
 
   proof groups_have_objects(stage, staged, @on_stage, seed, share)
   add_pieces(edit @partitions, stage, pieces, proof_only(all))

@@ -114,6 +114,5 @@ proof fn same_objects_fill_disk(stored: [Object], disk: [u8], layout: Layout) {
     if has_same_objects(stored, objects) { disk.size == unpadded_size(objects, layout.block_size) }
   } by {
     permutation_sum(stored, objects, object => object.size())
-    unfold unpadded_size(objects, layout.block_size)
   }
 }

@@ -69,14 +69,6 @@ proof fn shift_keeps_order(a: Size, b: Size, width: Width) {
   claim if a <= b { bucket_of(a, width) <= bucket_of(b, width) }
 }
 
-proof fn parts_decide_order(a: Size, b: Size, width: Width) {
-  claim if bucket_of(a, width) < bucket_of(b, width) { a < b }
-  claim if bucket_of(a, width) > bucket_of(b, width) { a > b }
-  claim if bucket_of(a, width) == bucket_of(b, width) {
-    Int(low_part(a, width)) - Int(low_part(b, width)) == a - b
-  }
-}
-
 proof fn same_bytes_have_same_bits(a: [u8], b: [u8], end: Int) {
   require 0 <= end <= a.size, a.size == b.size, a[..end] == b[..end]
   claim every position in 0..8 * end { is_set(a, position) == is_set(b, position) }
@@ -296,18 +288,8 @@ proof fn EliasFano.lows_decide_order(self, value: Size) {
     Int(low_part(@values[i], @low_width)) - Int(low_part(value, @low_width)) == @values[i] - value
   }
 
-  shift_keeps_order(value, value, @low_width)
   count_is_rank(@values, @low_width, bucket)
   count_is_rank(@values, @low_width, bucket + 1)
-  prove every i in 0..start { @values[i] < value }
-
-  prove every i in end..@size { @values[i] > value }
-
-  prove every i in start..end {
-    Int(low_part(@values[i], @low_width)) - Int(low_part(value, @low_width)) == @values[i] - value
-  } by {
-    parts_decide_order(@values[i], value, @low_width)
-  }
 }
 
 // If the bytes encode any values, `done` has those whose ones come before this bit of the highs.
@@ -324,10 +306,6 @@ spec fn has_ones_before(values: [Size], width: Width, done: [Size], from: Int) -
   done.size <= values.size
     and done == values[..done.size]
     and every i in 0..values.size { (bucket_of(values[i], width) + i < from) == (i < done.size) }
-}
-
-proof fn nothing_is_decoded(encoded: [u8], size: Size, limit: Size) {
-  claim is_decoded_up_to(encoded, size, limit, [], 0)
 }
 
 // The next value's 1 is in the highs, and comes before those of the later values.

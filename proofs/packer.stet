@@ -57,8 +57,6 @@ proof fn Layout.locates(self, position: Int) {
   claim number >= 0 and @start_of(number) >= 0 and number == position / @payload_size()
   claim @size_at(position) == @start_of(number) + if index == 0 { 0 } else { header_size + index }
   claim @size_at(position) + @stream_size - position <= @disk_size() == @size_at(@stream_size)
-
-  @finds_blocks_before(position, number + Int(index > 0))
 }
 
 // Every block is either complete, or ends after this position.
@@ -87,8 +85,6 @@ proof fn Layout.shared_block_is_in_piece(self, first: Int, position: Int) {
     number < @block_count()
       and (@end_of(number) <= @size_at(position) or @complete_at(first) <= @start_of(number))
   }
-
-  @has_begun(number, @stream_size)
 }
 
 proof fn Layout.nothing_is_packed(self) {
@@ -176,7 +172,6 @@ proof fn Layout.seals_reach_next_bound(
 
   claim @has_sealed_up_to(after, base, end)
 
-  unfold @is_packed(packed[start - base..end - base], position, objects)
   prove every number in 0..@block_count() {
     if @is_within(number, base, end) { @has_sealed(after, base, number) }
   } by {
@@ -213,9 +208,6 @@ proof fn Layout.disk_gains_piece(
 
   @cells_move(output + held, 0, output + piece, 0, 0, cells_of(objects))
   @cells_move(piece, base, output + piece, 0, position, cells_of(more))
-  prove every number in 0..@block_count() {
-    if @is_within(number, 0, @size_at(end)) { @has_sealed(output + piece, 0, number) }
-  }
 }
 
 proof fn Layout.packing_makes_disk(self, disk: [u8], objects: [Object]) {
@@ -224,10 +216,6 @@ proof fn Layout.packing_makes_disk(self, disk: [u8], objects: [Object]) {
 
   unfold @is_packed(disk, 0, objects)
   @locates(@stream_size)
-  prove every number in 0..@block_count() { @is_sealed(number, @block_in(disk, number)) } by {
-    prove @start_of(number) == number * @block_size >= 0
-    prove @has_sealed(disk, 0, number)
-  }
 }
 
 proof fn Layout.has_hash_for_block(self, cells: [Cell], seed: u64, number: Int) {
@@ -240,10 +228,7 @@ proof fn Layout.has_hash_for_block(self, cells: [Cell], seed: u64, number: Int) 
 
   decreases cells.size
 
-  if cells.size > 0 {
-    @has_hash_for_block(cells[..cells.size - 1], seed, number)
-    @steps_one_byte(cells.size - 1)
-  }
+  if cells.size > 0 { @has_hash_for_block(cells[..cells.size - 1], seed, number) }
 }
 
 pub proof fn Layout.has_hash_for_each_block(self, cells: [Cell], seed: u64) {

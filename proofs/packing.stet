@@ -92,12 +92,6 @@ pub spec fn Layout.first_hashes(self, cells: [Cell], position: Int, seed: u64) -
   if @begins_block(position + cells.size - 1) { before + [last.object.hash(seed)] } else { before }
 }
 
-proof fn Layout.finds_blocks_before(self, position: Int, count: Int) {
-  require 0 <= count * @payload_size() - position < @payload_size()
-  claim @blocks_before(position) == count
-    and @room_at(position) == count * @payload_size() - position
-}
-
 proof fn Layout.steps_one_byte(self, position: Int) {
   require position >= 0
   claim @blocks_before(position + 1) == @blocks_before(position) + Int(@begins_block(position))
@@ -110,12 +104,6 @@ proof fn Layout.steps_one_byte(self, position: Int) {
 
 proof fn Layout.sizes_rise(self, earlier: Int, later: Int) {
   claim if earlier <= later { @blocks_before(earlier) <= @blocks_before(later) }
-}
-
-proof fn Layout.has_begun(self, number: Int, position: Int) {
-  require number >= 0, position >= 0
-  claim (number < @blocks_before(position)) == (@start_of(number) < @size_at(position))
-  claim @blocks_before(@stream_size) == @block_count()
 }
 
 proof fn Layout.counts_blocks_begun(self, position: Int, size: Int) {
@@ -242,12 +230,6 @@ proof fn Layout.pen_copies(
   require after[..at] == before[..at],
     after[at..at + count] == object.record()[copied..copied + count]
   claim @has_cells(after, base, position, object.cells()[..copied + count])
-
-  unfold @is_pen_at(before, base, position, object, copied, begun, at, room)
-  spec (cells, here) = (object.cells(), position + copied)
-  prove every i in 0..count { @has_cell(after, base, here + i, cells[copied + i]) } by {
-    @places_byte(begun - 1, @payload_size() - room + i)
-  }
 }
 
 proof fn Layout.pen_fills_block(

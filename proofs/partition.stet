@@ -171,12 +171,6 @@ proof fn run_joins_untied(
 
   claim is_permutation(keys, before) and are_untied(records, keys[..end], start_mask, seed)
   claim every i in 0..end { prefix_of(keys[i], start_mask) <= prefix }
-
-  prove every i in start..end {
-    prefix_of(keys[i], start_mask) == prefix
-      and keyed_object(records, keys[i], start_mask)
-        == keyed_objects(records, keys[start..end], start_mask)[i - start]
-  }
 }
 
 proof fn sorted_keys_are_in_order(scope: Scope, records: [u8], keys: [u64], start_mask: u64) {
@@ -271,7 +265,6 @@ proof fn tallies_gain_object(
     }
   }
 
-  prove objects[..i + 1] == objects[..i] + [objects[i]]
   prove every number in 0..tallies.size + 1 {
     (before, after) = (
       before_batch(scope, bits, objects[..i], number),

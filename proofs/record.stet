@@ -57,8 +57,6 @@ pub proof fn parse_finds_object(records: [u8], start: Size, object: Object) {
     and found.is_of(object, start)
     and records[found.name_start..found.value_start] == object.name
     and records[found.value_start..found.end] == object.value
-
-  leb128.reads_back(records[start..], u64(object.name.size))
 }
 
 pub proof fn record_gives_object(records: [u8], start: Int, object: Object) {

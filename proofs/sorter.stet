@@ -191,7 +191,6 @@ proof fn groups_have_objects(
       and all[i].is_for(stage, Scope { seed, share, number: partition_of(all[i].place) })
   } by {
     record.parse_finds_object(stage, staged[i].start, objects[i])
-    prove all[i].place == share.place_of(objects[i].hash(seed))
   }
 
   prove every one in all {

@@ -197,6 +197,9 @@ pub fn EliasFano.decode(encoded: [u8], size: Size, limit: Size) -> EliasFano? {
   var list = EliasFano.new(size, limit)
   highs = encoded[highs_start..]
   var next = bits.next_one(highs, 0)
+
+  // The invariant holds before any bit has been read.
+  proof nothing_is_decoded(encoded, size, limit)
   spec var from = 0
   for count in 0..size {
     invariant list.size == count
@@ -216,6 +219,9 @@ pub fn EliasFano.decode(encoded: [u8], size: Size, limit: Size) -> EliasFano? {
     bucket = position - list.size
     proof next_one_is_next_value(encoded, size, limit, list.values, from, position)
     if bucket > limit >> width { return none }
+
+    // This value's field is inside the lows.
+    proof mul_monotonic(list.size, size, width)
     value = (bucket << width) + Int(field_at(encoded, list.size, width))
     if value < list.last or value >= limit { return none }
     list.push(value)

@@ -308,6 +308,10 @@ spec fn has_ones_before(values: [Size], width: Width, done: [Size], from: Int) -
     and every i in 0..values.size { (bucket_of(values[i], width) + i < from) == (i < done.size) }
 }
 
+proof fn nothing_is_decoded(encoded: [u8], size: Size, limit: Size) {
+  claim is_decoded_up_to(encoded, size, limit, [], 0)
+}
+
 // The next value's 1 is in the highs, and comes before those of the later values.
 proof fn next_value_has_one(encoded: [u8], values: [Size], limit: Size, i: Int) {
   spec width = best_low_width(values.size, limit)

@@ -32,7 +32,7 @@ Names and values are any bytes, of any size.
 | `build(options, source)` | Writes the objects that `source` adds to an empty device, and returns their index. | `BudgetTooSmall`, `DuplicateName`, `SourceChanged`, `DeviceError`, or as `source` does |
 | `index.get(name)` | Returns the value, or none. | `DamagedBlock`, `DeviceError` |
 | `index.locate(name)` | Returns the range of blocks that `get` would read. | |
-| `index.to_bytes()`, `Index.from_bytes(saved)` | Save the index, and load it again. | `DamagedIndex` |
+| `index.to_bytes()`, `Index.from_bytes(saved)` | Save the index, and load it again. | `DamagedIndex`, or `BudgetTooSmall` if an earlier version charged less for it |
 | `object_count`, `memory_size()`, `disk_size()`, `block_count()`, `bin_count()` | Describe an index. | |
 
 | Option | Default | Meaning |

@@ -10,7 +10,8 @@ const fixed_bytes = 256
 const page_size = 4096
 const huge_page_size = 2 << 20
 
-// The budget can't hold an index with one bin for each block. One of `needed` bytes would.
+// The budget can't hold an index with one bin for each block, or the index that was saved with it.
+// One of `needed` bytes would.
 pub data BudgetTooSmall { budget: Size, needed: Int }
 
 BudgetTooSmall is Shown {

@@ -386,17 +386,22 @@ fn with_budget(saved: [u8], memory_budget: u64) -> List<u8> {
   changed
 }
 
-test "an index that an earlier version charged less for still loads, with the budget it needs" {
+test "a saved index that needs more than its budget is refused, with the bytes needed" {
   objects = sample(100)
   built = build_from(objects, Options { memory_budget: 6000, block_size: 9 })
-  list_bytes = u64(built.first_bins.allocated_bytes())
+  (list_bytes, needed) = (built.first_bins.allocated_bytes(), built.memory_size())
   expect 2048 < list_bytes <= 4096
 
-  index = Index.from_bytes(with_budget(built.to_bytes(), 4096 + 256))
-  expect index.memory_budget == index.memory_size() == built.memory_size()
-  expect index.memory_budget > 4096 + 256
+  // An earlier version charged 4096 + 256 bytes for this list.
+  for budget in [0, list_bytes - 1, 4096 + 256, needed - 1] {
+    expect Index.from_bytes(with_budget(built.to_bytes(), u64(budget))) fails BudgetTooSmall(
+      refusal
+    ) and refusal == BudgetTooSmall { budget, needed }
+  }
+
+  index = Index.from_bytes(with_budget(built.to_bytes(), u64(needed)))
+  expect index.memory_budget == index.memory_size() == needed
   expect objects.all((name, _) => is_right_in_one_read(index, objects, name))
-  expect Index.from_bytes(with_budget(built.to_bytes(), list_bytes - 1)) fails DamagedIndex {}
 }
 
 test "a saved index that's cut short or has a damaged byte is refused" {

@@ -73,9 +73,14 @@ pub fn Index.to_bytes(self) -> List<u8> {
   saved
 }
 
-pub fn Index.from_bytes(saved: [u8]) -> Index fails DamagedIndex {
+pub fn Index.from_bytes(saved: [u8]) -> Index fails DamagedIndex | BudgetTooSmall {
   claim every index: Index {
     if index.is_saved_as(saved) { succeeds and result.is_same_as(index) }
+  }
+
+  // The index fits the budget that it was saved with.
+  claim if succeeds {
+    result.memory_size() <= result.memory_budget == saved.load_le64(16)
   }
 
   claim never panics
@@ -86,25 +91,30 @@ pub fn Index.from_bytes(saved: [u8]) -> Index fails DamagedIndex {
   parse_index(body) else fail DamagedIndex {}
 }
 
-fn parse_index(body: [u8]) -> Index? {
+fn parse_index(body: [u8]) -> Index? fails BudgetTooSmall {
   claim every index: Index {
-    if index.is_body(body) { result is some(loaded) and loaded.is_same_as(index) }
+    if index.is_body(body) {
+      succeeds and result is some(loaded) and loaded.is_same_as(index)
+    }
+  }
+
+  claim if succeeds and result is some(loaded) {
+    body.size >= saved_header_size and loaded.memory_budget == body.load_le64(16)
   }
 
   if body.size < saved_header_size or not body.starts_with(saved_format) { return none }
 
   numbers = body[saved_format.size..saved_header_size].load_le64s(number => number)
   object_count = try Size.of(numbers[0])
-  saved_budget = try Size.of(numbers[1])
+  memory_budget = try Size.of(numbers[1])
   seed = numbers[2]
   layout =
     try Layout.new(try BlockSize.of(numbers[3]), try Size.of(numbers[4]), try u32.of(numbers[5]))
   bin_count = try Size.of(numbers[6])
   first_bins = try EliasFano.decode(body[saved_header_size..], layout.block_count(), bin_count)
-  if first_bins.allocated_bytes() > saved_budget { return none }
 
-  // The version that saved it may have charged less for the allocator. Refusing the index would
-  // lose the whole store, so it gets the budget that it needs.
-  memory_budget = max(saved_budget, try Size.of(bins.memory_for(first_bins.allocated_bytes())))
+  // The version that saved it may have charged less for the allocator.
+  needed = bins.memory_for(first_bins.allocated_bytes())
+  if needed > memory_budget { fail BudgetTooSmall { budget: memory_budget, needed } }
   Index { object_count, memory_budget, seed, layout, first_bins }
 }

@@ -7,13 +7,13 @@
 //
 // Both numbers are little-endian. The last block isn't padded, so it may be short.
 
-part packer, proofs/join, proofs/packing, proofs/packer
+part packer, unpacker, proofs/join, proofs/packing, proofs/packer
 
 import crc
 import parallel
 import ./model { Cell, Object, cells_of, owner_of, start_of, stream_of, total_size }
 import ./partition { hash_of }
-import ./record { Batch, batched_objects, object_at }
+import ./record { Batch, Record, batched_objects, object_at }
 
 const checksum_size = 4
 pub const header_size = 8

@@ -110,3 +110,60 @@ test "a layout is refused if its disk would have more than 2^56 bytes" {
   expect Layout.new(16, 1 << 55, 0) is some(layout) and layout.disk_size() == 1 << 56
   expect Layout.new(16, (1 << 55) + 1, 0) is none
 }
+
+// Returns the names of the records that begin in a range, and where the blocks that it took end.
+fn unpacked(layout: Layout, disk: [u8], start: Size, end: Size) -> (List<Text>, Size) {
+  var unpacker = Unpacker.new(layout, start, end), names = List<Text>()
+  while unpacker.next_block < unpacker.needed_end() {
+    var block = copy disk[unpacker.next_block * layout.block_size..].first_items(layout.block_size)
+    unpacker.add(edit block)
+    while unpacker.next() is some(found) { names.push(found.name(unpacker.records).utf8_lossy()) }
+  }
+
+  (names, unpacker.next_block)
+}
+
+test "an unpacker gives the records that begin in its range, and takes no needless block" (
+  value_sizes: List<u8>,
+  block_size: SmallBlock,
+  skipped: u8,
+  count: u8,
+) {
+  packed = pack_sizes(value_sizes, block_size)
+  payload = block_size - 8
+  start = Int(skipped) % (packed.layout.block_count() + 1)
+  end = min(start + count, packed.layout.block_count())
+
+  var names = List<Text>(), position = 0, needed_end = end
+  for i, size in value_sizes {
+    begins_in_range = start <= position / payload < end
+    position += 2 + Int(size >= 128) + "{i}".size + size
+    if begins_in_range {
+      names.push("{i}")
+      needed_end = max(end, position.ceil_div(payload))
+    }
+  }
+
+  expect unpacked(packed.layout, packed.disk, start, end) == (names, needed_end)
+}
+
+test "an unpacker refuses a header that disagrees with the records, even with a good checksum" {
+  packed = pack_sizes([1, 9, 0, 0, 2], 12)
+  for number in 0..packed.layout.block_count() {
+    for carried in 0..5 {
+      var disk = copy packed.disk
+      if disk[12 * number + 4] == carried { continue }
+      disk[12 * number + 4] = u8(carried)
+      packed.layout.seal(number, edit disk[12 * number..min(12 * number + 12, disk.size)])
+      expect unpacked(packed.layout, disk, 0, 7) fails DamagedBlock { block } and block == number
+    }
+  }
+}
+
+test "an unpacker refuses a record that would end after the store, before it takes another block" {
+  packed = pack_sizes([100], 40)
+  var disk = copy packed.disk
+  disk[8..40].copy_from(List.filled(32, u8(each(0x7f, 0xff))))
+  packed.layout.seal(0, edit disk[..40])
+  expect unpacked(packed.layout, disk, 0, 4) fails DamagedBlock { block: 0 }
+}

@@ -97,6 +97,18 @@ pub inline fn parse(records: [u8], start: Size) -> Record? {
   Record { name_start: at, value_start: at + name_size, end }
 }
 
+// Given the first part of a record, returns the whole one's size. If the part ends inside the
+// sizes, all that's known is that there's another byte. Returns none if no record begins this way.
+pub fn least_size(partial: [u8]) -> Size? {
+  var at = 0
+  if leb128.read(partial, edit at) is some(name_size)
+      and leb128.read(partial, edit at) is some(value_size) {
+    return Size.of(at + (try Size.of(name_size)) + (try Size.of(value_size)))
+  }
+
+  if partial.size < 2 * leb128.max_size { partial.size + 1 } else { none }
+}
+
 // Returns the record that begins at `start`, in bytes that came straight from `append`.
 pub inline fn parse_whole(records: [u8], start: Size) -> Record {
   claim if is_record_at(records, start) {

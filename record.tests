@@ -76,3 +76,14 @@ test "names that end alike are told apart, among sizes of every length" {
     expect find(records, "x" + name[1..]) is none
   }
 }
+
+test "part of a record tells its size, once it has both of the sizes" {
+  records = records_of([("n".repeat(200), "v".repeat(300))])
+  for size in 0..4 { expect least_size(records[..size]) == size + 1 }
+  for size in 4..records.size { expect least_size(records[..size]) == 504 }
+}
+
+test "no record begins with a size that never ends, or that's too large" {
+  expect least_size([u8(0xff); 20]) is none
+  expect least_size([0, 0xff, 0xff, 0xff, 0xff, 0xff, 0xff, 0xff, 0xff, 0x7f]) is none
+}

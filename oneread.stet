@@ -5,16 +5,16 @@ pub module
 
 must only panic explicitly
 
-part builder, index, saving, writer, proofs/building, proofs/lookup
+part builder, index, saving, walk, writer, proofs/building, proofs/lookup
 
 import crc
 import ./bins
-import ./blocks { BlockOwner, Layout, Packer, keys_of, repeated }
+import ./blocks { BlockOwner, Layout, Packer, Unpacker, keys_of, repeated }
 import ./disk { Device, DeviceError }
 import ./elias_fano { EliasFano, is_rank }
 import ./model { Object, cells_of, owner_of, start_of, stream_of, total_size }
 import ./partition { Sorted }
-import ./record { Batch, batched_objects }
+import ./record { Batch, Record, batched_objects }
 import ./shares { Scope, Share, partition_count }
 import ./sorter { Sorter }
 

@@ -1,3 +1,5 @@
+import ./disk { Device }
+
 // These were constructed to have the same XXH64 hash, with the seed 0.
 pub const colliding_names: List<Text> = ["00000000collides", "00116461rjY1adDw", "001487270bpWS96A"]
 
@@ -10,3 +12,19 @@ pub const birds: List<(Text, Text)> = [
   ("", "no name"),
   ("swan", "x".repeat(100)),
 ]
+
+// A device that can't be written to, and where each read has to start where the last one ended.
+pub data Tape { bytes: List<u8>, offset: Size = 0, read_count: Int = 0 }
+
+pub Tape is Device {
+  fn read(edit self, offset: Size, edit into: [u8]) -> Device.read {
+    if offset != @offset or into.is_empty() { panic("a read is out of turn, or is for nothing") }
+    if offset + into.size > @bytes.size { return :failed("the read goes past the tape's end") }
+    into.copy_from(@bytes[offset..offset + into.size])
+    @offset += into.size
+    @read_count += 1
+    :done
+  }
+
+  fn append(self, _offset: Size, _bytes: [u8]) -> Device.append { panic("a tape was written to") }
+}

@@ -301,6 +301,14 @@ test "what the first version wrote still opens, and is still what's written but 
   var index = Index.from_bytes(old_index)
   with Device = SimulatedDisk { bytes: old_disk } {
     for (name, value) in birds { expect index.get(name) == copy value.bytes }
+
+    var walked = List<Text>()
+    index.walk((name, value) => {
+      walked.push("{name.utf8_lossy()}: {value.utf8_lossy()}")
+      :go_on
+    })
+
+    expect walked == ["tern: flies from pole to pole", ": ", "heron: stands very still"]
   }
 
   expect index.to_bytes() == old_index

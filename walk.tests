@@ -1,7 +1,9 @@
+import random
 import sim
 import tasks
+import xxh
 import ./disk { Device, DeviceError, SimulatedDisk }
-import ./helpers { birds }
+import ./helpers { Tape, birds }
 import ./oneread { BlockRange, BlockSize, DamagedBlock, Index, Options }
 
 with Device = SimulatedDisk {}
@@ -124,4 +126,144 @@ test "tasks walk one store at once, and a fault only ever fails a walk" {
     walked = names_in(index, block, block + 1) catch DeviceError(_) { return }
     expect walked == (expected[block], none)
   }))
+}
+
+// An object, and the first and last blocks that have a byte of its record.
+data Placed { name: List<u8>, value: List<u8>, first_block: Int, last_block: Int }
+
+fn plain_places(objects: Objects, options: Options) -> List<Placed> {
+  var places = List<Placed>(), position = 0
+  for name in objects.keys().sorted_by(name => (xxh.xxh64(name, options.seed), name[..])) {
+    value = objects.get(name) else panic("it's one of the keys")
+    first_block = position / (options.block_size - 8)
+    for size in [name.size, value.size] {
+      position += max(u64(size).bit_width(), 1).ceil_div(7) + size
+    }
+
+    last_block = (position - 1) / (options.block_size - 8)
+    places.push(Placed { name, value, first_block, last_block })
+  }
+
+  places
+}
+
+fn build_from(objects: Objects, options: Options) -> Index {
+  oneread.build(options, (edit builder) => {
+    for name, value in objects { builder.add(name, value) }
+  })
+}
+
+// Walks a range, and compares its objects, its failure and its reads with what `places` calls for.
+fn check_walk(index: Index, places: [Placed], range: BlockRange, block_size: Size, damaged: Int?) {
+  in_range = places.filter(one => range.start <= one.first_block < range.end)
+  end = max(min(range.end, index.block_count()), (in_range.last()?.last_block else -1) + 1)
+  expected_failure = if damaged is some(block) and range.start <= block < end {
+    damaged
+  } else {
+    none
+  }
+
+  expected = in_range.filter(one => one.last_block < (expected_failure else end))
+
+  start_offset = min(range.start * block_size, index.disk_size())
+  var tape = Tape { bytes: Device.bytes, offset: start_offset }, count = 0, failure: Int? = none
+  with Device = edit tape {
+    index.walk_blocks(range, (name, value) => {
+      expect count < expected.size
+        and name == expected[count].name
+        and value == expected[count].value
+      count += 1
+      :go_on
+    }) catch DamagedBlock(found) {
+      failure = found.block
+    }
+  }
+
+  expect count == expected.size and failure == expected_failure
+  end_offset = min(end * block_size, index.disk_size())
+  expect tape.offset <= end_offset and (tape.offset == end_offset or failure is not none)
+  if range.start == 0 and range.end >= index.block_count() {
+    expect tape.read_count <= index.disk_size() / (1 << 20) + 1
+  }
+}
+
+test "a walk of any range agrees with a plain list, whether or not a byte is damaged" (
+  objects: Objects,
+  block_size: SmallBlock,
+  seed: u64,
+  skipped: u16,
+  count: u8,
+  position: u16?,
+) {
+  options = Options { memory_budget: 1 << 20, block_size, seed }
+  index = build_from(objects, options)
+  var damaged: Int? = none
+  if position is some(drawn) and index.disk_size() > 0 {
+    Device.bytes[Int(drawn) % index.disk_size()] ^= 0x10
+    damaged = Int(drawn) % index.disk_size() / block_size
+  }
+
+  places = plain_places(objects, options)
+  start = Int(skipped) % (index.block_count() + 2)
+  check_walk(index, places, BlockRange { start, end: start + count }, block_size, damaged)
+  check_walk(index, places, BlockRange { start: 0, end: 1 << 56 }, block_size, damaged)
+}
+
+test "so does a walk of each block alone, when records' sizes are cut between blocks" {
+  var objects = Objects()
+  for i, size in [0, 1, 127, 128, 130, 300] {
+    objects[List.filled(size, u8(i))] = List.filled(300 - size, u8(i))
+  }
+
+  options = Options { memory_budget: 4096, block_size: each(9, 10, 11) }
+  index = build_from(objects, options)
+  places = plain_places(objects, options)
+  for one in places {
+    for start in one.first_block..one.first_block + 3 {
+      check_walk(index, places, BlockRange { start, end: start + 1 }, options.block_size, none)
+    }
+  }
+}
+
+// About 5 MB, with one object that takes several reads.
+fn megabytes_of_objects() -> Objects {
+  var rng = random.new(1), objects = Objects()
+  for i in 0..200 { objects["{i}".into_bytes()] = rng.bytes(rng.below(20_000)) }
+  objects[copy "film".bytes] = rng.bytes(3_000_000)
+  objects
+}
+
+test "so does a walk that takes several reads, of which a whole walk makes one for each MiB" {
+  objects = megabytes_of_objects()
+  options = Options { memory_budget: 4096, block_size: each(4096, 700_001, 1_500_000, 1 << 32) }
+  index = build_from(objects, options)
+  places = plain_places(objects, options)
+  whole = BlockRange { start: 0, end: index.block_count() }
+  check_walk(index, places, whole, options.block_size, none)
+
+  film = places.first_where(one => one.name == "film".bytes) else panic("it's stored")
+  start = film.first_block
+  check_walk(index, places, BlockRange { start, end: start + 1 }, options.block_size, none)
+
+  Device.bytes[4_500_000] ^= 1
+  check_walk(index, places, whole, options.block_size, 4_500_000 / options.block_size)
+}
+
+test "a read that fails partway through a walk fails it, and isn't retried" {
+  index = build_from(megabytes_of_objects(), Options { memory_budget: 4096 })
+  expect index.walk((_, _) => {
+    Device.bytes.clear()
+    :go_on
+  }) fails DeviceError.failed(_)
+
+  expect Device.read.calls.size == 2
+}
+
+test "a walk gives nothing from another store's disk" {
+  index = with Device = SimulatedDisk {} { build_birds() }
+  _ = oneread.build(Options { memory_budget: 1024, block_size: 32 }, (edit builder) => {
+    for (name, value) in birds { builder.add(name, value.replace("x", "y")) }
+  })
+
+  expect names_in(index, 0, 8) == ([], 0)
 }

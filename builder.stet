@@ -75,7 +75,9 @@ pub fn build<E>(options: Options, source: fn(edit Builder) fails E) -> Index
   // Each write goes where the last one ended, and none of them failed.
   claim before Device.append(offset, _) { offset == appended().size }
   claim if succeeds { all_appends_worked() }
-  claim Device.read never called
+
+  // The build itself never reads, though its source may walk another store.
+  claim Device.read never called except [source]
 
   var first = collect(options, 0, source)
   census = first.sorter.census()

@@ -267,3 +267,44 @@ test "a walk gives nothing from another store's disk" {
 
   expect names_in(index, 0, 8) == ([], 0)
 }
+
+test "walks of two stores can be the source of a build on a third device" {
+  var first = SimulatedDisk {}, second = SimulatedDisk {}, direct = SimulatedDisk {}
+  bird_index = with Device = edit first { build_birds() }
+  dodo_index = with Device = edit second {
+    oneread.build(
+      Options { memory_budget: 1024, seed: 7 },
+      (edit builder) => builder.add("dodo", "gone"),
+    )
+  }
+
+  options = Options { memory_budget: 1024, block_size: 32, passes: 3 }
+  merged = oneread.build(options, (edit builder) => {
+    with Device = edit first {
+      bird_index.walk((name, value) => {
+        if name != "wren".bytes { builder.add(name, value) }
+        :go_on
+      })
+    }
+
+    with Device = edit second {
+      dodo_index.walk((name, value) => {
+        builder.add(name, value)
+        :go_on
+      })
+    }
+  })
+
+  expected = with Device = edit direct {
+    oneread.build(options, (edit builder) => {
+      for (name, value) in birds {
+        if name != "wren" { builder.add(name, value) }
+      }
+
+      builder.add("dodo", "gone")
+    })
+  }
+
+  expect Device.bytes == direct.bytes and merged.to_bytes() == expected.to_bytes()
+  expect merged.object_count == 6
+}

@@ -7,7 +7,7 @@
 //
 // Both numbers are little-endian. The last block isn't padded, so it may be short.
 
-part packer, unpacker, proofs/join, proofs/packing, proofs/packer
+part packer, salt, unpacker, proofs/join, proofs/packing, proofs/packer
 
 import crc
 import parallel
@@ -33,6 +33,17 @@ pub data Layout {
 pub fn Layout.new(block_size: BlockSize, stream_size: Size, salt: u32) -> Layout? {
   if disk_size_for(block_size, stream_size) > 1 << 56 { return none }
   Layout { block_size, stream_size, salt }
+}
+
+// Returns the layout of a disk with this many bytes, but for its salt, or none if its last block
+// would have no payload.
+pub fn Layout.of_disk(block_size: BlockSize, disk_size: Size) -> Layout? {
+  claim if result is some(layout) {
+    layout.block_size == block_size and layout.disk_size() == disk_size
+  }
+
+  if 0 < disk_size % block_size <= header_size { return none }
+  Layout.new(block_size, disk_size - header_size * disk_size.ceil_div(block_size), 0)
 }
 
 fn disk_size_for(block_size: BlockSize, stream_size: Size) -> Int {

@@ -167,3 +167,21 @@ test "an unpacker refuses a record that would end after the store, before it tak
   packed.layout.seal(0, edit disk[..40])
   expect unpacked(packed.layout, disk, 0, 4) fails DamagedBlock { block: 0 }
 }
+
+test "a disk's size tells its layout, if any stream has that size" {
+  layouts = List.filled_by(100, stream_size => Layout { block_size: 12, stream_size, salt: 0 })
+  for disk_size in 0..200 {
+    expect Layout.of_disk(12, disk_size) == layouts.first_where(one => one.disk_size() == disk_size)
+  }
+
+  expect Layout.of_disk(1 << 32, 1 << 56) is not none
+}
+
+test "the first block tells the salt" (salt: u32, body: List<u8>) {
+  expect salt_of(concat([crc.crc32c(salt, body).le_bytes(), body])) == salt
+}
+
+test "so does a long one" {
+  body = List.filled(each(4092, (1 << 22) - 1), u8(7))
+  expect salt_of(concat([crc.crc32c(0xdead_beef, body).le_bytes(), body])) == 0xdead_beef
+}

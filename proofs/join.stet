@@ -150,8 +150,6 @@ pub proof fn Layout.run_has_records(self, disk: [u8], objects: [Object], first: 
   }
 }
 
-const crc32c_polynomial: u32 = 0x82f6_3b78
-
 spec fn register_after(register: u32, data: [u8], count: Int) -> u32 {
   require count <= data.size
 

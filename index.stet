@@ -8,7 +8,7 @@ const stack_buffer_size = 4096
 pub type Index {
   pub readonly object_count: Size,
   pub readonly memory_budget: Size,
-  seed: u64,
+  pub readonly seed: u64,
   layout: Layout,
   first_bins: EliasFano,
 }
@@ -103,6 +103,8 @@ pub fn Index.memory_size(self) -> Int {
 }
 
 pub fn Index.bin_count(self) -> Size { @first_bins.limit }
+
+pub fn Index.block_size(self) -> BlockSize { @layout.block_size }
 
 pub fn Index.block_count(self) -> Size { @layout.block_count() }
 

@@ -5,7 +5,7 @@ pub module
 
 must only panic explicitly
 
-part builder, index, saving, walk, writer, proofs/building, proofs/lookup
+part builder, index, recovery, saving, walk, writer, proofs/building, proofs/lookup
 
 import crc
 import ./bins

@@ -467,5 +467,6 @@ test "a failure's message says what to mend" {
   expect "{too_small}" == "the index needs 288 bytes, but its memory budget is 10"
   expect "{DuplicateName { name: copy "heron".bytes }}" == `two objects are named "heron"`
   expect "{DamagedBlock { block: 3 }}" == "block 3 is damaged, or belongs to another index"
+  expect "{DamagedStore {}}" == "these bytes aren't one whole store with that block size and seed"
   expect "{DeviceError.failed("unplugged")}" == "the device failed: unplugged"
 }

@@ -44,7 +44,7 @@ inline fn Census.add(edit self, more: Census) {
 // pass's share, and hashing them would hold up the caller, so only the first pass does that.
 pub data Contents { kept: u64 = 0, in_later_shares: u64 = 0 }
 
-fn digest_of(name_hash: u64, value: [u8]) -> u64 { xxh.xxh64(value, name_hash) }
+pub fn digest_of(name_hash: u64, value: [u8]) -> u64 { xxh.xxh64(value, name_hash) }
 
 // Where a record lies on the stage. Its name ends where its value starts.
 data Staged { start: u32, name_start: u32, value_start: u32, end: u32 }

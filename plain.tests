@@ -15,11 +15,16 @@ pub fn plain_disk(objects: Map<List<u8>, List<u8>>, block_size: Size, seed: u64)
     digest +%= xxh.xxh64(value, xxh.xxh64(name, seed))
   }
 
+  plain_blocks(stream, bounds, u32.wrap(digest), block_size)
+}
+
+// `bounds` has where each record starts, and then where the stream ends.
+pub fn plain_blocks(stream: [u8], bounds: [Int], salt: u32, block_size: Size) -> List<u8> {
   var disk = List<u8>(), offset = 0, number: u32 = 0
   for payload in stream.chunks(block_size - 8) {
     next_record = bounds[bounds.partition_point(bound => bound < offset)]
     body = concat([u32(min(next_record - offset, payload.size)).le_bytes(), payload])
-    disk.put_le32(crc.crc32c(u32.wrap(digest) ^ number, body))
+    disk.put_le32(crc.crc32c(salt ^ number, body))
     disk.extend(body)
     offset += payload.size
     number += 1

@@ -1,9 +1,16 @@
 import crc
+import random
+import sim
+import xxh
 import ./disk { Device, DeviceError, SimulatedDisk }
-import ./helpers { birds }
+import ./helpers { Tape, birds, colliding_names }
 import ./oneread { BudgetTooSmall, DamagedStore, Index, Options, recover }
+import ./plain { plain_blocks, plain_disk }
 
 with Device = SimulatedDisk {}
+
+type Objects = Map<List<u8>, List<u8>>
+type SmallBlock = Int where 9 <= it <= 80
 
 const bird_options = Options { memory_budget: 1024, block_size: 32 }
 
@@ -121,4 +128,104 @@ test "an index that an earlier version charged less for is refused, but can be r
   reads_before = Device.read_count
   for i in 0..20_000 { expect index.get("{i}") == copy value.bytes }
   expect Device.read_count == reads_before + 20_000
+}
+
+// Expects a recovery to refuse the budget or give the index just as a build does, in one walk.
+fn check_recovery(objects: Objects, options: Options) {
+  var tape = Tape { bytes: plain_disk(objects, options.block_size, options.seed) }
+  size = tape.bytes.size
+  built = oneread.build(options, (edit builder) => {
+    for name, value in objects { builder.add(name, value) }
+  }) catch BudgetTooSmall(refusal) {
+    with Device = edit tape {
+      expect recover(options, size) fails BudgetTooSmall(same) and same == refusal
+    }
+
+    expect tape.read_count == 0
+    return
+  }
+
+  index = with Device = edit tape { recover(options, size) }
+  expect tape.offset == size and tape.read_count <= size / (1 << 20) + 1
+  expect index.to_bytes() == built.to_bytes() and index.memory_size() <= options.memory_budget
+  for name, value in objects { expect index.get(name) == value }
+  expect Device.read_count == objects.size
+}
+
+test "any store's index is recovered as a build gives it" (
+  objects: Objects,
+  block_size: SmallBlock,
+  spare_memory: u8,
+  seed: u64,
+) {
+  check_recovery(objects, Options { memory_budget: 270 + Int(spare_memory), block_size, seed })
+}
+
+test "so is that of a store which takes several reads, or has names with the same hash" {
+  var rng = random.new(1), objects = Objects()
+  for i in 0..100 { objects["{i}".into_bytes()] = rng.bytes(rng.below(20_000)) }
+  for name in colliding_names { objects[copy name.bytes] = rng.bytes(700_000) }
+  check_recovery(objects, Options {
+    memory_budget: 4096,
+    block_size: each(4096, 1_500_000, 1 << 32),
+  })
+}
+
+test "a fault only ever fails a recovery" {
+  saved = build_birds().to_bytes()
+  simulate(() => {
+    index = recover(bird_options, 248) catch DeviceError(_) { return }
+    expect index.to_bytes() == saved
+  })
+}
+
+// Returns a disk whose checksums and salt are right for these objects, in this order. Each name's
+// size is padded with `padding` bytes, and `rest` follows the last record.
+fn forged_disk(objects: [(Text, Text)], padding: Size = 0, rest: [u8] = []) -> List<u8> {
+  var stream = List<u8>(), bounds: List<Int> = [0], digest: u64 = 0
+  for (name, value) in objects {
+    stream.push(u8(name.size))
+    for _ in 0..padding {
+      stream[stream.size - 1] |= 0x80
+      stream.push(0)
+    }
+
+    stream.push(u8(value.size))
+    stream.extend(name + value)
+    bounds.push(stream.size)
+    digest +%= xxh.xxh64(value, xxh.xxh64(name))
+  }
+
+  stream.extend(rest)
+  bounds.push(stream.size)
+  plain_blocks(stream, bounds, u32.wrap(digest), 32)
+}
+
+fn recover_from(bytes: [u8], options: Options = bird_options) -> Index {
+  with Device = Tape { bytes } { recover(options, bytes.size) }
+}
+
+test "what no build would write fails, even if its checksums and its salt are right" {
+  expect recover_from(forged_disk(birds)).to_bytes() == build_birds().to_bytes()
+  expect recover_from(forged_disk(birds.reversed())) fails DamagedStore {}
+  expect recover_from(forged_disk([("owl", "hoots"), ("owl", "hunts")])) fails DamagedStore {}
+  tied = [(colliding_names[1], Text()), (colliding_names[0], Text())]
+  expect recover_from(forged_disk(tied)) fails DamagedStore {}
+  expect recover_from(forged_disk(birds, padding: 1)) fails DamagedStore {}
+  expect recover_from(forged_disk(birds, rest: [3])) fails DamagedStore {}
+}
+
+test "junk fails, even in blocks with good checksums" (
+  junk: List<u8>,
+  block_size: SmallBlock,
+  salt: u32,
+) {
+  mask: u8 = each(0x03, 0x83, 0xff)
+  stream = junk.map(byte => byte & mask) + [u8(0)]
+  options = Options { memory_budget: 1 << 56, block_size }
+  expect recover_from(stream, options) fails DamagedStore {}
+  expect recover_from(
+    plain_blocks(stream, [0, stream.size], salt, block_size),
+    options,
+  ) fails DamagedStore {}
 }

@@ -7,7 +7,7 @@
 //
 // Both numbers are little-endian. The last block isn't padded, so it may be short.
 
-part packer, salt, unpacker, proofs/join, proofs/packing, proofs/packer
+part packer, salt, unpacker, proofs/join, proofs/packing, proofs/packer, proofs/unpacker
 
 import crc
 import parallel

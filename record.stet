@@ -97,16 +97,18 @@ pub inline fn parse(records: [u8], start: Size) -> Record? {
   Record { name_start: at, value_start: at + name_size, end }
 }
 
-// Given the first part of a record, returns the whole one's size. If the part ends inside the
-// sizes, all that's known is that there's another byte. Returns none if no record begins this way.
-pub fn least_size(partial: [u8]) -> Size? {
-  var at = 0
-  if leb128.read(partial, edit at) is some(name_size)
-      and leb128.read(partial, edit at) is some(value_size) {
-    return Size.of(at + (try Size.of(name_size)) + (try Size.of(value_size)))
+// Returns the fewest bytes that could finish the record at `start`, which is cut short. That's 1 if
+// the cut is inside its sizes. Returns none if no record begins this way.
+pub fn missing_size(records: [u8], start: Size) -> Size? {
+  claim if parse(records, start) is none and result is some(size) { size > 0 }
+
+  var at: Int = start
+  if leb128.read(records, edit at) is some(name_size)
+      and leb128.read(records, edit at) is some(value_size) {
+    return Size.of(at + (try Size.of(name_size)) + (try Size.of(value_size)) - records.size)
   }
 
-  if partial.size < 2 * leb128.max_size { partial.size + 1 } else { none }
+  if records.size - start < 2 * leb128.max_size { 1 } else { none }
 }
 
 // Returns the record that begins at `start`, in bytes that came straight from `append`.

@@ -77,13 +77,13 @@ test "names that end alike are told apart, among sizes of every length" {
   }
 }
 
-test "part of a record tells its size, once it has both of the sizes" {
+test "part of a record tells how much is missing, once it has both of the sizes" {
   records = records_of([("n".repeat(200), "v".repeat(300))])
-  for size in 0..4 { expect least_size(records[..size]) == size + 1 }
-  for size in 4..records.size { expect least_size(records[..size]) == 504 }
+  for size in 0..4 { expect missing_size(records[..size], 0) == 1 }
+  for size in 4..records.size { expect missing_size(records[..size], 0) == 504 - size }
 }
 
 test "no record begins with a size that never ends, or that's too large" {
-  expect least_size([u8(0xff); 20]) is none
-  expect least_size([0, 0xff, 0xff, 0xff, 0xff, 0xff, 0xff, 0xff, 0xff, 0x7f]) is none
+  expect missing_size([u8(0xff); 20], 0) is none
+  expect missing_size([0, 0xff, 0xff, 0xff, 0xff, 0xff, 0xff, 0xff, 0xff, 0x7f], 0) is none
 }

@@ -74,7 +74,7 @@ proof fn number_is_cut_short(bytes: [u8], number: Int, from: Int) {
   if from < 10 { number_is_cut_short(bytes, number, from + 1) }
 }
 
-proof fn parse_refuses_part_of_object(records: [u8], start: Size, object: Object) {
+pub proof fn parse_refuses_part_of_object(records: [u8], start: Size, object: Object) {
   require start <= records.size < start + object.size()
   require records[start..] == object.record()[..records.size - start]
   claim parse(records, start) is none
@@ -85,6 +85,28 @@ proof fn parse_refuses_part_of_object(records: [u8], start: Size, object: Object
   } else {
     if records.size < second + leb128.encoding(object.value.size).size {
       number_is_cut_short(records[second..], object.value.size, 0)
+    }
+  }
+}
+
+pub proof fn missing_size_is_in_object(records: [u8], start: Size, object: Object) {
+  require start <= records.size < start + object.size(), records.size <= Size.max_items()
+  require object.size() <= 1 << 56, records[start..] == object.record()[..records.size - start]
+  claim missing_size(records, start) is some(size) and records.size + size <= start + object.size()
+
+  spec second = start + leb128.encoding(object.name.size).size
+  spec name_start = second + leb128.encoding(object.value.size).size
+  unfold object.record()
+  leb128.reads_back(leb128.encoding(object.name.size), u64(object.name.size))
+  leb128.reads_back(leb128.encoding(object.value.size), u64(object.value.size))
+  if records.size < second {
+    number_is_cut_short(records[start..], object.name.size, 0)
+  } else {
+    leb128.reads_back(records[start..], u64(object.name.size))
+    if records.size < name_start {
+      number_is_cut_short(records[second..], object.value.size, 0)
+    } else {
+      leb128.reads_back(records[second..], u64(object.value.size))
     }
   }
 }

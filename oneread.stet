@@ -5,11 +5,11 @@ pub module
 
 must only panic explicitly
 
-part builder, index, recovery, saving, walk, writer, proofs/building, proofs/lookup
+part builder, index, recovery, saving, walk, writer, proofs/building, proofs/lookup, proofs/walk
 
 import crc
 import ./bins
-import ./blocks { BlockOwner, Layout, Packer, Unpacker, keys_of, repeated }
+import ./blocks { BlockOwner, Layout, Packer, Place, Unpacker, keys_of, repeated }
 import ./disk { Device, DeviceError }
 import ./elias_fano { EliasFano, is_rank }
 import ./model { Object, cells_of, owner_of, start_of, stream_of, total_size }

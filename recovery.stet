@@ -20,14 +20,14 @@ pub fn recover(options: Options, disk_size: Size) -> Index
 
   // The budget is checked before any read, but isn't spent until the device has answered one.
   _ = bins.choose_count(layout, options.memory_budget)
-  var run = List<u8>()
+  var run = List<u8>(), run_end: Size = 0
   if disk_size > 0 {
-    read_run(layout, BlockRange { start: 0, end: layout.block_count() }, edit run)
+    run_end = read_run(layout, BlockRange { start: 0, end: layout.block_count() }, edit run)
     layout.salt = blocks.salt_of(run.first_items(layout.block_size))
   }
 
   var recovery = Recovery { index: Index.new(layout, 0, options.memory_budget, options.seed) }
-  var reader = Reader { unpacker: Unpacker.new(layout, 0, layout.block_count()), run }
+  var reader = Reader { unpacker: Unpacker.new(layout, 0, layout.block_count()), run, run_end }
   loop {
     next = reader.next() catch DamagedBlock(_) { fail DamagedStore {} }
     found = next else break

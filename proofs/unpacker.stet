@@ -322,3 +322,43 @@ proof fn Unpacker.expected_blocks_keep_place(self, block: [u8], after: Unpacker)
     @block_keeps_place(block, after, place)
   }
 }
+
+// Where a block starts on the disk, or where the disk ends.
+pub spec fn Layout.offset_of_block(self, number: Int) -> Int {
+  opaque
+  min(number * @block_size, @disk_size())
+}
+
+pub proof fn Layout.offsets_rise(self, a: Int, b: Int) {
+  require 0 <= a <= b <= @block_count()
+  claim 0 <= @offset_of_block(a) <= @offset_of_block(b) <= @disk_size()
+  claim @offset_of_block(b) == min(b * @block_size, @disk_size())
+  claim if a < b {
+    @offset_of_block(a) == a * @block_size
+      and @offset_of_block(a) + header_size < @offset_of_block(b)
+      and @offset_of_block(a + 1) == min(@offset_of_block(a) + @block_size, @offset_of_block(b))
+  }
+
+  @places_block(a)
+  mul_monotonic(a, b, @block_size)
+  if a < b { mul_monotonic(a + 1, b, @block_size) }
+}
+
+pub proof fn Unpacker.expects_block(self, place: Place) {
+  spec (from, to) = (@layout.offset_of_block(@next_block), @layout.offset_of_block(@next_block + 1))
+
+  require @is_at(place), @next_block < @block_limit(place), @next_block < @layout.block_count()
+
+  claim 0 <= from <= to <= place.disk.size and @expects(place.disk[from..to], place)
+
+  @holds_object(place)
+  @layout.offsets_rise(@next_block, @next_block + 1)
+}
+
+pub proof fn Layout.blocks_have_all_objects(self, objects: [Object]) {
+  require total_size(objects) == @stream_size
+  claim @first_in(objects, 0) == 0 and @first_in(objects, @block_count()) == objects.size
+
+  @block_divides(objects, 0, 0)
+  @places_block(@block_count())
+}

@@ -5,7 +5,16 @@ pub module
 
 must only panic explicitly
 
-part builder, index, recovery, saving, walk, writer, proofs/building, proofs/lookup, proofs/walk
+part builder
+part index
+part recovery
+part saving
+part walk
+part writer
+part proofs/building
+part proofs/lookup
+part proofs/recovery
+part proofs/walk
 
 import crc
 import ./bins

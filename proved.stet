@@ -45,6 +45,20 @@ proof fn answer_ignores_order(name: [u8], answer: List<u8>?) {
   }
 }
 
+// An index that's recovered from a built one's store, with any budget, gives the same answers.
+pub fn recover_and_get(built: Index, memory_budget: Size, name: [u8]) -> List<u8>? uses Device {
+  claim every store: oneread.Store {
+    if succeeds and built.is_for(store) and oneread.device_holds(store.disk) {
+      oneread.is_answer(store.objects, name, result)
+    }
+  }
+
+  options = Options { memory_budget, block_size: built.block_size(), seed: built.seed }
+  index = oneread.recover(options, built.disk_size())
+  proof built.shares_shape_with(index)
+  index.get(name)
+}
+
 // A saved index always loads, and is then for the same store.
 pub fn save_and_load(index: Index) -> Index {
   claim every store: oneread.Store {

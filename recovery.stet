@@ -11,28 +11,68 @@ DamagedStore is Shown {
   }
 }
 
+// The store has this index's size, block size and seed, whatever its salt is.
+internal spec fn Index.has_shape_of(self, store: Store) -> Bool {
+  @layout.lays_out(store.disk, store.objects) and model.is_in_order(store.objects, @seed)
+}
+
 // Returns the index that `build` would have given with these options, for the store in the device's
 // first `disk_size` bytes. The block size and the seed have to be the store's, but any budget will
 // do. It reads the store once, whatever `options.passes` is.
 pub fn recover(options: Options, disk_size: Size) -> Index
     fails BudgetTooSmall | DamagedStore | DeviceError uses Device {
+  claim if succeeds { result.memory_size() <= options.memory_budget }
+  claim if succeeds {
+    result.memory_budget == options.memory_budget
+      and result.has_most_bins()
+      and result.seed == options.seed
+      and result.block_size() == options.block_size
+      and result.disk_size() == disk_size
+  }
+
+  // If the device holds a store with this size, block size and seed, the index is for that store.
+  claim every store: Store {
+    if succeeds and device_holds(store.disk) and result.has_shape_of(store) {
+      result.is_for(store) and result.object_count == store.objects.size
+    }
+  }
+
+  // It never writes, reads no byte twice, and reads nothing until the budget has been accepted.
+  claim Device.append never called
+  claim before Device.read(offset, _) { reads_end_by(offset) and bins.choose_count returned _ }
+  claim never panics except [disk.SimulatedDisk.read]  // Its counts could overflow.
+
   var layout = Layout.of_disk(options.block_size, disk_size) else fail DamagedStore {}
 
   // The budget is checked before any read, but isn't spent until the device has answered one.
   _ = bins.choose_count(layout, options.memory_budget)
-  var run = List<u8>(), run_end: Size = 0
-  if disk_size > 0 {
-    run_end = read_run(layout, BlockRange { start: 0, end: layout.block_count() }, edit run)
-    layout.salt = blocks.salt_of(run.first_items(layout.block_size))
-  }
-
+  var reader = Reader.from_first_block(layout)
+  layout = reader.unpacker.layout
   var recovery = Recovery { index: Index.new(layout, 0, options.memory_budget, options.seed) }
-  var reader = Reader { unpacker: Unpacker.new(layout, 0, layout.block_count()), run, run_end }
+  proof recovery.starts_every_store()
   loop {
+    invariant reader.is_ready() and reads_end_by(reader.offset())
+    invariant reader.unpacker.layout == layout and reader.unpacker.range_end == layout.block_count()
+    invariant recovery.index.layout == layout
+      and recovery.index.seed == options.seed
+      and recovery.index.memory_budget == options.memory_budget
+    invariant recovery.index.object_count <= recovery.stream_size
+    invariant every store: Store {
+      if device_holds(store.disk) and layout.lays_out(store.disk, store.objects) {
+        reader.is_at(recovery.place_in(store)) and recovery.has_first_of(store.objects)
+      }
+    }
+
+    decreases layout.stream_size - recovery.stream_size
+
+    proof layout.offsets_rise(reader.run_end, reader.run_end)
     next = reader.next() catch DamagedBlock(_) { fail DamagedStore {} }
     found = next else break
     records = reader.unpacker.records
+    spec (before, object) =
+      (recovery, Object { name: found.name(records), value: found.value(records) })
     recovery.add(found.name(records), found.value(records))
+    proof before.gains_for_every_store(recovery, object)
   }
 
   // The blocks agree on a salt, but only the digest shows that all of that store's objects are
@@ -41,7 +81,40 @@ pub fn recover(options: Options, disk_size: Size) -> Index
 
   // The records would take fewer bytes than the stream has if their sizes were padded.
   if recovery.stream_size != layout.stream_size { fail DamagedStore {} }
+  proof recovery.is_for_every_store(reader.unpacker)
   take recovery.index
+}
+
+// Starts to read a whole store whose salt isn't known, and takes that from its first block.
+fn Reader.from_first_block(unsalted: Layout) -> Reader fails DeviceError {
+  claim if succeeds {
+    result.is_ready()
+      and reads_end_by(result.offset())
+      and result.unpacker.layout == Layout { ..unsalted, salt: result.unpacker.layout.salt }
+      and result.unpacker.range_end == unsalted.block_count()
+  }
+
+  claim every place: Place {
+    if succeeds
+        and device_holds(place.disk)
+        and result.unpacker.layout.lays_out(place.disk, place.objects)
+        and place.number == 0 {
+      result.is_at(place)
+    }
+  } by {
+    result.unpacker.layout.blocks_have_all_objects(place.objects)
+  }
+
+  var layout = unsalted, run = List<u8>(), run_end: Size = 0
+  if layout.block_count() > 0 {
+    run_end = read_run(layout, BlockRange { start: 0, end: layout.block_count() }, edit run)
+    proof layout.offsets_rise(0, run_end)
+    layout.salt = blocks.salt_of(run.first_items(layout.block_size))
+  }
+
+  proof layout.offsets_rise(0, 0)
+  proof layout.offsets_rise(0, run_end)
+  Reader { unpacker: Unpacker.new(layout, 0, layout.block_count()), run, run_end }
 }
 
 // An index for the objects so far, and what's needed to check them.
@@ -52,21 +125,56 @@ type Recovery {
   last_hash: u64 = 0,
   last_name: List<u8> = [],
 }
+  claim @index.has_most_bins()
+  claim @index.object_count <= @stream_size <= @index.layout.stream_size
+  claim @index.first_bins.size == @stream_size.ceil_div(@index.layout.payload_size())
+  claim @index.object_count > 0 or @last_hash == 0
+  claim every bin in @index.first_bins.values { bin <= @index.bin_of_hash(@last_hash) }
 
 fn Recovery.add(edit self, name: [u8], value: [u8]) fails DamagedStore {
+  claim @index.seed == old @index.seed
+    and @index.memory_budget == old @index.memory_budget
+    and @index.layout == old @index.layout
+  claim if succeeds {
+    @index.object_count == old @index.object_count + 1 and @stream_size > old @stream_size
+  }
+
+  claim if succeeds { (old self).becomes(self, Object { name, value }) }
+  claim terminates
+
   hash = partition.hash_of(name, @index.seed)
   is_in_order = @index.object_count == 0 or (@last_hash, @last_name[..]) < (hash, name)
   end = @stream_size + record.size_of(name, value)
   if not is_in_order or end > @index.layout.stream_size { fail DamagedStore {} }
 
-  // The record has the first byte of each block that begins before its end, and has no bin yet.
-  bin = bins.bin_of(hash, @index.bin_count())
-  while @index.first_bins.size * @index.layout.payload_size() < end { @index.first_bins.push(bin) }
-
+  proof bins.bins_keep_hashes_in_order(@last_hash, hash, @index.bin_count())
+  @index.add_blocks_before(end, bins.bin_of(hash, @index.bin_count()))
   @index.object_count += 1
   @stream_size = end
   @digest +%= sorter.digest_of(hash, value)
   @last_hash = hash
   @last_name.clear()
   @last_name.extend(name)
+  proof unfold Object { name, value }.record()
+}
+
+// Gives this first bin to each block that begins before `end` in the stream, and has none yet.
+fn Index.add_blocks_before(edit self, end: Size, bin: Size) {
+  spec earlier = old @first_bins.values
+  spec count = end.ceil_div(old @layout.payload_size())
+
+  proved require end <= @layout.stream_size
+    and @first_bins.size <= end.ceil_div(@layout.payload_size())
+  proved require bin < @bin_count() and every value in @first_bins.values { value <= bin }
+  claim @has_added(earlier, bin)
+    and @first_bins.size == count
+    and @bin_count() == (old self).bin_count()
+
+  while @first_bins.size * @layout.payload_size() < end {
+    invariant @has_added(earlier, bin) and @first_bins.size <= count
+    invariant @bin_count() == (old self).bin_count()
+    decreases count - @first_bins.size
+
+    @first_bins.push(bin)
+  }
 }

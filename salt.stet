@@ -12,6 +12,7 @@ const inverse_of_x: u32 = (crc32c_polynomial <<% 1) | 1
 // known to be a store's once it has been compared with the objects' digest.
 pub fn salt_of(first_block: [u8]) -> u32 {
   require first_block.size >= checksum_size
+  claim terminates
 
   body = first_block[checksum_size..]
   var salt = first_block.load_le32(0) ^ crc.crc32c(0, body)

@@ -122,6 +122,8 @@ pub fn Unpacker.add(edit self, edit block: [u8]) fails DamagedBlock {
     }
   }
 
+  claim terminates
+
   spec before = self
   proof @expected_blocks_pass(block)
   damaged = DamagedBlock { block: @next_block }

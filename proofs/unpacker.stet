@@ -142,7 +142,7 @@ proof fn Unpacker.gives_object(self, after: Unpacker, place: Place) {
   unfold after.is_at(place.next())
 }
 
-proof fn Layout.counts_blocks_up_to(self, position: Int, block: Int) {
+pub proof fn Layout.counts_blocks_up_to(self, position: Int, block: Int) {
   claim (block < position.ceil_div(@payload_size())) == (block * @payload_size() < position)
 }
 
@@ -361,4 +361,30 @@ pub proof fn Layout.blocks_have_all_objects(self, objects: [Object]) {
 
   @block_divides(objects, 0, 0)
   @places_block(@block_count())
+}
+
+// An unpacker that has had every block has checked them all.
+pub proof fn Unpacker.has_checked_disk(self, place: Place) {
+  require @is_at(place), @next_block == @layout.block_count()
+  claim @layout.is_disk_of(place.disk, place.objects)
+
+  unfold @is_at(place)
+  unfold @layout.is_checked(place, @next_block)
+}
+
+// Two layouts of one disk differ only in their salts.
+pub proof fn Layout.lays_out_alike(self, other: Layout, disk: [u8], objects: [Object]) {
+  require @lays_out(disk, objects),
+    @block_size == other.block_size,
+    @disk_size() == other.disk_size()
+  claim other.lays_out(disk, objects)
+
+  spec (a, b) = (@block_count(), other.block_count())
+  if a < b { mul_monotonic(a, b - 1, @payload_size()) }
+  if b < a { mul_monotonic(b, a - 1, @payload_size()) }
+  prove @stream_size == other.stream_size
+  prove every position in 0..@stream_size {
+    @block_of(position) == other.block_of(position)
+      and @begins_block(position) == other.begins_block(position)
+  }
 }

@@ -51,7 +51,7 @@ pub spec fn Record.is_of(self, object: Object, start: Int) -> Bool {
 }
 
 pub proof fn parse_finds_object(records: [u8], start: Size, object: Object) {
-  require start + object.size() <= records.size
+  require start + object.size() <= records.size <= Size.max_items()
   require records[start..start + object.size()] == object.record()
   claim parse(records, start) is some(found)
     and found.is_of(object, start)
@@ -75,7 +75,7 @@ proof fn number_is_cut_short(bytes: [u8], number: Int, from: Int) {
 }
 
 pub proof fn parse_refuses_part_of_object(records: [u8], start: Size, object: Object) {
-  require start <= records.size < start + object.size()
+  require start <= records.size < start + object.size(), records.size <= Size.max_items()
   require records[start..] == object.record()[..records.size - start]
   claim parse(records, start) is none
 

@@ -35,6 +35,11 @@ pub spec fn Place.has_record(self, found: Record, records: [u8]) -> Bool {
 // `next` has no whole record left to give.
 pub spec fn Unpacker.is_drained(self) -> Bool { record.parse(@records, @given_size) is none }
 
+// This pair falls with each block that's added and each record that's given, so a walk ends.
+pub spec fn Unpacker.work_left(self) -> (Int, Int) {
+  (@layout.block_count() - @next_block, @records.size - @given_size)
+}
+
 // The range is the blocks from `start` up to, but not including, `end`.
 pub fn Unpacker.new(layout: Layout, start: Size, end: Size) -> Unpacker {
   proved require start <= end <= layout.block_count()
@@ -56,6 +61,8 @@ pub inline fn Unpacker.next(edit self) -> Record? {
   } else {
     identical(self, old self) and @is_drained()
   }
+
+  claim result is none or @work_left() < (old self).work_left()
 
   claim every place: Place {
     if (old self).is_at(place) and result is some(found) {

@@ -69,6 +69,8 @@ pub fn Index.walk_blocks<E>(self, range: BlockRange, visit: fn([u8], [u8]) -> Ne
       }
     }
 
+    decreases (reader.unpacker.work_left().0, reader.unpacker.work_left().1)
+
     found = reader.next() else return
     records = reader.unpacker.records
     if hand_over(found.name(records), found.value(records), visit) is :stop { return }
@@ -94,9 +96,10 @@ fn Reader.next(edit self) -> Record? fails DamagedBlock | DeviceError {
   proved require @is_ready()
   claim @unpacker.layout == old @unpacker.layout and @unpacker.range_end == old @unpacker.range_end
   claim if succeeds { @is_ready() and old @run_end <= @run_end }
+  claim if succeeds and result is some(found) { found.end <= @unpacker.records.size }
   claim if succeeds {
-    if result is some(found) {
-      found.end <= @unpacker.records.size
+    if result is not none {
+      @unpacker.work_left() < (old @unpacker).work_left()
     } else {
       @unpacker.range_end <= @unpacker.next_block
     }
@@ -126,6 +129,7 @@ fn Reader.next(edit self) -> Record? fails DamagedBlock | DeviceError {
     invariant @is_ready()
       and @unpacker.layout == layout
       and @unpacker.range_end == old @unpacker.range_end
+    invariant @unpacker.work_left() <= (old @unpacker).work_left()
     invariant old @run_end <= @run_end
       and (old self).offset() <= @offset()
       and reads_end_by(@offset())

@@ -32,8 +32,11 @@ Names and values are any bytes, of any size.
 | `build(options, source)` | Writes the objects that `source` adds to an empty device, and returns their index. | `BudgetTooSmall`, `DuplicateName`, `SourceChanged`, `DeviceError`, or as `source` does |
 | `index.get(name)` | Returns the value, or none. | `DamagedBlock`, `DeviceError` |
 | `index.locate(name)` | Returns the range of blocks that `get` would read. | |
+| `index.walk(visit)` | Gives `visit` each object's name and value, in the disk's order. | `DamagedBlock`, `DeviceError`, or as `visit` does |
+| `index.walk_blocks(range, visit)` | The same, for the objects that begin in a `BlockRange`. | The same |
+| `recover(options, disk_size)` | Returns the index of the store on the device. | `BudgetTooSmall`, `DamagedStore`, `DeviceError` |
 | `index.to_bytes()`, `Index.from_bytes(saved)` | Save the index, and load it again. | `DamagedIndex`, or `BudgetTooSmall` if an earlier version charged less for it |
-| `object_count`, `memory_size()`, `disk_size()`, `block_count()`, `bin_count()` | Describe an index. | |
+| `object_count`, `seed`, `block_size()`, `memory_size()`, `disk_size()`, `block_count()`, `bin_count()` | Describe an index. | |
 
 | Option | Default | Meaning |
 |-|-|-|
@@ -43,6 +46,30 @@ Names and values are any bytes, of any size.
 | `seed` | 0 | The seed of the hash, XXH64. It isn't cryptographic, so crafted names can make reads longer, though not wrong. |
 
 A byte for each block, plus 4 KB, is a good budget. The least is about 2.1 bits a block, at which a lookup reads one needless block on average, and each further bit halves that. On the disk, an object takes its name, its value, and two bytes if both are under 128 bytes long.
+
+## Walking and recovering
+```stet
+import local/oneread { Index, Options }
+
+fn print_names(index: Index) {
+  index.walk((name, value) => {
+    Console.print("{name.utf8_lossy()}: {value.size} bytes")
+    :go_on  // Or :stop.
+  })
+}
+
+// Keep a store's size, block size and seed, and its index can always be made again.
+fn with_larger_budget(index: Index) -> Index {
+  options = Options { memory_budget: 1 << 20, block_size: index.block_size(), seed: index.seed }
+  oneread.recover(options, index.disk_size())
+}
+```
+
+A walk reads forward about a MiB at a time, and holds that, a block's records and the object that it's in. `visit` may look names up, or add the objects to a build on another device, as demo/copy.stet does.
+
+`walk_blocks` cuts its range to the store's end, and reads past the range only to finish its last object. So ranges that divide the blocks also divide the objects. At a damaged block, a walk gives the objects that end before that block, and then fails with its number. To lose only the objects with a byte there, walk on from the next block. That may be past your range's end, and a `BlockRange` can't start after it ends, so compare them first.
+
+`recover` takes one whole walk, and gives the index that `build` would with the same options. It fails with `DamagedStore` unless the bytes are one whole store with that block size and seed. Use it for an index that's lost, that you want with another budget, or that `from_bytes` refuses as too large for its budget. A store that was built before the checksums covered values can be walked with its saved index, but not recovered.
 
 ## Demos
 `stet build demo/main.stet -o tmp/demo && tmp/demo` prints:
@@ -54,7 +81,7 @@ A byte for each block, plus 4 KB, is a good budget. The least is about 2.1 bits 
     caption/100000: absent, after reading 1 block
     The disk was read 3 times
 
-demo/on_file.stet puts a real file behind `Device`, and saves the index for the next run.
+demo/on_file.stet puts a real file behind `Device`, and saves the index for the next run. demo/copy.stet copies a store to one with larger blocks.
 
 ## Speed
 These were timed on four cores of a virtual Xeon, with the simulated disk. The machine was shared, and its times varied by up to a factor of two.
@@ -71,24 +98,31 @@ These were timed on four cores of a virtual Xeon, with the simulated disk. The m
 
 A build uses all the cores, apart from calling `source` and the device. It holds a pass's objects and 8 bytes more for each, and frees them as it writes. Under a task's memory limit, allow up to four times that, since spare capacity counts. Its buffers take more: 8 MB or so, and a copy of the largest object. A few large objects won't divide evenly among the passes.
 
+From a file in the page cache, on one core, a walk of 20 million objects in 2.1 GB takes 1.0 s and a recovery 2.7 s. Either program peaks at under 5 MB.
+
 ## What's proved, and what's only tested
 These are proved for any objects, block size, seed, budget and number of passes:
 - **Exact bytes, and never another object.** After a build succeeds, `get` returns each stored name's own value, and none for any other name, even if hashes collide. It can only fail if the read does. That supposes that the device reads back what it was given, and that every pass added the same objects. The proof covers the whole trip: the sort, the packer, the Elias-Fano list, joining the blocks and searching them. `build_and_get` in proved.stet puts the claims of `build` and `get` together.
 - **One read.** `get` reads the device at most once, and never writes to it. It reads just the range that `locate` gives, which has every block that may hold the name's bin and no other.
 - **No padding.** A build that succeeds has written the objects' records end to end, 8 bytes of header for each block, and nothing else. Each write goes where the last one ended.
-- **The budget.** An index's `memory_size()` is within its budget, and counts its whole list and at least 256 bytes more. A built index's bins fit the budget and one more wouldn't, unless there's already a bin for each byte of the disk. The choice of that count refuses a budget only if one bin for each block wouldn't fit.
+- **The budget.** An index's `memory_size()` is within its budget, and counts its whole list and at least 256 bytes more. A loaded index has the budget that it was saved with, and a built or recovered one has the budget that you gave. A built or recovered index's bins fit the budget and one more wouldn't, unless there's already a bin for each byte of the disk. The choice of that count refuses a budget only if one bin for each block wouldn't fit.
 - **Duplicates.** A build can't succeed if its passes add the same objects, and two of those share a name.
-- **Saving.** A built index that's saved always loads, and the first point then holds for it too.
-- **Bad input.** Whatever the bytes, `from_bytes` doesn't panic or hang, and `get` doesn't panic unless the device does. But a forged index can make `get` run out of memory, so only load one that you trust. `get` never answers, even with none, after a failed read or a block whose checksum is wrong.
+- **Saving.** A built or recovered index that's saved always loads, and the first point then holds for it too.
+- **Walking.** On a device that holds the index's store, a walk gives its range's objects in order, each once and byte for byte, and no others. It gives them all unless `visit` stops it or fails, or a read fails. On any device, it never writes, and reads forward from the range's start and no byte twice. A claim can't see the calls of `visit`, so these are about `hand_over`, the one line that calls it.
+- **Recovering.** If `recover` succeeds on a device that holds a store with that size, block size and seed, then the first two points hold for its index, and `object_count` is right. `recover_and_get` in proved.stet puts that together. It never writes, reads no byte twice, and checks the budget before any read.
+- **Bad input.** Whatever the bytes, `from_bytes` doesn't panic or hang, and `get` and `recover` don't panic unless the device does. Each loop of a walk or a recovery ends, if the device and `visit` return. But a forged index can make `get` run out of memory, so only load one that you trust. `get` never answers, even with none, after a failed read or a block whose checksum is wrong.
 
 The proofs take Stet's own libraries as given, and that memory doesn't run out. These are only tested:
 - That a pass's objects are just those that `source` added. The proofs start from the builder that's been filled, and don't cover handing an empty one to `source`.
 - That a build succeeds when it should, and which failure it gives when it doesn't. Of its steps, packing and sorting a partition are proved to end, but the parallel loops that fill the partitions and start their sorts aren't.
 - That `memory_size()` also covers the index's fields and what the allocator adds. slow/memory.sh measures that on Linux, with pages of 4 KiB and huge pages only on request. Other systems, and programs that call `cores.use_huge_pages()`, weren't measured.
+- What a walk gives when a block is damaged, and which block it names. That it reads no further than its last object needs, makes one read for each MiB, and doesn't retry one. Drawn stores, ranges and damage are compared with a plain list.
+- That a recovery succeeds on a whole store, fails on anything else, and is saved as the same bytes as a build's index. Drawn stores and junk are tried, and so is each bit of one store.
+- The memory that a walk or a recovery holds. test/walk.stet runs both on 2 GB, under a limit of 32 MB.
 - The bits a block and the blocks a lookup that this page gives.
-- That the checksums catch damage, and blocks from another place or another store. They have 32 bits and no secret, so one bad block in 4 billion passes, and so can a forged one. A block that's misplaced by a multiple of 2^32 blocks always passes. A store that was built before they covered values accepts blocks from one with the same names and sizes, until it's built again.
+- That the checksums catch damage, and blocks from another place or another store. They have 32 bits and no secret, so one bad block in 4 billion passes, and so can a forged one. A block that's misplaced by a multiple of 2^32 blocks always passes, which takes a store of over 16 TiB at the default size. A store that was built before they covered values accepts blocks from one with the same names and sizes, until it's built again.
 - That a source which changes between passes is noticed. That rests on 64-bit digests with no secret, so a crafted change can pass. Nor is a value checked again after the pass that writes it.
-- `object_count`, the simulated disk, and that the bytes are the same for any order and any number of passes. Tests compare them with a plain builder's, and with those of the first version.
+- A built index's `object_count`, the simulated disk, and that the bytes are the same for any order and any number of passes. Tests compare them with a plain builder's, and with those of the first version.
 
 Apart from counts that go up by one, every index and sum in the package is proved safe, or has an explicit panic. A build checks at run time that its objects take at most 2^56 bytes, and that the blocks' first bins are in order and fit the list.
 

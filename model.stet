@@ -162,14 +162,6 @@ pub spec fn first_from(objects: [Object], position: Int) -> Int {
 pub proof fn first_from_divides(objects: [Object], position: Int, i: Int) {
   require 0 <= position <= total_size(objects), 0 <= i <= objects.size
   claim (start_of(objects, i) < position) == (i < first_from(objects, position))
-
-  starts_rise(objects, i, objects.size)
-  if position < total_size(objects) {
-    spec owner = owner_of(objects, position)
-    starts_rise(objects, i, owner)
-    starts_rise(objects, owner, i)
-    starts_rise(objects, owner + 1, i)
-  }
 }
 
 pub proof fn tail_shrinks(objects: [Object], earlier: Int, later: Int) {

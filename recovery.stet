@@ -101,8 +101,6 @@ fn Reader.from_first_block(unsalted: Layout) -> Reader fails DeviceError {
         and place.number == 0 {
       result.is_at(place)
     }
-  } by {
-    result.unpacker.layout.blocks_have_all_objects(place.objects)
   }
 
   var layout = unsalted, run = List<u8>(), run_end: Size = 0
@@ -171,8 +169,6 @@ fn Index.add_blocks_before(edit self, end: Size, bin: Size) {
     and @bin_count() == (old self).bin_count()
 
   while @first_bins.size * @layout.payload_size() < end {
-    invariant @has_added(earlier, bin) and @first_bins.size <= count
-    invariant @bin_count() == (old self).bin_count()
     decreases count - @first_bins.size
 
     @first_bins.push(bin)

@@ -126,10 +126,6 @@ fn Reader.next(edit self) -> Record? fails DamagedBlock | DeviceError {
 
   layout = @unpacker.layout
   loop {
-    invariant @is_ready()
-      and @unpacker.layout == layout
-      and @unpacker.range_end == old @unpacker.range_end
-    invariant @unpacker.work_left() <= (old @unpacker).work_left()
     invariant old @run_end <= @run_end
       and (old self).offset() <= @offset()
       and reads_end_by(@offset())
@@ -144,7 +140,6 @@ fn Reader.next(edit self) -> Record? fails DamagedBlock | DeviceError {
     if @unpacker.next_block == @run_end {
       end = @unpacker.needed_end()
       if end == @run_end { return none }
-      proof mul_monotonic(old @run_end, @run_end, layout.block_size)
       @read_toward(end)
     }
 
@@ -173,7 +168,6 @@ fn Reader.read_toward(edit self, end: Size) fails DeviceError {
   start = @run_end
   @run_end = read_run(layout, BlockRange { start, end }, edit @run)
   @at = 0
-  proof layout.offsets_rise(start, @run_end)
 }
 
 fn Reader.unpack_block(edit self) fails DamagedBlock {
@@ -194,11 +188,9 @@ fn Reader.unpack_block(edit self) fails DamagedBlock {
     }
   }
 
-  proof @unpacker.layout.offsets_rise(@unpacker.next_block, @run_end)
   end = min(@at + @unpacker.layout.block_size, @run.size)
   proof @has_next_block(@run[@at..end])
   @unpacker.add(edit @run[@at..end])
-  prove @run[end..] == (old @run)[end..]
   @at = end
 }
 

@@ -97,17 +97,11 @@ pub proof fn missing_size_is_in_object(records: [u8], start: Size, object: Objec
   spec second = start + leb128.encoding(object.name.size).size
   spec name_start = second + leb128.encoding(object.value.size).size
   unfold object.record()
-  leb128.reads_back(leb128.encoding(object.name.size), u64(object.name.size))
   leb128.reads_back(leb128.encoding(object.value.size), u64(object.value.size))
   if records.size < second {
     number_is_cut_short(records[start..], object.name.size, 0)
   } else {
-    leb128.reads_back(records[start..], u64(object.name.size))
-    if records.size < name_start {
-      number_is_cut_short(records[second..], object.value.size, 0)
-    } else {
-      leb128.reads_back(records[second..], u64(object.value.size))
-    }
+    if records.size < name_start { number_is_cut_short(records[second..], object.value.size, 0) }
   }
 }
 

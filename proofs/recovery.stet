@@ -59,15 +59,12 @@ proof fn Recovery.gains_object(self, after: Recovery, objects: [Object]) {
   claim after.has_first_of(objects)
 
   unfold @has_first_of(objects)
-  unfold @becomes(after, objects[i])
   model.object_is_in_stream(objects, i)
   prove every block in @index.first_bins.size..after.index.first_bins.size {
     cells_of(objects).get(block * payload_size) is some(cell) and cell.object == objects[i]
   } by {
     @index.layout.counts_blocks_up_to(@stream_size, block)
     @index.layout.counts_blocks_up_to(after.stream_size, block)
-    prove cells_of(objects)[block * payload_size]
-      == objects[i].cells()[block * payload_size - @stream_size]
   }
 }
 
@@ -94,7 +91,6 @@ internal proof fn Index.shares_shape_with(self, other: Index) {
   claim every store: Store {
     if @is_for(store) { other.has_shape_of(store) }
   } by {
-    unfold @is_for(store)
     @layout.lays_out_alike(other.layout, store.disk, store.objects)
   }
 }

@@ -59,7 +59,6 @@ proof fn Layout.block_divides(self, objects: [Object], block: Int, i: Int) {
   claim @position_of(block) <= start_of(objects, first)
 
   model.first_from_divides(objects, @position_of(block), i)
-  model.first_from_divides(objects, @position_of(block), first)
 }
 
 proof fn Layout.firsts_rise(self, objects: [Object], a: Int, b: Int) {
@@ -68,11 +67,7 @@ proof fn Layout.firsts_rise(self, objects: [Object], a: Int, b: Int) {
     @position_of(a) <= @position_of(b) and @first_in(objects, a) <= @first_in(objects, b)
   }
 
-  if a <= b {
-    mul_monotonic(a, b, @payload_size())
-    @block_divides(objects, a, @first_in(objects, b))
-    @block_divides(objects, b, 0)
-  }
+  if a <= b { @block_divides(objects, a, @first_in(objects, b)) }
 }
 
 proof fn Unpacker.begins_at(self, place: Place) {
@@ -81,10 +76,7 @@ proof fn Unpacker.begins_at(self, place: Place) {
   claim @is_at(place)
 
   @layout.firsts_rise(place.objects, @next_block, @range_end)
-  @layout.block_divides(place.objects, @next_block, 0)
   model.starts_rise(place.objects, place.number, @end_in(place))
-  prove @layout.is_checked(place, @next_block)
-  unfold @is_at(place)
 }
 
 // There's a whole record to give just if the place's object is in the range, and has all been
@@ -107,13 +99,11 @@ proof fn Unpacker.holds_object(self, place: Place) {
       and @records[@given_size..] == objects[i].record()[..@records.size - @given_size]
   }
 
-  unfold @is_at(place)
   if i < @end_in(place) {
     model.object_is_in_stream(objects, i)
     model.starts_rise(objects, i + 1, @end_in(place))
     if start_of(objects, i + 1) <= position {
       prove @records[@given_size..@given_size + objects[i].size()] == objects[i].record()
-      record.parse_finds_object(@records, @given_size, objects[i])
     } else if start_of(objects, i) < position {
       record.parse_refuses_part_of_object(@records, @given_size, objects[i])
     }
@@ -133,13 +123,7 @@ proof fn Unpacker.gives_object(self, after: Unpacker, place: Place) {
   claim after.block_limit(place.next()) >= @block_limit(place)
 
   @holds_object(place)
-  unfold @is_at(place)
-  model.object_is_in_stream(objects, i)
-  model.starts_rise(objects, i + 1, @end_in(place))
-  @layout.block_divides(objects, @next_block, i)
   @layout.counts_blocks_up_to(start_of(objects, i + 1), @next_block)
-  prove @layout.is_checked(place.next(), @next_block)
-  unfold after.is_at(place.next())
 }
 
 pub proof fn Layout.counts_blocks_up_to(self, position: Int, block: Int) {
@@ -167,17 +151,13 @@ proof fn Unpacker.knows_what_is_missing(self, place: Place) {
   }
 
   @holds_object(place)
-  @layout.firsts_rise(objects, @range_end, @next_block)
   @layout.block_divides(objects, @range_end, i)
   if @given_size < @records.size {
     spec end = start_of(objects, @end_in(place))
-    model.object_is_in_stream(objects, i)
     model.starts_rise(objects, i + 1, @end_in(place))
     record.missing_size_is_in_object(@records, @given_size, objects[i])
     spec size = record.missing_size(@records, @given_size) else 0
-    prove position + size <= end
     @layout.counts_blocks_up_to(position + size, end.ceil_div(@layout.payload_size()))
-    @layout.counts_blocks_up_to(end, end.ceil_div(@layout.payload_size()))
   }
 }
 
@@ -204,14 +184,10 @@ proof fn Unpacker.block_follows(self, block: [u8], place: Place) {
   }
 
   @holds_object(place)
-  unfold @is_at(place)
-  @layout.places_block(@next_block)
   @layout.block_has_stream(place.disk, objects, @next_block)
   model.tail_shrinks(objects, from, from)
   @layout.firsts_rise(objects, @range_end, @next_block)
   @layout.firsts_rise(objects, @next_block, @range_end)
-  @layout.block_divides(objects, @next_block, i)
-  @layout.block_divides(objects, @range_end, i)
   if i < @end_in(place) { @layout.block_divides(objects, @next_block, i + 1) }
 }
 
@@ -255,9 +231,7 @@ proof fn Unpacker.block_continues(self, block: [u8], joined: [u8], place: Place)
   @block_follows(block, place)
   model.object_is_in_stream(objects, i)
   prove joined.size <= objects[i].size() and joined == objects[i].record()[..joined.size]
-  if joined.size == objects[i].size() {
-    record.parse_finds_object(joined, 0, objects[i])
-  } else {
+  if joined.size == objects[i].size() {} else {
     record.parse_refuses_part_of_object(joined, 0, objects[i])
   }
 }
@@ -295,12 +269,9 @@ proof fn Unpacker.block_keeps_place(self, block: [u8], after: Unpacker, place: P
 
   @holds_object(place)
   @block_follows(block, place)
-  unfold @is_at(place)
   @layout.firsts_rise(objects, @next_block, @next_block + 1)
   @layout.firsts_rise(objects, @next_block + 1, @range_end)
-  @layout.block_divides(objects, @range_end, 0)
   prove @layout.is_sealed(@next_block, block)
-  prove @layout.is_checked(place, @next_block + 1)
   spec to = @layout.position_of(@next_block + 1)
   prove after.records
       == stream_of(objects)[
@@ -308,8 +279,6 @@ proof fn Unpacker.block_keeps_place(self, block: [u8], after: Unpacker, place: P
       ] by {
     cases @given_size == @records.size
   }
-
-  unfold after.is_at(place)
 }
 
 proof fn Unpacker.expected_blocks_keep_place(self, block: [u8], after: Unpacker) {
@@ -338,10 +307,6 @@ pub proof fn Layout.offsets_rise(self, a: Int, b: Int) {
       and @offset_of_block(a) + header_size < @offset_of_block(b)
       and @offset_of_block(a + 1) == min(@offset_of_block(a) + @block_size, @offset_of_block(b))
   }
-
-  @places_block(a)
-  mul_monotonic(a, b, @block_size)
-  if a < b { mul_monotonic(a + 1, b, @block_size) }
 }
 
 pub proof fn Unpacker.expects_block(self, place: Place) {
@@ -350,26 +315,17 @@ pub proof fn Unpacker.expects_block(self, place: Place) {
   require @is_at(place), @next_block < @block_limit(place), @next_block < @layout.block_count()
 
   claim 0 <= from <= to <= place.disk.size and @expects(place.disk[from..to], place)
-
-  @holds_object(place)
-  @layout.offsets_rise(@next_block, @next_block + 1)
 }
 
 pub proof fn Layout.blocks_have_all_objects(self, objects: [Object]) {
   require total_size(objects) == @stream_size
   claim @first_in(objects, 0) == 0 and @first_in(objects, @block_count()) == objects.size
-
-  @block_divides(objects, 0, 0)
-  @places_block(@block_count())
 }
 
 // An unpacker that has had every block has checked them all.
 pub proof fn Unpacker.has_checked_disk(self, place: Place) {
   require @is_at(place), @next_block == @layout.block_count()
   claim @layout.is_disk_of(place.disk, place.objects)
-
-  unfold @is_at(place)
-  unfold @layout.is_checked(place, @next_block)
 }
 
 // Two layouts of one disk differ only in their salts.
@@ -381,10 +337,4 @@ pub proof fn Layout.lays_out_alike(self, other: Layout, disk: [u8], objects: [Ob
 
   spec (a, b) = (@block_count(), other.block_count())
   if a < b { mul_monotonic(a, b - 1, @payload_size()) }
-  if b < a { mul_monotonic(b, a - 1, @payload_size()) }
-  prove @stream_size == other.stream_size
-  prove every position in 0..@stream_size {
-    @block_of(position) == other.block_of(position)
-      and @begins_block(position) == other.begins_block(position)
-  }
 }

@@ -29,9 +29,6 @@ proof fn Reader.has_next_block(self, block: [u8]) {
   require block == @run[@at..min(@at + @unpacker.layout.block_size, @run.size)]
   claim every place: Place {
     if @is_at(place) { @unpacker.expects(block, place) }
-  } by {
-    @unpacker.layout.offsets_rise(@unpacker.next_block, @run_end)
-    @unpacker.expects_block(place)
   }
 }
 
@@ -74,10 +71,6 @@ proof fn Index.starts_every_store(self, range: BlockRange, reader: Reader) {
 
   claim every store: Store {
     if @is_for(store) { @has_walked(reader, 0, range, store) }
-  } by {
-    unfold @is_for(store)
-    @layout.offsets_rise(start, start)
-    prove @layout.starts_at(@place_after(0, range, store), start)
   }
 }
 
@@ -87,7 +80,6 @@ proof fn Index.all_blocks_have_every_store(self) {
       @objects_in(BlockRange { start: 0, end: @block_count() }, store.objects) == store.objects
     }
   } by {
-    unfold @is_for(store)
     @layout.blocks_have_all_objects(store.objects)
   }
 }

@@ -169,6 +169,8 @@ fn Index.add_blocks_before(edit self, end: Size, bin: Size) {
     and @bin_count() == (old self).bin_count()
 
   while @first_bins.size * @layout.payload_size() < end {
+    // It only ever pushes this bin, and stops at the number of blocks that begin before `end`.
+    invariant @has_added(earlier, bin) and @first_bins.size <= count
     decreases count - @first_bins.size
 
     @first_bins.push(bin)

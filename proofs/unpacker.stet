@@ -231,9 +231,7 @@ proof fn Unpacker.block_continues(self, block: [u8], joined: [u8], place: Place)
   @block_follows(block, place)
   model.object_is_in_stream(objects, i)
   prove joined.size <= objects[i].size() and joined == objects[i].record()[..joined.size]
-  if joined.size == objects[i].size() {} else {
-    record.parse_refuses_part_of_object(joined, 0, objects[i])
-  }
+  if joined.size < objects[i].size() { record.parse_refuses_part_of_object(joined, 0, objects[i]) }
 }
 
 proof fn Unpacker.expected_blocks_continue(self, block: [u8], joined: [u8]) {
@@ -309,14 +307,6 @@ pub proof fn Layout.offsets_rise(self, a: Int, b: Int) {
   }
 }
 
-pub proof fn Unpacker.expects_block(self, place: Place) {
-  spec (from, to) = (@layout.offset_of_block(@next_block), @layout.offset_of_block(@next_block + 1))
-
-  require @is_at(place), @next_block < @block_limit(place), @next_block < @layout.block_count()
-
-  claim 0 <= from <= to <= place.disk.size and @expects(place.disk[from..to], place)
-}
-
 pub proof fn Layout.blocks_have_all_objects(self, objects: [Object]) {
   require total_size(objects) == @stream_size
   claim @first_in(objects, 0) == 0 and @first_in(objects, @block_count()) == objects.size
@@ -336,5 +326,8 @@ pub proof fn Layout.lays_out_alike(self, other: Layout, disk: [u8], objects: [Ob
   claim other.lays_out(disk, objects)
 
   spec (a, b) = (@block_count(), other.block_count())
+
+  // More blocks would make a larger disk, so both have the same number, and so the same stream.
   if a < b { mul_monotonic(a, b - 1, @payload_size()) }
+  if b < a { mul_monotonic(b, a - 1, @payload_size()) }
 }

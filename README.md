@@ -81,7 +81,7 @@ A walk reads forward about a MiB at a time, and holds that, a block's records an
     caption/100000: absent, after reading 1 block
     The disk was read 3 times
 
-demo/on_file.stet puts a real file behind `Device`, and saves the index for the next run. demo/copy.stet copies a store to one with larger blocks.
+demo/on_file.stet puts a real file behind `Device`, and saves the index for the next run. demo/copy.stet copies a store to one with larger blocks, and demo/check.stet recovers a store's index and lists its objects.
 
 ## Speed
 These were timed on four cores of a virtual Xeon, with the simulated disk. The machine was shared, and its times varied by up to a factor of two.
@@ -110,7 +110,7 @@ These are proved for any objects, block size, seed, budget and number of passes:
 - **Saving.** A built or recovered index that's saved always loads, and the first point then holds for it too.
 - **Walking.** On a device that holds the index's store, a walk gives its range's objects in order, each once and byte for byte, and no others. It gives them all unless `visit` stops it or fails, or a read fails. On any device, it never writes, and reads forward from the range's start and no byte twice. A claim can't see the calls of `visit`, so these are about `hand_over`, the one line that calls it.
 - **Recovering.** If `recover` succeeds on a device that holds a store with that size, block size and seed, then the first two points hold for its index, and `object_count` is right. `recover_and_get` in proved.stet puts that together. It never writes, reads no byte twice, and checks the budget before any read.
-- **Bad input.** Whatever the bytes, `from_bytes` doesn't panic or hang, and `get` and `recover` don't panic unless the device does. Whatever the device answers, a recovery doesn't hang, and nor does a walk whose `visit` just goes on. Those two are proved under a time limit on the device's answers, in proved.stet. But a forged index can make `get` run out of memory, so only load one that you trust. `get` never answers, even with none, after a failed read or a block whose checksum is wrong.
+- **Bad input.** Whatever the bytes, `from_bytes` doesn't panic or hang, and `get` and `recover` don't panic unless the device does. No bytes make a recovery or a walk hang. That's proved of demo/check.stet, which does both on any input. But a forged index can make `get` run out of memory, so only load one that you trust. `get` never answers, even with none, after a failed read or a block whose checksum is wrong.
 
 The proofs take Stet's own libraries as given, and that memory doesn't run out. These are only tested:
 - That a pass's objects are just those that `source` added. The proofs start from the builder that's been filled, and don't cover handing an empty one to `source`.

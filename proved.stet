@@ -1,10 +1,8 @@
 // Laws about several calls. This file is only here for its proofs, and users can't import it.
 
-import cost
-import tasks
 import ./disk { Device }
 import ./model { Object }
-import ./oneread { BlockRange, Builder, Index, Options }
+import ./oneread { Builder, Index, Options }
 import ./record
 
 // A record reads back exactly, whatever lies before and after it.
@@ -68,21 +66,4 @@ pub fn save_and_load(index: Index) -> Index {
   }
 
   Index.from_bytes(index.to_bytes())
-}
-
-// Whatever the device answers, a recovery ends. Only code whose waits have a limit can be proved
-// to.
-pub fn recover_in_time(options: Options, disk_size: Size) -> Index uses Device, tasks {
-  claim terminates
-  claim cost.wait_time() <= 1h
-
-  tasks.limit_waits(1h, () => oneread.recover(options, disk_size))
-}
-
-// So does a walk, with any index.
-pub fn walk_in_time(index: Index, range: BlockRange) uses Device, tasks {
-  claim terminates
-  claim cost.wait_time() <= 1h
-
-  tasks.limit_waits(1h, () => index.walk_blocks(range, (_, _) => :go_on))
 }

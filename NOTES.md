@@ -1,20 +1,22 @@
 # Notes
 
 ## Open questions about the spec
-There are none.
+- Should a label count against the memory budget? The ticket for labels allows one of any length and doesn't mention the budget, but an index keeps its label in memory, and rule 4 says that it never takes more than its budget. Rule 4 was kept. So a label has no limit of its own, but one that the budget can't hold is refused, with the bytes that would do.
 
 ## Rules that must always hold
 1. A lookup costs me at most one contiguous read, however many blocks the object spans.
 2. Every object that I stored comes back, byte for byte.
 3. A name that I didn't store never gets me another object, even if their hashes collide.
-4. No index, whether built, loaded or recovered, takes more memory than the budget that I gave.
+4. No index, whether built, loaded or recovered, takes more memory than the budget that I gave. That includes its label.
 5. No disk space goes to padding: apart from each block's 8-byte header, each object starts where the one before it ends.
 6. A walk that runs to its end gives me each object of its range exactly once, byte for byte, and no walk hands me one that I didn't store.
 7. A recovered index finds every stored object in one read.
+8. A label comes back byte for byte, whether the index was built, loaded or recovered.
+9. A label never changes a byte of the disk, or the answer to a lookup.
 
 ## Other rules
 - The budget covers the memory that a finished index keeps, with what the allocator adds. The working memory of a build, a lookup, a walk or a recovery is outside it.
-- A budget that can't hold one bin for each block is refused, with the bytes that would do.
+- A budget that can't hold the label and one bin for each block is refused, with the bytes that would do.
 - Two objects with the same name fail the build, even if their values are equal.
 - The disk sits behind a port, so that a real one can take the simulated one's place.
 - A large budget may not all be spent, since the builder stops at one bin for each byte of the disk.
@@ -28,7 +30,15 @@ There are none.
 - A block from another store is refused, even if the two differ only in their values, but for a chance of 1 in 2^32. A store that was built before the checksums covered values still opens, and has to be built again to gain this, or to be recoverable.
 - A build in several passes fails if it would write other values than the first pass gave, and any build fails if the source swaps its builder for one with another pass or seed.
 - The bytes on the disk depend only on the objects, the block size and the seed, and not on their order, the passes or the budget.
-- The format has one version, and a checksum covers only the low 32 bits of its block's number.
+- The disk's format has one version, and a checksum covers only the low 32 bits of its block's number.
+
+## Rules of labels
+- A label is any bytes, and is empty unless I give one. The index tells it to me without using the device. It isn't an object, so lookups, walks and the count of objects take no notice of it.
+- The budget pays for the label first, and the rest buys bins. So under a tight budget, a label can make a lookup's one read longer.
+- An empty label costs nothing. Any other is charged as a list of bins of its size would be: in the allocator's steps, and 256 bytes more.
+- A label is saved with its index. Damage to it, or a saved index that's cut short or has bytes added, is refused as damaged, whatever the label holds.
+- An index with an empty label is saved as it was before there were labels, and one from then loads with an empty label. Earlier versions refuse an index with a label as damaged.
+- A recovered index has the label in the recovery's options, since the disk has none.
 
 ## Rules of walking
 - A walk gives the objects in the disk's order. A range is cut to the store's end, and has the objects whose sizes begin in its blocks. Each comes whole, even if it ends after the range.
@@ -39,7 +49,7 @@ There are none.
 - A failed read fails the walk, and isn't retried. None of the objects that end in that read are handed over.
 
 ## Rules of recovering
-- A recovered index is saved as the same bytes as the one that a build with that budget would give.
+- A recovered index is saved as the same bytes as the one that a build with that budget and label would give.
 - A recovery keeps to a whole walk's limits on reads and memory, apart from the index itself.
 - It fails unless the bytes are one whole store with that block size and seed, but for a chance of 1 in 2^32, and doesn't say where. A size of 0 is the empty store.
 - A size that no store with that block size could have is refused before the budget is looked at. A size beyond the device's end is a failed read, and bytes after the size are ignored.

@@ -10,8 +10,8 @@ const fixed_bytes = 256
 const page_size = 4096
 const huge_page_size = 2 << 20
 
-// The budget can't hold an index with one bin for each block, or the index that was saved with it.
-// One of `needed` bytes would.
+// The budget can't hold an index with its label and one bin for each block, or the index that was
+// saved with it. One of `needed` bytes would.
 pub data BudgetTooSmall { budget: Size, needed: Int }
 
 BudgetTooSmall is Shown {
@@ -20,8 +20,8 @@ BudgetTooSmall is Shown {
   }
 }
 
-// Returns the most memory that an index takes, if its list has this many bytes. The allocator
-// doesn't promise any of this, so slow/memory.sh measures it.
+// Returns the most memory that an index takes, if its list has this many bytes and it has no label.
+// The allocator doesn't promise any of this, so slow/memory.sh measures it.
 pub fn memory_for(list_bytes: Size) -> Int {
   claim result >= list_bytes + fixed_bytes
 
@@ -39,21 +39,30 @@ pub fn memory_for(list_bytes: Size) -> Int {
   fixed_bytes + rounded.round_up(huge_page_size) + (128 << 10)
 }
 
-pub fn index_bytes(layout: Layout, bin_count: Size) -> Int {
-  memory_for(elias_fano.bytes_needed(layout.block_count(), bin_count))
+// A label is a second list, and is charged as one. An empty label allocates nothing.
+pub fn memory_with_label(list_bytes: Size, label_size: Size) -> Int {
+  claim result >= list_bytes + label_size + fixed_bytes
+
+  memory_for(list_bytes) + if label_size == 0 { 0 } else { memory_for(label_size) }
 }
 
-// Returns the most bins that fit the budget. It stops at one for each byte of the disk, since more
-// would take memory and save less than a byte of the average read.
-pub fn choose_count(layout: Layout, budget: Size) -> Size fails BudgetTooSmall {
-  claim fails == (index_bytes(layout, layout.block_count()) > budget)
-  claim if succeeds { index_bytes(layout, result) <= budget }
+pub fn index_bytes(layout: Layout, bin_count: Size, label_size: Size) -> Int {
+  memory_with_label(elias_fano.bytes_needed(layout.block_count(), bin_count), label_size)
+}
+
+// Returns the most bins that fit the budget beside a label. It stops at one for each byte of the
+// disk, since more would take memory and save less than a byte of the average read.
+pub fn choose_count(layout: Layout, budget: Size, label_size: Size) -> Size fails BudgetTooSmall {
+  claim fails == (index_bytes(layout, layout.block_count(), label_size) > budget)
+  claim if succeeds { index_bytes(layout, result, label_size) <= budget }
   claim if succeeds { layout.block_count() <= result <= layout.disk_size() }
-  claim if succeeds and result < layout.disk_size() { index_bytes(layout, result + 1) > budget }
+  claim if succeeds and result < layout.disk_size() {
+    index_bytes(layout, result + 1, label_size) > budget
+  }
 
   // Fewer bins than blocks would save about a bit a block, and could make a lookup read the whole
   // disk.
-  needed = index_bytes(layout, layout.block_count())
+  needed = index_bytes(layout, layout.block_count(), label_size)
   if needed > budget { fail BudgetTooSmall { budget, needed } }
 
   var low = layout.block_count(), high = layout.disk_size()
@@ -61,11 +70,11 @@ pub fn choose_count(layout: Layout, budget: Size) -> Size fails BudgetTooSmall {
     invariant layout.block_count() <= low <= high <= layout.disk_size()
 
     // `low` always fits, and one more than `high` never does.
-    invariant index_bytes(layout, low) <= budget
-    invariant high == layout.disk_size() or index_bytes(layout, high + 1) > budget
+    invariant index_bytes(layout, low, label_size) <= budget
+    invariant high == layout.disk_size() or index_bytes(layout, high + 1, label_size) > budget
 
     middle = (low + high + 1) / 2
-    if index_bytes(layout, middle) <= budget { low = middle } else { high = middle - 1 }
+    if index_bytes(layout, middle, label_size) <= budget { low = middle } else { high = middle - 1 }
   }
 
   low

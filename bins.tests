@@ -14,23 +14,27 @@ test bin_of {
 
 test "a byte for each block and 16 KiB buy over 56 bins a block, up to a trillion blocks" {
   block_count = each(1_000_000, 1_000_000_000, 1_000_000_000_000)
-  bin_count = choose_count(layout_of(block_count), block_count + 4 * page_size)
+  bin_count = choose_count(layout_of(block_count), block_count + 4 * page_size, 0)
   expect 56 * block_count < bin_count < 64 * block_count
 }
 
 test "the budget that a refusal asks for is the least that works" {
   layout = layout_of(each(0, 1, 1000))
-  needed = choose_count(layout, 0) catch refusal { refusal.needed }
-  expect choose_count(layout, needed) >= layout.block_count()
-  expect choose_count(layout, needed - 1) fails BudgetTooSmall { .. }
+  label_size = each(0, 1, 5000)
+  needed = choose_count(layout, 0, label_size) catch refusal { refusal.needed }
+  expect choose_count(layout, needed, label_size) >= layout.block_count()
+  expect choose_count(layout, needed - 1, label_size) fails BudgetTooSmall { .. }
 }
 
 test "no larger count fits the budget" (spare: u8) {
   layout = Layout { block_size: 12, stream_size: 800, salt: 0 }
-  budget = index_bytes(layout, 200) + spare
-  chosen = choose_count(layout, budget)
-  expect index_bytes(layout, chosen) <= budget
-  for larger in chosen + 1..=layout.disk_size() by 7 { expect index_bytes(layout, larger) > budget }
+  label_size = each(0, 100)
+  budget = index_bytes(layout, 200, label_size) + spare
+  chosen = choose_count(layout, budget, label_size)
+  expect index_bytes(layout, chosen, label_size) <= budget
+  for larger in chosen + 1..=layout.disk_size() by 7 {
+    expect index_bytes(layout, larger, label_size) > budget
+  }
 }
 
 // The search for the most bins relies on this.
@@ -38,7 +42,9 @@ test "a longer list is never charged less" {
   for size in 0..9 << 20 by 512 { expect memory_for(size) <= memory_for(size + 1) }
 }
 
-test "a huge budget isn't all spent" { expect choose_count(layout_of(1000), 1 << 56) == 4_096_000 }
+test "a huge budget isn't all spent" {
+  expect choose_count(layout_of(1000), 1 << 56, 0) == 4_096_000
+}
 
 test "the charge for a list covers the runtime's estimate of it" {
   for size in 0..70_000 by 7 {

@@ -9,6 +9,8 @@ pub data Options {
   block_size: BlockSize = 4096,
   seed: u64 = 0,          // Chooses the hash that puts names in bins.
   passes: PassCount = 1,  // With n passes, a build holds about 1/n of the objects at a time.
+  // Any bytes, which the index keeps within its budget, and the disk doesn't.
+  label: List<u8> = [],
 }
 
 // A later pass didn't add the same objects as the first did.
@@ -51,6 +53,7 @@ spec fn unpadded_size(objects: [Object], block_size: BlockSize) -> Int {
 // fails, discard whatever it wrote.
 pub fn build<E>(options: Options, source: fn(edit Builder) fails E) -> Index
     fails E | BudgetTooSmall | DuplicateName | SourceChanged | DeviceError uses Device {
+  claim if succeeds { result.label == options.label }
   claim if succeeds { result.memory_size() <= options.memory_budget }
   claim if succeeds {
     result.memory_budget == options.memory_budget and result.has_most_bins()
@@ -85,7 +88,7 @@ pub fn build<E>(options: Options, source: fn(edit Builder) fails E) -> Index
   digest = contents.kept +% contents.in_later_shares
   layout =
     Layout.new(options.block_size, census.stream_size, u32.wrap(digest)) else record.too_large()
-  index = Index.new(layout, census.object_count, options.memory_budget, options.seed)
+  index = Index.new(layout, census.object_count, options)
   var writer = Writer { index, packer: Packer.new(layout) }, written_digest = contents.kept
   spec first_added = first.added()
   writer.write_share(take first.sorter)
@@ -94,6 +97,7 @@ pub fn build<E>(options: Options, source: fn(edit Builder) fails E) -> Index
     invariant writer.index.seed == options.seed
       and writer.index.layout == layout
       and writer.index.memory_budget == options.memory_budget
+      and writer.index.label == options.label
     invariant writer.packer.output == appended() and all_appends_worked()
     invariant are_below(writer.packer.objects, options.seed, options.passes, pass * partition_count)
     invariant every objects: List<Object> {

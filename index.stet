@@ -9,10 +9,11 @@ pub type Index {
   pub readonly object_count: Size,
   pub readonly memory_budget: Size,
   pub readonly seed: u64,
+  pub readonly label: List<u8>,
   layout: Layout,
   first_bins: EliasFano,
 }
-  claim bins.memory_for(@first_bins.allocated_bytes()) <= @memory_budget
+  claim bins.memory_with_label(@first_bins.allocated_bytes(), @label.size) <= @memory_budget
   claim @first_bins.capacity == @layout.block_count()
 
 // Some objects, in the order that they're stored, and the bytes of a disk.
@@ -54,23 +55,32 @@ internal spec fn is_answer(objects: [Object], name: [u8], answer: List<u8>?) -> 
   }
 }
 
-// The bins fit the budget and one more wouldn't, unless there's one for each byte of the disk.
-spec fn Index.has_most_bins(self) -> Bool { are_most_bins(@bin_count(), @layout, @memory_budget) }
+// The bins fit the budget beside the label, and one more wouldn't, unless there's one for each byte
+// of the disk.
+spec fn Index.has_most_bins(self) -> Bool {
+  are_most_bins(@bin_count(), @layout, @memory_budget, @label.size)
+}
 
-spec fn are_most_bins(count: Size, layout: Layout, budget: Size) -> Bool {
+spec fn are_most_bins(count: Size, layout: Layout, budget: Size, label_size: Size) -> Bool {
   opaque
   layout.block_count() <= count <= layout.disk_size()
-    and bins.index_bytes(layout, count) <= budget
-    and (count == layout.disk_size() or bins.index_bytes(layout, count + 1) > budget)
+    and bins.index_bytes(layout, count, label_size) <= budget
+    and (count == layout.disk_size() or bins.index_bytes(layout, count + 1, label_size) > budget)
 }
 
 // Returns an index that's waiting to be told of each of the layout's blocks.
-fn Index.new(layout: Layout, object_count: Size, memory_budget: Size, seed: u64) -> Index
-    fails BudgetTooSmall {
+fn Index.new(layout: Layout, object_count: Size, options: Options) -> Index fails BudgetTooSmall {
   claim if succeeds { result.has_most_bins() }
 
-  first_bins = EliasFano.new(layout.block_count(), bins.choose_count(layout, memory_budget))
-  Index { object_count, memory_budget, seed, layout, first_bins }
+  bin_count = bins.choose_count(layout, options.memory_budget, options.label.size)
+  Index {
+    object_count,
+    memory_budget: options.memory_budget,
+    seed: options.seed,
+    label: options.label,
+    layout,
+    first_bins: EliasFano.new(layout.block_count(), bin_count),
+  }
 }
 
 // The index has a block for each of these hashes, whose first bin is that hash's.
@@ -95,11 +105,11 @@ fn Index.add_blocks(edit self, owners: [BlockOwner], earlier: ProofOnly<List<u64
   }
 }
 
-// The bytes of memory that the index keeps.
+// The bytes of memory that the index keeps, with its label.
 pub fn Index.memory_size(self) -> Int {
-  claim @first_bins.allocated_bytes() + 256 <= result <= @memory_budget
+  claim @first_bins.allocated_bytes() + @label.size + 256 <= result <= @memory_budget
 
-  bins.memory_for(@first_bins.allocated_bytes())
+  bins.memory_with_label(@first_bins.allocated_bytes(), @label.size)
 }
 
 pub fn Index.bin_count(self) -> Size { @first_bins.limit }

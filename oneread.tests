@@ -128,6 +128,13 @@ test "the runtime agrees that the index fits its budget" {
   expect index.memory_size() <= memory_budget
 }
 
+test "the runtime agrees that an index with a label fits its budget" {
+  label = List.filled(each(1, 16, 1000, 100_000), u8(1))
+  index = build_from(sample(each(0, 3000)), Options { ..roomy, memory_budget: 130_000, label })
+  expect bytes.memory_size(index) is some(measured) and label.size < measured <= index.memory_size()
+  expect index.memory_size() <= 130_000
+}
+
 test "a byte for each block keeps a miss near one block" {
   index = build_from(sample(10_000), Options { memory_budget: 1400, block_size: 512 })
   for i in 0..2000 { expect index.get("absent {i}") is none }

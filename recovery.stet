@@ -17,10 +17,11 @@ internal spec fn Index.has_shape_of(self, store: Store) -> Bool {
 }
 
 // Returns the index that `build` would have given with these options, for the store in the device's
-// first `disk_size` bytes. The block size and the seed have to be the store's, but any budget will
-// do. It reads the store once, whatever `options.passes` is.
+// first `disk_size` bytes. The block size and the seed have to be the store's, but any budget and
+// label will do. It reads the store once, whatever `options.passes` is.
 pub fn recover(options: Options, disk_size: Size) -> Index
     fails BudgetTooSmall | DamagedStore | DeviceError uses Device {
+  claim if succeeds { result.label == options.label }
   claim if succeeds { result.memory_size() <= options.memory_budget }
   claim if succeeds {
     result.memory_budget == options.memory_budget
@@ -45,10 +46,10 @@ pub fn recover(options: Options, disk_size: Size) -> Index
   var layout = Layout.of_disk(options.block_size, disk_size) else fail DamagedStore {}
 
   // The budget is checked before any read, but isn't spent until the device has answered one.
-  _ = bins.choose_count(layout, options.memory_budget)
+  _ = bins.choose_count(layout, options.memory_budget, options.label.size)
   var reader = Reader.from_first_block(layout)
   layout = reader.unpacker.layout
-  var recovery = Recovery { index: Index.new(layout, 0, options.memory_budget, options.seed) }
+  var recovery = Recovery { index: Index.new(layout, 0, options) }
   proof recovery.starts_every_store()
   loop {
     invariant reader.is_ready() and reads_end_by(reader.offset())
@@ -56,6 +57,7 @@ pub fn recover(options: Options, disk_size: Size) -> Index
     invariant recovery.index.layout == layout
       and recovery.index.seed == options.seed
       and recovery.index.memory_budget == options.memory_budget
+      and recovery.index.label == options.label
     invariant recovery.index.object_count <= recovery.stream_size
     invariant every store: Store {
       if device_holds(store.disk) and layout.lays_out(store.disk, store.objects) {
@@ -132,6 +134,7 @@ type Recovery {
 fn Recovery.add(edit self, name: [u8], value: [u8]) fails DamagedStore {
   claim @index.seed == old @index.seed
     and @index.memory_budget == old @index.memory_budget
+    and @index.label == old @index.label
     and @index.layout == old @index.layout
   claim if succeeds {
     @index.object_count == old @index.object_count + 1 and @stream_size > old @stream_size

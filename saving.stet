@@ -116,5 +116,5 @@ fn parse_index(body: [u8]) -> Index? fails BudgetTooSmall {
   // The version that saved it may have charged less for the allocator.
   needed = bins.memory_for(first_bins.allocated_bytes())
   if needed > memory_budget { fail BudgetTooSmall { budget: memory_budget, needed } }
-  Index { object_count, memory_budget, seed, layout, first_bins }
+  Index { object_count, memory_budget, seed, label: [], layout, first_bins }
 }

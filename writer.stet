@@ -12,6 +12,7 @@ type Writer { index: Index, packer: Packer }
   claim every method {
     @index.seed == old @index.seed
       and @index.memory_budget == old @index.memory_budget
+      and @index.label == old @index.label
       and @index.layout == old @index.layout
       and if succeeds {
         @packer.output == old @packer.output + appended() and all_appends_worked()
@@ -45,6 +46,7 @@ fn Writer.write_share(edit self, take sorter: Sorter)
   for number, sorted in take all_sorted {
     invariant @index.seed == seed
       and @index.memory_budget == old @index.memory_budget
+      and @index.label == old @index.label
       and @index.layout == old @index.layout
     invariant @packer.output == old @packer.output + appended() and all_appends_worked()
     invariant has_gained(old @packer.objects, @packer.objects, added, seed, share, number)
@@ -70,6 +72,7 @@ fn Writer.write_partition(edit self, sorted: Sorted) fails SourceChanged | Devic
     invariant 0 <= first <= batches.size
     invariant @index.seed == old @index.seed
       and @index.memory_budget == old @index.memory_budget
+      and @index.label == old @index.label
       and @index.layout == old @index.layout
     invariant @packer.output == old @packer.output + appended() and all_appends_worked()
     invariant @packer.objects == old @packer.objects + batched_objects(batches[..first])

@@ -1,6 +1,8 @@
+import codec
+import crc
 import ./disk { Device, SimulatedDisk }
 import ./helpers { birds }
-import ./oneread { BudgetTooSmall, Index, Options, recover }
+import ./oneread { BudgetTooSmall, DamagedIndex, Index, Options, recover }
 import ./plain { plain_disk }
 
 with Device = SimulatedDisk {}
@@ -54,7 +56,7 @@ test "a label isn't an object, whether or not one has that name" {
   expect given == birds
 }
 
-test "any label comes back from a build and a recovery, and changes no disk or answer" (
+test "any label comes back from a build, a load and a recovery, and changes no disk or answer" (
   objects: Objects,
   label: List<u8>,
   block_size: SmallBlock,
@@ -69,6 +71,7 @@ test "any label comes back from a build and a recovery, and changes no disk or a
   expect built.label == label
   expect Device.bytes == plain_disk(objects, block_size, seed)
   for name in objects.keys() + [label] { expect built.get(name) == objects.get(name) }
+  expect Index.from_bytes(built.to_bytes()) == built
   expect recover(options, built.disk_size()) == built
 }
 
@@ -93,4 +96,103 @@ test "the bins get what a label leaves of the budget" {
   expect index.bin_count() == build_elsewhere(labeled("", 272)).bin_count()
   expect index.bin_count() < build_elsewhere(labeled("", 272 + 272)).bin_count()
   expect index.memory_size() == 272 + 272 and finds_birds(index)
+}
+
+test "a label is saved with its index, and is there after loading" {
+  labels: List<List<u8>> = [copy survey.bytes, [0, 255, 10], [0]]
+  label = labels[each(0..3)]
+  saved = build_birds(labeled(label)).to_bytes()
+  index = Index.from_bytes(saved)
+  expect index.label == label and Device.read never called
+  expect finds_birds(index) and index.to_bytes() == saved
+}
+
+// What the version before labels saved for the birds.
+fn unlabeled_birds() -> List<u8> {
+  codec.from_hex(
+    "6f6e6572656164310600000000000000001000000000000000000000000000002000000000000000"
+      + "b800000000000000602f206200000000f800000000000000010f00104080803c0000005c741a88"
+  ) else panic("the test's hex is valid")
+}
+
+test "an index with no label, or an empty one, is saved and loaded as it was before labels" {
+  saved = unlabeled_birds()
+  expect saved.size == 79 and codec.hex(saved[75..]) == "5c741a88"
+  expect build_birds(Options { memory_budget: 4096, block_size: 32 }).to_bytes() == saved
+  expect build_elsewhere(labeled("")).to_bytes() == saved
+
+  index = Index.from_bytes(saved)
+  expect index.label.is_empty() and finds_birds(index)
+}
+
+test "a label is saved after the header, in the format's second version" {
+  unlabeled = unlabeled_birds()
+  body = concat(["oneread2", unlabeled[8..64], u64(16).le_bytes(), survey, unlabeled[64..75]])
+  expect build_birds(labeled(survey)).to_bytes() == with_checksum(body)
+}
+
+test "a recovery keeps, changes or removes a label" {
+  saved = build_birds(labeled(survey)).to_bytes()
+  expect recover(labeled(survey), 248).to_bytes() == saved
+  checked = labeled("birds, checked")
+  expect recover(checked, 248).to_bytes() == build_elsewhere(checked).to_bytes()
+  expect recover(Options { memory_budget: 4096, block_size: 32 }, 248).to_bytes()
+    == unlabeled_birds()
+}
+
+test "a store with no objects has a label too" {
+  options = labeled("nothing yet")
+  saved = oneread.build(options, (edit _) => {}).to_bytes()
+  expect Device.append never called
+  expect Index.from_bytes(saved).label == "nothing yet".bytes
+  expect recover(options, 0).to_bytes() == saved
+}
+
+test "a labeled index is refused with any byte changed, cut short or with a byte added" {
+  saved = build_birds(labeled(survey)).to_bytes()
+  for position in 0..saved.size {
+    for change in 1..256 {
+      var damaged = copy saved
+      damaged[position] ^= u8(change)
+      expect Index.from_bytes(damaged) fails DamagedIndex {}
+    }
+
+    expect Index.from_bytes(saved[..position]) fails DamagedIndex {}
+  }
+
+  expect Index.from_bytes(saved + [u8(0)]) fails DamagedIndex {}
+}
+
+fn with_checksum(body: [u8]) -> List<u8> { concat([body, crc.crc32c(0, body).le_bytes()]) }
+
+test "it's refused when cut short or added to, even if it then ends with a good checksum" {
+  saved = build_birds(labeled(each(copy survey.bytes, unlabeled_birds()))).to_bytes()
+  for size in 0..=saved.size {
+    if size == saved.size - 4 { continue }
+    expect Index.from_bytes(with_checksum(saved[..size])) fails DamagedIndex {}
+  }
+}
+
+test "a wrong size for the label is refused, even with a good checksum" {
+  saved = build_birds(labeled(survey)).to_bytes()
+  var body = copy saved[..saved.size - 4]
+  body.store_le64(64, each(0, 15, 17, 28, 1 << 56, u64.max_value()))
+  expect Index.from_bytes(with_checksum(body)) fails DamagedIndex {}
+
+  // An empty label is never saved with a size.
+  body.store_le64(64, 0)
+  body.remove_range(72, 72 + 16)
+  expect Index.from_bytes(with_checksum(body)) fails DamagedIndex {}
+}
+
+test "a saved index is refused if its budget holds its list but not its label" {
+  built = build_birds(labeled(survey))
+  (saved, needed) = (built.to_bytes(), built.memory_size())
+  var body = copy saved[..saved.size - 4]
+  body.store_le64(16, u64(needed - 1))
+  expect Index.from_bytes(with_checksum(body)) fails BudgetTooSmall(refusal)
+    and refusal == BudgetTooSmall { budget: needed - 1, needed }
+
+  body.store_le64(16, u64(needed))
+  expect Index.from_bytes(with_checksum(body)).label == survey.bytes
 }

@@ -1,14 +1,18 @@
 // Turns an index into bytes and back, so that a device can be used again without another build.
 //
-//   8 bytes   the format's name and version
+//   8 bytes   the format's name and version, which is 2 if there's a label, and otherwise 1
 //   56 bytes  seven little-endian numbers of 64 bits, in the order that `to_bytes` lists them
+//   8 bytes   in version 2, the label's size, which isn't 0
+//   bytes     in version 2, the label
 //   bytes     the Elias-Fano list's lows and highs
 //   4 bytes   a CRC-32C of all that
 
 part of oneread
 
-const saved_format = "oneread1"
+const unlabeled_format = "oneread1"
+const labeled_format = "oneread2"
 const saved_header_size = 64
+const label_start = saved_header_size + 8
 
 // The bytes are damaged, or didn't come from `Index.to_bytes`.
 pub data DamagedIndex {}
@@ -25,8 +29,8 @@ spec fn Index.is_saved_as(self, saved: [u8]) -> Bool {
 }
 
 spec fn Index.is_body(self, body: [u8]) -> Bool {
-  body.size >= saved_header_size
-    and body[..8] == saved_format.bytes
+  body.size >= @list_start()
+    and @has_label_in(body)
     and body.load_le64(8) == @object_count
     and body.load_le64(16) == @memory_budget
     and body.load_le64(24) == @seed
@@ -35,12 +39,24 @@ spec fn Index.is_body(self, body: [u8]) -> Bool {
     and body.load_le64(48) == @layout.salt
     and body.load_le64(56) == @bin_count()
     and @first_bins.size == @layout.block_count()
-    and elias_fano.encodes(body[saved_header_size..], @first_bins.values, @bin_count())
+    and elias_fano.encodes(body[@list_start()..], @first_bins.values, @bin_count())
+}
+
+spec fn Index.has_label_in(self, body: [u8]) -> Bool {
+  if @label.is_empty() { return body[..8] == unlabeled_format.bytes }
+  body[..8] == labeled_format.bytes
+    and body.load_le64(saved_header_size) == @label.size
+    and body[label_start..@list_start()] == @label
+}
+
+spec fn Index.list_start(self) -> Int {
+  if @label.is_empty() { saved_header_size } else { label_start + @label.size }
 }
 
 spec fn Index.is_same_as(self, other: Index) -> Bool {
   (@object_count, @memory_budget, @seed, @layout)
       == (other.object_count, other.memory_budget, other.seed, other.layout)
+    and @label == other.label
     and @bin_count() == other.bin_count()
     and @first_bins.values == other.first_bins.values
 }
@@ -58,12 +74,18 @@ pub fn Index.to_bytes(self) -> List<u8> {
     u64(@bin_count()),
   ]
 
-  var saved = copy saved_format.bytes
+  format = if @label.is_empty() { unlabeled_format } else { labeled_format }
+  var saved = copy format.bytes
   for i, number in numbers {
-    invariant saved.size == 8 + 8 * i and saved[..8] == saved_format.bytes
+    invariant saved.size == 8 + 8 * i and saved[..8] == format.bytes
     invariant every done in 0..i { saved.load_le64(8 + 8 * done) == numbers[done] }
 
     saved.put_le64(number)
+  }
+
+  if not @label.is_empty() {
+    saved.put_le64(u64(@label.size))
+    saved.extend(@label)
   }
 
   saved.extend(@first_bins.encoded())
@@ -102,19 +124,33 @@ fn parse_index(body: [u8]) -> Index? fails BudgetTooSmall {
     body.size >= saved_header_size and loaded.memory_budget == body.load_le64(16)
   }
 
-  if body.size < saved_header_size or not body.starts_with(saved_format) { return none }
+  if body.size < saved_header_size { return none }
 
-  numbers = body[saved_format.size..saved_header_size].load_le64s(number => number)
+  (label, encoded) = try split_label(body)
+  numbers = body[8..saved_header_size].load_le64s(number => number)
   object_count = try Size.of(numbers[0])
   memory_budget = try Size.of(numbers[1])
   seed = numbers[2]
   layout =
     try Layout.new(try BlockSize.of(numbers[3]), try Size.of(numbers[4]), try u32.of(numbers[5]))
   bin_count = try Size.of(numbers[6])
-  first_bins = try EliasFano.decode(body[saved_header_size..], layout.block_count(), bin_count)
+  first_bins = try EliasFano.decode(encoded, layout.block_count(), bin_count)
 
   // The version that saved it may have charged less for the allocator.
-  needed = bins.memory_for(first_bins.allocated_bytes())
+  needed = bins.memory_with_label(first_bins.allocated_bytes(), label.size)
   if needed > memory_budget { fail BudgetTooSmall { budget: memory_budget, needed } }
-  Index { object_count, memory_budget, seed, label: [], layout, first_bins }
+  Index { object_count, memory_budget, seed, label, layout, first_bins }
+}
+
+// Returns the label, and the bytes after it. Its size comes first, so that nothing in a label can
+// make part of a saved index pass for a whole one.
+fn split_label(body: [u8]) -> ([u8], [u8])? {
+  require body.size >= saved_header_size
+
+  if body.starts_with(unlabeled_format) { return (body[..0], body[saved_header_size..]) }
+  if not body.starts_with(labeled_format) { return none }
+
+  size = try Size.of(try body.le64(saved_header_size))
+  if size == 0 or size > body.size - label_start { return none }
+  (body[label_start..label_start + size], body[label_start + size..])
 }

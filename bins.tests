@@ -57,10 +57,10 @@ test "the charge for a list covers the runtime's estimate of it" {
 // These are from slow/memory.sh, for each way that the allocator keeps a list.
 test "the charge for a list covers the memory that its index was measured to take" {
   (list_bytes, measured) = each(
-    (2048, 2250),
-    (4096, 4505),
-    (8192, 8915),
-    (12_288, 13_243),
+    (2048, 2274),
+    (4096, 4529),
+    (8192, 8937),
+    (12_288, 13_268),
     (61_440, 61_745),
     (77_824, 82_287),
     (2_097_152, 2_103_588),

@@ -139,7 +139,7 @@ fn parse_index(body: [u8]) -> Index? fails BudgetTooSmall {
   // The version that saved it may have charged less for the allocator.
   needed = bins.memory_with_label(first_bins.allocated_bytes(), label.size)
   if needed > memory_budget { fail BudgetTooSmall { budget: memory_budget, needed } }
-  Index { object_count, memory_budget, seed, label, layout, first_bins }
+  Index { object_count, memory_budget, seed, label: label_copy(label), layout, first_bins }
 }
 
 // Returns the label, and the bytes after it. Its size comes first, so that nothing in a label can

@@ -1,7 +1,8 @@
 // Measures the memory that an index really takes, on Linux. slow/memory.sh runs it.
 //
-//   memory save BUDGET FILE   saves an index that has all the bins that the budget buys
-//   memory load FILE          loads it many times, and fails if a copy takes more than it says
+//   memory save BUDGET FILE    saves an index that has all the bins that the budget buys
+//   memory label SIZE FILE     saves one that has few bins, and a label of that size
+//   memory load FILE           loads it many times, and fails if a copy takes more than it says
 //
 // They're separate runs so that the copies can't reuse memory that the build has freed.
 
@@ -27,6 +28,15 @@ fn save(memory_budget: Budget, file: Path) {
   io.save(file, index.to_bytes())
 }
 
+fn save_labeled(size: Size, file: Path) {
+  options = Options { memory_budget: 1 << 30, label: List.filled(size, u8(1)) }
+  index = with Device = SimulatedDisk {} {
+    oneread.build(options, (edit _) => {})
+  }
+
+  io.save(file, index.to_bytes())
+}
+
 fn resident_bytes() -> Int {
   totals = io.read("/proc/self/smaps_rollup").utf8_lossy()
   line = totals.lines().first_where(one => one.starts_with("Anonymous:"))
@@ -36,13 +46,14 @@ fn resident_bytes() -> Int {
 fn load(file: Path) -> Bool {
   saved = io.read(file)
   index = Index.from_bytes(saved)
-  count = max(loaded_bytes / index.memory_budget, 4)
+  count = max(loaded_bytes / index.memory_size(), 4)
   var copies = List<Index>()
   copies.reserve_exact(count)
   before = resident_bytes()
   for _ in 0..count { copies.push(Index.from_bytes(saved)) }
   taken = (resident_bytes() - before) / copies.size
-  Console.print("budget {index.memory_budget}: says {index.memory_size()}, takes {taken}")
+  title = "budget {index.memory_budget}, label {index.label.size}"
+  Console.print("{title}: says {index.memory_size()}, takes {taken}")
   taken <= index.memory_size()
 }
 
@@ -52,9 +63,13 @@ fn main() -> u8 {
       save(valid, "{file}")
       0
     }
+    ["label", size, file] if size.to_int() is some(n) and Size.of(n) is some(valid) => {
+      save_labeled(valid, "{file}")
+      0
+    }
     ["load", file] => if load("{file}") { 0 } else { 1 }
     else => {
-      Log.line("usage: memory save BUDGET FILE, or memory load FILE")
+      Log.line("usage: memory save BUDGET FILE, memory label SIZE FILE, or memory load FILE")
       2
     }
   }

@@ -45,24 +45,28 @@ proof fn answer_ignores_order(name: [u8], answer: List<u8>?) {
   }
 }
 
-// An index that's recovered from a built one's store, with any budget, gives the same answers.
-pub fn recover_and_get(built: Index, memory_budget: Size, name: [u8]) -> List<u8>? uses Device {
+// An index that's recovered from a built one's store, with any budget and label, gives the same
+// answers.
+pub fn recover_and_get(built: Index, memory_budget: Size, label: [u8], name: [u8]) -> List<u8>?
+    uses Device {
   claim every store: oneread.Store {
     if succeeds and built.is_for(store) and oneread.device_holds(store.disk) {
       oneread.is_answer(store.objects, name, result)
     }
   }
 
-  options = Options { memory_budget, block_size: built.block_size(), seed: built.seed }
+  options = Options { memory_budget, block_size: built.block_size(), seed: built.seed, label }
   index = oneread.recover(options, built.disk_size())
   proof built.shares_shape_with(index)
   index.get(name)
 }
 
-// A saved index always loads, and is then for the same store.
+// A saved index always loads, and is then for the same store and has the same label.
 pub fn save_and_load(index: Index) -> Index {
   claim every store: oneread.Store {
-    if index.is_for(store) { succeeds and result.is_for(store) }
+    if index.is_for(store) {
+      succeeds and result.is_for(store) and result.label == index.label
+    }
   }
 
   Index.from_bytes(index.to_bytes())

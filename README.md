@@ -36,16 +36,38 @@ Names and values are any bytes, of any size.
 | `index.walk_blocks(range, visit)` | The same, for the objects that begin in a `BlockRange`. | The same |
 | `recover(options, disk_size)` | Returns the index of the store on the device. | `BudgetTooSmall`, `DamagedStore`, `DeviceError` |
 | `index.to_bytes()`, `Index.from_bytes(saved)` | Save the index, and load it again. | `DamagedIndex`, or `BudgetTooSmall` if an earlier version charged less for it |
-| `object_count`, `seed`, `block_size()`, `memory_size()`, `disk_size()`, `block_count()`, `bin_count()` | Describe an index. | |
+| `label`, `object_count`, `seed`, `block_size()`, `memory_size()`, `disk_size()`, `block_count()`, `bin_count()` | Describe an index, without using the device. | |
 
 | Option | Default | Meaning |
 |-|-|-|
-| `memory_budget` | | The most bytes that the index may keep. The builder takes the most bins that fit. |
+| `memory_budget` | | The most bytes that the index may keep, with its label. The builder takes the most bins that fit. |
 | `block_size` | 4096 | From 9 bytes to 4 GiB, of which 8 are a header. |
 | `passes` | 1 | With n passes, `source` is called n times, and the build holds about 1/n of the objects in memory. |
 | `seed` | 0 | The seed of the hash, XXH64. It isn't cryptographic, so crafted names can make reads longer, though not wrong. |
+| `label` | empty | Any bytes, which the index keeps and is saved with. |
 
 A byte for each block, plus 4 KB, is a good budget. The least is about 2.1 bits a block, at which a lookup reads one needless block on average, and each further bit halves that. On the disk, an object takes its name, its value, and two bytes if both are under 128 bytes long.
+
+## Labels
+```stet
+import local/oneread { Index, Options }
+import local/oneread/disk { Device, SimulatedDisk }
+
+fn main() {
+  options = Options { memory_budget: 4096, label: "birds, survey 12".bytes }
+  saved = with Device = SimulatedDisk {} {
+    oneread.build(options, (edit builder) => builder.add("owl", "hoots")).to_bytes()
+  }
+
+  Console.print(Index.from_bytes(saved).label.utf8_lossy())  // birds, survey 12
+}
+```
+
+A label is a note of your own, such as which file holds the store. It isn't on the disk and isn't an object, so to change it, `recover` with another.
+
+The index keeps its label in memory, so **the budget pays for it**, and the bins get the rest. An empty label is free. Any other is charged in the allocator's steps, and 256 bytes more: 272 for 16 bytes, 1,280 for 1,000 and 10,496 for 5,000. A label can have any length, but if the budget can't hold it, `build` and `recover` fail with `BudgetTooSmall` and the bytes needed, before they write or read.
+
+An index with an empty label is saved as it always was. Versions from before labels can't load one that has a label.
 
 ## Walking and recovering
 ```stet
@@ -58,9 +80,16 @@ fn print_names(index: Index) {
   })
 }
 
-// Keep a store's size, block size and seed, and its index can always be made again.
+// Keep a store's size, block size and seed, and its index can always be made again. The disk
+// doesn't have the label, so give that again too.
 fn with_larger_budget(index: Index) -> Index {
-  options = Options { memory_budget: 1 << 20, block_size: index.block_size(), seed: index.seed }
+  options = Options {
+    memory_budget: 1 << 20,
+    block_size: index.block_size(),
+    seed: index.seed,
+    label: index.label,
+  }
+
   oneread.recover(options, index.disk_size())
 }
 ```
@@ -69,7 +98,7 @@ A walk reads forward about a MiB at a time, and holds that, a block's records an
 
 `walk_blocks` cuts its range to the store's end, and reads past the range only to finish its last object. So ranges that divide the blocks also divide the objects. At a damaged block, a walk gives the objects that end before that block, and then fails with its number. To lose only the objects with a byte there, walk on from the next block. That may be past your range's end, and a `BlockRange` can't start after it ends, so compare them first.
 
-`recover` takes one whole walk, and gives the index that `build` would with the same options. It fails with `DamagedStore` unless the bytes are one whole store with that block size and seed. Use it for an index that's lost, that you want with another budget, or that `from_bytes` refuses as too large for its budget. A store that was built before the checksums covered values can be walked with its saved index, but not recovered.
+`recover` takes one whole walk, and gives the index that `build` would with the same options. It fails with `DamagedStore` unless the bytes are one whole store with that block size and seed. Use it for an index that's lost, that you want with another budget or label, or that `from_bytes` refuses as too large for its budget. A store that was built before the checksums covered values can be walked with its saved index, but not recovered.
 
 ## Demos
 `stet build demo/main.stet -o tmp/demo && tmp/demo` prints:
@@ -101,13 +130,14 @@ A build uses all the cores, apart from calling `source` and the device. It holds
 From a file in the page cache, on one core, a walk of 20 million objects in 2.1 GB takes 1.0 s and a recovery 2.7 s. Either program peaks at under 5 MB.
 
 ## What's proved, and what's only tested
-These are proved for any objects, block size, seed, budget and number of passes:
+These are proved for any objects, block size, seed, budget, label and number of passes:
 - **Exact bytes, and never another object.** After a build succeeds, `get` returns each stored name's own value, and none for any other name, even if hashes collide. It can only fail if the read does. That supposes that the device reads back what it was given, and that every pass added the same objects. The proof covers the whole trip: the sort, the packer, the Elias-Fano list, joining the blocks and searching them. `build_and_get` in proved.stet puts the claims of `build` and `get` together.
 - **One read.** `get` reads the device at most once, and never writes to it. It reads just the range that `locate` gives, which has every block that may hold the name's bin and no other.
 - **No padding.** A build that succeeds has written the objects' records end to end, 8 bytes of header for each block, and nothing else. Each write goes where the last one ended.
-- **The budget.** An index's `memory_size()` is within its budget, and counts its whole list and at least 256 bytes more. A loaded index has the budget that it was saved with, and a built or recovered one has the budget that you gave. A built or recovered index's bins fit the budget and one more wouldn't, unless there's already a bin for each byte of the disk. The choice of that count refuses a budget only if one bin for each block wouldn't fit.
+- **The budget.** An index's `memory_size()` is within its budget, and counts its whole list, its whole label and at least 256 bytes more. A loaded index has the budget that it was saved with, and a built or recovered one has the budget that you gave. A built or recovered index's bins fit the budget beside its label, and one more wouldn't, unless there's already a bin for each byte of the disk. The choice of that count refuses a budget only if the label and one bin for each block wouldn't fit.
 - **Duplicates.** A build can't succeed if its passes add the same objects, and two of those share a name.
 - **Saving.** A built or recovered index that's saved always loads, and the first point then holds for it too.
+- **Labels.** A built or recovered index has its options' label, byte for byte, and has it still after it's saved and loaded. No label changes what a lookup returns from a sound device, since the first point holds for any.
 - **Walking.** On a device that holds the index's store, a walk gives its range's objects in order, each once and byte for byte, and no others. It gives them all unless `visit` stops it or fails, or a read fails. On any device, it never writes, and reads forward from the range's start and no byte twice. A claim can't see the calls of `visit`, so these are about `hand_over`, the one line that calls it.
 - **Recovering.** If `recover` succeeds on a device that holds a store with that size, block size and seed, then the first two points hold for its index, and `object_count` is right. `recover_and_get` in proved.stet puts that together. It never writes, reads no byte twice, and checks the budget before any read.
 - **Bad input.** Whatever the bytes, `from_bytes` doesn't panic or hang, and `get` and `recover` don't panic unless the device does. No bytes make a recovery or a walk hang. That's proved of demo/check.stet, which does both on any input. But a forged index can make `get` run out of memory, so only load one that you trust. `get` never answers, even with none, after a failed read or a block whose checksum is wrong.
@@ -115,9 +145,10 @@ These are proved for any objects, block size, seed, budget and number of passes:
 The proofs take Stet's own libraries as given, and that memory doesn't run out. These are only tested:
 - That a pass's objects are just those that `source` added. The proofs start from the builder that's been filled, and don't cover handing an empty one to `source`.
 - That a build succeeds when it should, and which failure it gives when it doesn't. Of its steps, packing and sorting a partition are proved to end, but the parallel loops that fill the partitions and start their sorts aren't.
-- That `memory_size()` also covers the index's fields and what the allocator adds. slow/memory.sh measures that on Linux, with pages of 4 KiB and huge pages only on request. Other systems, and programs that call `cores.use_huge_pages()`, weren't measured.
+- That `memory_size()` also covers the index's fields and what the allocator adds. slow/memory.sh measures that for lists and labels on Linux, with pages of 4 KiB and huge pages only on request. Other systems, and programs that call `cores.use_huge_pages()`, weren't measured.
 - What a walk gives when a block is damaged, and which block it names. That it reads no further than its last object needs, makes one read for each MiB, and doesn't retry one. Drawn stores, ranges and damage are compared with a plain list.
 - That a recovery succeeds on a whole store, fails on anything else, and is saved as the same bytes as a build's index. Drawn stores and junk are tried, and so is each bit of one store.
+- That a label changes no byte of the disk, that an index without one is saved as the bytes that earlier versions saved, and that a saved index is refused if it's damaged, cut short or added to.
 - The memory that a walk or a recovery holds. test/walk.stet runs both on 2 GB, under a limit of 32 MB.
 - The bits a block and the blocks a lookup that this page gives.
 - That the checksums catch damage, and blocks from another place or another store. They have 32 bits and no secret, so one bad block in 4 billion passes, and so can a forged one. A block that's misplaced by a multiple of 2^32 blocks always passes, which takes a store of over 16 TiB at the default size. A store that was built before they covered values accepts blocks from one with the same names and sizes, until it's built again.

@@ -131,21 +131,25 @@ From a file in the page cache, on one core, a walk of 20 million objects in 2.1 
 
 ## What's proved, and what's only tested
 These are proved for any objects, block size, seed, budget, label and number of passes:
-- **Exact bytes, and never another object.** After a build succeeds, `get` returns each stored name's own value, and none for any other name, even if hashes collide. It can only fail if the read does. That supposes that the device reads back what it was given, and that every pass added the same objects. The proof covers the whole trip: the sort, the packer, the Elias-Fano list, joining the blocks and searching them. `build_and_get` in proved.stet puts the claims of `build` and `get` together.
+- **Exact bytes, and never another object.** After a build succeeds, `get` returns each stored name's own value, and none for any other name, even if hashes collide. It can only fail if the read does. That supposes that the device reads back what it was given, and that every pass added the same objects.
 - **One read.** `get` reads the device at most once, and never writes to it. It reads just the range that `locate` gives, which has every block that may hold the name's bin and no other.
 - **No padding.** A build that succeeds has written the objects' records end to end, 8 bytes of header for each block, and nothing else. Each write goes where the last one ended.
-- **The budget.** An index's `memory_size()` is within its budget, and counts its whole list, its whole label and at least 256 bytes more. A loaded index has the budget that it was saved with, and a built or recovered one has the budget that you gave. A built or recovered index's bins fit the budget beside its label, and one more wouldn't, unless there's already a bin for each byte of the disk. The choice of that count refuses a budget only if the label and one bin for each block wouldn't fit.
+- **The budget.** An index's `memory_size()` is within the budget that you gave, or that it was saved with. It counts all of the bins and the label, and at least 256 bytes more. A build or a recovery takes so many bins that one more would put `memory_size()` over the budget, unless there's already one for each byte of the disk. The memory that an index really takes is only tested.
 - **Duplicates.** A build can't succeed if its passes add the same objects, and two of those share a name.
-- **Saving.** A built or recovered index that's saved always loads, and the first point then holds for it too.
-- **Labels.** A built or recovered index has its options' label, byte for byte, and has it still after it's saved and loaded. No label changes what a lookup returns from a sound device, since the first point holds for any.
-- **Walking.** On a device that holds the index's store, a walk gives its range's objects in order, each once and byte for byte, and no others. It gives them all unless `visit` stops it or fails, or a read fails. On any device, it never writes, and reads forward from the range's start and no byte twice. A claim can't see the calls of `visit`, so these are about `hand_over`, the one line that calls it.
-- **Recovering.** If `recover` succeeds on a device that holds a store with that size, block size and seed, then the first two points hold for its index, and `object_count` is right. `recover_and_get` in proved.stet puts that together. It never writes, reads no byte twice, and checks the budget before any read.
-- **Bad input.** Whatever the bytes, `from_bytes` doesn't panic or hang, and `get` and `recover` don't panic unless the device does. No bytes make a recovery or a walk hang. That's proved of demo/check.stet, which does both on any input. But a forged index can make `get` run out of memory, so only load one that you trust. `get` never answers, even with none, after a failed read or a block whose checksum is wrong.
+- **Saving.** A built or recovered index that's saved always loads, and then gives the same exact answers.
+- **Labels.** A built or recovered index has its options' label, byte for byte, and has it still after it's saved and loaded. On an undamaged disk, no label changes what a lookup returns.
+- **Walking.** On a device that holds the index's store, `walk_blocks` gives its range's objects in order, each once and byte for byte, and no others. It gives them all unless `visit` stops it or fails, or a read fails. On any device, it never writes, and reads forward from the range's start and no byte twice.
+- **Recovering.** If `recover` succeeds on a device that holds a store with that size, block size and seed, then its index gives exact answers in one read, and its `object_count` is right. A recovery never writes, and reads no byte twice.
+- **Bad input.** Whatever the bytes, `from_bytes` doesn't panic or hang, and `get` and `recover` don't panic unless the device does. `get` never answers, even with none, after a failed read or a block whose checksum is wrong. But a forged index can make `get` run out of memory, so only load one that you trust.
+
+That no bytes make a recovery or a walk hang is proved only for what demo/check.stet does: a recovery with the default block size and seed, and then a walk of the whole store. Other options, and walks of a range, are only tested.
 
 The proofs take Stet's own libraries as given, and that memory doesn't run out. These are only tested:
-- That a pass's objects are just those that `source` added. The proofs start from the builder that's been filled, and don't cover handing an empty one to `source`.
-- That a build succeeds when it should, and which failure it gives when it doesn't. Of its steps, packing and sorting a partition are proved to end, but the parallel loops that fill the partitions and start their sorts aren't.
-- That `memory_size()` also covers the index's fields and what the allocator adds. slow/memory.sh measures that for lists and labels on Linux, with pages of 4 KiB and huge pages only on request. Other systems, and programs that call `cores.use_huge_pages()`, weren't measured.
+- That a build gets just the objects that `source` added, and that `visit` gets just those that a walk finds. The proofs start once `source` has returned, and stop at the one line that calls `visit`.
+- That `walk` always does what `walk_blocks` would over the whole store.
+- That a build ends, that it succeeds when it should, and which failure it gives otherwise.
+- That a budget which is too small for the bins and the label is refused before any write or read, and with the bytes that would do.
+- That an index really takes no more than `memory_size()`. slow/memory.sh measures loaded indexes on Linux, with pages of 4 KiB and huge pages only on request. Other systems, and programs that call `cores.use_huge_pages()`, weren't measured. **A copy of an index can exceed its budget** by up to 13%, if its bins or its label take 3.8 to 4.2 MB. REVIEWS.md has that bug.
 - What a walk gives when a block is damaged, and which block it names. That it reads no further than its last object needs, makes one read for each MiB, and doesn't retry one. Drawn stores, ranges and damage are compared with a plain list.
 - That a recovery succeeds on a whole store, fails on anything else, and is saved as the same bytes as a build's index. Drawn stores and junk are tried, and so is each bit of one store.
 - That a label changes no byte of the disk, that an index without one is saved as the bytes that earlier versions saved, and that a saved index is refused if it's damaged, cut short or added to.
@@ -157,4 +161,4 @@ The proofs take Stet's own libraries as given, and that memory doesn't run out. 
 
 Apart from counts that go up by one, every index and sum in the package is proved safe, or has an explicit panic. A build checks at run time that its objects take at most 2^56 bytes, and that the blocks' first bins are in order and fit the list.
 
-The formats are described at the tops of record.stet, blocks.stet and saving.stet. model.stet has the words that the claims use, and proofs/ has the lemmas. A program that imports the package proves some of them again in its first release, which has taken 10 to 70 s.
+The formats are described at the tops of record.stet, blocks.stet and saving.stet. proved.stet has the claims that span several calls, such as a build and then a lookup. model.stet has the words that the claims use, and proofs/ has the lemmas. A program that imports the package proves some of them again in its first release, which has taken 10 to 70 s.

@@ -35,3 +35,65 @@ All of it was through programs that import the package.
 - Times with the block size, the budget and the passes changed, a build under the memory limit that README.md advises, and slow/memory.sh.
 - Unlabeled indexes at five budgets, which are saved as the same bytes as by the version before labels.
 - The demos, with files that were cut short, doubled, replaced or missing.
+
+## 2027-01-09, a second review, at b5fe8f1
+This one looked where the first didn't, and found four bugs. None gave a wrong value. The code hasn't changed since the first, so its bug is still open too.
+
+### Bug 1: a sound store from an early version can be neither loaded nor recovered
+**Input.** With the package at ab05562 or 7525381, from before the checksums covered values, build the names "0" to "999999", each with 200 times x, in the default blocks and with a budget of 55,000. That's about the budget that README.md advises. Keep the 209,297,682 bytes of the disk and the saved index, and open them with today's package.
+
+**The right answer.** Every object comes back. NOTES.md says that such a store "still opens", and README.md that it "can be walked with its saved index". The package at 34a4334 finds all million.
+
+**What it did.** `from_bytes` failed with "the index needs 66816 bytes, but its memory budget is 55000". `recover`, which README.md advises for that failure, gave `DamagedStore`, even with a budget of 1 GiB. So no call can read an object, or walk the store to build it again. Budgets of 4352 and 14,000 did the same with smaller stores, and one far above what the index could spend loaded.
+
+The ticket for walking asked for that refusal "since I can recover it instead", and also said that these stores needn't be recoverable. The two rules meet here. The data is intact: with the saved index's budget changed by hand and its CRC made right, all of it was read.
+
+### Bug 2: an index exceeds its budget in a program that has freed other memory
+**Input.** Build the names "0" to "4999999", each with 200 times x, in the default blocks and with a budget of 285,000, and save the index. Then load it in a program that does other work:
+
+```stet
+for _ in 0..2000 {
+  buffer = List.filled(500_000, u8(1))  // Any buffer that's used and dropped.
+  sum += buffer.count(byte => byte == 1)
+  all.push(Index.from_bytes(saved))  // This makes no copy.
+}
+```
+
+**The right answer.** Each index takes at most 285,000 bytes, "with what the allocator adds" (NOTES.md, rule 4 and the first of the other rules). Its `memory_size()` is 282,880.
+
+**What it did.** Each took **330,006** bytes, or 16% too much. With no buffer, each took 271,360, and the buffer with no index took nothing. That's the growth in anonymous memory for each further index, after 12 s of idling so that freed memory had gone back, on Linux with huge pages on request.
+
+A build's own freed memory does it too. With the same budget and 600,000 such objects in blocks of 512, each built index that was kept took 308,000 bytes. Loads exceeded budgets of 155,000, 300,000, 1,080,000 and 2,130,000 as well, by up to 9%, depending on the buffer's size. Budgets of 90,000 and 560,000 held. slow/memory.sh can't see this, since it only loads into fresh memory.
+
+### Bug 3: a store that's built from part of another has long reads, and its passes save no memory
+**Input.** Build the names "0" to "19999999", each with 100 times x, in the default blocks. Then split that store: build a new one whose source is `walk_blocks` of the first 1/k of its blocks, as demo/copy.stet does with all of them. Leave both seeds at their default.
+
+**The right answer.** README.md says that a lookup reads one needless block at the least budget, and that with n passes a build holds about 1/n of the objects. It warns only of crafted names. The last column has what the same objects gave with seed 1.
+
+| k | Options | Measured | What it did | With seed 1 |
+|-:|-|-|-:|-:|
+| 72 | budget 2304, the least | blocks a lookup | **68.5** | 1.97 |
+| 256 | budget 1280 | blocks a lookup | **75.7** | 1.32 |
+| 64 | budget 12,500, as advised | blocks a lookup | 2.26 | 1.05 |
+| 8 | 8 passes, for 274 MB of objects | peak memory, on a file | **429 MB** | 101 MB |
+
+The needless blocks grow in step with k. Every answer was right and took one read, and nothing warned of the cost.
+
+### Bug 4: a recovery with a size far beyond the device's end can end the program
+**Input.** Build the names "0" to "5999", each with 200 times x, which takes 1,243,322 bytes. Call `recover(Options { memory_budget: 1 << 56 }, 1 << 56)`. A user could get there with a wrong size, and a budget that's meant as no limit.
+
+**The right answer.** A `DeviceError`. NOTES.md says that "a size beyond the device's end is a failed read", and recovery.tests expects that of these very arguments, on a store of 248 bytes.
+
+**What it did.** "The program ran out of memory", with exit code 102. So did a size of 2^46, and a size of 2^48 with a budget of 2^40. A store of under a MiB gave the `DeviceError`, as did a size of 2^45, and a budget of 1 GiB was refused as too small.
+
+### What else was tried
+All of it was through programs that import the package, and nothing more was found.
+- Stores and indexes written by the package at 8e5a639 and 34a4334. Each could be loaded or recovered.
+- Ten million objects added in the disk's order, in reverse, and rising then falling, which gave the same bytes and took no longer. Ten million with one name. One core against four.
+- Deadlines that pass before and during a lookup, a walk, a recovery and a build on a slow device. None passed off part of its work as the whole.
+- A device that says it's done after filling half of a read, which was refused as damage.
+- Four builds on four cores racing for one device, 200 times. Just one won each time, and its store was whole.
+- Builds that were stopped by a limit on memory or CPU time, and then another in the same program.
+- The memory of recovered indexes, at 16 budgets from 400 bytes to 6.5 MB, in a program that did little else. They kept to their budgets, but for one of two readings at 2304, which was 2,547 and was taken as the heap passed 32 MB and began to grow by huge pages.
+
+Other processors and systems, and builds for JavaScript, weren't tried.

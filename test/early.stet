@@ -1,0 +1,68 @@
+// Reads a store from before the checksums covered values, which can't be recovered. That version
+// built the names "0" to "999999" with a budget of 55,000, and saved early.index.
+
+import crc
+import oneread { BudgetTooSmall, Index, Options }
+import oneread/disk { Device, SimulatedDisk }
+
+const saved: [u8] = embed "early.index"
+const object_count = 1_000_000
+const value: Text = "x".repeat(200)
+
+// What that version wrote differs from today's disk only in its salt.
+const early_salt: u32 = 2_709_265_357
+const early_disk_checksum = 110_682_925
+
+fn check(holds: Bool, rule: Str) {
+  if not holds { panic("it isn't so that {rule}") }
+}
+
+fn early_disk() -> SimulatedDisk {
+  var disk = SimulatedDisk {}
+  _ = with Device = edit disk {
+    oneread.build(Options { memory_budget: 55_000 }, (edit builder) => {
+      for i in 0..object_count { builder.add("{i}", value) }
+    })
+  }
+
+  for start in 0..disk.bytes.size by 4096 {
+    body = disk.bytes[start..].first_items(4096)[4..]
+    disk.bytes.store_le32(start, crc.crc32c(early_salt ^ u32(start / 4096), body))
+  }
+
+  check(
+    disk.bytes.size == 209_297_682 and crc.crc32(0, disk.bytes) == early_disk_checksum,
+    "the disk is the early version's",
+  )
+  disk
+}
+
+// As README.md advises.
+fn open() -> Index {
+  Index.from_bytes(saved) catch BudgetTooSmall(refusal) {
+    oneread.recover(Options { memory_budget: refusal.needed }, 209_297_682)
+  }
+}
+
+fn main() {
+  var disk = early_disk(), seen = List.filled(object_count, false)
+  index = with Device = edit disk { open() }
+  check(saved.size == 52_361 and index.bin_count() == 3_881_279, "the index keeps its bins")
+  with Device = edit disk {
+    for i in 0..object_count {
+      check(index.get("{i}") is some(found) and found == value.bytes, "each name gets its value")
+    }
+  }
+
+  check(disk.read_count == object_count, "each lookup takes one read")
+  with Device = edit disk {
+    index.walk((name, found) => {
+      number = name.to_int() else panic("each name is a number")
+      check(not replace(edit seen[number], true), "a walk gives no object twice")
+      check(found == value.bytes, "a walk gives each value")
+      :go_on
+    })
+  }
+
+  check(not seen.has(false), "a walk gives every object")
+}

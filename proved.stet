@@ -71,3 +71,16 @@ pub fn save_and_load(index: Index) -> Index {
 
   Index.from_bytes(index.to_bytes())
 }
+
+// Whatever budget an index was saved with, one that's large enough opens its store.
+pub fn load_with_budget(saved: [u8], memory_budget: Size) -> Index {
+  claim every index: Index {
+    every store: oneread.Store {
+      if index.is_saved_as(saved) and index.is_for(store) and index.memory_size() <= memory_budget {
+        succeeds and result.is_for(store) and result.label == index.label
+      }
+    }
+  }
+
+  Index.from_bytes(saved)
+}

@@ -21,8 +21,8 @@ DamagedIndex is Shown {
   fn text(self) -> Text { "these bytes aren't a saved index, or they've been damaged" }
 }
 
-// The format, for claims.
-spec fn Index.is_saved_as(self, saved: [u8]) -> Bool {
+// The format, for claims. The saved budget may be any, since earlier versions charged less.
+internal spec fn Index.is_saved_as(self, saved: [u8]) -> Bool {
   saved.size >= saved_header_size + 4
     and @is_body(saved[..saved.size - 4])
     and saved.load_le32(saved.size - 4) == crc.crc32c_of(0, saved[..saved.size - 4])
@@ -32,7 +32,7 @@ spec fn Index.is_body(self, body: [u8]) -> Bool {
   body.size >= @list_start()
     and @has_label_in(body)
     and body.load_le64(8) == @object_count
-    and body.load_le64(16) == @memory_budget
+    and body.load_le64(16) <= 1 << 56
     and body.load_le64(24) == @seed
     and body.load_le64(32) == @layout.block_size
     and body.load_le64(40) == @layout.stream_size
@@ -63,6 +63,7 @@ spec fn Index.is_same_as(self, other: Index) -> Bool {
 
 pub fn Index.to_bytes(self) -> List<u8> {
   claim if @first_bins.size == @layout.block_count() { @is_saved_as(result) }
+  claim result.le64(16) == u64(@memory_budget)
 
   numbers = [
     u64(@object_count),
@@ -97,7 +98,9 @@ pub fn Index.to_bytes(self) -> List<u8> {
 
 pub fn Index.from_bytes(saved: [u8]) -> Index fails DamagedIndex | BudgetTooSmall {
   claim every index: Index {
-    if index.is_saved_as(saved) { succeeds and result.is_same_as(index) }
+    if index.is_saved_as(saved) and saved.load_le64(16) == index.memory_budget {
+      succeeds and result.is_same_as(index)
+    }
   }
 
   // The index fits the budget that it was saved with.
@@ -115,7 +118,7 @@ pub fn Index.from_bytes(saved: [u8]) -> Index fails DamagedIndex | BudgetTooSmal
 
 fn parse_index(body: [u8]) -> Index? fails BudgetTooSmall {
   claim every index: Index {
-    if index.is_body(body) {
+    if index.is_body(body) and body.load_le64(16) == index.memory_budget {
       succeeds and result is some(loaded) and loaded.is_same_as(index)
     }
   }

@@ -13,6 +13,7 @@
 7. A recovered index finds every stored object in one read.
 8. A label comes back byte for byte, whether the index was built, loaded or recovered.
 9. A label never changes a byte of the disk, or the answer to a lookup.
+10. With a sound store, its saved index from any earlier version and enough budget, I can read every object.
 
 ## Other rules
 - The budget covers the memory that a finished index keeps, with what the allocator adds. The working memory of a build, a lookup, a walk or a recovery is outside it.
@@ -22,6 +23,7 @@
 - A large budget may not all be spent, since the builder stops at one bin for each byte of the disk.
 - The budget is charged for what the allocator takes, so it buys bins in steps: powers of two up to 4 KiB, then whole pages, and from 4 MiB whole huge pages of 2 MiB. From 4 KiB, up to 16 KiB more goes to the allocator, and from 4 MiB, 128 KiB.
 - A saved index that needs more than its budget is refused as a budget that's too small, with the bytes needed, however far short the budget is. Saved indexes are otherwise trusted.
+- A budget that I give to a load replaces the saved one, whether it's larger or smaller, and the index reports it and is saved with it. It buys no more bins. Damage is reported before any budget is looked at.
 - A budget that's too small is refused before a build writes anything, or a recovery reads anything. Any other failed build may leave bytes on the device, which should be discarded.
 - A build fails if it would write to a device that isn't empty.
 - The last block isn't padded, so the last write, and a read of that block, may be short.

@@ -36,6 +36,7 @@ Names and values are any bytes, of any size.
 | `index.walk_blocks(range, visit)` | The same, for the objects that begin in a `BlockRange`. | The same |
 | `recover(options, disk_size)` | Returns the index of the store on the device. | `BudgetTooSmall`, `DamagedStore`, `DeviceError` |
 | `index.to_bytes()`, `Index.from_bytes(saved)` | Save the index, and load it again. | `DamagedIndex`, or `BudgetTooSmall` if an earlier version charged less for it |
+| `Index.from_bytes(saved, memory_budget)` | Loads it with that budget in place of its saved one. It keeps its bins and label. | `DamagedIndex`, `BudgetTooSmall` |
 | `label`, `object_count`, `seed`, `block_size()`, `memory_size()`, `disk_size()`, `block_count()`, `bin_count()` | Describe an index, without using the device. | |
 
 | Option | Default | Meaning |
@@ -47,6 +48,18 @@ Names and values are any bytes, of any size.
 | `label` | empty | Any bytes, which the index keeps and is saved with. |
 
 A byte for each block, plus 4 KB, is a good budget. The least is about 2.1 bits a block, at which a lookup reads one needless block on average, and each further bit halves that. On the disk, an object takes its name, its value, and two bytes if both are under 128 bytes long.
+
+An index that an earlier version saved may need more than its saved budget. `from_bytes` then refuses it with the bytes `needed`. Give it at least that many, and save it again:
+
+```stet
+import local/oneread { BudgetTooSmall, Index }
+
+fn load(saved: [u8]) -> Index {
+  Index.from_bytes(saved) catch BudgetTooSmall(refusal) {
+    Index.from_bytes(saved, memory_budget: refusal.needed)
+  }
+}
+```
 
 ## Labels
 ```stet
@@ -98,7 +111,7 @@ A walk reads forward about a MiB at a time, and holds that, a block's records an
 
 `walk_blocks` cuts its range to the store's end, and reads past the range only to finish its last object. So ranges that divide the blocks also divide the objects. At a damaged block, a walk gives the objects that end before that block, and then fails with its number. To lose only the objects with a byte there, walk on from the next block. That may be past your range's end, and a `BlockRange` can't start after it ends, so compare them first.
 
-`recover` takes one whole walk, and gives the index that `build` would with the same options. It fails with `DamagedStore` unless the bytes are one whole store with that block size and seed. Use it for an index that's lost, that you want with another budget or label, or that `from_bytes` refuses as too large for its budget. A store that was built before the checksums covered values can be walked with its saved index, but not recovered.
+`recover` takes one whole walk, and gives the index that `build` would with the same options. It fails with `DamagedStore` unless the bytes are one whole store with that block size and seed. Use it for an index that's lost, or that you want with another label or with the bins that another budget buys. A store that was built before the checksums covered values can be walked with its saved index, but not recovered.
 
 ## Demos
 `stet build demo/main.stet -o tmp/demo && tmp/demo` prints:
@@ -136,7 +149,7 @@ These are proved for any objects, block size, seed, budget, label and number of 
 - **No padding.** A build that succeeds has written the objects' records end to end, 8 bytes of header for each block, and nothing else. Each write goes where the last one ended.
 - **The budget.** An index's `memory_size()` is within the budget that you gave, or that it was saved with. It counts all of the bins and the label, and at least 256 bytes more. A build or a recovery takes so many bins that one more would put `memory_size()` over the budget, unless there's already one for each byte of the disk. The memory that an index really takes is only tested.
 - **Duplicates.** A build can't succeed if its passes add the same objects, and two of those share a name.
-- **Saving.** A built or recovered index that's saved always loads, and then gives the same exact answers.
+- **Saving.** A built or recovered index that's saved always loads, and then gives the same exact answers. Whatever budget was saved with it, it loads in the same way with one that holds it, and is otherwise refused with the bytes needed.
 - **Labels.** A built or recovered index has its options' label, byte for byte, and has it still after it's saved and loaded. On an undamaged disk, no label changes what a lookup returns.
 - **Walking.** On a device that holds the index's store, `walk_blocks` gives its range's objects in order, each once and byte for byte, and no others. It gives them all unless `visit` stops it or fails, or a read fails. On any device, it never writes, and reads forward from the range's start and no byte twice.
 - **Recovering.** If `recover` succeeds on a device that holds a store with that size, block size and seed, then its index gives exact answers in one read, and its `object_count` is right. A recovery never writes, and reads no byte twice.
@@ -153,6 +166,7 @@ The proofs take Stet's own libraries as given, and that memory doesn't run out. 
 - What a walk gives when a block is damaged, and which block it names. That it reads no further than its last object needs, makes one read for each MiB, and doesn't retry one. Drawn stores, ranges and damage are compared with a plain list.
 - That a recovery succeeds on a whole store, fails on anything else, and is saved as the same bytes as a build's index. Drawn stores and junk are tried, and so is each bit of one store.
 - That a label changes no byte of the disk, that an index without one is saved as the bytes that earlier versions saved, and that a saved index is refused if it's damaged, cut short or added to.
+- That earlier versions' stores and saved indexes have today's formats. Two from before the checksums covered values are read in full.
 - The memory that a walk or a recovery holds. test/walk.stet runs both on 2 GB, under a limit of 32 MB.
 - The bits a block and the blocks a lookup that this page gives.
 - That the checksums catch damage, and blocks from another place or another store. They have 32 bits and no secret, so one bad block in 4 billion passes, and so can a forged one. A block that's misplaced by a multiple of 2^32 blocks always passes, which takes a store of over 16 TiB at the default size. A store that was built before they covered values accepts blocks from one with the same names and sizes, until it's built again.

@@ -196,3 +196,34 @@ test "a saved index is refused if its budget holds its list but not its label" {
   body.store_le64(16, u64(needed))
   expect Index.from_bytes(with_checksum(body)).label == survey.bytes
 }
+
+test "an index that's loaded with a budget reports it and is saved with it, and keeps its bins" {
+  built = build_birds(labeled(each("", survey)))
+  index = Index.from_bytes(built.to_bytes(), memory_budget: 1_000_000)
+  expect index.memory_budget == 1_000_000 and Index.from_bytes(index.to_bytes()) == index
+  expect index.bin_count() == built.bin_count() and index.label == built.label
+  expect finds_birds(index)
+  expect Index.from_bytes(index.to_bytes(), memory_budget: 4096).to_bytes() == built.to_bytes()
+}
+
+test "a budget that's given has to hold the index and its label, even if the saved one does" {
+  (label, needed) = each(("", 288), (survey, 288 + 272))
+  saved = build_birds(labeled(label)).to_bytes()
+  for budget in [0, 100, needed - 1] {
+    expect Index.from_bytes(saved, budget) fails BudgetTooSmall(refusal)
+      and refusal == BudgetTooSmall { budget, needed }
+  }
+
+  expect Index.from_bytes(saved, needed).memory_budget == needed
+}
+
+test "an index with any byte changed is refused as damaged, whatever budget is given" {
+  memory_budget = each(0, 100, 4096, 1 << 56)
+  for position in 0..79 {
+    var damaged = unlabeled_birds()
+    for _ in 1..256 {
+      damaged[position] +%= 1
+      expect Index.from_bytes(damaged, memory_budget) fails DamagedIndex {}
+    }
+  }
+}

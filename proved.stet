@@ -82,5 +82,5 @@ pub fn load_with_budget(saved: [u8], memory_budget: Size) -> Index {
     }
   }
 
-  Index.from_bytes(saved)
+  Index.from_bytes(saved, memory_budget)
 }

@@ -53,9 +53,9 @@ spec fn Index.list_start(self) -> Int {
   if @label.is_empty() { saved_header_size } else { label_start + @label.size }
 }
 
+// They can only differ in their budgets.
 spec fn Index.is_same_as(self, other: Index) -> Bool {
-  (@object_count, @memory_budget, @seed, @layout)
-      == (other.object_count, other.memory_budget, other.seed, other.layout)
+  (@object_count, @seed, @layout) == (other.object_count, other.seed, other.layout)
     and @label == other.label
     and @bin_count() == other.bin_count()
     and @first_bins.values == other.first_bins.values
@@ -96,35 +96,54 @@ pub fn Index.to_bytes(self) -> List<u8> {
   saved
 }
 
-pub fn Index.from_bytes(saved: [u8]) -> Index fails DamagedIndex | BudgetTooSmall {
+// Loads a saved index. A `memory_budget` takes the place of the one that it was saved with, which
+// may be too small if an earlier version saved it. Either way, it keeps its bins and its label.
+pub fn Index.from_bytes(saved: [u8], memory_budget: Size? = none) -> Index
+    fails DamagedIndex | BudgetTooSmall {
+  spec budget = budget_for(saved, memory_budget)
+
   claim every index: Index {
-    if index.is_saved_as(saved) and saved.load_le64(16) == index.memory_budget {
-      succeeds and result.is_same_as(index)
+    if index.is_saved_as(saved) {
+      if index.memory_size() <= budget {
+        succeeds and result.is_same_as(index)
+      } else {
+        fails BudgetTooSmall(refusal)
+          and refusal.budget == budget
+          and refusal.needed == index.memory_size()
+      }
     }
   }
 
-  // The index fits the budget that it was saved with.
-  claim if succeeds {
-    result.memory_size() <= result.memory_budget == saved.load_le64(16)
-  }
-
+  claim if succeeds { result.memory_size() <= result.memory_budget == budget }
   claim never panics
   claim terminates
 
   body = saved.slice(0, saved.size - 4) else fail DamagedIndex {}
   if saved.load_le32(body.size) != crc.crc32c(0, body) { fail DamagedIndex {} }
-  parse_index(body) else fail DamagedIndex {}
+  parse_index(body, memory_budget) else fail DamagedIndex {}
 }
 
-fn parse_index(body: [u8]) -> Index? fails BudgetTooSmall {
+spec fn budget_for(saved: [u8], given: Size?) -> Int {
+  if given is some(budget) { budget } else { Int(saved.le64(16) else 0) }
+}
+
+fn parse_index(body: [u8], given_budget: Size?) -> Index? fails BudgetTooSmall {
+  spec budget = budget_for(body, given_budget)
+
   claim every index: Index {
-    if index.is_body(body) and body.load_le64(16) == index.memory_budget {
-      succeeds and result is some(loaded) and loaded.is_same_as(index)
+    if index.is_body(body) {
+      if index.memory_size() <= budget {
+        succeeds and result is some(loaded) and loaded.is_same_as(index)
+      } else {
+        fails BudgetTooSmall(refusal)
+          and refusal.budget == budget
+          and refusal.needed == index.memory_size()
+      }
     }
   }
 
   claim if succeeds and result is some(loaded) {
-    body.size >= saved_header_size and loaded.memory_budget == body.load_le64(16)
+    body.size >= saved_header_size and loaded.memory_budget == budget
   }
 
   if body.size < saved_header_size { return none }
@@ -132,7 +151,7 @@ fn parse_index(body: [u8]) -> Index? fails BudgetTooSmall {
   (label, encoded) = try split_label(body)
   numbers = body[8..saved_header_size].load_le64s(number => number)
   object_count = try Size.of(numbers[0])
-  memory_budget = try Size.of(numbers[1])
+  saved_budget = try Size.of(numbers[1])
   seed = numbers[2]
   layout =
     try Layout.new(try BlockSize.of(numbers[3]), try Size.of(numbers[4]), try u32.of(numbers[5]))
@@ -140,6 +159,7 @@ fn parse_index(body: [u8]) -> Index? fails BudgetTooSmall {
   first_bins = try EliasFano.decode(encoded, layout.block_count(), bin_count)
 
   // The version that saved it may have charged less for the allocator.
+  memory_budget = given_budget else saved_budget
   needed = bins.memory_with_label(first_bins.allocated_bytes(), label.size)
   if needed > memory_budget { fail BudgetTooSmall { budget: memory_budget, needed } }
   Index { object_count, memory_budget, seed, label: label_copy(label), layout, first_bins }

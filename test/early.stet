@@ -37,17 +37,20 @@ fn early_disk() -> SimulatedDisk {
   disk
 }
 
-// As README.md advises.
-fn open() -> Index {
-  Index.from_bytes(saved) catch BudgetTooSmall(refusal) {
-    oneread.recover(Options { memory_budget: refusal.needed }, 209_297_682)
-  }
+fn refusal_of(memory_budget: Size?) -> BudgetTooSmall {
+  _ = Index.from_bytes(saved, memory_budget) catch BudgetTooSmall(refusal) { return refusal }
+  panic("an index was loaded with too small a budget")
 }
 
 fn main() {
-  var disk = early_disk(), seen = List.filled(object_count, false)
-  index = with Device = edit disk { open() }
+  needed = 66_816
+  check(refusal_of(none) == BudgetTooSmall { budget: 55_000, needed }, "its own budget is refused")
+  check(refusal_of(needed - 1) == BudgetTooSmall { budget: needed - 1, needed }, "less is refused")
+  index = Index.from_bytes(saved, memory_budget: needed)
   check(saved.size == 52_361 and index.bin_count() == 3_881_279, "the index keeps its bins")
+  check(Index.from_bytes(index.to_bytes()) == index, "once it's saved again, it loads as it is")
+
+  var disk = early_disk(), seen = List.filled(object_count, false)
   with Device = edit disk {
     for i in 0..object_count {
       check(index.get("{i}") is some(found) and found == value.bytes, "each name gets its value")

@@ -72,3 +72,16 @@ test "the charge for a list covers the memory that its index was measured to tak
 
   expect memory_for(list_bytes) >= measured
 }
+
+// These indexes were copies, or were made after their programs had freed other memory.
+test "the charge for a list covers the most that its index was measured to take" {
+  (list_bytes, measured) = each(
+    (135_168, 167_485),
+    (266_240, 330_888),
+    (1_060_864, 1_114_112),
+    (3_788_800, 4_259_880),
+    (3_800_000, 4_260_126),
+  )
+
+  expect memory_for(list_bytes) >= measured
+}

@@ -1,76 +1,108 @@
-// Measures the memory that an index really takes, on Linux. slow/memory.sh runs it.
+// Measures the memory that an index really takes, on Linux, and fails if that's more than it says.
+// slow/memory.sh runs it.
 //
-//   memory save BUDGET FILE    saves an index that has all the bins that the budget buys
-//   memory label SIZE FILE     saves one that has few bins, and a label of that size
-//   memory load FILE           loads it many times, and fails if a copy takes more than it says
+//   memory WAY PAGES COUNT BUFFER OBJECTS BLOCK_SIZE BUDGET LABEL
 //
-// They're separate runs so that the copies can't reuse memory that the build has freed.
+// It stores OBJECTS values of 200 bytes, with a label of LABEL bytes. A BUDGET that's too small is
+// raised to the least that will do. It then keeps COUNT more of that index in each of three rounds,
+// and uses and drops a buffer of BUFFER bytes before each. WAY is loaded, copied, built or
+// recovered, and PAGES is small or huge.
 
+import cores
 import io
-import oneread { Index, Options }
+import oneread { BlockSize, BudgetTooSmall, Index, Options }
+import tasks
 import oneread/disk { Device, SimulatedDisk }
 
-// Past 32 MB, the whole heap grows by huge pages, which would blur the measurement.
-const loaded_bytes = 16 << 20
+// The allocator has given freed memory back by then.
+const idle_time = 13s
 
-type Budget = Int where 400 <= it <= 1 << 30
+type Way = loaded | copied | built | recovered
+type Pages = small | huge
 
-fn save(memory_budget: Budget, file: Path) {
-  // A block of 9 bytes holds one of a record's, and this many get 2 to 6 bits each. With records
-  // of 50 bytes, every page of the index is written to.
-  block_count = (memory_budget - 256) * 7 / 5
-  index = with Device = SimulatedDisk {} {
-    oneread.build(Options { memory_budget, block_size: 9 }, (edit builder) => {
-      for i in 0..block_count / 50 { builder.add(u32(i).le_bytes(), [u8(0); 44]) }
-    })
-  }
+data Trial { way: Way, pages: Pages, count: Size, buffer: Size, objects: Size, options: Options }
 
-  io.save(file, index.to_bytes())
+fn build(objects: Size, options: Options) -> Index {
+  value = "x".repeat(200)
+  oneread.build(options, (edit builder) => {
+    for i in 0..objects { builder.add("{i}", value) }
+  })
 }
 
-fn save_labeled(size: Size, file: Path) {
-  options = Options { memory_budget: 1 << 30, label: List.filled(size, u8(1)) }
-  index = with Device = SimulatedDisk {} {
-    oneread.build(options, (edit _) => {})
-  }
-
-  io.save(file, index.to_bytes())
-}
-
-fn resident_bytes() -> Int {
+fn settled_bytes() -> Int {
+  _ = tasks.sleep(idle_time)
   totals = io.read("/proc/self/smaps_rollup").utf8_lossy()
   line = totals.lines().first_where(one => one.starts_with("Anonymous:"))
   1024 * (line?.words().get(1)?.to_int() else panic("Linux lists anonymous memory in kB"))
 }
 
-fn load(file: Path) -> Bool {
-  saved = io.read(file)
-  index = Index.from_bytes(saved)
-  count = max(loaded_bytes / index.memory_size(), 4)
-  var copies = List<Index>()
-  copies.reserve_exact(count)
-  before = resident_bytes()
-  for _ in 0..count { copies.push(Index.from_bytes(saved)) }
-  taken = (resident_bytes() - before) / copies.size
-  title = "budget {index.memory_budget}, label {index.label.size}"
-  Console.print("{title}: says {index.memory_size()}, takes {taken}")
-  taken <= index.memory_size()
+fn use_buffer(size: Size) {
+  if List.filled(size, u8(1)).count(byte => byte == 1) != size { panic("a buffer has changed") }
+}
+
+// Returns how much the program grows for each further index that it keeps.
+fn Trial.measure(self, index: Index) -> Int {
+  saved = index.to_bytes()
+  options = Options { ..@options, memory_budget: index.memory_budget }
+  var kept = List<Index>(), totals = List<Int>()
+  kept.reserve_exact(3 * @count)
+
+  // Some growth comes only once, and isn't any index's: the allocator's own in the first round,
+  // and a few huge pages in any. What an index takes comes in every round.
+  for _ in 0..3 {
+    for _ in 0..@count {
+      use_buffer(@buffer)
+      kept.push(match @way {
+        :loaded => Index.from_bytes(saved)
+        :copied => index
+        :built => with Device = SimulatedDisk {} { build(@objects, options) }
+        :recovered => oneread.recover(options, index.disk_size())
+      })
+    }
+
+    totals.push(settled_bytes())
+  }
+
+  if kept.any(one => one != index) or saved != index.to_bytes() { panic("an index has changed") }
+  min(totals[1] - totals[0], totals[2] - totals[1]) / @count
+}
+
+fn parse_arguments() -> Trial? {
+  [way, pages, ..] = Env.args() else return none
+  [count, buffer, objects, block_size, memory_budget, label_size] =
+    Env.args()[2..].filter_map(argument => Size.of(try argument.to_int())) else return none
+  if count == 0 { return none }
+  Trial {
+    way: try Way.from_name("{way}"),
+    pages: try Pages.from_name("{pages}"),
+    count,
+    buffer,
+    objects,
+    options: Options {
+      memory_budget,
+      block_size: try BlockSize.of(block_size),
+      label: List.filled(label_size, u8(1)),
+    },
+  }
 }
 
 fn main() -> u8 {
-  match Env.args() {
-    ["save", budget, file] if budget.to_int() is some(n) and Budget.of(n) is some(valid) => {
-      save(valid, "{file}")
-      0
+  trial = parse_arguments() else {
+    Log.line("usage: memory WAY PAGES COUNT BUFFER OBJECTS BLOCK_SIZE BUDGET LABEL")
+    return 2
+  }
+
+  if trial.pages is :huge { cores.use_huge_pages() }
+  with Device = SimulatedDisk {} {
+    index = build(trial.objects, trial.options) catch BudgetTooSmall(refusal) {
+      build(trial.objects, Options { ..trial.options, memory_budget: refusal.needed })
     }
-    ["label", size, file] if size.to_int() is some(n) and Size.of(n) is some(valid) => {
-      save_labeled(valid, "{file}")
-      0
-    }
-    ["load", file] => if load("{file}") { 0 } else { 1 }
-    else => {
-      Log.line("usage: memory save BUDGET FILE, memory label SIZE FILE, or memory load FILE")
-      2
-    }
+
+    taken = trial.measure(index)
+    fits = taken <= index.memory_size()
+    title = Env.args().map(argument => "{argument}").join(" ")
+    verdict = if fits { "" } else { ", which is too much" }
+    Console.print("{title}: says {index.memory_size()}, takes {taken}{verdict}")
+    if fits { 0 } else { 1 }
   }
 }

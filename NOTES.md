@@ -7,7 +7,7 @@
 1. A lookup costs me at most one contiguous read, however many blocks the object spans.
 2. Every object that I stored comes back, byte for byte.
 3. A name that I didn't store never gets me another object, even if their hashes collide.
-4. No index, whether built, loaded or recovered, takes more memory than the budget that I gave. That includes its label.
+4. No index, whether built, loaded or recovered, and no copy of one, takes more memory than its budget, whatever my program did before. That includes its label.
 5. No disk space goes to padding: apart from each block's 8-byte header, each object starts where the one before it ends.
 6. A walk that runs to its end gives me each object of its range exactly once, byte for byte, and no walk hands me one that I didn't store.
 7. A recovered index finds every stored object in one read.
@@ -21,7 +21,7 @@
 - Two objects with the same name fail the build, even if their values are equal.
 - The disk sits behind a port, so that a real one can take the simulated one's place.
 - A large budget may not all be spent, since the builder stops at one bin for each byte of the disk.
-- The budget is charged for what the allocator takes, so it buys bins in steps: powers of two up to 4 KiB, then whole pages, and from 4 MiB whole huge pages of 2 MiB. From 4 KiB, up to 16 KiB more goes to the allocator, and from 4 MiB, 128 KiB.
+- The budget is charged for what the allocator takes, so it buys bins in steps: powers of two up to 4 KiB, whole pages up to 64 KiB, and four steps to each doubling up to 4 MiB. Steps are then 2 MiB, but 4 MiB between 16 and 32 MiB. From 4 KiB, more goes to the allocator: a quarter up to 64 KiB, then 16 KiB, an eighth from 128 KiB, and 128 KiB from 1 MiB.
 - A saved index that needs more than its budget is refused as a budget that's too small, with the bytes needed, however far short the budget is. Saved indexes are otherwise trusted.
 - A budget that I give to a load replaces the saved one, whether it's larger or smaller, and the index reports it and is saved with it. It buys no more bins. Damage is reported before any budget is looked at.
 - A budget that's too small is refused before a build writes anything, or a recovery reads anything. Any other failed build may leave bytes on the device, which should be discarded.

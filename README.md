@@ -47,7 +47,9 @@ Names and values are any bytes, of any size.
 | `seed` | 0 | The seed of the hash, XXH64. It isn't cryptographic, so crafted names can make reads longer, though not wrong. |
 | `label` | empty | Any bytes, which the index keeps and is saved with. |
 
-A byte for each block, plus 4 KB, is a good budget. The least is about 2.1 bits a block, at which a lookup reads one needless block on average, and each further bit halves that. On the disk, an object takes its name, its value, and two bytes if both are under 128 bytes long.
+A byte for each block, plus 4 KB, is a good budget, at which a lookup reads at most a seventh of a needless block on average. The bins need at least about 2.1 bits a block, at which it reads one, and each further bit halves that. The budget also pays for the allocator's steps, which can more than double the cost of a few KB of bins. From 64 KiB they add at most 54%, and from 32 MiB at most 2.3 MB. So take the least budget from `BudgetTooSmall`.
+
+On the disk, an object takes its name, its value, and two bytes if both are under 128 bytes long.
 
 An index that an earlier version saved may need more than its saved budget. `from_bytes` then refuses it with the bytes `needed`. Give it at least that many, and save it again:
 
@@ -162,7 +164,7 @@ The proofs take Stet's own libraries as given, and that memory doesn't run out. 
 - That `walk` always does what `walk_blocks` would over the whole store.
 - That a build ends, that it succeeds when it should, and which failure it gives otherwise.
 - That a budget which is too small for the bins and the label is refused before any write or read, and with the bytes that would do.
-- That an index really takes no more than `memory_size()`. slow/memory.sh measures loaded indexes on Linux, with pages of 4 KiB and huge pages only on request. Other systems, and programs that call `cores.use_huge_pages()`, weren't measured. **A copy of an index can exceed its budget** by up to 13%, if its bins or its label take 3.8 to 4.2 MB. REVIEWS.md has that bug.
+- That an index really takes no more than `memory_size()`. slow/memory.sh measures how much a program grows for each further index that it keeps, once freed memory has gone back. It tries loaded indexes and copies, with budgets up to 20 MB and labels up to 80 MB, in fresh memory, after freed buffers and with `cores.use_huge_pages()`. It tries built and recovered ones at three budgets. That was on Linux for x86-64, with pages of 4 KiB and huge pages only on request. Other systems and processors, and JavaScript, weren't measured.
 - What a walk gives when a block is damaged, and which block it names. That it reads no further than its last object needs, makes one read for each MiB, and doesn't retry one. Drawn stores, ranges and damage are compared with a plain list.
 - That a recovery succeeds on a whole store, fails on anything else, and is saved as the same bytes as a build's index. Drawn stores and junk are tried, and so is each bit of one store.
 - That a label changes no byte of the disk, that an index without one is saved as the bytes that earlier versions saved, and that a saved index is refused if it's damaged, cut short or added to.

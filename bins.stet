@@ -21,22 +21,26 @@ BudgetTooSmall is Shown {
 }
 
 // Returns the most memory that an index takes, if its list has this many bytes and it has no label.
+// That's all of the block that the allocator gives it, since any of a reused block may be resident.
 // The allocator doesn't promise any of this, so slow/memory.sh measures it.
 pub fn memory_for(list_bytes: Size) -> Int {
   claim result >= list_bytes + fixed_bytes
 
-  // A list is rounded up, at worst to a power of two if it's small, and otherwise to whole pages.
-  step = min(1 << u64(max(list_bytes - 1, 0)).bit_width(), page_size)
-  rounded = list_bytes.round_up(step)
+  rounded = list_bytes.round_up(rounding_step(list_bytes))
   if rounded < page_size { return fixed_bytes + rounded }
 
-  // It then wastes part of a slab, or has a page for its header.
-  if rounded < 2 * huge_page_size {
-    return fixed_bytes + rounded + min(rounded / 4, 4 * page_size)
-  }
+  // It then wastes part of a slab, or from 1 MiB has a header of 64 KiB.
+  fixed_bytes + rounded + min(rounded / 4, (rounded / 8).clamp(16 << 10, 128 << 10))
+}
 
-  // The largest lists are in huge pages, after a header of 64 KiB.
-  fixed_bytes + rounded.round_up(huge_page_size) + (128 << 10)
+// The allocator has four sizes of block between each power of two and the next, up to 32 MiB. Until
+// 64 KiB, whole pages and the charge for waste cover those. From 4 MiB, a list is in huge pages.
+fn rounding_step(list_bytes: Size) -> Int {
+  claim 1 <= result <= 2 * huge_page_size
+
+  power = 1 << u64(max(list_bytes - 1, 0)).bit_width()
+  if power <= 64 << 10 { return min(power, page_size) }
+  if power <= 4 << 20 or power == 32 << 20 { power / 8 } else { huge_page_size }
 }
 
 // A label is a second list, and is charged as one. An empty label allocates nothing.

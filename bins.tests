@@ -12,10 +12,22 @@ test bin_of {
   0xffff_ffff_ffff_ffff, 10 => 9
 }
 
-test "a byte for each block and 16 KiB buy over 56 bins a block, up to a trillion blocks" {
-  block_count = each(1_000_000, 1_000_000_000, 1_000_000_000_000)
+test "a byte for each block and 16 KiB buy over 56 bins a block, for a billion or a trillion" {
+  block_count = each(1_000_000_000, 1_000_000_000_000)
   bin_count = choose_count(layout_of(block_count), block_count + 4 * page_size, 0)
   expect 56 * block_count < bin_count < 64 * block_count
+}
+
+test "a million blocks get fewer for that, since the allocator's steps are coarser there" {
+  expect choose_count(layout_of(1_000_000), 1_000_000 + 4 * page_size, 0) == 18_366_463
+}
+
+test "the budget that README.md advises buys at least 7 bins a block, whatever the store's size" {
+  var block_count = 1
+  while block_count < 1 << 30 {
+    expect choose_count(layout_of(block_count), block_count + 4000, 0) >= 7 * block_count
+    block_count += block_count / 100 + 1
+  }
 }
 
 test "the budget that a refusal asks for is the least that works" {
@@ -39,7 +51,7 @@ test "no larger count fits the budget" (spare: u8) {
 
 // The search for the most bins relies on this.
 test "a longer list is never charged less" {
-  for size in 0..9 << 20 by 512 { expect memory_for(size) <= memory_for(size + 1) }
+  for size in 0..40 << 20 by 512 { expect memory_for(size) <= memory_for(size + 1) }
 }
 
 test "a huge budget isn't all spent" {
@@ -76,11 +88,17 @@ test "the charge for a list covers the memory that its index was measured to tak
 // These indexes were copies, or were made after their programs had freed other memory.
 test "the charge for a list covers the most that its index was measured to take" {
   (list_bytes, measured) = each(
+    (118_784, 135_576),
     (135_168, 167_485),
     (266_240, 330_888),
+    (524_288, 558_026),
+    (536_576, 701_374),
+    (786_432, 840_756),
     (1_060_864, 1_114_112),
     (3_788_800, 4_259_880),
     (3_800_000, 4_260_126),
+    (17_436_914, 21_037_738),
+    (29_500_000, 33_624_064),
   )
 
   expect memory_for(list_bytes) >= measured

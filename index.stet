@@ -77,20 +77,10 @@ fn Index.new(layout: Layout, object_count: Size, options: Options) -> Index fail
     object_count,
     memory_budget: options.memory_budget,
     seed: options.seed,
-    label: label_copy(options.label),
+    label: options.label,
     layout,
     first_bins: EliasFano.new(layout.block_count(), bin_count),
   }
-}
-
-// Allocates a label as the list of bins is, which is what its charge allows for. A plain copy of
-// 3.8 MB would be rounded up to whole huge pages.
-fn label_copy(label: [u8]) -> List<u8> {
-  claim result == label
-
-  var kept = List.filled(label.size, u8(0))
-  kept.copy_from(label)
-  kept
 }
 
 // The index has a block for each of these hashes, whose first bin is that hash's.

@@ -130,9 +130,9 @@ test "the runtime agrees that the index fits its budget" {
 
 test "the runtime agrees that an index with a label fits its budget" {
   label = List.filled(each(1, 16, 1000, 100_000), u8(1))
-  index = build_from(sample(each(0, 3000)), Options { ..roomy, memory_budget: 130_000, label })
+  index = build_from(sample(each(0, 3000)), Options { ..roomy, memory_budget: 140_000, label })
   expect bytes.memory_size(index) is some(measured) and label.size < measured <= index.memory_size()
-  expect index.memory_size() <= 130_000
+  expect index.memory_size() <= 140_000
 }
 
 test "a byte for each block keeps a miss near one block" {

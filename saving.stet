@@ -162,7 +162,7 @@ fn parse_index(body: [u8], given_budget: Size?) -> Index? fails BudgetTooSmall {
   memory_budget = given_budget else saved_budget
   needed = bins.memory_with_label(first_bins.allocated_bytes(), label.size)
   if needed > memory_budget { fail BudgetTooSmall { budget: memory_budget, needed } }
-  Index { object_count, memory_budget, seed, label: label_copy(label), layout, first_bins }
+  Index { object_count, memory_budget, seed, label, layout, first_bins }
 }
 
 // Returns the label, and the bytes after it. Its size comes first, so that nothing in a label can

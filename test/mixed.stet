@@ -48,7 +48,7 @@ fn main() {
   // The checksums change if the format does, or the number of bins that the budget buys.
   cases: List<(BlockSize, PassCount, u32)> = [
     (4096, 1, 2_031_524_570),
-    (61, 3, 3_510_781_095),
+    (61, 3, 1_665_711_769),
     (30_000_000, 1, 3_435_015_933),
   ]
   for (block_size, passes, checksum) in cases {

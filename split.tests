@@ -1,7 +1,10 @@
 import ./disk { Device, SimulatedDisk }
-import ./oneread { BlockRange, Index, Options }
+import ./oneread { BlockRange, BudgetTooSmall, Index, Options }
 
 with Device = SimulatedDisk {}
+
+type Sixtyfourths = Int where 0 <= it <= 64
+type FewPasses = Int where 1 <= it <= 3
 
 fn build_names(names: [List<u8>], options: Options) -> Index {
   oneread.build(options, (edit builder) => {
@@ -40,4 +43,28 @@ test "a store that's split from another is refused, or else has short reads" {
   names = names_in_part(70_000, 0, 0, 1)
   index = build_names(names, Options { memory_budget: 320, block_size: 128 }) catch _ { return }
   expect reads_few_blocks(index, names)
+}
+
+// Reads are longest at the least budget.
+fn build_tightly(names: [List<u8>], seed: u64, passes: FewPasses) -> Index {
+  options = Options { memory_budget: 0, block_size: 128, seed, passes }
+  with Device = SimulatedDisk {} {
+    build_names(names, options) catch BudgetTooSmall(refusal) {
+      build_names(names, Options { ..options, memory_budget: refusal.needed })
+    }
+  }
+}
+
+test "no part of a store is built with long reads, and each builds with a seed of its own" (
+  a: Sixtyfourths,
+  b: Sixtyfourths,
+  seed: u64,
+  passes: FewPasses,
+) {
+  names = names_in_part(10_000, seed, min(a, b), max(a, b))
+  expect reads_few_blocks(build_tightly(names, seed +% 1, passes), names)
+
+  // The ticket leaves smaller parts alone.
+  index = build_tightly(names, seed, passes) catch _ { return }
+  expect names.size < 1000 or reads_few_blocks(index, names)
 }

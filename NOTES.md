@@ -19,6 +19,7 @@
 - The budget covers the memory that a finished index keeps, with what the allocator adds. The working memory of a build, a lookup, a walk or a recovery is outside it.
 - A budget that can't hold the label and one bin for each block is refused, with the bytes that would do.
 - Two objects with the same name fail the build, even if their values are equal.
+- A build that has any other failure gives that one, and not the refusal of uneven hashes. Only a build is refused for those, and never a load, a walk or a recovery.
 - The disk sits behind a port, so that a real one can take the simulated one's place.
 - A large budget may not all be spent, since the builder stops at one bin for each byte of the disk.
 - The budget is charged for what the allocator takes, so it buys bins in steps: powers of two up to 4 KiB, whole pages up to 64 KiB, and four steps to each doubling up to 4 MiB. Steps are then 2 MiB, but 4 MiB between 16 and 32 MiB. From 4 KiB, more goes to the allocator: a quarter up to 64 KiB, then 16 KiB, an eighth from 128 KiB, and 128 KiB from 1 MiB.

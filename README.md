@@ -29,7 +29,7 @@ Names and values are any bytes, of any size.
 
 | Call | What it does | How it can fail |
 |-|-|-|
-| `build(options, source)` | Writes the objects that `source` adds to an empty device, and returns their index. | `BudgetTooSmall`, `DuplicateName`, `SourceChanged`, `DeviceError`, or as `source` does |
+| `build(options, source)` | Writes the objects that `source` adds to an empty device, and returns their index. | `BudgetTooSmall`, `DuplicateName`, `SourceChanged`, `UnevenHashes`, `DeviceError`, or as `source` does |
 | `index.get(name)` | Returns the value, or none. | `DamagedBlock`, `DeviceError` |
 | `index.locate(name)` | Returns the range of blocks that `get` would read. | |
 | `index.walk(visit)` | Gives `visit` each object's name and value, in the disk's order. | `DamagedBlock`, `DeviceError`, or as `visit` does |
@@ -113,6 +113,11 @@ A walk reads forward about a MiB at a time, and holds that, a block's records an
 
 `walk_blocks` cuts its range to the store's end, and reads past the range only to finish its last object. So ranges that divide the blocks also divide the objects. At a damaged block, a walk gives the objects that end before that block, and then fails with its number. To lose only the objects with a byte there, walk on from the next block. That may be past your range's end, and a `BlockRange` can't start after it ends, so compare them first.
 
+**Give a part of a store its own seed.** A store is in the order of its hashes, so with the same seed, the objects from a range of its blocks crowd into a few bins. Lookups then read many needless blocks, and passes save little memory. So a build divides the hashes into 64 equal ranges, and fails with `UnevenHashes` if it has 1,000 objects or more and at least 16 ranges have no name. That comes after it has written them, so discard the device's bytes. The rule doesn't catch:
+- A part with under 1,000 objects, or with more than about three quarters of the store.
+- Names that are uneven but reach 49 ranges, such as a part with a few other objects added, small parts from all over a store, or crafted names.
+- A store that already exists. It still loads, walks and recovers, and is slow until it's built again with another seed.
+
 `recover` takes one whole walk, and gives the index that `build` would with the same options. It fails with `DamagedStore` unless the bytes are one whole store with that block size and seed. Use it for an index that's lost, or that you want with another label or with the bins that another budget buys. A store that was built before the checksums covered values can be walked with its saved index, but not recovered.
 
 ## Demos
@@ -163,6 +168,7 @@ The proofs take Stet's own libraries as given, and that memory doesn't run out. 
 - That a build gets just the objects that `source` added, and that `visit` gets just those that a walk finds. The proofs start once `source` has returned, and stop at the one line that calls `visit`.
 - That `walk` always does what `walk_blocks` would over the whole store.
 - That a build ends, that it succeeds when it should, and which failure it gives otherwise.
+- That a build is refused just when its hashes are uneven by the rule above. Drawn names are compared with a plain count, and drawn parts of a store have to be refused or have short reads.
 - That a budget which is too small for the bins and the label is refused before any write or read, and with the bytes that would do.
 - That an index really takes no more than `memory_size()`. slow/memory.sh measures how much a program grows for each further index that it keeps, once freed memory has gone back. It tries loaded indexes and copies, with budgets up to 20 MB and labels up to 80 MB, in fresh memory, after freed buffers and with `cores.use_huge_pages()`. It tries built and recovered ones at three budgets. That was on Linux for x86-64, with pages of 4 KiB and huge pages only on request. Other systems and processors, and JavaScript, weren't measured.
 - What a walk gives when a block is damaged, and which block it names. That it reads no further than its last object needs, makes one read for each MiB, and doesn't retry one. Drawn stores, ranges and damage are compared with a plain list.

@@ -52,7 +52,8 @@ spec fn unpadded_size(objects: [Object], block_size: BlockSize) -> Int {
 // called once for each pass, and has to add the same objects each time, in any order. If the build
 // fails, discard whatever it wrote.
 pub fn build<E>(options: Options, source: fn(edit Builder) fails E) -> Index
-    fails E | BudgetTooSmall | DuplicateName | SourceChanged | DeviceError uses Device {
+    fails E | BudgetTooSmall | DuplicateName | SourceChanged | UnevenHashes | DeviceError
+    uses Device {
   claim if succeeds { result.label == options.label }
   claim if succeeds { result.memory_size() <= options.memory_budget }
   claim if succeeds {
@@ -89,7 +90,8 @@ pub fn build<E>(options: Options, source: fn(edit Builder) fails E) -> Index
   layout =
     Layout.new(options.block_size, census.stream_size, u32.wrap(digest)) else record.too_large()
   index = Index.new(layout, census.object_count, options)
-  var writer = Writer { index, packer: Packer.new(layout) }, written_digest = contents.kept
+  var writer = Writer { index, packer: Packer.new(layout), spread: Spread.new() }
+  var written_digest = contents.kept
   spec first_added = first.added()
   writer.write_share(take first.sorter)
   proof next_share_is_gained([], writer.packer.objects, first_added, options, 0)
@@ -114,6 +116,9 @@ pub fn build<E>(options: Options, source: fn(edit Builder) fails E) -> Index
 
   // The salt has to stand for the values that were written, and not just those of the first pass.
   if written_digest != digest or not writer.packer.is_finished() { fail SourceChanged {} }
+
+  // This comes last, since another seed would mend no other failure.
+  writer.spread.check(census.object_count, options.seed)
   proof writer.makes_store()
   proof same_objects_fill_disk(writer.packer.objects, writer.packer.output, layout)
   prove every objects: List<Object> {

@@ -26,6 +26,7 @@ import ./partition { Sorted }
 import ./record { Batch, Record, batched_objects }
 import ./shares { Scope, Share, partition_count }
 import ./sorter { Sorter }
+import ./spread { Spread }
 
 pub type BlockRange = bins.BlockRange
 pub type BlockSize = blocks.BlockSize
@@ -33,3 +34,4 @@ pub type BlockSize = blocks.BlockSize
 pub type BudgetTooSmall = bins.BudgetTooSmall
 pub type DamagedBlock = blocks.DamagedBlock
 pub type DuplicateName = partition.DuplicateName
+pub type UnevenHashes = spread.UnevenHashes

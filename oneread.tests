@@ -475,5 +475,7 @@ test "a failure's message says what to mend" {
   expect "{DuplicateName { name: copy "heron".bytes }}" == `two objects are named "heron"`
   expect "{DamagedBlock { block: 3 }}" == "block 3 is damaged, or belongs to another index"
   expect "{DamagedStore {}}" == "these bytes aren't one whole store with that block size and seed"
+  expect "{UnevenHashes { seed: 7, empty_ranges: 63 }}"
+    == "with seed 7, 63 of 64 ranges of hashes have no name, so use another seed"
   expect "{DeviceError.failed("unplugged")}" == "the device failed: unplugged"
 }

@@ -5,7 +5,7 @@ part of oneread
 // About how many bytes of records are packed and written at a time.
 const write_size = 8 << 20
 
-type Writer { index: Index, packer: Packer }
+type Writer { index: Index, packer: Packer, spread: Spread }
   claim @packer.layout == @index.layout
   claim @index.has_most_bins()
   claim @index.has_bins_of(@index.layout.first_hashes(cells_of(@packer.objects), 0, @index.seed))
@@ -40,6 +40,7 @@ fn Writer.write_share(edit self, take sorter: Sorter)
 
   spec added = sorter.added
   proof nothing_is_gained(@packer.objects, added, seed, share)
+  sorted_share = sorter.share
   all_sorted = sorter.finish()
 
   // Each partition is freed once it has been written.
@@ -59,6 +60,7 @@ fn Writer.write_share(edit self, take sorter: Sorter)
       Scope { seed, share, number },
     )
     @write_partition(sorted)
+    if not sorted.records.is_empty() { @spread.add(sorted_share, number) }
   }
 }
 

@@ -109,6 +109,29 @@ test "a size beyond the device's end is a failed read, even with the largest bud
   ) fails DeviceError.failed(_)
 }
 
+// This takes more than one read.
+fn build_large() -> Index {
+  oneread.build(Options { memory_budget: 4096 }, (edit builder) => {
+    for i in 0..6000 { builder.add("{i}", "x".repeat(200)) }
+  })
+}
+
+test "so it is for a store of over a MiB, however large an index that size would have" {
+  expect build_large().disk_size() == 1_243_322
+  (budget_bits, size_bits) = each((56, 45), (56, 46), (56, 56), (40, 48))
+  options = Options { memory_budget: 1 << budget_bits }
+  expect recover(options, 1 << size_bits) fails DeviceError.failed(_)
+}
+
+test "such a size is refused unread if the budget is too small, and the true size recovers" {
+  size = build_large().disk_size()
+  expect recover(Options { memory_budget: 1 << 30 }, 1 << 56) fails BudgetTooSmall { .. }
+  expect Device.read never called
+
+  index = recover(Options { memory_budget: 1 << 56 }, size)
+  for i in 0..6000 { expect index.get("{i}") == "x".repeat(200).into_bytes() }
+}
+
 test "an index that an earlier version charged less for is refused, but can be recovered" {
   options = Options { memory_budget: 5376, block_size: 512 }
   value = "x".repeat(50)

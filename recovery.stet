@@ -16,6 +16,10 @@ internal spec fn Index.has_shape_of(self, store: Store) -> Bool {
   @layout.lays_out(store.disk, store.objects) and model.is_in_order(store.objects, @seed)
 }
 
+spec fn has_read_up_to(end: Int) -> Bool {
+  any Device.read(offset, into) returned answer { answer is :done and offset + into.size == end }
+}
+
 // Returns the index that `build` would have given with these options, for the store in the device's
 // first `disk_size` bytes. The block size and the seed have to be the store's, but any budget and
 // label will do. It reads the store once, whatever `options.passes` is.
@@ -42,6 +46,9 @@ pub fn recover(options: Options, disk_size: Size) -> Index
   claim Device.append never called
   claim before Device.read(offset, _) { reads_end_by(offset) and bins.choose_count returned _ }
   claim never panics except [disk.SimulatedDisk.read]  // Its counts could overflow.
+
+  // No memory is spent on an index until the device has shown that it has that many bytes.
+  claim before EliasFano.new(_, _) { disk_size == 0 or has_read_up_to(disk_size) }
 
   var layout = Layout.of_disk(options.block_size, disk_size) else fail DamagedStore {}
 

@@ -132,6 +132,34 @@ test "such a size is refused unread if the budget is too small, and the true siz
   for i in 0..6000 { expect index.get("{i}") == "x".repeat(200).into_bytes() }
 }
 
+// A device of any size, which has a store and then zeros.
+data Padded { store: List<u8> }
+
+Padded is Device {
+  fn read(self, offset: Size, edit into: [u8]) -> Device.read {
+    stored = @store[min(offset, @store.size)..].first_items(into.size)
+    into.fill(0)
+    into[..stored.size].copy_from(stored)
+    :done
+  }
+
+  fn append(self, _offset: Size, _bytes: [u8]) -> Device.append { panic("it's only for reading") }
+}
+
+test "no size that's too large ends the program, even on a device that has that many bytes" (
+  extra_blocks: u32,
+) {
+  _ = build_large()
+  options = Options { memory_budget: 1 << 56 }
+  for shift in [0, 6, 11] {
+    size = (304 + (Int(extra_blocks) << shift)) * 4096
+    expect recover(options, size) fails DeviceError.failed(_)
+    with Device = Padded { store: Device.bytes } {
+      expect recover(options, size) fails DamagedStore {}
+    }
+  }
+}
+
 test "an index that an earlier version charged less for is refused, but can be recovered" {
   options = Options { memory_budget: 5376, block_size: 512 }
   value = "x".repeat(50)

@@ -53,7 +53,7 @@
 
 ## Rules of recovering
 - A recovered index is saved as the same bytes as the one that a build with that budget and label would give.
-- A recovery keeps to a whole walk's limits on reads and memory, apart from the index itself.
+- A recovery keeps to a whole walk's limits on reads and memory, apart from the index itself and one more read. That's of the last block, if the first read doesn't reach it, so that a wrong size fails before any memory is spent on an index.
 - It fails unless the bytes are one whole store with that block size and seed, but for a chance of 1 in 2^32, and doesn't say where. A size of 0 is the empty store.
 - A size that no store with that block size could have is refused before the budget is looked at. A size beyond the device's end is a failed read, and bytes after the size are ignored.
 - Junk never makes it panic, hang, or take memory out of proportion to the size that I gave.

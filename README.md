@@ -118,7 +118,7 @@ A walk reads forward about a MiB at a time, and holds that, a block's records an
 - Names that are uneven but reach 49 ranges, such as a part with a few other objects added, small parts from all over a store, or crafted names.
 - A store that already exists. It still loads, walks and recovers, and is slow until it's built again with another seed.
 
-`recover` takes one whole walk, and gives the index that `build` would with the same options. It fails with `DamagedStore` unless the bytes are one whole store with that block size and seed. Use it for an index that's lost, or that you want with another label or with the bins that another budget buys. A store that was built before the checksums covered values can be walked with its saved index, but not recovered.
+`recover` takes one whole walk, and gives the index that `build` would with the same options. It fails with `DamagedStore` unless the bytes are one whole store with that block size and seed, and with a `DeviceError` if the size is beyond the device's end. If the store takes more than one read, it also looks at the last block before it allocates the index, so that a wrong size can't use up your memory. Use it for an index that's lost, or that you want with another label or with the bins that another budget buys. A store that was built before the checksums covered values can be walked with its saved index, but not recovered.
 
 ## Demos
 `stet build demo/main.stet -o tmp/demo && tmp/demo` prints:
@@ -159,7 +159,7 @@ These are proved for any objects, block size, seed, budget, label and number of 
 - **Saving.** A built or recovered index that's saved always loads, and then gives the same exact answers. Whatever budget was saved with it, it loads in the same way with one that holds it, and is otherwise refused with the bytes needed.
 - **Labels.** A built or recovered index has its options' label, byte for byte, and has it still after it's saved and loaded. On an undamaged disk, no label changes what a lookup returns.
 - **Walking.** On a device that holds the index's store, `walk_blocks` gives its range's objects in order, each once and byte for byte, and no others. It gives them all unless `visit` stops it or fails, or a read fails. On any device, it never writes, and reads forward from the range's start and no byte twice.
-- **Recovering.** If `recover` succeeds on a device that holds a store with that size, block size and seed, then its index gives exact answers in one read, and its `object_count` is right. A recovery never writes, and reads no byte twice.
+- **Recovering.** If `recover` succeeds on a device that holds a store with that size, block size and seed, then its index gives exact answers in one read, and its `object_count` is right. A recovery never writes, and reads no byte twice but for the last block's. It allocates no index until the device has given it the last byte of the size.
 - **Bad input.** Whatever the bytes, `from_bytes` doesn't panic or hang, and `get` and `recover` don't panic unless the device does. `get` never answers, even with none, after a failed read or a block whose checksum is wrong. But a forged index can make `get` run out of memory, so only load one that you trust.
 
 That no bytes make a recovery or a walk hang is proved only for what demo/check.stet does: a recovery with the default block size and seed, and then a walk of the whole store. Other options, and walks of a range, are only tested.
@@ -172,7 +172,7 @@ The proofs take Stet's own libraries as given, and that memory doesn't run out. 
 - That a budget which is too small for the bins and the label is refused before any write or read, and with the bytes that would do.
 - That an index really takes no more than `memory_size()`. slow/memory.sh measures how much a program grows for each further index that it keeps, once freed memory has gone back. It tries loaded indexes and copies, with budgets up to 20 MB and labels up to 80 MB, in fresh memory, after freed buffers and with `cores.use_huge_pages()`. It tries built and recovered ones at three budgets. That was on Linux for x86-64, with pages of 4 KiB and huge pages only on request. Other systems and processors, and JavaScript, weren't measured.
 - What a walk gives when a block is damaged, and which block it names. That it reads no further than its last object needs, makes one read for each MiB, and doesn't retry one. Drawn stores, ranges and damage are compared with a plain list.
-- That a recovery succeeds on a whole store, fails on anything else, and is saved as the same bytes as a build's index. Drawn stores and junk are tried, and so is each bit of one store.
+- That a recovery succeeds on a whole store, fails on anything else, and is saved as the same bytes as a build's index. Drawn stores, sizes and junk are tried, and so is each bit of one store.
 - That a label changes no byte of the disk, that an index without one is saved as the bytes that earlier versions saved, and that a saved index is refused if it's damaged, cut short or added to.
 - That earlier versions' stores and saved indexes have today's formats. Two from before the checksums covered values are read in full.
 - The memory that a walk or a recovery holds. test/walk.stet runs both on 2 GB, under a limit of 32 MB.

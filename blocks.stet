@@ -225,7 +225,7 @@ pub fn Layout.join(self, first: Size, edit run: [u8]) -> (Size, Size) fails Dama
 }
 
 // Uses up a block's header, and returns how much is carried over, or none if the block is damaged.
-fn Layout.open(self, number: Size, edit block: [u8]) -> Size? {
+pub fn Layout.open(self, number: Size, edit block: [u8]) -> Size? {
   claim if result is some(carried) { carried <= block.size - header_size }
   claim (result is not none) == @is_intact(number, old block)
   claim if result is some(carried) {

@@ -14,15 +14,25 @@ pub const birds: List<(Text, Text)> = [
 ]
 
 // A device that can't be written to, and where each read has to start where the last one ended.
-pub data Tape { bytes: List<u8>, offset: Size = 0, read_count: Int = 0 }
+// It allows one read out of turn, of up to `peek_size` bytes, and doesn't count that.
+pub data Tape { bytes: List<u8>, offset: Size = 0, read_count: Int = 0, peek_size: Size = 0 }
 
 pub Tape is Device {
   fn read(edit self, offset: Size, edit into: [u8]) -> Device.read {
-    if offset != @offset or into.is_empty() { panic("a read is out of turn, or is for nothing") }
+    is_peek = offset != @offset
+    if into.is_empty() or (is_peek and into.size > @peek_size) {
+      panic("a read is out of turn, or is for nothing")
+    }
+
     if offset + into.size > @bytes.size { return :failed("the read goes past the tape's end") }
     into.copy_from(@bytes[offset..offset + into.size])
-    @offset += into.size
-    @read_count += 1
+    if is_peek {
+      @peek_size = 0
+    } else {
+      @offset += into.size
+      @read_count += 1
+    }
+
     :done
   }
 

@@ -20,11 +20,18 @@ spec fn has_read_up_to(end: Int) -> Bool {
   any Device.read(offset, into) returned answer { answer is :done and offset + into.size == end }
 }
 
+spec fn reads_end_by_or_start_from(end: Int, start: Int) -> Bool {
+  every Device.read(offset, into) returned _ { offset + into.size <= end or offset >= start }
+}
+
 // Returns the index that `build` would have given with these options, for the store in the device's
 // first `disk_size` bytes. The block size and the seed have to be the store's, but any budget and
-// label will do. It reads the store once, whatever `options.passes` is.
+// label will do. It reads the store once, whatever `options.passes` is, and may look ahead to its
+// last block.
 pub fn recover(options: Options, disk_size: Size) -> Index
     fails BudgetTooSmall | DamagedStore | DeviceError uses Device {
+  spec last_block_start = disk_size - options.block_size  // Or before it, if that block is short.
+
   claim if succeeds { result.label == options.label }
   claim if succeeds { result.memory_size() <= options.memory_budget }
   claim if succeeds {
@@ -42,9 +49,13 @@ pub fn recover(options: Options, disk_size: Size) -> Index
     }
   }
 
-  // It never writes, reads no byte twice, and reads nothing until the budget has been accepted.
+  // It never writes, and reads nothing until the budget has been accepted.
   claim Device.append never called
-  claim before Device.read(offset, _) { reads_end_by(offset) and bins.choose_count returned _ }
+  claim before Device.read(_, _) { bins.choose_count returned _ }
+
+  // It reads no byte twice, apart from one look at the last block.
+  claim before Device.read(offset, _) { reads_end_by_or_start_from(offset, last_block_start) }
+  claim check_last_block.calls.size <= 1
   claim never panics except [disk.SimulatedDisk.read]  // Its counts could overflow.
 
   // No memory is spent on an index until the device has shown that it has that many bytes.
@@ -52,45 +63,13 @@ pub fn recover(options: Options, disk_size: Size) -> Index
 
   var layout = Layout.of_disk(options.block_size, disk_size) else fail DamagedStore {}
 
-  // The budget is checked before any read, but isn't spent until the device has answered one.
+  // The budget is checked before any read, but isn't spent until the size has been checked too.
   _ = bins.choose_count(layout, options.memory_budget, options.label.size)
   var reader = Reader.from_first_block(layout)
   layout = reader.unpacker.layout
+  if reader.run_end < layout.block_count() { check_last_block(layout) }
   var recovery = Recovery { index: Index.new(layout, 0, options) }
-  proof recovery.starts_every_store()
-  loop {
-    invariant reader.is_ready() and reads_end_by(reader.offset())
-    invariant reader.unpacker.layout == layout and reader.unpacker.range_end == layout.block_count()
-    invariant recovery.index.layout == layout
-      and recovery.index.seed == options.seed
-      and recovery.index.memory_budget == options.memory_budget
-      and recovery.index.label == options.label
-    invariant recovery.index.object_count <= recovery.stream_size
-    invariant every store: Store {
-      if device_holds(store.disk) and layout.lays_out(store.disk, store.objects) {
-        reader.is_at(recovery.place_in(store)) and recovery.has_first_of(store.objects)
-      }
-    }
-
-    decreases layout.stream_size - recovery.stream_size
-
-    proof layout.offsets_rise(reader.run_end, reader.run_end)
-    next = reader.next() catch DamagedBlock(_) { fail DamagedStore {} }
-    found = next else break
-    records = reader.unpacker.records
-    spec (before, object) =
-      (recovery, Object { name: found.name(records), value: found.value(records) })
-    recovery.add(found.name(records), found.value(records))
-    proof before.gains_for_every_store(recovery, object)
-  }
-
-  // The blocks agree on a salt, but only the digest shows that all of that store's objects are
-  // here.
-  if u32.wrap(recovery.digest) != layout.salt { fail DamagedStore {} }
-
-  // The records would take fewer bytes than the stream has if their sizes were padded.
-  if recovery.stream_size != layout.stream_size { fail DamagedStore {} }
-  proof recovery.is_for_every_store(reader.unpacker)
+  recovery.add_all(edit reader)
   take recovery.index
 }
 
@@ -101,6 +80,7 @@ fn Reader.from_first_block(unsalted: Layout) -> Reader fails DeviceError {
       and reads_end_by(result.offset())
       and result.unpacker.layout == Layout { ..unsalted, salt: result.unpacker.layout.salt }
       and result.unpacker.range_end == unsalted.block_count()
+      and (unsalted.block_count() == 0 or has_read_up_to(result.offset()))
   }
 
   claim every place: Place {
@@ -124,6 +104,23 @@ fn Reader.from_first_block(unsalted: Layout) -> Reader fails DeviceError {
   Reader { unpacker: Unpacker.new(layout, 0, layout.block_count()), run, run_end }
 }
 
+// Fails unless the device has a block of this store where the layout ends. A wrong size could
+// otherwise call for an index that's larger than all of memory.
+fn check_last_block(layout: Layout) fails DamagedStore | DeviceError {
+  proved require layout.block_count() > 0
+  claim Device.read.calls.size <= 1
+  claim every Device.read(offset, into) returned _ {
+    offset + into.size == layout.disk_size() and into.size <= layout.block_size
+  }
+
+  claim if succeeds { has_read_up_to(layout.disk_size()) }
+
+  last = layout.block_count() - 1
+  var block = List<u8>()
+  _ = read_run(layout, BlockRange { start: last, end: last + 1 }, edit block)
+  if layout.open(last, edit block) is none { fail DamagedStore {} }
+}
+
 // An index for the objects so far, and what's needed to check them.
 type Recovery {
   index: Index,
@@ -138,11 +135,60 @@ type Recovery {
   claim @index.object_count > 0 or @last_hash == 0
   claim every bin in @index.first_bins.values { bin <= @index.bin_of_hash(@last_hash) }
 
+// Adds a whole store's objects, from a reader that's at its start.
+fn Recovery.add_all(edit self, edit reader: Reader) fails DamagedStore | DeviceError {
+  proved require @index.object_count == 0 and @stream_size == 0 and reader.is_ready()
+  proved require reader.unpacker.layout == @index.layout
+    and reader.unpacker.range_end == @index.layout.block_count()
+  claim @index.has_options_of(old @index)
+  claim every store: Store {
+    if succeeds
+        and device_holds(store.disk)
+        and @index.has_shape_of(store)
+        and (old reader).is_at((old self).place_in(store)) {
+      @index.is_for(store) and @index.object_count == store.objects.size
+    }
+  }
+
+  claim before Device.read(offset, _) { (old reader).offset() <= offset and reads_end_by(offset) }
+  claim never panics except [disk.SimulatedDisk.read]
+
+  layout = @index.layout
+  proof @starts_every_store()
+  loop {
+    invariant reader.is_ready() and reads_end_by(reader.offset())
+    invariant (old reader).offset() <= reader.offset()
+    invariant reader.unpacker.layout == layout and reader.unpacker.range_end == layout.block_count()
+    invariant @index.has_options_of(old @index)
+    invariant every store: Store {
+      if device_holds(store.disk) and (old reader).is_at((old self).place_in(store)) {
+        reader.is_at(@place_in(store)) and @has_first_of(store.objects)
+      }
+    }
+
+    decreases layout.stream_size - @stream_size
+
+    proof layout.offsets_rise(reader.run_end, reader.run_end)
+    next = reader.next() catch DamagedBlock(_) { fail DamagedStore {} }
+    found = next else break
+    records = reader.unpacker.records
+    spec (before, object) =
+      (self, Object { name: found.name(records), value: found.value(records) })
+    @add(found.name(records), found.value(records))
+    proof before.gains_for_every_store(self, object)
+  }
+
+  // The blocks agree on a salt, but only the digest shows that all of that store's objects are
+  // here.
+  if u32.wrap(@digest) != layout.salt { fail DamagedStore {} }
+
+  // The records would take fewer bytes than the stream has if their sizes were padded.
+  if @stream_size != layout.stream_size { fail DamagedStore {} }
+  proof @is_for_every_store(reader.unpacker)
+}
+
 fn Recovery.add(edit self, name: [u8], value: [u8]) fails DamagedStore {
-  claim @index.seed == old @index.seed
-    and @index.memory_budget == old @index.memory_budget
-    and @index.label == old @index.label
-    and @index.layout == old @index.layout
+  claim @index.has_options_of(old @index)
   claim if succeeds {
     @index.object_count == old @index.object_count + 1 and @stream_size > old @stream_size
   }

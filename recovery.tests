@@ -185,6 +185,7 @@ test "an index that an earlier version charged less for is refused, but can be r
 fn check_recovery(objects: Objects, options: Options) {
   var tape = Tape { bytes: plain_disk(objects, options.block_size, options.seed) }
   size = tape.bytes.size
+  if size > 1 << 20 { tape.peek_size = options.block_size }
   built = oneread.build(options, (edit builder) => {
     for name, value in objects { builder.add(name, value) }
   }) catch BudgetTooSmall(refusal) {

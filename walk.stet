@@ -210,6 +210,7 @@ fn read_run(layout: Layout, range: BlockRange, edit run: List<u8>) -> Size fails
   }
 
   claim if succeeds { reads_end_by(layout.offset_of_block(result)) } else { disk.read failed _ }
+  claim if succeeds { has_read_up_to(layout.offset_of_block(result)) }
 
   end = min(range.end, range.start + read_size.ceil_div(layout.block_size))
   proof layout.offsets_rise(range.start, end)

@@ -53,9 +53,11 @@ fn walk_in_ranges(index: Index, range_count: Size, noise: [u8]) -> u64 {
   order
 }
 
-fn check_reads(edit disk: SimulatedDisk) {
-  check(disk.bytes_read == disk.bytes.size, "each byte is read once")
-  check(disk.read_count <= disk.bytes.size / (1 << 20) + 1, "there's one read for each MiB")
+// A recovery has one look at the last block, on top of a walk's reads.
+fn check_reads(edit disk: SimulatedDisk, looks: Size) {
+  last_block_size = (disk.bytes.size - 1) % 4096 + 1
+  check(disk.bytes_read - looks * last_block_size == disk.bytes.size, "each byte is read once")
+  check(disk.read_count - looks <= disk.bytes.size / (1 << 20) + 1, "there's one read for each MiB")
   (disk.read_count, disk.bytes_read) = (0, 0)
 }
 
@@ -70,7 +72,7 @@ fn main() {
     tasks.isolated(limits: limits, () => walk_in_ranges(index, 1, noise))
   }
 
-  check_reads(edit disk)
+  check_reads(edit disk, 0)
 
   recovered = with Device = edit disk {
     tasks.isolated(limits: limits, () => {
@@ -79,7 +81,7 @@ fn main() {
   }
 
   check(recovered == expected, "the recovered index is the one that a build gives")
-  check_reads(edit disk)
+  check_reads(edit disk, 1)
   with Device = edit disk {
     check(walk_in_ranges(index, 7, noise) == order, "ranges keep the order")
   }

@@ -77,7 +77,7 @@ fn Index.new(layout: Layout, object_count: Size, options: Options) -> Index fail
     object_count,
     memory_budget: options.memory_budget,
     seed: options.seed,
-    label: options.label,
+    label: copy options.label,  // Without `copy`, it could be moved here with its spare room.
     layout,
     first_bins: EliasFano.new(layout.block_count(), bin_count),
   }

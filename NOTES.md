@@ -1,7 +1,7 @@
 # Notes
 
 ## Open questions about the spec
-- Should a label count against the memory budget? The ticket for labels allows one of any length and doesn't mention the budget, but an index keeps its label in memory, and rule 4 says that it never takes more than its budget. Rule 4 was kept. So a label has no limit of its own, but one that the budget can't hold is refused, with the bytes that would do.
+None.
 
 ## Rules that must always hold
 1. A lookup costs me at most one contiguous read, however many blocks the object spans.
@@ -12,7 +12,7 @@
 6. A walk that runs to its end gives me each object of its range exactly once, byte for byte, and no walk hands me one that I didn't store.
 7. A recovered index finds every stored object in one read.
 8. A label comes back byte for byte, whether the index was built, loaded or recovered.
-9. A label never changes a byte of the disk, or the answer to a lookup.
+9. A label never changes a byte of the disk, or the answer to a lookup on a sound disk.
 10. With a sound store, its saved index from any earlier version and enough budget, I can read every object.
 
 ## Other rules
@@ -37,7 +37,7 @@
 
 ## Rules of labels
 - A label is any bytes, and is empty unless I give one. The index tells it to me without using the device. It isn't an object, so lookups, walks and the count of objects take no notice of it.
-- The budget pays for the label first, and the rest buys bins. So under a tight budget, a label can make a lookup's one read longer.
+- The budget pays for the label first, and the rest buys bins. So under a tight budget, a label can make a lookup's one read longer, and on a damaged disk it can change which lookups fail.
 - An empty label costs nothing. Any other is charged as a list of bins of its size would be: in the allocator's steps, and 256 bytes more.
 - A label is saved with its index. Damage to it, or a saved index that's cut short or has bytes added, is refused as damaged, whatever the label holds.
 - An index with an empty label is saved as it was before there were labels, and one from then loads with an empty label. Earlier versions refuse an index with a label as damaged.

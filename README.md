@@ -82,6 +82,8 @@ A label is a note of your own, such as which file holds the store. It isn't on t
 
 The index keeps its label in memory, so **the budget pays for it**, and the bins get the rest. An empty label is free. Any other is charged in the allocator's steps, and 256 bytes more: 272 for 16 bytes, 1,280 for 1,000 and 10,496 for 5,000. A label can have any length, but if the budget can't hold it, `build` and `recover` fail with `BudgetTooSmall` and the bytes needed, before they write or read.
 
+A label changes no answer on a sound disk. On a damaged one it may change which lookups fail, since fewer bins make for longer reads.
+
 An index with an empty label is saved as it always was. Versions from before labels can't load one that has a label.
 
 ## Walking and recovering
@@ -112,6 +114,10 @@ fn with_larger_budget(index: Index) -> Index {
 A walk reads forward about a MiB at a time, and holds that, a block's records and the object that it's in. `visit` may look names up, or add the objects to a build on another device, as demo/copy.stet does.
 
 `walk_blocks` cuts its range to the store's end, and reads past the range only to finish its last object. So ranges that divide the blocks also divide the objects. At a damaged block, a walk gives the objects that end before that block, and then fails with its number. To lose only the objects with a byte there, walk on from the next block. That may be past your range's end, and a `BlockRange` can't start after it ends, so compare them first.
+
+A walk has two limits on a bad disk:
+- **A long stretch of damage is slow to pass.** Each walk that starts in it reads up to a MiB and gets one block further. Passing 256 MiB that way read 69 GB in the default blocks, and 550 GB in blocks of 512.
+- **A failed read hides up to a MiB of sound objects,** or a block's if that's larger, and names no block to walk on from. None of the objects that end in that read are given, though `get` or a walk of a shorter range may still find them.
 
 **Give a part of a store its own seed.** A store is in the order of its hashes, so with the same seed, the objects from a range of its blocks crowd into a few bins. Lookups then read many needless blocks, and passes save little memory. So a build divides the hashes into 64 equal ranges, and fails with `UnevenHashes` if it has 1,000 objects or more and at least 16 ranges have no name. That comes after it has written them, so discard the device's bytes. The rule doesn't catch:
 - A part with under 1,000 objects, or with more than about three quarters of the store.

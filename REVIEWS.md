@@ -1,4 +1,5 @@
 # Reviews
+The five bugs below have been fixed, and the owner has settled the questions. NOTES.md and README.md have the rules.
 
 ## 2027-01-09, at da0e27f
 One bug was found, in the memory budget. No lookup, walk, load or recovery gave a wrong answer, apart from the gaps below.

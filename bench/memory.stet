@@ -92,12 +92,13 @@ fn main() -> u8 {
     return 2
   }
 
-  if trial.pages is :huge { cores.use_huge_pages() }
   with Device = SimulatedDisk {} {
     index = build(trial.objects, trial.options) catch BudgetTooSmall(refusal) {
       build(trial.objects, Options { ..trial.options, memory_budget: refusal.needed })
     }
 
+    // Any sooner, and Linux would fill in the build's leftover pages while this is measuring.
+    if trial.pages is :huge { cores.use_huge_pages() }
     taken = trial.measure(index)
     fits = taken <= index.memory_size()
     title = Env.args().map(argument => "{argument}").join(" ")

@@ -1,5 +1,5 @@
 # oneread
-A static index for objects of any size, as a Stet package. It lays the objects end to end on a disk with no padding, keeps a few bits of memory for each block, and fetches any object with one contiguous read. Two billion small objects on 16 GB of disk need an index of 2.9 MB.
+A static index for objects of any size, as a Stet package. It lays the objects end to end on a disk with no padding, keeps a few bits of memory for each block, and fetches any object with one contiguous read. Two billion small objects on 16 GB of disk need an index of 2.8 MB.
 
 Objects are sorted into bins by a hash of their names, and the index is an Elias-Fano list of the first bin in each block. A lookup hashes the name, reads the blocks that may hold its bin, and compares whole names there. The idea is that of PaCHash, by Kurpicz, Lehmann and Sanders.
 
@@ -143,13 +143,13 @@ These were timed on four cores of a virtual Xeon, with the simulated disk. The m
 
 `stet build bench/paths.stet -o tmp/paths && tmp/paths 20000000 5000000` stores 20 million objects with names like paths in 3.55 GB, with a byte of index for each block. The build takes 4.8 s, the 5 million lookups take 6.6 s, and memory peaks at 3.87 GB. About two thirds of a lookup is the wait for its block to come from memory.
 
-`stet build bench/main.stet -o tmp/bench && tmp/bench 20000000 200 1` gives the second row below, at 6 bits a block. A lookup's time includes copying its blocks and checking their CRCs.
+`stet build bench/main.stet -o tmp/bench && tmp/bench 20000000 200 1` gives the second row below, with a budget of 6 bits a block. A lookup's time includes copying its blocks and checking their CRCs.
 
 | Objects | Bytes in a value | Disk | Index | Passes | Build | `locate` | Hit | Miss | Blocks a lookup |
 |-:|-:|-:|-:|-:|-:|-:|-:|-:|-:|
-| 200,000 | 0 to 20,000 | 2.0 GB | 365 KB | 1 | 1.6 s | 0.13 µs | 3.8 µs | 1.0 µs | 2.31 |
-| 20 million | 0 to 200 | 2.1 GB | 385 KB | 1 | 2.9 s | 0.10 µs | 1.4 µs | 1.2 µs | 1.10 |
-| 2 billion | 0 to 4 | 16.0 GB | 2.9 MB | 8 | 414 s | 0.11 µs | 3.2 µs | 4.7 µs | 1.07 |
+| 200,000 | 0 to 20,000 | 2.0 GB | 295 KB | 1 | 1.6 s | 0.13 µs | 3.8 µs | 1.0 µs | 2.45 |
+| 20 million | 0 to 200 | 2.1 GB | 369 KB | 1 | 2.9 s | 0.10 µs | 1.4 µs | 1.2 µs | 1.15 |
+| 2 billion | 0 to 4 | 16.0 GB | 2.8 MB | 8 | 414 s | 0.11 µs | 3.2 µs | 4.7 µs | 1.10 |
 
 A build uses all the cores, apart from calling `source` and the device. It holds a pass's objects and 8 bytes more for each, and frees them as it writes. Under a task's memory limit, allow up to four times that, since spare capacity counts. Its buffers take more: 8 MB or so, and a copy of the largest object. A few large objects won't divide evenly among the passes.
 

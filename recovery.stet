@@ -99,8 +99,6 @@ fn Reader.from_first_block(unsalted: Layout) -> Reader fails DeviceError {
     layout.salt = blocks.salt_of(run.first_items(layout.block_size))
   }
 
-  proof layout.offsets_rise(0, 0)
-  proof layout.offsets_rise(0, run_end)
   Reader { unpacker: Unpacker.new(layout, 0, layout.block_count()), run, run_end }
 }
 

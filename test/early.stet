@@ -4,6 +4,7 @@
 import crc
 import oneread { BudgetTooSmall, Index, Options }
 import oneread/disk { Device, SimulatedDisk }
+import ./support { change_salt, check }
 
 const saved: [u8] = embed "early.index"
 const object_count = 1_000_000
@@ -13,10 +14,6 @@ const value: Text = "x".repeat(200)
 const early_salt: u32 = 2_709_265_357
 const early_disk_checksum = 110_682_925
 
-fn check(holds: Bool, rule: Str) {
-  if not holds { panic("it isn't so that {rule}") }
-}
-
 fn early_disk() -> SimulatedDisk {
   var disk = SimulatedDisk {}
   _ = with Device = edit disk {
@@ -25,11 +22,7 @@ fn early_disk() -> SimulatedDisk {
     })
   }
 
-  for start in 0..disk.bytes.size by 4096 {
-    body = disk.bytes[start..].first_items(4096)[4..]
-    disk.bytes.store_le32(start, crc.crc32c(early_salt ^ u32(start / 4096), body))
-  }
-
+  change_salt(edit disk.bytes, 4096, early_salt)
   check(
     disk.bytes.size == 209_297_682 and crc.crc32(0, disk.bytes) == early_disk_checksum,
     "the disk is the early version's",

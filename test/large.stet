@@ -4,16 +4,13 @@ import crc
 import oneread { Options }
 import random
 import oneread/disk { Device, SimulatedDisk }
+import ./support { check }
 
 const small_count = 1_000_000
 
 // These change if the format does, or the number of bins that the budget buys.
 const index_checksum = 715_999_481
 const disk_checksum = 815_047_667
-
-fn check(holds: Bool) {
-  if not holds { panic("a lookup broke one of the rules") }
-}
 
 fn main() {
   var rng = random.new(1), disk = SimulatedDisk {}
@@ -25,16 +22,19 @@ fn main() {
       builder.add(huge, "small")
     })
 
-    check(crc.crc32(0, index.to_bytes()) == index_checksum)
-    check(index.memory_size() <= 40_000)
-    check(index.get("huge") == huge)
-    check(index.get(huge) is some(value) and value == "small".bytes)
+    check(crc.crc32(0, index.to_bytes()) == index_checksum, "the index is saved as it was")
+    check(index.memory_size() <= 40_000, "the index fits its budget")
+    check(index.get("huge") == huge, "a huge value comes back")
+    check(index.get(huge) is some(value) and value == "small".bytes, "a huge name is found")
     for i in 0..small_count by 100 {
-      check(index.get("object {i}") is some(value) and value == "{i * i}".bytes)
-      check(index.get("absent {i}") is none)
+      check(
+        index.get("object {i}") is some(value) and value == "{i * i}".bytes,
+        "each name gets its value",
+      )
+      check(index.get("absent {i}") is none, "an absent name gets nothing")
     }
   }
 
-  check(crc.crc32(0, disk.bytes) == disk_checksum)
-  check(disk.read_count <= 2 + 2 * small_count / 100)
+  check(crc.crc32(0, disk.bytes) == disk_checksum, "the disk has the bytes that it had")
+  check(disk.read_count <= 2 + 2 * small_count / 100, "no lookup takes more than one read")
 }

@@ -5,6 +5,7 @@ import crc
 import oneread { BlockSize, Options, PassCount }
 import random
 import oneread/disk { Device, SimulatedDisk }
+import ./support { check }
 
 const object_count = 500_000
 
@@ -30,9 +31,10 @@ fn build_and_check(noise: [u8], block_size: BlockSize, passes: PassCount) -> u32
     )
 
     for i in 0..object_count by 6250 {
-      if not (index.get("files/{i}") is some(value) and value == noise[i..][..value_size(i)]) {
-        panic("a lookup gave the wrong answer")
-      }
+      check(
+        index.get("files/{i}") is some(value) and value == noise[i..][..value_size(i)],
+        "each name gets its value",
+      )
     }
 
     index.to_bytes()
@@ -52,6 +54,6 @@ fn main() {
     (30_000_000, 1, 3_435_015_933),
   ]
   for (block_size, passes, checksum) in cases {
-    if build_and_check(noise, block_size, passes) != checksum { panic("the bytes have changed") }
+    check(build_and_check(noise, block_size, passes) == checksum, "the bytes are as they were")
   }
 }

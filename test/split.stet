@@ -2,10 +2,7 @@
 
 import oneread { BlockRange, Index, Options, PassCount, UnevenHashes }
 import oneread/disk { Device, SimulatedDisk }
-
-fn check(holds: Bool, rule: Str) {
-  if not holds { panic("it isn't so that {rule}") }
-}
+import ./support { check }
 
 // What became of a build.
 type Outcome = built(Size) | refused(Size)

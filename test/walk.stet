@@ -5,13 +5,10 @@ import random
 import splitmix
 import tasks
 import oneread/disk { Device, SimulatedDisk }
+import ./support { check }
 
 const object_count = 20_000_000
 const limits = tasks.Limits { memory: 32_000_000 }
-
-fn check(holds: Bool, rule: Str) {
-  if not holds { panic("it isn't so that {rule}") }
-}
 
 // The values are slices of some noise, of 0 to 200 bytes.
 fn value_of(number: u32, noise: [u8]) -> [u8] {

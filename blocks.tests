@@ -2,7 +2,7 @@ import crc
 import ./partition { hash_of }
 import ./record { Batch }
 
-type SmallBlock = Int where 9 <= it <= 40
+type TinyBlock = Int where 9 <= it <= 40
 
 data Packed { layout: Layout, stream: List<u8>, disk: List<u8>, first_names: List<Text> }
 
@@ -61,7 +61,7 @@ test "the format, worked by hand" {
 
 test "a run of blocks gives the records that begin in it" (
   value_sizes: List<u8>,
-  block_size: SmallBlock,
+  block_size: TinyBlock,
   skipped: u8,
   extra: u8,
 ) {
@@ -125,7 +125,7 @@ fn unpacked(layout: Layout, disk: [u8], start: Size, end: Size) -> (List<Text>, 
 
 test "an unpacker gives the records that begin in its range, and takes no needless block" (
   value_sizes: List<u8>,
-  block_size: SmallBlock,
+  block_size: TinyBlock,
   skipped: u8,
   count: u8,
 ) {

@@ -1,4 +1,51 @@
+// What the unit tests share. Those helpers that the scripts need too are in test/support.stet.
+
+import crc
 import ./disk { Device }
+import ./oneread { BlockSize, Builder, Index, Options }
+import ./test/support
+
+pub type Objects = Map<List<u8>, List<u8>>
+pub type SmallBlock = Int where 9 <= it <= 80
+pub type FewPasses = Int where 1 <= it <= 3
+
+// A failure of a source's own.
+pub data SourceBroke {}
+
+fn add_all(edit builder: Builder, objects: Objects) {
+  for name, value in objects { builder.add(name, value) }
+}
+
+pub fn build_from(objects: Objects, options: Options) -> Index {
+  oneread.build(options, (edit builder) => add_all(edit builder, objects))
+}
+
+pub fn least_budget_for(objects: Objects, block_size: BlockSize) -> Size {
+  options = Options { memory_budget: 0, block_size }
+  support.least_budget(options, (edit builder) => add_all(edit builder, objects))
+}
+
+// Returns each name and value that a whole walk gives.
+pub fn walked(index: Index) -> List<(Text, Text)> {
+  var given = List<(Text, Text)>()
+  index.walk((name, value) => {
+    given.push((name.utf8_lossy(), value.utf8_lossy()))
+    :go_on
+  })
+
+  given
+}
+
+// A saved index is a body and then its checksum.
+pub fn body_of(saved: [u8]) -> List<u8> { saved[..saved.size - 4] }
+
+pub fn with_checksum(body: [u8]) -> List<u8> { concat([body, crc.crc32c(0, body).le_bytes()]) }
+
+pub fn with_saved_budget(saved: [u8], memory_budget: Size) -> List<u8> {
+  var body = body_of(saved)
+  body.store_le64(16, u64(memory_budget))
+  with_checksum(body)
+}
 
 // These were constructed to have the same XXH64 hash, with the seed 0.
 pub const colliding_names: List<Text> = ["00000000collides", "00116461rjY1adDw", "001487270bpWS96A"]
@@ -12,6 +59,25 @@ pub const birds: List<(Text, Text)> = [
   ("", "no name"),
   ("swan", "x".repeat(100)),
 ]
+
+pub const bird_options = Options { memory_budget: 1024, block_size: 32 }
+
+pub fn build_birds(options: Options = bird_options) -> Index {
+  oneread.build(options, (edit builder) => {
+    for (name, value) in birds { builder.add(name, value) }
+  })
+}
+
+// This store differs from the birds' only in the swan's value.
+pub fn build_other_birds() -> Index {
+  oneread.build(bird_options, (edit builder) => {
+    for (name, value) in birds { builder.add(name, value.replace("x", "y")) }
+  })
+}
+
+pub fn finds_birds(index: Index) -> Bool {
+  birds.all(((name, value)) => index.get(name) == copy value.bytes)
+}
 
 // A device that can't be written to, and where each read has to start where the last one ended.
 // It allows one read out of turn, of up to `peek_size` bytes, and doesn't count that.

@@ -1,15 +1,13 @@
 import codec
-import crc
 import ./disk { Device, SimulatedDisk }
-import ./helpers { birds }
+import ./helpers {
+  FewPasses, Objects, SmallBlock, birds, body_of, build_birds, build_from, finds_birds, walked,
+  with_checksum, with_saved_budget,
+}
 import ./oneread { BudgetTooSmall, DamagedIndex, Index, Options, recover }
 import ./plain { plain_disk }
 
 with Device = SimulatedDisk {}
-
-type Objects = Map<List<u8>, List<u8>>
-type SmallBlock = Int where 9 <= it <= 80
-type FewPasses = Int where 1 <= it <= 3
 
 const survey = "birds, survey 12"
 
@@ -17,18 +15,8 @@ fn labeled(label: [u8], memory_budget: Size = 4096) -> Options {
   Options { memory_budget, block_size: 32, label }
 }
 
-fn build_birds(options: Options) -> Index {
-  oneread.build(options, (edit builder) => {
-    for (name, value) in birds { builder.add(name, value) }
-  })
-}
-
 fn build_elsewhere(options: Options) -> Index {
   with Device = SimulatedDisk {} { build_birds(options) }
-}
-
-fn finds_birds(index: Index) -> Bool {
-  birds.all(((name, value)) => index.get(name) == copy value.bytes)
 }
 
 test "an index tells its label without a read, and the disk is the same as without one" {
@@ -46,14 +34,7 @@ test "a label isn't an object, whether or not one has that name" {
   index = build_birds(labeled(each("owl", "dodo")))
   expect index.get("owl") == copy "hoots".bytes and index.get("dodo") is none
   expect index.object_count == 6
-
-  var given = List<(Text, Text)>()
-  index.walk((name, value) => {
-    given.push((name.utf8_lossy(), value.utf8_lossy()))
-    :go_on
-  })
-
-  expect given == birds
+  expect walked(index) == birds
 }
 
 test "any label comes back from a build, a load and a recovery, and changes no disk or answer" (
@@ -64,10 +45,7 @@ test "any label comes back from a build, a load and a recovery, and changes no d
   passes: FewPasses,
 ) {
   options = Options { memory_budget: 1 << 20, block_size, seed, passes, label }
-  built = oneread.build(options, (edit builder) => {
-    for name, value in objects { builder.add(name, value) }
-  })
-
+  built = build_from(objects, options)
   expect built.label == label
   expect Device.bytes == plain_disk(objects, block_size, seed)
   for name in objects.keys() + [label] { expect built.get(name) == objects.get(name) }
@@ -163,8 +141,6 @@ test "a labeled index is refused with any byte changed, cut short or with a byte
   expect Index.from_bytes(saved + [u8(0)]) fails DamagedIndex {}
 }
 
-fn with_checksum(body: [u8]) -> List<u8> { concat([body, crc.crc32c(0, body).le_bytes()]) }
-
 test "it's refused when cut short or added to, even if it then ends with a good checksum" {
   saved = build_birds(labeled(each(copy survey.bytes, unlabeled_birds()))).to_bytes()
   for size in 0..=saved.size {
@@ -175,7 +151,7 @@ test "it's refused when cut short or added to, even if it then ends with a good 
 
 test "a wrong size for the label is refused, even with a good checksum" {
   saved = build_birds(labeled(survey)).to_bytes()
-  var body = copy saved[..saved.size - 4]
+  var body = body_of(saved)
   body.store_le64(64, each(0, 15, 17, 28, 1 << 56, u64.max_value()))
   expect Index.from_bytes(with_checksum(body)) fails DamagedIndex {}
 
@@ -188,13 +164,9 @@ test "a wrong size for the label is refused, even with a good checksum" {
 test "a saved index is refused if its budget holds its list but not its label" {
   built = build_birds(labeled(survey))
   (saved, needed) = (built.to_bytes(), built.memory_size())
-  var body = copy saved[..saved.size - 4]
-  body.store_le64(16, u64(needed - 1))
-  expect Index.from_bytes(with_checksum(body)) fails BudgetTooSmall(refusal)
+  expect Index.from_bytes(with_saved_budget(saved, needed - 1)) fails BudgetTooSmall(refusal)
     and refusal == BudgetTooSmall { budget: needed - 1, needed }
-
-  body.store_le64(16, u64(needed))
-  expect Index.from_bytes(with_checksum(body)).label == survey.bytes
+  expect Index.from_bytes(with_saved_budget(saved, needed)).label == survey.bytes
 }
 
 test "an index that's loaded with a budget reports it and is saved with it, and keeps its bins" {

@@ -1,27 +1,20 @@
 import bytes
 import codec
-import crc
 import random
 import sim
 import tasks
 import xxh
 import ./disk { Device, DeviceError, SimulatedDisk }
-import ./helpers { colliding_names }
+import ./helpers {
+  FewPasses, Objects, SmallBlock, SourceBroke, body_of, build_from, colliding_names,
+  least_budget_for, walked, with_checksum, with_saved_budget,
+}
 import ./plain { plain_disk }
+import ./test/support { change_salt }
 
 with Device = SimulatedDisk {}
 
-type Objects = Map<List<u8>, List<u8>>
-type FewPasses = Int where 1 <= it <= 3
-type SmallBlock = Int where 9 <= it <= 80
-
 const roomy = Options { memory_budget: 1 << 20, block_size: 64 }
-
-fn build_from(objects: Objects, options: Options) -> Index {
-  build(options, (edit builder) => {
-    for name, value in objects { builder.add(name, value) }
-  })
-}
 
 // Mostly small objects, with one in 50 that's far larger.
 fn sample(count: Size, seed: Int = 1) -> Objects {
@@ -32,14 +25,6 @@ fn sample(count: Size, seed: Int = 1) -> Objects {
   }
 
   objects
-}
-
-fn least_budget(objects: Objects, block_size: BlockSize) -> Size {
-  _ = build_from(objects, Options { memory_budget: 0, block_size }) catch BudgetTooSmall(refusal) {
-    return refusal.needed
-  }
-
-  panic("no index fits in 0 bytes")
 }
 
 fn is_right_in_one_read(index: Index, objects: Objects, name: [u8]) -> Bool {
@@ -55,7 +40,7 @@ test "an index answers as a Map does" (
   seed: u64,
   passes: FewPasses,
 ) {
-  memory_budget = least_budget(objects, block_size) + spare_memory
+  memory_budget = least_budget_for(objects, block_size) + spare_memory
   index = build_from(objects, Options { memory_budget, block_size, seed, passes })
   expect index.object_count == objects.size and index.memory_size() <= memory_budget
   for name in objects.keys() + others { expect is_right_in_one_read(index, objects, name) }
@@ -64,7 +49,7 @@ test "an index answers as a Map does" (
 test "thousands of objects come back, with small and large blocks and budgets" {
   objects = sample(2000)
   block_size = each(9, 64, 4096, 1 << 32)
-  memory_budget = least_budget(objects, block_size) * each(1, 3)
+  memory_budget = least_budget_for(objects, block_size) * each(1, 3)
   index = build_from(objects, Options { memory_budget, block_size })
   for name, _ in objects {
     expect is_right_in_one_read(index, objects, name)
@@ -122,7 +107,7 @@ test "the disk holds only names, values, their sizes and a header for each block
 
 test "the runtime agrees that the index fits its budget" {
   objects = sample(each(0, 1, 3000))
-  memory_budget = least_budget(objects, 16) + each(0, 1, 5000)
+  memory_budget = least_budget_for(objects, 16) + each(0, 1, 5000)
   index = build_from(objects, Options { memory_budget, block_size: 16 })
   expect bytes.memory_size(index) is some(measured) and measured <= index.memory_size()
   expect index.memory_size() <= memory_budget
@@ -143,7 +128,7 @@ test "a byte for each block keeps a miss near one block" {
 
 test "a budget that's too small is refused before anything is written" {
   objects = sample(100)
-  options = Options { ..roomy, memory_budget: least_budget(objects, roomy.block_size) - 1 }
+  options = Options { ..roomy, memory_budget: least_budget_for(objects, roomy.block_size) - 1 }
   expect build_from(objects, options) fails BudgetTooSmall { .. }
   expect Device.bytes.is_empty()
 }
@@ -161,8 +146,6 @@ test "a duplicate is found in whichever pass has it, even if its values are equa
     builder.add(repeated_name, "same")
   }) fails DuplicateName { name } and name == repeated_name.bytes
 }
-
-data SourceBroke {}
 
 test "the source's own failure passes through" {
   expect build(roomy, (edit _) => fail SourceBroke {}) fails SourceBroke {}
@@ -308,25 +291,15 @@ test "what the first version wrote still opens, and is still what's written but 
   var index = Index.from_bytes(old_index)
   with Device = SimulatedDisk { bytes: old_disk } {
     for (name, value) in birds { expect index.get(name) == copy value.bytes }
-
-    var walked = List<Text>()
-    index.walk((name, value) => {
-      walked.push("{name.utf8_lossy()}: {value.utf8_lossy()}")
-      :go_on
-    })
-
-    expect walked == ["tern: flies from pole to pole", ": ", "heron: stands very still"]
+    expect walked(index)
+      == [("tern", "flies from pole to pole"), ("", ""), ("heron", "stands very still")]
   }
 
   expect index.to_bytes() == old_index
   expect built.layout.salt == birds_salt
   index.layout.salt = birds_salt
   var resealed = copy old_disk
-  for start in 0..resealed.size by 24 {
-    body = resealed[start..].first_items(24)[4..]
-    resealed.store_le32(start, crc.crc32c(birds_salt ^ u32(start / 24), body))
-  }
-
+  change_salt(edit resealed, 24, birds_salt)
   expect Device.bytes == resealed and built.to_bytes() == index.to_bytes()
 }
 
@@ -394,13 +367,6 @@ test "a saved index comes back the same, and reads the same disk" {
   expect objects.all((name, _) => is_right_in_one_read(index, objects, name))
 }
 
-fn with_budget(saved: [u8], memory_budget: u64) -> List<u8> {
-  var changed = copy saved[..saved.size - 4]
-  changed.store_le64(16, memory_budget)
-  changed.put_le32(crc.crc32c(0, changed))
-  changed
-}
-
 test "a saved index that needs more than its budget is refused, with the bytes needed" {
   objects = sample(100)
   built = build_from(objects, Options { memory_budget: 6000, block_size: 9 })
@@ -409,12 +375,12 @@ test "a saved index that needs more than its budget is refused, with the bytes n
 
   // An earlier version charged 4096 + 256 bytes for this list.
   for budget in [0, list_bytes - 1, 4096 + 256, needed - 1] {
-    expect Index.from_bytes(with_budget(built.to_bytes(), u64(budget))) fails BudgetTooSmall(
+    expect Index.from_bytes(with_saved_budget(built.to_bytes(), budget)) fails BudgetTooSmall(
       refusal
     ) and refusal == BudgetTooSmall { budget, needed }
   }
 
-  index = Index.from_bytes(with_budget(built.to_bytes(), u64(needed)))
+  index = Index.from_bytes(with_saved_budget(built.to_bytes(), needed))
   expect index.memory_budget == index.memory_size() == needed
   expect objects.all((name, _) => is_right_in_one_read(index, objects, name))
 }
@@ -433,10 +399,9 @@ test "a saved index with a forged checksum can't cause a panic or a wrong value"
   objects = sample(20)
   saved = build_from(objects, roomy).to_bytes()
   for bit in 0..(saved.size - 4) * 8 {
-    var forged = copy saved[..saved.size - 4]
+    var forged = body_of(saved)
     forged[bit / 8] ^= u8(1) << (bit % 8)
-    forged.put_le32(crc.crc32c(0, forged))
-    found = Index.from_bytes(forged).get("object 3") catch _ { continue }
+    found = Index.from_bytes(with_checksum(forged)).get("object 3") catch _ { continue }
     if found is not none { expect found == objects.get("object 3".bytes) }
   }
 }

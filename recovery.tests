@@ -1,24 +1,15 @@
-import crc
 import random
 import sim
 import xxh
 import ./disk { Device, DeviceError, SimulatedDisk }
-import ./helpers { Tape, birds, colliding_names }
+import ./helpers {
+  Objects, SmallBlock, Tape, bird_options, birds, build_birds, build_from, build_other_birds,
+  colliding_names, finds_birds, with_saved_budget,
+}
 import ./oneread { BudgetTooSmall, DamagedStore, Index, Options, recover }
 import ./plain { plain_blocks, plain_disk }
 
 with Device = SimulatedDisk {}
-
-type Objects = Map<List<u8>, List<u8>>
-type SmallBlock = Int where 9 <= it <= 80
-
-const bird_options = Options { memory_budget: 1024, block_size: 32 }
-
-fn build_birds(options: Options = bird_options) -> Index {
-  oneread.build(options, (edit builder) => {
-    for (name, value) in birds { builder.add(name, value) }
-  })
-}
 
 test "the birds' index is recovered as a build with the same budget would give it" {
   _ = build_birds()
@@ -27,7 +18,7 @@ test "the birds' index is recovered as a build with the same budget would give i
   index = recover(options, 248)
   expect Device.bytes_read == 248 and Device.read_count == 1
   expect index.to_bytes() == built.to_bytes()
-  for (name, value) in birds { expect index.get(name) == copy value.bytes }
+  expect finds_birds(index)
   expect Device.read_count == 7
 }
 
@@ -82,12 +73,7 @@ test "a store that's cut short between objects fails" {
 
 test "a block from another store fails, even if the two differ only in a value" {
   var other = SimulatedDisk {}
-  _ = with Device = edit other {
-    oneread.build(bird_options, (edit builder) => {
-      for (name, value) in birds { builder.add(name, value.replace("x", "y")) }
-    })
-  }
-
+  _ = with Device = edit other { build_other_birds() }
   _ = build_birds()
   start = 32 * each(0..8)
   Device.bytes[start..min(start + 32, 248)].copy_from(other.bytes[start..].first_items(32))
@@ -169,9 +155,7 @@ test "an index that an earlier version charged less for is refused, but can be r
     })
     .to_bytes()
 
-  var earlier = copy saved[..saved.size - 4]
-  earlier.store_le64(16, 4352)
-  earlier.put_le32(crc.crc32c(0, earlier))
+  earlier = with_saved_budget(saved, 4352)
   expect Index.from_bytes(earlier) fails BudgetTooSmall { budget: 4352, needed: 5376 }
 
   index = recover(Options { ..options, memory_budget: 4352 }, 1_146_810)
@@ -186,9 +170,7 @@ fn check_recovery(objects: Objects, options: Options) {
   var tape = Tape { bytes: plain_disk(objects, options.block_size, options.seed) }
   size = tape.bytes.size
   if size > 1 << 20 { tape.peek_size = options.block_size }
-  built = oneread.build(options, (edit builder) => {
-    for name, value in objects { builder.add(name, value) }
-  }) catch BudgetTooSmall(refusal) {
+  built = build_from(objects, options) catch BudgetTooSmall(refusal) {
     with Device = edit tape {
       expect recover(options, size) fails BudgetTooSmall(same) and same == refusal
     }

@@ -1,21 +1,26 @@
 import xxh
 import ./disk { Device, DeviceError, SimulatedDisk }
+import ./helpers { SourceBroke, walked }
 import ./oneread {
-  BlockRange, BudgetTooSmall, DuplicateName, Index, Options, PassCount, SourceChanged, UnevenHashes,
+  BlockRange, Builder, BudgetTooSmall, DuplicateName, Index, Options, PassCount, SourceChanged,
+  UnevenHashes,
 }
 import ./plain { plain_disk }
+import ./test/support { least_budget }
 
 with Device = SimulatedDisk {}
 
 type Sixtyfourths = Int where 0 <= it <= 64
-type FewPasses = Int where 1 <= it <= 9
+type SeveralPasses = Int where 1 <= it <= 9
 
 const roomy = Options { memory_budget: 4096 }
 
+fn add_names(edit builder: Builder, names: [List<u8>]) {
+  for name in names { builder.add(name, "x".repeat(10)) }
+}
+
 fn build_names(names: [List<u8>], options: Options) -> Index {
-  oneread.build(options, (edit builder) => {
-    for name in names { builder.add(name, "x".repeat(10)) }
-  })
+  oneread.build(options, (edit builder) => add_names(edit builder, names))
 }
 
 fn numbers_below(end: Size) -> List<List<u8>> { List.filled_by(end, i => "{i}".into_bytes()) }
@@ -57,9 +62,8 @@ test "a store that's split from another is refused, and has short reads with ano
 fn build_tightly(names: [List<u8>], seed: u64, passes: PassCount) -> Index {
   options = Options { memory_budget: 0, block_size: 128, seed, passes }
   with Device = SimulatedDisk {} {
-    build_names(names, options) catch BudgetTooSmall(refusal) {
-      build_names(names, Options { ..options, memory_budget: refusal.needed })
-    }
+    memory_budget = least_budget(options, (edit builder) => add_names(edit builder, names))
+    build_names(names, Options { ..options, memory_budget })
   }
 }
 
@@ -67,7 +71,7 @@ test "no part of a store is built with long reads, and each builds with a seed o
   a: Sixtyfourths,
   b: Sixtyfourths,
   seed: u64,
-  passes: FewPasses,
+  passes: SeveralPasses,
 ) {
   names = names_in_part(10_000, seed, min(a, b), max(a, b))
   expect reads_few_blocks(build_tightly(names, seed +% 1, passes), names)
@@ -98,7 +102,7 @@ test "999 such names build, and so do 1,000 that leave 15 ranges empty" {
 test "a build is refused just when a plain count of its empty ranges says so" (
   left_out: List<Sixtyfourths>,
   seed: u64,
-  passes: FewPasses,
+  passes: SeveralPasses,
 ) {
   // A fifth of the ranges are always left out, to bring both counts near their limits.
   names = numbers_below(1400).filter(name => {
@@ -119,8 +123,6 @@ test "a name that's added 1,000 times is still a duplicate" {
   names = List.filled(1000, copy "owl".bytes)
   expect build_names(names, Options { ..roomy, passes: each(1, 8) }) fails DuplicateName { .. }
 }
-
-data SourceBroke {}
 
 test "any other failure of an uneven build comes first, even in its last pass" {
   (names, options) = (in_lowest_ranges(48, 1344), Options { ..roomy, passes: 2 })
@@ -154,12 +156,5 @@ test "an uneven store from an earlier version still recovers, loads and walks" {
   Device.bytes = plain_disk(Map.of(names, name => (name, value)), 4096, 0)
   index = Index.from_bytes(oneread.recover(roomy, Device.bytes.size).to_bytes())
   for name in names { expect index.get(name) == value }
-
-  var count = 0
-  index.walk((_, _) => {
-    count += 1
-    :go_on
-  })
-
-  expect count == 1000
+  expect walked(index).size == 1000
 }

@@ -3,19 +3,12 @@ import sim
 import tasks
 import xxh
 import ./disk { Device, DeviceError, SimulatedDisk }
-import ./helpers { Tape, birds }
+import ./helpers {
+  Objects, SmallBlock, Tape, birds, build_birds, build_from, build_other_birds, walked,
+}
 import ./oneread { BlockRange, BlockSize, DamagedBlock, Index, Options }
 
 with Device = SimulatedDisk {}
-
-type Objects = Map<List<u8>, List<u8>>
-type SmallBlock = Int where 9 <= it <= 80
-
-fn build_birds() -> Index {
-  oneread.build(Options { memory_budget: 1024, block_size: 32 }, (edit builder) => {
-    for (name, value) in birds { builder.add(name, value) }
-  })
-}
 
 // Returns the names that a walk gave, and the damaged block that it failed at, if any.
 fn names_in(index: Index, start: Size, end: Size) -> (List<Text>, Size?) {
@@ -31,14 +24,7 @@ fn names_in(index: Index, start: Size, end: Size) -> (List<Text>, Size?) {
 }
 
 test "a whole walk gives the birds in the disk's order, in one read" {
-  index = build_birds()
-  var given = List<(Text, Text)>()
-  index.walk((name, value) => {
-    given.push((name.utf8_lossy(), value.utf8_lossy()))
-    :go_on
-  })
-
-  expect given == birds
+  expect walked(build_birds()) == birds
   expect Device.bytes_read == 248 and Device.read_count == 1
 }
 
@@ -123,8 +109,8 @@ test "tasks walk one store at once, and a fault only ever fails a walk" {
   index = build_birds()
   expected: List<List<Text>> = [["owl", "heron"], ["tern"], ["wren", ""], ["swan"]]
   simulate(() => tasks.each_index(4, block => {
-    walked = names_in(index, block, block + 1) catch DeviceError(_) { return }
-    expect walked == (expected[block], none)
+    given = names_in(index, block, block + 1) catch DeviceError(_) { return }
+    expect given == (expected[block], none)
   }))
 }
 
@@ -145,12 +131,6 @@ fn plain_places(objects: Objects, options: Options) -> List<Placed> {
   }
 
   places
-}
-
-fn build_from(objects: Objects, options: Options) -> Index {
-  oneread.build(options, (edit builder) => {
-    for name, value in objects { builder.add(name, value) }
-  })
 }
 
 // Walks a range, and compares its objects, its failure and its reads with what `places` calls for.
@@ -261,10 +241,7 @@ test "a read that fails partway through a walk fails it, and isn't retried" {
 
 test "a walk gives nothing from another store's disk" {
   index = with Device = SimulatedDisk {} { build_birds() }
-  _ = oneread.build(Options { memory_budget: 1024, block_size: 32 }, (edit builder) => {
-    for (name, value) in birds { builder.add(name, value.replace("x", "y")) }
-  })
-
+  _ = build_other_birds()
   expect names_in(index, 0, 8) == ([], 0)
 }
 

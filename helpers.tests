@@ -1,9 +1,13 @@
 // What the unit tests share. Those helpers that the scripts need too are in test/support.stet.
 
+import codec
 import crc
-import ./disk { Device }
+import random
+import ./disk { Device, SimulatedDisk }
 import ./oneread { BlockSize, Builder, Index, Options }
 import ./test/support
+
+with Device = SimulatedDisk {}
 
 pub type Objects = Map<List<u8>, List<u8>>
 pub type SmallBlock = Int where 9 <= it <= 80
@@ -23,6 +27,24 @@ pub fn build_from(objects: Objects, options: Options) -> Index {
 pub fn least_budget_for(objects: Objects, block_size: BlockSize) -> Size {
   options = Options { memory_budget: 0, block_size }
   support.least_budget(options, (edit builder) => add_all(edit builder, objects))
+}
+
+pub const roomy = Options { memory_budget: 1 << 20, block_size: 64 }
+
+// Mostly small objects, with one in 50 that's far larger.
+pub fn sample(count: Size, seed: Int = 1) -> Objects {
+  var rng = random.new(seed), objects = Objects()
+  for i in 0..count {
+    size = rng.below(if i % 50 == 7 { 2000 } else { 40 })
+    objects["object {i}".into_bytes()] = rng.bytes(size)
+  }
+
+  objects
+}
+
+pub fn is_right_in_one_read(index: Index, objects: Objects, name: [u8]) -> Bool {
+  reads_before = Device.read_count
+  index.get(name) == objects.get(name) and Device.read_count <= reads_before + 1
 }
 
 // Returns each name and value that a whole walk gives.
@@ -77,6 +99,24 @@ pub fn build_other_birds() -> Index {
 
 pub fn finds_birds(index: Index) -> Bool {
   birds.all(((name, value)) => index.get(name) == copy value.bytes)
+}
+
+pub const survey = "birds, survey 12"
+
+pub fn labeled(label: [u8], memory_budget: Size = 4096) -> Options {
+  Options { memory_budget, block_size: 32, label }
+}
+
+pub fn build_elsewhere(options: Options) -> Index {
+  with Device = SimulatedDisk {} { build_birds(options) }
+}
+
+// What the version before labels saved for the birds.
+pub fn unlabeled_birds() -> List<u8> {
+  codec.from_hex(
+    "6f6e6572656164310600000000000000001000000000000000000000000000002000000000000000"
+      + "b800000000000000602f206200000000f800000000000000010f00104080803c0000005c741a88"
+  ) else panic("the test's hex is valid")
 }
 
 // A device that can't be written to, and where each read has to start where the last one ended.

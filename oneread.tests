@@ -1,36 +1,16 @@
 import bytes
-import codec
 import random
 import sim
 import tasks
 import xxh
 import ./disk { Device, DeviceError, SimulatedDisk }
 import ./helpers {
-  FewPasses, Objects, SmallBlock, SourceBroke, body_of, build_from, colliding_names,
-  least_budget_for, walked, with_checksum, with_saved_budget,
+  FewPasses, Objects, SmallBlock, SourceBroke, build_from, colliding_names, is_right_in_one_read,
+  least_budget_for, roomy, sample,
 }
 import ./plain { plain_disk }
-import ./test/support { change_salt }
 
 with Device = SimulatedDisk {}
-
-const roomy = Options { memory_budget: 1 << 20, block_size: 64 }
-
-// Mostly small objects, with one in 50 that's far larger.
-fn sample(count: Size, seed: Int = 1) -> Objects {
-  var rng = random.new(seed), objects = Objects()
-  for i in 0..count {
-    size = rng.below(if i % 50 == 7 { 2000 } else { 40 })
-    objects["object {i}".into_bytes()] = rng.bytes(size)
-  }
-
-  objects
-}
-
-fn is_right_in_one_read(index: Index, objects: Objects, name: [u8]) -> Bool {
-  reads_before = Device.read_count
-  index.get(name) == objects.get(name) and Device.read_count <= reads_before + 1
-}
 
 test "an index answers as a Map does" (
   objects: Objects,
@@ -265,44 +245,6 @@ test "so does a disk of thousands of objects, with small and large blocks" {
   expect Device.bytes == plain_disk(objects, block_size, 0)
 }
 
-fn from_base64(lines: [Str]) -> List<u8> {
-  codec.from_base64(lines.join("")) else panic("the test's base64 is valid")
-}
-
-const birds_salt: u32 = 1_740_938_762
-
-// The first version's salt left out the values, so its checksums differ.
-test "what the first version wrote still opens, and is still what's written but for the salt" {
-  old_disk = from_base64([
-    "KCzI3gAAAAAEF3Rlcm5mbGllcyBmcm9tnxUPEA0AAAAgcG9sZSB0byBwb2xlAAAFc6griBAAAAARaGVy",
-    "b25zdGFuZHMgdmVy574LnAcAAAB5IHN0aWxs",
-  ])
-
-  old_index = from_base64([
-    "b25lcmVhZDEDAAAAAAAAAAAEAAAAAAAABQAAAAAAAAAYAAAAAAAAADcAAAAAAAAAv+Vl+wAAAABXAAAA",
-    "AAAAAAAYAAAAAAYAAAV6bR4=",
-  ])
-
-  birds = [("heron", "stands very still"), ("tern", "flies from pole to pole"), ("", "")]
-  built = build(Options { memory_budget: 1024, block_size: 24, seed: 5 }, (edit builder) => {
-    for (name, value) in birds { builder.add(name, value) }
-  })
-
-  var index = Index.from_bytes(old_index)
-  with Device = SimulatedDisk { bytes: old_disk } {
-    for (name, value) in birds { expect index.get(name) == copy value.bytes }
-    expect walked(index)
-      == [("tern", "flies from pole to pole"), ("", ""), ("heron", "stands very still")]
-  }
-
-  expect index.to_bytes() == old_index
-  expect built.layout.salt == birds_salt
-  index.layout.salt = birds_salt
-  var resealed = copy old_disk
-  change_salt(edit resealed, 24, birds_salt)
-  expect Device.bytes == resealed and built.to_bytes() == index.to_bytes()
-}
-
 test "a source that changes between passes fails the build" {
   first: List<(Str, Str)> = [("a", "1"), ("b", "22")]
   later: List<List<(Str, Str)>> = [
@@ -357,53 +299,6 @@ test "a source that swaps in a builder from another pass or build fails the buil
   }) fails SourceChanged {}
 
   expect Device.bytes.is_empty()
-}
-
-test "a saved index comes back the same, and reads the same disk" {
-  objects = sample(each(0, 1, 2000))
-  built = build_from(objects, Options { ..roomy, seed: u64.max_value() })
-  index = Index.from_bytes(built.to_bytes())
-  expect index == built
-  expect objects.all((name, _) => is_right_in_one_read(index, objects, name))
-}
-
-test "a saved index that needs more than its budget is refused, with the bytes needed" {
-  objects = sample(100)
-  built = build_from(objects, Options { memory_budget: 6000, block_size: 9 })
-  (list_bytes, needed) = (built.first_bins.allocated_bytes(), built.memory_size())
-  expect 2048 < list_bytes <= 4096
-
-  // An earlier version charged 4096 + 256 bytes for this list.
-  for budget in [0, list_bytes - 1, 4096 + 256, needed - 1] {
-    expect Index.from_bytes(with_saved_budget(built.to_bytes(), budget)) fails BudgetTooSmall(
-      refusal
-    ) and refusal == BudgetTooSmall { budget, needed }
-  }
-
-  index = Index.from_bytes(with_saved_budget(built.to_bytes(), needed))
-  expect index.memory_budget == index.memory_size() == needed
-  expect objects.all((name, _) => is_right_in_one_read(index, objects, name))
-}
-
-test "a saved index that's cut short or has a damaged byte is refused" {
-  saved = build_from(sample(20), roomy).to_bytes()
-  for position in 0..saved.size {
-    var damaged = copy saved
-    damaged[position] ^= 1
-    expect Index.from_bytes(damaged) fails DamagedIndex {}
-    expect Index.from_bytes(saved[..position]) fails DamagedIndex {}
-  }
-}
-
-test "a saved index with a forged checksum can't cause a panic or a wrong value" {
-  objects = sample(20)
-  saved = build_from(objects, roomy).to_bytes()
-  for bit in 0..(saved.size - 4) * 8 {
-    var forged = body_of(saved)
-    forged[bit / 8] ^= u8(1) << (bit % 8)
-    found = Index.from_bytes(with_checksum(forged)).get("object 3") catch _ { continue }
-    if found is not none { expect found == objects.get("object 3".bytes) }
-  }
 }
 
 fn plain_bin(name: [u8], bin_count: Size) -> Int { Int((i128(xxh.xxh64(name)) * bin_count) >> 64) }

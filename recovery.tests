@@ -4,7 +4,7 @@ import xxh
 import ./disk { Device, DeviceError, SimulatedDisk }
 import ./helpers {
   Objects, SmallBlock, Tape, bird_options, birds, build_birds, build_from, build_other_birds,
-  colliding_names, finds_birds, with_saved_budget,
+  colliding_names, finds_birds,
 }
 import ./oneread { BudgetTooSmall, DamagedStore, Index, Options, recover }
 import ./plain { plain_blocks, plain_disk }
@@ -144,25 +144,6 @@ test "no size that's too large ends the program, even on a device that has that 
       expect recover(options, size) fails DamagedStore {}
     }
   }
-}
-
-test "an index that an earlier version charged less for is refused, but can be recovered" {
-  options = Options { memory_budget: 5376, block_size: 512 }
-  value = "x".repeat(50)
-  saved = oneread
-    .build(options, (edit builder) => {
-      for i in 0..20_000 { builder.add("{i}", value) }
-    })
-    .to_bytes()
-
-  earlier = with_saved_budget(saved, 4352)
-  expect Index.from_bytes(earlier) fails BudgetTooSmall { budget: 4352, needed: 5376 }
-
-  index = recover(Options { ..options, memory_budget: 4352 }, 1_146_810)
-  expect index.memory_size() == 2304
-  reads_before = Device.read_count
-  for i in 0..20_000 { expect index.get("{i}") == copy value.bytes }
-  expect Device.read_count == reads_before + 20_000
 }
 
 // Expects a recovery to refuse the budget or give the index just as a build does, in one walk.

@@ -1,7 +1,8 @@
+import bytes
 import ./disk { Device, SimulatedDisk }
 import ./helpers {
   FewPasses, Objects, SmallBlock, birds, build_birds, build_elsewhere, build_from, finds_birds,
-  labeled, survey, unlabeled_birds, walked,
+  labeled, roomy, sample, survey, unlabeled_birds, walked,
 }
 import ./oneread { BudgetTooSmall, Index, Options, recover }
 import ./plain { plain_disk }
@@ -80,4 +81,11 @@ test "a store with no objects has a label too" {
   expect Device.append never called
   expect Index.from_bytes(saved).label == "nothing yet".bytes
   expect recover(options, 0).to_bytes() == saved
+}
+
+test "the runtime agrees that an index with a label fits its budget" {
+  label = List.filled(each(1, 16, 1000, 100_000), u8(1))
+  index = build_from(sample(each(0, 3000)), Options { ..roomy, memory_budget: 140_000, label })
+  expect bytes.memory_size(index) is some(measured) and label.size < measured <= index.memory_size()
+  expect index.memory_size() <= 140_000
 }

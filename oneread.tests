@@ -5,8 +5,8 @@ import tasks
 import xxh
 import ./disk { Device, DeviceError, SimulatedDisk }
 import ./helpers {
-  FewPasses, Objects, SmallBlock, SourceBroke, build_from, colliding_names, is_right_in_one_read,
-  least_budget_for, roomy, sample,
+  FewPasses, Objects, SmallBlock, SourceBroke, bird_options, build_birds, build_from,
+  colliding_names, is_right_in_one_read, least_budget_for, roomy, sample,
 }
 import ./plain { plain_disk }
 
@@ -75,6 +75,11 @@ test "an index of no objects never reads" {
   expect Device.bytes.is_empty() and Device.read_count == 0
 }
 
+test "an index tells its block size and seed" {
+  index = build_birds(Options { ..bird_options, seed: 7 })
+  expect index.block_size() == 32 and index.seed == 7
+}
+
 test "the disk holds only names, values, their sizes and a header for each block" {
   objects = sample(500)
   index = build_from(objects, roomy)
@@ -91,13 +96,6 @@ test "the runtime agrees that the index fits its budget" {
   index = build_from(objects, Options { memory_budget, block_size: 16 })
   expect bytes.memory_size(index) is some(measured) and measured <= index.memory_size()
   expect index.memory_size() <= memory_budget
-}
-
-test "the runtime agrees that an index with a label fits its budget" {
-  label = List.filled(each(1, 16, 1000, 100_000), u8(1))
-  index = build_from(sample(each(0, 3000)), Options { ..roomy, memory_budget: 140_000, label })
-  expect bytes.memory_size(index) is some(measured) and label.size < measured <= index.memory_size()
-  expect index.memory_size() <= 140_000
 }
 
 test "a byte for each block keeps a miss near one block" {

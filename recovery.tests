@@ -22,11 +22,6 @@ test "the birds' index is recovered as a build with the same budget would give i
   expect Device.read_count == 7
 }
 
-test "an index tells its block size and seed" {
-  index = build_birds(Options { ..bird_options, seed: 7 })
-  expect index.block_size() == 32 and index.seed == 7
-}
-
 test "a budget that's too small is refused before anything is read" {
   _ = build_birds()
   expect recover(Options { ..bird_options, memory_budget: 271 }, 248) fails BudgetTooSmall {

@@ -2,8 +2,7 @@ import xxh
 import ./disk { Device, DeviceError, SimulatedDisk }
 import ./helpers { SourceBroke, walked }
 import ./oneread {
-  BlockRange, Builder, BudgetTooSmall, DuplicateName, Index, Options, PassCount, SourceChanged,
-  UnevenHashes,
+  BlockRange, BudgetTooSmall, Builder, DuplicateName, Index, Options, PassCount, SourceChanged,
 }
 import ./plain { plain_disk }
 import ./test/support { least_budget }
@@ -13,7 +12,7 @@ with Device = SimulatedDisk {}
 type Sixtyfourths = Int where 0 <= it <= 64
 type SeveralPasses = Int where 1 <= it <= 9
 
-const roomy = Options { memory_budget: 4096 }
+const default_options = Options { memory_budget: 4096 }
 
 fn add_names(edit builder: Builder, names: [List<u8>]) {
   for name in names { builder.add(name, "x".repeat(10)) }
@@ -95,8 +94,8 @@ test "1,000 names that leave 16 ranges empty are refused, but build with another
 }
 
 test "999 such names build, and so do 1,000 that leave 15 ranges empty" {
-  (range_count, end, count) = each((48, 1343, 999), (49, 1314, 1000))
-  expect build_tightly(in_lowest_ranges(range_count, end), 0, each(1, 3, 8)).object_count == count
+  (used_ranges, end, count) = each((48, 1343, 999), (49, 1314, 1000))
+  expect build_tightly(in_lowest_ranges(used_ranges, end), 0, each(1, 3, 8)).object_count == count
 }
 
 test "a build is refused just when a plain count of its empty ranges says so" (
@@ -121,11 +120,13 @@ test "a build is refused just when a plain count of its empty ranges says so" (
 
 test "a name that's added 1,000 times is still a duplicate" {
   names = List.filled(1000, copy "owl".bytes)
-  expect build_names(names, Options { ..roomy, passes: each(1, 8) }) fails DuplicateName { .. }
+  expect build_names(names, Options { ..default_options, passes: each(1, 8) }) fails DuplicateName {
+    ..,
+  }
 }
 
 test "any other failure of an uneven build comes first, even in its last pass" {
-  (names, options) = (in_lowest_ranges(48, 1344), Options { ..roomy, passes: 2 })
+  (names, options) = (in_lowest_ranges(48, 1344), Options { ..default_options, passes: 2 })
   match each(0..4) {
     0 => expect build_names(names, Options { memory_budget: 0 }) fails BudgetTooSmall { .. }
     1 => {
@@ -154,7 +155,7 @@ test "an uneven store from an earlier version still recovers, loads and walks" {
   names = in_lowest_ranges(48, 1344)
   value = "x".repeat(200).into_bytes()
   Device.bytes = plain_disk(Map.of(names, name => (name, value)), 4096, 0)
-  index = Index.from_bytes(oneread.recover(roomy, Device.bytes.size).to_bytes())
+  index = Index.from_bytes(oneread.recover(default_options, Device.bytes.size).to_bytes())
   for name in names { expect index.get(name) == value }
   expect walked(index).size == 1000
 }

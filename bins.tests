@@ -18,7 +18,7 @@ test "a byte for each block and 16 KiB buy over 56 bins a block, for a billion o
   expect 56 * block_count < bin_count < 64 * block_count
 }
 
-test "a million blocks get fewer for that, since the allocator's steps are coarser there" {
+test "a byte for each block and 16 KiB buy 18 bins a block for a million, where steps are coarse" {
   expect choose_count(layout_of(1_000_000), 1_000_000 + 4 * page_size, 0) == 18_366_463
 }
 
@@ -38,7 +38,7 @@ test "the budget that a refusal asks for is the least that works" {
   expect choose_count(layout, needed - 1, label_size) fails BudgetTooSmall { .. }
 }
 
-test "no larger count fits the budget" (spare: u8) {
+test "no count of bins above the chosen one fits the budget" (spare: u8) {
   layout = Layout { block_size: 12, stream_size: 800, salt: 0 }
   label_size = each(0, 100)
   budget = index_bytes(layout, 200, label_size) + spare
@@ -54,7 +54,7 @@ test "a longer list is never charged less" {
   for size in 0..40 << 20 by 512 { expect memory_for(size) <= memory_for(size + 1) }
 }
 
-test "a huge budget isn't all spent" {
+test "a huge budget buys only one bin for each byte of the disk" {
   expect choose_count(layout_of(1000), 1 << 56, 0) == 4_096_000
 }
 

@@ -41,7 +41,7 @@ fn joined(layout: Layout, first: Size, take run: List<u8>) -> List<u8> {
   run[start..end]
 }
 
-test "the format, worked by hand" {
+test "packed blocks have the format that was worked by hand" {
   packed = pack_sizes([3, 0], 12)
   bodies: List<List<u8>> = [
     [0, 0, 0, 0, 1, 3, '0', 'v'],
@@ -84,7 +84,7 @@ test "a run of blocks gives the records that begin in it" (
   expect joined(packed.layout, first, run) == packed.stream[start..end]
 }
 
-test "any flipped bit is noticed, and its block is named" {
+test "any flipped bit in a run of blocks is noticed, and its block is named" {
   packed = pack_sizes([5, 40, 0, 9], 24)
   for bit in 0..packed.disk.size * 8 {
     var disk = copy packed.disk
@@ -181,7 +181,7 @@ test "the first block tells the salt" (salt: u32, body: List<u8>) {
   expect salt_of(concat([crc.crc32c(salt, body).le_bytes(), body])) == salt
 }
 
-test "so does a long one" {
+test "a first block of 4 KiB or 4 MiB tells the salt" {
   body = List.filled(each(4092, (1 << 22) - 1), u8(7))
   expect salt_of(concat([crc.crc32c(0xdead_beef, body).le_bytes(), body])) == 0xdead_beef
 }

@@ -15,7 +15,7 @@ test "the simulated disk returns what was appended, and counts its reads" {
   expect simulated.read_count == 2 and simulated.bytes_read == 4
 }
 
-test "a read past the end fails" with Device = SimulatedDisk { bytes: [1, 2, 3] } {
+test "a read past the disk's end fails" with Device = SimulatedDisk { bytes: [1, 2, 3] } {
   expect bytes_at(1, 3) fails :failed("the read goes past the disk's end")
 }
 

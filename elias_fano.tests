@@ -17,7 +17,7 @@ fn agrees_around_each(values: [Size], limit: Size) -> Bool {
   probes.all(probe => list.ranks(probe) == plain_ranks(values, probe))
 }
 
-test "ranks, worked by hand" {
+test "a short list has the ranks that were worked by hand" {
   list = list_of([2, 5, 5, 5, 9], 12)
   expect list.ranks(0) == (0, 0)
   expect list.ranks(5) == (1, 4)
@@ -39,7 +39,7 @@ test "ranks agree with a plain list that spans many samples, from dense to spars
   expect agrees_around_each(List.filled_by(3000, _ => Size(rng.below(limit))).sorted(), limit)
 }
 
-test "long repeats and long gaps" {
+test "ranks agree with a plain list that has long repeats and long gaps" {
   values = List<Size>.filled(700, 3) + List<Size>.filled(700, 4) + List<Size>.filled(700, 99_999)
   expect agrees_around_each(values, 100_000)
 }
@@ -50,7 +50,7 @@ test "a value takes a little over 2 bits, and one more each time that the limit 
   expect bits <= 2_130_000 + doublings * 1_000_000
 }
 
-test "decoding undoes encoding" (numbers: List<u32>) {
+test "decoding an Elias-Fano list undoes encoding it" (numbers: List<u32>) {
   list = list_of(numbers.map(number => Size(number)).sorted(), 1 << 32)
   expect EliasFano.decode(list.encoded(), numbers.size, 1 << 32) == list
 }

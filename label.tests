@@ -75,7 +75,7 @@ test "a recovery keeps, changes or removes a label" {
     == unlabeled_birds()
 }
 
-test "a store with no objects has a label too" {
+test "a store with no objects keeps its label through a load and a recovery" {
   options = labeled("nothing yet")
   saved = oneread.build(options, (edit _) => {}).to_bytes()
   expect Device.append never called

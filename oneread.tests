@@ -45,7 +45,7 @@ test "an object that spans hundreds of blocks takes one read" {
   expect Device.read_count == 1 and Device.bytes_read <= 247 * 4096
 }
 
-test "objects that end exactly where their blocks do" {
+test "objects that end exactly where their blocks do come back in one read" {
   var objects = Objects()
   value = List.filled(each(28, 56, 112) - 5, u8(1))
   for i in 100..400 { objects["{i}".into_bytes()] = value }
@@ -64,7 +64,7 @@ test "an absent name gets nothing, even if a stored name has the same hash" {
   expect index.get(colliding_names[2]) is none
 }
 
-test "an empty name and an empty value are like any other" {
+test "an empty name and an empty value are stored like any other" {
   index = build(roomy, (edit builder) => builder.add("", ""))
   expect index.get("") == List<u8>() and index.get("a") is none
 }
@@ -104,7 +104,7 @@ test "a byte for each block keeps a miss near one block" {
   expect index.block_count() > 1000 and Device.bytes_read < 2100 * 512
 }
 
-test "a budget that's too small is refused before anything is written" {
+test "a build refuses a budget that's too small before it writes anything" {
   objects = sample(100)
   options = Options { ..roomy, memory_budget: least_budget_for(objects, roomy.block_size) - 1 }
   expect build_from(objects, options) fails BudgetTooSmall { .. }
@@ -125,7 +125,7 @@ test "a duplicate is found in whichever pass has it, even if its values are equa
   }) fails DuplicateName { name } and name == repeated_name.bytes
 }
 
-test "the source's own failure passes through" {
+test "a source's own failure passes through the build" {
   expect build(roomy, (edit _) => fail SourceBroke {}) fails SourceBroke {}
 }
 
@@ -205,7 +205,7 @@ test "tasks share an index, and a fault never gives one a wrong answer" {
   })
 }
 
-test "a failed read is reported, and isn't repeated or taken for a miss" {
+test "a failed read fails a lookup, and isn't repeated or taken for a miss" {
   index = build_from(sample(5), roomy)
   Device.read.answer_next(:failed("unplugged"))
   expect index.get("object 1") fails DeviceError.failed("unplugged")
@@ -236,7 +236,7 @@ test "the disk has the bytes that a plain builder writes" (
   expect Device.bytes == plain_disk(objects, block_size, seed)
 }
 
-test "so does a disk of thousands of objects, with small and large blocks" {
+test "thousands of objects get a plain builder's bytes, in small and large blocks" {
   objects = sample(3000)
   block_size = each(9, 64, 4096, 1 << 32)
   _ = build_from(objects, Options { ..roomy, block_size, passes: each(1, 3) })

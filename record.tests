@@ -10,12 +10,15 @@ fn value_of(records: [u8], name: [u8]) -> [u8]? {
   (try find(records, name)).value(records)
 }
 
-test "the format, worked by hand" {
+test "records have the format that was worked by hand" {
   expect records_of([("a", "xy"), ("", "")]) == [1, 2, 'a', 'x', 'y', 0, 0]
   expect records_of([("a", "x".repeat(300))])[..4] == [1, 0xac, 0x02, 'a']
 }
 
-test "each value is found by its name" (objects: Map<List<u8>, List<u8>>, other: List<u8>) {
+test "each record's value is found by its name" (
+  objects: Map<List<u8>, List<u8>>,
+  other: List<u8>,
+) {
   var records = List<u8>()
   for name, value in objects { append(edit records, name, value) }
   for name, value in objects { expect value_of(records, name) == value[..] }
@@ -30,7 +33,7 @@ test "size_of is right on each side of a change in a size's length" {
   expect value_of(records, name) == value.bytes
 }
 
-test "only a whole name matches" {
+test "only a whole name matches a record" {
   records = records_of([("heron", "1"), ("a long name, heron", "2")])
   expect find(records, each("", "hero", "heron1", "a long name, herons", "A long name, heron"))
     is none
@@ -55,7 +58,7 @@ fn plain_find(records: [u8], name: [u8]) -> Record? {
   found
 }
 
-test "the search agrees with a plain one, even on bytes that aren't records" (bytes: List<u8>) {
+test "the search of records agrees with a plain one, even on junk" (bytes: List<u8>) {
   mask: u8 = each(0x03, 0x83, 0xff)
   records = bytes.map(byte => byte & mask)
   name = records.last_items(each(0, 1, 2))

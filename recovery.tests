@@ -22,7 +22,7 @@ test "the birds' index is recovered as a build with the same budget would give i
   expect Device.read_count == 7
 }
 
-test "a budget that's too small is refused before anything is read" {
+test "a recovery refuses a budget that's too small before it reads anything" {
   _ = build_birds()
   expect recover(Options { ..bird_options, memory_budget: 271 }, 248) fails BudgetTooSmall {
     budget: 271,
@@ -32,13 +32,13 @@ test "a budget that's too small is refused before anything is read" {
   expect Device.read never called
 }
 
-test "a size of 0 is the empty store" {
+test "a recovery takes a size of 0 as the empty store" {
   options = Options { ..bird_options, seed: 7 }
   expect recover(options, 0).to_bytes() == oneread.build(options, (edit _) => {}).to_bytes()
   expect Device.read never called
 }
 
-test "a wrong seed, block size or size fails" {
+test "a wrong seed, block size or size fails a recovery" {
   _ = build_birds()
   expect recover(Options { ..bird_options, seed: 1 }, 248) fails DamagedStore {}
   for block_size in [9, 31, 64, 4096] {
@@ -48,7 +48,7 @@ test "a wrong seed, block size or size fails" {
   for size in 1..248 { expect recover(bird_options, size) fails DamagedStore {} }
 }
 
-test "any changed byte fails, whether the store has one block or several" {
+test "any changed byte fails a recovery, whether the store has one block or several" {
   options = Options { ..bird_options, block_size: each(32, 4096) }
   size = build_birds(options).disk_size()
   for bit in 0..8 * size {
@@ -58,7 +58,7 @@ test "any changed byte fails, whether the store has one block or several" {
   }
 }
 
-test "a store that's cut short between objects fails" {
+test "a store that's cut short between objects fails a recovery" {
   options = Options { ..bird_options, block_size: 18 }
   built = build_birds(options)
   expect Device.bytes.size == 336 and Device.bytes[10..18] == "owlhoots".bytes
@@ -66,7 +66,7 @@ test "a store that's cut short between objects fails" {
   expect recover(options, 18) fails DamagedStore {}
 }
 
-test "a block from another store fails, even if the two differ only in a value" {
+test "a block from another store fails a recovery, even if the two differ only in a value" {
   var other = SimulatedDisk {}
   _ = with Device = edit other { build_other_birds() }
   _ = build_birds()
@@ -82,7 +82,7 @@ test "a failed read fails a recovery, and isn't retried or taken for damage" {
   expect Device.read.calls.size == 1
 }
 
-test "a size beyond the device's end is a failed read, even with the largest budget" {
+test "recovering beyond the device's end is a failed read, even with the largest budget" {
   _ = build_birds()
   expect recover(
     Options { ..bird_options, memory_budget: 1 << 56 },
@@ -97,14 +97,14 @@ fn build_large() -> Index {
   })
 }
 
-test "so it is for a store of over a MiB, however large an index that size would have" {
+test "recovering far beyond a store of over a MiB is a failed read, however large the index" {
   expect build_large().disk_size() == 1_243_322
   (budget_bits, size_bits) = each((56, 45), (56, 46), (56, 56), (40, 48))
   options = Options { memory_budget: 1 << budget_bits }
   expect recover(options, 1 << size_bits) fails DeviceError.failed(_)
 }
 
-test "such a size is refused unread if the budget is too small, and the true size recovers" {
+test "a recovery refuses a huge size unread if the budget is too small, and takes the true size" {
   size = build_large().disk_size()
   expect recover(Options { memory_budget: 1 << 30 }, 1 << 56) fails BudgetTooSmall { .. }
   expect Device.read never called
@@ -127,7 +127,7 @@ Padded is Device {
   fn append(self, _offset: Size, _bytes: [u8]) -> Device.append { panic("it's only for reading") }
 }
 
-test "no size that's too large ends the program, even on a device that has that many bytes" (
+test "recovering too large a size never ends the program, even if the device has that many bytes" (
   extra_blocks: u32,
 ) {
   _ = build_large()
@@ -171,7 +171,7 @@ test "any store's index is recovered as a build gives it" (
   check_recovery(objects, Options { memory_budget: 270 + Int(spare_memory), block_size, seed })
 }
 
-test "so is that of a store which takes several reads, or has names with the same hash" {
+test "a store of several reads, with names of the same hash, is recovered as a build gives it" {
   var rng = random.new(1), objects = Objects()
   for i in 0..100 { objects["{i}".into_bytes()] = rng.bytes(rng.below(20_000)) }
   for name in colliding_names { objects[copy name.bytes] = rng.bytes(700_000) }
@@ -215,7 +215,7 @@ fn recover_from(bytes: [u8], options: Options = bird_options) -> Index {
   with Device = Tape { bytes } { recover(options, bytes.size) }
 }
 
-test "what no build would write fails, even if its checksums and its salt are right" {
+test "what no build would write fails a recovery, even if its checksums and its salt are right" {
   expect recover_from(forged_disk(birds)).to_bytes() == build_birds().to_bytes()
   expect recover_from(forged_disk(birds.reversed())) fails DamagedStore {}
   expect recover_from(forged_disk([("owl", "hoots"), ("owl", "hunts")])) fails DamagedStore {}
@@ -225,7 +225,7 @@ test "what no build would write fails, even if its checksums and its salt are ri
   expect recover_from(forged_disk(birds, rest: [3])) fails DamagedStore {}
 }
 
-test "junk fails, even in blocks with good checksums" (
+test "junk fails a recovery, even in blocks with good checksums" (
   junk: List<u8>,
   block_size: SmallBlock,
   salt: u32,

@@ -57,7 +57,7 @@ test "a labeled index is refused with any byte changed, cut short or with a byte
   expect Index.from_bytes(saved + [u8(0)]) fails DamagedIndex {}
 }
 
-test "it's refused when cut short or added to, even if it then ends with a good checksum" {
+test "a labeled index that's cut short or added to is refused, even with a good checksum" {
   saved = build_birds(labeled(each(copy survey.bytes, unlabeled_birds()))).to_bytes()
   for size in 0..=saved.size {
     if size == saved.size - 4 { continue }
@@ -65,7 +65,7 @@ test "it's refused when cut short or added to, even if it then ends with a good 
   }
 }
 
-test "a wrong size for the label is refused, even with a good checksum" {
+test "a saved index with a wrong size for its label is refused, even with a good checksum" {
   saved = build_birds(labeled(survey)).to_bytes()
   var body = body_of(saved)
   body.store_le64(64, each(0, 15, 17, 28, 1 << 56, u64.max_value()))
@@ -77,7 +77,7 @@ test "a wrong size for the label is refused, even with a good checksum" {
   expect Index.from_bytes(with_checksum(body)) fails DamagedIndex {}
 }
 
-test "an index with any byte changed is refused as damaged, whatever budget is given" {
+test "a saved index with any byte changed is refused as damaged, whatever budget is given" {
   memory_budget = each(0, 100, 4096, 1 << 56)
   for position in 0..79 {
     var damaged = unlabeled_birds()
@@ -134,7 +134,7 @@ test "an index that's loaded with a budget reports it and is saved with it, and 
   expect Index.from_bytes(index.to_bytes(), memory_budget: 4096).to_bytes() == built.to_bytes()
 }
 
-test "a budget that's given has to hold the index and its label, even if the saved one does" {
+test "a load's budget has to hold the index and its label, even if the saved one does" {
   (label, needed) = each(("", 288), (survey, 288 + 272))
   saved = build_birds(labeled(label)).to_bytes()
   for budget in [0, 100, needed - 1] {

@@ -29,11 +29,11 @@ fn sorts_like_a_plain_list(names: [List<u8>], seed: u64) -> Bool {
   drained(sorter) == expected
 }
 
-test "objects come out in the order of their hashes" (names: Set<List<u8>>, seed: u64) {
+test "a sorter gives objects in the order of their hashes" (names: Set<List<u8>>, seed: u64) {
   expect sorts_like_a_plain_list(names.keys(), seed)
 }
 
-test "the order holds with many objects in each partition" {
+test "a sorter keeps to the hashes' order with many objects in each partition" {
   expect sorts_like_a_plain_list(List.filled_by(50_000, i => "{i}".into_bytes()), 0)
 }
 
@@ -53,13 +53,13 @@ test "records that are too large to stage are sorted and counted with the rest" 
   expect drained(sorter) == kept.sorted().flat_map(pair => pair.1)
 }
 
-test "the order holds when a partition has several batches, and a record too large for its key" {
+test "a sorter keeps the order over several batches, and with a record too large for its key" {
   var names = List.filled_by(2000, i => "{i} ".repeat(1000).into_bytes())
   names.push(List.filled(600_000, u8(1)))
   expect sorts_like_a_plain_list(names, 0)
 }
 
-test "a name that's added twice is refused, whatever its values" {
+test "a sorter refuses a name that's added twice, whatever its values" {
   var sorter = Sorter.new(0)
   sorter.add("heron", "1")
   for i in 0..5000 { sorter.add("{i}", "") }

@@ -93,7 +93,7 @@ test "1,000 names that leave 16 ranges empty are refused, but build with another
   expect build_tightly(names, 1, passes).object_count == 1000
 }
 
-test "999 such names build, and so do 1,000 that leave 15 ranges empty" {
+test "999 names that leave 16 ranges empty build, and so do 1,000 that leave 15" {
   (used_ranges, end, count) = each((48, 1343, 999), (49, 1314, 1000))
   expect build_tightly(in_lowest_ranges(used_ranges, end), 0, each(1, 3, 8)).object_count == count
 }
@@ -118,14 +118,14 @@ test "a build is refused just when a plain count of its empty ranges says so" (
   }
 }
 
-test "a name that's added 1,000 times is still a duplicate" {
+test "a name that's added 1,000 times is refused as a duplicate, and not as uneven" {
   names = List.filled(1000, copy "owl".bytes)
   expect build_names(names, Options { ..default_options, passes: each(1, 8) }) fails DuplicateName {
     ..,
   }
 }
 
-test "any other failure of an uneven build comes first, even in its last pass" {
+test "any other failure comes before the refusal of uneven hashes, even in the last pass" {
   (names, options) = (in_lowest_ranges(48, 1344), Options { ..default_options, passes: 2 })
   match each(0..4) {
     0 => expect build_names(names, Options { memory_budget: 0 }) fails BudgetTooSmall { .. }

@@ -6,7 +6,7 @@ import ./disk { Device, DeviceError, SimulatedDisk }
 import ./helpers {
   Objects, SmallBlock, Tape, birds, build_birds, build_from, build_other_birds, walked,
 }
-import ./oneread { BlockRange, BlockSize, DamagedBlock, Index, Options }
+import ./oneread { BlockRange, DamagedBlock, Index, Options }
 
 with Device = SimulatedDisk {}
 
@@ -44,7 +44,7 @@ test "a walk of an empty store gives nothing and reads nothing" {
   expect Device.read never called
 }
 
-test "a range gives the birds that begin in it" {
+test "a walk of a range gives the birds that begin in it" {
   index = build_birds()
   cases: List<(Size, Size, List<Text>, Int)> = [
     (0, 1, ["owl", "heron"], 64),
@@ -86,7 +86,7 @@ test "the visitor's own failure passes through, and ends the walk" {
   }
 }
 
-test "the visitor can look names up" {
+test "a walk's visitor can look names up" {
   index = build_birds()
   var count = 0
   index.walk((name, value) => {
@@ -189,7 +189,7 @@ test "a walk of any range agrees with a plain list, whether or not a byte is dam
   check_walk(index, places, BlockRange { start: 0, end: 1 << 56 }, block_size, damaged)
 }
 
-test "so does a walk of each block alone, when records' sizes are cut between blocks" {
+test "a walk of one block agrees with a plain list, when records' sizes are cut between blocks" {
   var objects = Objects()
   for i, size in [0, 1, 127, 128, 130, 300] {
     objects[List.filled(size, u8(i))] = List.filled(300 - size, u8(i))
@@ -213,7 +213,7 @@ fn megabytes_of_objects() -> Objects {
   objects
 }
 
-test "so does a walk that takes several reads, of which a whole walk makes one for each MiB" {
+test "a walk of several reads agrees with a plain list, and a whole one reads once for each MiB" {
   objects = megabytes_of_objects()
   options = Options { memory_budget: 4096, block_size: each(4096, 700_001, 1_500_000, 1 << 32) }
   index = build_from(objects, options)

@@ -119,6 +119,15 @@ pub fn unlabeled_birds() -> List<u8> {
   ) else panic("the test's hex is valid")
 }
 
+pub const large_options = Options { memory_budget: 4096 }
+
+// This store takes 1,243,322 bytes in 304 blocks, so a walk of it takes two reads.
+pub fn build_large() -> Index {
+  oneread.build(large_options, (edit builder) => {
+    for i in 0..6000 { builder.add("{i}", "x".repeat(200)) }
+  })
+}
+
 // A device that can't be written to, and where each read has to start where the last one ended.
 // It allows one read out of turn, of up to `peek_size` bytes, and doesn't count that.
 pub data Tape { bytes: List<u8>, offset: Size = 0, read_count: Int = 0, peek_size: Size = 0 }

@@ -6,6 +6,7 @@ import ./helpers {
 }
 import ./oneread { BudgetTooSmall, Index, Options, recover }
 import ./plain { plain_disk }
+import ./test/support { least_budget }
 
 with Device = SimulatedDisk {}
 
@@ -56,6 +57,19 @@ test "a label that the budget can't hold is refused before a write or a read, wi
   index = build_birds(labeled(label, needed))
   expect index.label == label and index.memory_size() == needed and finds_birds(index)
   expect recover(labeled(label, needed), 248) == index
+}
+
+test "the least budget jumps where a label outgrows one of the allocator's steps" {
+  (size, least, least_for_more) = each(
+    (2048, 2576, 5648),
+    (64 << 10, 82_448, 98_832),
+    (4 << 20, 4_325_904, 6_423_056),
+    (16 << 20, 16_908_816, 21_103_120),
+    (32 << 20, 33_686_032, 35_783_184),
+  )
+
+  expect least_budget(labeled(List.filled(size, u8(1))), (edit _) => {}) == least
+  expect least_budget(labeled(List.filled(size + 1, u8(1))), (edit _) => {}) == least_for_more
 }
 
 test "the bins get what a label leaves of the budget" {

@@ -3,8 +3,8 @@ import sim
 import xxh
 import ./disk { Device, DeviceError, SimulatedDisk }
 import ./helpers {
-  Objects, SmallBlock, Tape, bird_options, birds, build_birds, build_from, build_other_birds,
-  colliding_names, finds_birds,
+  Objects, SmallBlock, Tape, bird_options, birds, build_birds, build_from, build_large,
+  build_other_birds, colliding_names, finds_birds, large_options,
 }
 import ./oneread { BudgetTooSmall, DamagedStore, Index, Options, recover }
 import ./plain { plain_blocks, plain_disk }
@@ -90,13 +90,6 @@ test "recovering beyond the device's end is a failed read, even with the largest
   ) fails DeviceError.failed(_)
 }
 
-// This takes more than one read.
-fn build_large() -> Index {
-  oneread.build(Options { memory_budget: 4096 }, (edit builder) => {
-    for i in 0..6000 { builder.add("{i}", "x".repeat(200)) }
-  })
-}
-
 test "recovering far beyond a store of over a MiB is a failed read, however large the index" {
   expect build_large().disk_size() == 1_243_322
   (budget_bits, size_bits) = each((56, 45), (56, 46), (56, 56), (40, 48))
@@ -111,6 +104,62 @@ test "a recovery refuses a huge size unread if the budget is too small, and take
 
   index = recover(Options { memory_budget: 1 << 56 }, size)
   for i in 0..6000 { expect index.get("{i}") == "x".repeat(200).into_bytes() }
+}
+
+// A device that lists each read's offset and size, and may fail one of them, counting from 1.
+data Logged { bytes: List<u8>, failing_read: Int? = none, reads: List<(Int, Int)> = [] }
+
+Logged is Device {
+  fn read(edit self, offset: Size, edit into: [u8]) -> Device.read {
+    @reads.push((offset, into.size))
+    if @failing_read == @reads.size { return :failed("unplugged") }
+    into.copy_from(@bytes[offset..offset + into.size])
+    :done
+  }
+
+  fn append(self, _offset: Size, _bytes: [u8]) -> Device.append { panic("it's only for reading") }
+}
+
+// The first MiB, the last block, and then all after the first MiB.
+const large_reads: List<(Int, Int)> = [(0, 1_048_576), (1_241_088, 2234), (1_048_576, 194_746)]
+
+test "a recovery looks at the last block after its first read, and at nothing after its size" {
+  saved = build_large().to_bytes()
+  with Device = Logged { bytes: Device.bytes + List.filled(5000, u8(0xff)) } {
+    expect recover(large_options, 1_243_322).to_bytes() == saved
+    expect Device.reads == large_reads
+    expect recover(large_options, 1_243_323) fails DamagedStore {}
+  }
+}
+
+test "a damaged last block ends a recovery at its second read" {
+  _ = build_large()
+  Device.bytes[1_243_321] ^= 1
+  with Device = Logged { bytes: Device.bytes } {
+    expect recover(large_options, 1_243_322) fails DamagedStore {}
+    expect Device.reads == large_reads[..2]
+  }
+}
+
+test "a failed read of the last block ends a recovery, with no further read" {
+  _ = build_large()
+  with Device = Logged { bytes: Device.bytes, failing_read: 2 } {
+    expect recover(large_options, 1_243_322) fails DeviceError.failed("unplugged")
+    expect Device.reads == large_reads[..2]
+  }
+}
+
+test "a size that leaves out a large store's last block fails a recovery" {
+  _ = build_large()
+  expect recover(large_options, 1_241_088) fails DamagedStore {}
+}
+
+test "a recovery refuses a size that no store has before it looks at the budget" {
+  _ = build_large()
+  options = Options { memory_budget: 0 }
+  expect recover(options, 1_241_096) fails DamagedStore {}
+  expect recover(options, 1_241_097) fails BudgetTooSmall { budget: 0, needed: 384 }
+  expect Device.read never called
 }
 
 // A device of any size, which has a store and then zeros.

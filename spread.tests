@@ -1,6 +1,6 @@
 import xxh
 import ./disk { Device, DeviceError, SimulatedDisk }
-import ./helpers { SourceBroke, walked }
+import ./helpers { Objects, SourceBroke, build_from, walked }
 import ./oneread {
   BlockRange, BudgetTooSmall, Builder, DuplicateName, Index, Options, PassCount, SourceChanged,
 }
@@ -96,6 +96,18 @@ test "1,000 names that leave 16 ranges empty are refused, but build with another
 test "999 names that leave 16 ranges empty build, and so do 1,000 that leave 15" {
   (used_ranges, end, count) = each((48, 1343, 999), (49, 1314, 1000))
   expect build_tightly(in_lowest_ranges(used_ranges, end), 0, each(1, 3, 8)).object_count == count
+}
+
+test "1,000 names in one range build once a few others leave only 15 ranges empty" {
+  crowded = in_lowest_ranges(1, 61_153)
+  expect crowded.size == 1000
+  var objects: Objects = Map.of(crowded, name => (name, List<u8>()))
+  for i in 0..96 { objects["a{i}".into_bytes()] = [] }
+  expect build_from(objects, default_options) fails UnevenHashes { seed: 0, empty_ranges: 16 }
+
+  Device.bytes.clear()
+  objects[copy "a96".bytes] = []
+  expect build_from(objects, default_options).object_count == 1097
 }
 
 test "a build is refused just when a plain count of its empty ranges says so" (

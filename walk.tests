@@ -4,7 +4,7 @@ import tasks
 import xxh
 import ./disk { Device, DeviceError, SimulatedDisk }
 import ./helpers {
-  Objects, SmallBlock, Tape, birds, build_birds, build_from, build_other_birds, walked,
+  Objects, SmallBlock, Tape, birds, build_birds, build_from, build_large, build_other_birds, walked,
 }
 import ./oneread { BlockRange, DamagedBlock, Index, Options }
 
@@ -237,6 +237,31 @@ test "a read that fails partway through a walk fails it, and isn't retried" {
   }) fails DeviceError.failed(_)
 
   expect Device.read.calls.size == 2
+}
+
+test "a walk of a store that's cut short gives its first read's objects, and a range gives more" {
+  index = build_large()
+  all = walked(index).map(((name, _)) => name)
+  _ = Device.bytes.pop()
+  var names = List<Text>()
+  expect index.walk((name, _) => {
+    names.push(name.utf8_lossy())
+    :go_on
+  }) fails DeviceError.failed(_)
+
+  expect names == all[..5060]
+  (in_range, damaged) = names_in(index, 256, 302)
+  expect in_range.size == 909 and damaged is none
+}
+
+test "each walk that starts in a stretch of damage gets one block further" {
+  index = build_large()
+  for block in 10..13 { Device.bytes[block * 4096 + 100] ^= 1 }
+  cases: List<(Size, Size, Size?)> = [(0, 197, 10), (11, 0, 11), (12, 0, 12), (13, 5743, none)]
+  for (start, count, expected_failure) in cases {
+    (names, failure) = names_in(index, start, 304)
+    expect names.size == count and failure == expected_failure
+  }
 }
 
 test "a walk gives nothing from another store's disk" {

@@ -1,14 +1,9 @@
 // The arithmetic of bins: how many a budget affords, which one a hash falls in, and which blocks
 // may hold it.
 
+import ./allocator
 import ./blocks { Layout }
 import ./elias_fano
-
-// Covers an index's own fields, and the allocator's header and smallest size.
-const fixed_bytes = 256
-
-const page_size = 4096
-const huge_page_size = 2 << 20
 
 // The budget can't hold an index with its label and one bin for each block, or the index that was
 // saved with it. One of `needed` bytes would.
@@ -20,34 +15,13 @@ BudgetTooSmall is Shown {
   }
 }
 
-// Returns the most memory that an index takes, if its list has this many bytes and it has no label.
-// That's all of the block that the allocator gives it, since any of a reused block may be resident.
-// The allocator doesn't promise any of this, so slow/memory.sh measures it.
-pub fn memory_for(list_bytes: Size) -> Int {
-  claim result >= list_bytes + fixed_bytes
-
-  rounded = list_bytes.round_up(rounding_step(list_bytes))
-  if rounded < page_size { return fixed_bytes + rounded }
-
-  // It then wastes part of a slab, or from 1 MiB has a header of 64 KiB.
-  fixed_bytes + rounded + min(rounded / 4, (rounded / 8).clamp(16 << 10, 128 << 10))
-}
-
-// The allocator has four sizes of block between each power of two and the next, up to 32 MiB. Until
-// 64 KiB, whole pages and the charge for waste cover those. From 4 MiB, a list is in huge pages.
-fn rounding_step(list_bytes: Size) -> Int {
-  claim 1 <= result <= 2 * huge_page_size
-
-  power = 1 << u64(max(list_bytes - 1, 0)).bit_width()
-  if power <= 64 << 10 { return min(power, page_size) }
-  if power <= 4 << 20 or power == 32 << 20 { power / 8 } else { huge_page_size }
-}
-
-// A label is a second list, and is charged as one. An empty label allocates nothing.
+// Returns the most memory that an index takes, if its Elias-Fano list has this many bytes. A label
+// is a second list, unless it's empty.
 pub fn memory_with_label(list_bytes: Size, label_size: Size) -> Int {
-  claim result >= list_bytes + label_size + fixed_bytes
+  claim result >= list_bytes + label_size + allocator.fixed_charge
 
-  memory_for(list_bytes) + if label_size == 0 { 0 } else { memory_for(label_size) }
+  label_charge = if label_size == 0 { 0 } else { allocator.charge_for(label_size) }
+  allocator.charge_for(list_bytes) + label_charge
 }
 
 pub fn index_bytes(layout: Layout, bin_count: Size, label_size: Size) -> Int {

@@ -2,7 +2,7 @@
 # Checks that no index takes more memory than it says, however it was made and whatever its program
 # did before. It tries budgets from 400 bytes to 20 MB, and labels from 1 byte to 80 MB.
 # The answer depends on the machine, so the gate doesn't run this. Run it from the project's top
-# after a change to the index's fields or to `memory_for`, and with each new version of Stet. It
+# after a change to the index's fields or to allocator.stet, and with each new version of Stet. It
 # takes about 20 minutes, mostly idle, and up to 16 GB.
 
 # Each line of trials is the arguments of one run, which bench/memory.stet describes.

@@ -38,15 +38,6 @@ spec fn Index.has_first_bins(self, cells: [model.Cell]) -> Bool {
 
 spec fn Index.bin_of_hash(self, hash: u64) -> Int { bins.scaled(hash, @bin_count()) }
 
-// Every read that succeeded gave the bytes that this disk has there.
-internal spec fn device_holds(contents: [u8]) -> Bool {
-  every Device.read(offset, into) returned answer {
-    if answer is :done {
-      offset + into.size <= contents.size and into == contents[offset..offset + into.size]
-    }
-  }
-}
-
 // A stored name gets its own value, and any other name gets none.
 internal spec fn is_answer(objects: [Object], name: [u8], answer: List<u8>?) -> Bool {
   is_stored = any object in objects { object.name == name }

@@ -19,6 +19,10 @@ part proofs/walk
 import crc
 import ./bins
 import ./blocks { BlockOwner, Layout, Packer, Place, Unpacker, keys_of, repeated }
+import ./device_calls {
+  all_appends_worked, appended, device_holds, has_read_up_to, reads_end_by,
+  reads_end_by_or_start_from,
+}
 import ./disk { Device, DeviceError }
 import ./elias_fano { EliasFano, is_rank }
 import ./model { Object, cells_of, owner_of, start_of, stream_of, total_size }

@@ -1,5 +1,6 @@
 // Laws about several calls. This file is only here for its proofs, and users can't import it.
 
+import ./device_calls { appended, device_holds }
 import ./disk { Device }
 import ./model { Object }
 import ./oneread { Builder, Index, Options }
@@ -23,7 +24,7 @@ pub fn record_reads_back(before: [u8], name: [u8], value: [u8], after: [u8]) -> 
 pub fn build_and_get<E>(options: Options, source: fn(edit Builder) fails E, name: [u8]) -> List<u8>?
     uses Device {
   claim every objects: List<Object> {
-    if succeeds and oneread.source_added(objects) and oneread.device_holds(oneread.appended()) {
+    if succeeds and oneread.source_added(objects) and device_holds(appended()) {
       oneread.is_answer(objects, name, result)
     }
   }
@@ -50,7 +51,7 @@ proof fn answer_ignores_order(name: [u8], answer: List<u8>?) {
 pub fn recover_and_get(built: Index, memory_budget: Size, label: [u8], name: [u8]) -> List<u8>?
     uses Device {
   claim every store: oneread.Store {
-    if succeeds and built.is_for(store) and oneread.device_holds(store.disk) {
+    if succeeds and built.is_for(store) and device_holds(store.disk) {
       oneread.is_answer(store.objects, name, result)
     }
   }

@@ -16,14 +16,6 @@ internal spec fn Index.has_shape_of(self, store: Store) -> Bool {
   @layout.lays_out(store.disk, store.objects) and model.is_in_order(store.objects, @seed)
 }
 
-spec fn has_read_up_to(end: Int) -> Bool {
-  any Device.read(offset, into) returned answer { answer is :done and offset + into.size == end }
-}
-
-spec fn reads_end_by_or_start_from(end: Int, start: Int) -> Bool {
-  every Device.read(offset, into) returned _ { offset + into.size <= end or offset >= start }
-}
-
 // Returns the index that `build` would have given with these options, for the store in the device's
 // first `disk_size` bytes. The block size and the seed have to be the store's, but any budget and
 // label will do. It reads the store once, whatever `options.passes` is, and may look ahead to its

@@ -83,10 +83,6 @@ inline fn hand_over<E>(name: [u8], value: [u8], visit: fn([u8], [u8]) -> Next fa
   visit(name, value)
 }
 
-spec fn reads_end_by(end: Int) -> Bool {
-  every Device.read(offset, into) returned _ { offset + into.size <= end }
-}
-
 // Feeds an unpacker from the device. `run[at..]` has the blocks that it hasn't had yet, up to
 // `run_end`.
 type Reader { unpacker: Unpacker, run: List<u8> = [], at: Size = 0, run_end: Size }

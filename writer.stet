@@ -19,13 +19,6 @@ type Writer { index: Index, packer: Packer, spread: Spread }
       }
   }
 
-// All the bytes that the device has been given, in order.
-internal spec fn appended() -> List<u8> { Device.append.calls.flat_map(call => call.args.bytes) }
-
-spec fn all_appends_worked() -> Bool {
-  every Device.append(_, _) returned answer { answer is :done }
-}
-
 // Adds a share's objects, after those of all the earlier shares.
 fn Writer.write_share(edit self, take sorter: Sorter)
     fails DuplicateName | SourceChanged | DeviceError {

@@ -39,7 +39,9 @@ pub fn Layout.new(block_size: BlockSize, stream_size: Size, salt: u32) -> Layout
 // would have no payload.
 pub fn Layout.of_disk(block_size: BlockSize, disk_size: Size) -> Layout? {
   claim if result is some(layout) {
-    layout.block_size == block_size and layout.disk_size() == disk_size
+    layout.block_size == block_size
+      and layout.disk_size() == disk_size
+      and layout.block_count() == disk_size.ceil_div(block_size)
   }
 
   if 0 < disk_size % block_size <= header_size { return none }

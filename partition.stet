@@ -1,4 +1,4 @@
-// Holds the records whose hashes are in one narrow range, and works out their order.
+// Holds the records whose hashes are in one partition of a share, and works out their order.
 
 part proofs/partition
 

@@ -22,7 +22,7 @@ internal spec fn Index.has_shape_of(self, store: Store) -> Bool {
 // last block.
 pub fn recover(options: Options, disk_size: Size) -> Index
     fails BudgetTooSmall | DamagedStore | DeviceError uses Device {
-  spec last_block_start = disk_size - options.block_size  // Or before it, if that block is short.
+  spec last_block_start = (disk_size.ceil_div(options.block_size) - 1) * options.block_size
 
   claim if succeeds { result.label == options.label }
   claim if succeeds { result.memory_size() <= options.memory_budget }
@@ -100,7 +100,9 @@ fn check_last_block(layout: Layout) fails DamagedStore | DeviceError {
   proved require layout.block_count() > 0
   claim Device.read.calls.size <= 1
   claim every Device.read(offset, into) returned _ {
-    offset + into.size == layout.disk_size() and into.size <= layout.block_size
+    offset == (layout.block_count() - 1) * layout.block_size
+      and offset + into.size == layout.disk_size()
+      and into.size <= layout.block_size
   }
 
   claim if succeeds { has_read_up_to(layout.disk_size()) }

@@ -53,8 +53,7 @@ spec fn Index.list_start(self) -> Int {
   if @label.is_empty() { saved_header_size } else { label_start + @label.size }
 }
 
-// They can only differ in their budgets.
-spec fn Index.is_same_as(self, other: Index) -> Bool {
+spec fn Index.is_same_but_for_budget(self, other: Index) -> Bool {
   (@object_count, @seed, @layout) == (other.object_count, other.seed, other.layout)
     and @label == other.label
     and @bin_count() == other.bin_count()
@@ -105,7 +104,7 @@ pub fn Index.from_bytes(saved: [u8], memory_budget: Size? = none) -> Index
   claim every index: Index {
     if index.is_saved_as(saved) {
       if index.memory_size() <= budget {
-        succeeds and result.is_same_as(index)
+        succeeds and result.is_same_but_for_budget(index)
       } else {
         fails BudgetTooSmall(refusal)
           and refusal.budget == budget
@@ -133,7 +132,7 @@ fn parse_index(body: [u8], given_budget: Size?) -> Index? fails BudgetTooSmall {
   claim every index: Index {
     if index.is_body(body) {
       if index.memory_size() <= budget {
-        succeeds and result is some(loaded) and loaded.is_same_as(index)
+        succeeds and result is some(loaded) and loaded.is_same_but_for_budget(index)
       } else {
         fails BudgetTooSmall(refusal)
           and refusal.budget == budget

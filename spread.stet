@@ -1,5 +1,5 @@
-// Notices when a build's names have hashes in only part of their range. A store is in the order of
-// its hashes, so that's true of any run of its blocks. Such names would crowd into a few bins.
+// Notices when a build's names have hashes in only some of 64 equal ranges. A store is in the order
+// of its hashes, so that's true of any run of its blocks. Such names would crowd into a few bins.
 
 import ./shares { Share, partition_count }
 
@@ -31,12 +31,15 @@ pub fn Spread.add(edit self, share: Share, partition: Size) {
   @has_name[range_around(share, partition)] = true
 }
 
-// No partition crosses from one range to the next, so the names needn't be looked at.
+// Returns the range that holds one of a share's partitions. No partition crosses from one range to
+// the next, so the names needn't be looked at.
 fn range_around(share: Share, partition: Size) -> Size {
+  spec overall = share.number * partition_count + partition
+
   require partition < partition_count
   claim result < range_count
   claim every hash: u64 {
-    if shares.range_of(hash, share.count) == share.number * partition_count + partition {
+    if shares.overall_partition_of(hash, share.count) == overall {
       result == Int(hash) * range_count / (1 << 64)
     }
   }

@@ -3,9 +3,10 @@
 part of oneread
 
 // The objects are in order, and all come from the partitions before this one.
-spec fn are_below(objects: [Object], seed: u64, share_count: Size, range: Int) -> Bool {
-  model.is_in_order(objects, seed)
-    and every object in objects { shares.range_of(object.hash(seed), share_count) < range }
+spec fn are_below(objects: [Object], seed: u64, share_count: Size, partition: Int) -> Bool {
+  model.is_in_order(objects, seed) and every object in objects {
+    shares.overall_partition_of(object.hash(seed), share_count) < partition
+  }
 }
 
 // The objects have gained those that were added to the share's first `count` partitions.
@@ -22,7 +23,7 @@ spec fn has_gained(
   are_below(now, seed, share.count, first + count) and every object: Object {
     now.count_of(object)
       == before.count_of(object)
-        + if first <= shares.range_of(object.hash(seed), share.count) < first + count {
+        + if first <= shares.overall_partition_of(object.hash(seed), share.count) < first + count {
           added.count_of(object)
         } else {
           0
@@ -33,12 +34,9 @@ spec fn has_gained(
 // These are all of the objects that are in the shares before this one.
 spec fn has_shares(stored: [Object], objects: [Object], options: Options, count: Int) -> Bool {
   every object: Object {
+    partition = shares.overall_partition_of(object.hash(options.seed), options.passes)
     stored.count_of(object)
-      == if shares.range_of(object.hash(options.seed), options.passes) < count * partition_count {
-        objects.count_of(object)
-      } else {
-        0
-      }
+      == if partition < count * partition_count { objects.count_of(object) } else { 0 }
   }
 }
 

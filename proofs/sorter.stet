@@ -9,7 +9,7 @@ spec fn has_scopes(partitions: [Partition], seed: u64, share: Share) -> Bool {
 }
 
 spec fn partition_for(object: Object, seed: u64, share: Share) -> Int {
-  shares.range_of(object.hash(seed), share.count) % partition_count
+  shares.overall_partition_of(object.hash(seed), share.count) % partition_count
 }
 
 spec fn count_in(partitions: [Partition], object: Object, seed: u64, share: Share) -> Int {

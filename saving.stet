@@ -1,11 +1,20 @@
 // Turns an index into bytes and back, so that a device can be used again without another build.
 //
-//   8 bytes   the format's name and version, which is 2 if there's a label, and otherwise 1
-//   56 bytes  seven little-endian numbers of 64 bits, in the order that `to_bytes` lists them
-//   8 bytes   in version 2, the label's size, which isn't 0
-//   bytes     in version 2, the label
-//   bytes     the Elias-Fano list's lows and highs
-//   4 bytes   a CRC-32C of all that
+//   Offset  Bytes  Field
+//   0       8      the format's name and version: "oneread2" if there's a label, or "oneread1"
+//   8       8      the count of objects
+//   16      8      the memory budget
+//   24      8      the seed
+//   32      8      the block size
+//   40      8      the stream's size, which is the disk's without the blocks' headers
+//   48      8      the salt of the blocks' checksums, which is less than 2^32
+//   56      8      the count of bins
+//   64      8      only in version 2, the label's size, which isn't 0
+//   72      any    only in version 2, the label
+//   next    any    the Elias-Fano list's lows and highs
+//   last    4      a CRC-32C of all that
+//
+// Each number is little-endian. The first 64 bytes are the header, and all but the CRC is the body.
 
 part of oneread
 
@@ -32,7 +41,7 @@ spec fn Index.is_body(self, body: [u8]) -> Bool {
   body.size >= @list_start()
     and @has_label_in(body)
     and body.load_le64(8) == @object_count
-    and body.load_le64(16) <= 1 << 56
+    and budget_in(body) <= 1 << 56
     and body.load_le64(24) == @seed
     and body.load_le64(32) == @layout.block_size
     and body.load_le64(40) == @layout.stream_size
@@ -41,6 +50,9 @@ spec fn Index.is_body(self, body: [u8]) -> Bool {
     and @first_bins.size == @layout.block_count()
     and elias_fano.encodes(body[@list_start()..], @first_bins.values, @bin_count())
 }
+
+// The memory budget that a saved index's header has.
+spec fn budget_in(saved: [u8]) -> Int { Int(saved.le64(16) else 0) }
 
 spec fn Index.has_label_in(self, body: [u8]) -> Bool {
   if @label.is_empty() { return body[..8] == unlabeled_format.bytes }
@@ -62,7 +74,7 @@ spec fn Index.is_same_but_for_budget(self, other: Index) -> Bool {
 
 pub fn Index.to_bytes(self) -> List<u8> {
   claim if @first_bins.size == @layout.block_count() { @is_saved_as(result) }
-  claim result.le64(16) == u64(@memory_budget)
+  claim result.size >= saved_header_size and budget_in(result) == @memory_budget
 
   numbers = [
     u64(@object_count),
@@ -99,69 +111,60 @@ pub fn Index.to_bytes(self) -> List<u8> {
 // may be too small if an earlier version saved it. Either way, it keeps its bins and its label.
 pub fn Index.from_bytes(saved: [u8], memory_budget: Size? = none) -> Index
     fails DamagedIndex | BudgetTooSmall {
-  spec budget = budget_for(saved, memory_budget)
+  spec allowed = if memory_budget is some(given) { given } else { budget_in(saved) }
 
   claim every index: Index {
     if index.is_saved_as(saved) {
-      if index.memory_size() <= budget {
+      if index.memory_size() <= allowed {
         succeeds and result.is_same_but_for_budget(index)
       } else {
         fails BudgetTooSmall(refusal)
-          and refusal.budget == budget
+          and refusal.budget == allowed
           and refusal.needed == index.memory_size()
       }
     }
   }
 
-  claim if succeeds { result.memory_size() <= result.memory_budget == budget }
+  claim if succeeds { result.memory_size() <= result.memory_budget == allowed }
   claim never panics
   claim terminates
 
-  body = saved.slice(0, saved.size - 4) else fail DamagedIndex {}
-  if saved.load_le32(body.size) != crc.crc32c(0, body) { fail DamagedIndex {} }
-  parse_index(body, memory_budget) else fail DamagedIndex {}
+  parsed = SavedIndex.parse(saved) else fail DamagedIndex {}
+  SavedIndex { object_count, saved_budget, seed, label, layout, first_bins } = take parsed
+  budget = memory_budget else saved_budget
+  needed = bins.memory_with_label(first_bins.allocated_bytes(), label.size)
+  if needed > budget { fail BudgetTooSmall { budget, needed } }
+  Index { object_count, memory_budget: budget, seed, label, layout, first_bins }
 }
 
-spec fn budget_for(saved: [u8], given: Size?) -> Int {
-  if given is some(budget) { budget } else { Int(saved.le64(16) else 0) }
+// What was saved of an index. Unlike an Index, it needn't fit its budget.
+type SavedIndex {
+  object_count: Size,
+  saved_budget: Size,
+  seed: u64,
+  label: [u8],
+  layout: Layout,
+  first_bins: EliasFano,
 }
 
-fn parse_index(body: [u8], given_budget: Size?) -> Index? fails BudgetTooSmall {
-  spec budget = budget_for(body, given_budget)
-
-  claim every index: Index {
-    if index.is_body(body) {
-      if index.memory_size() <= budget {
-        succeeds and result is some(loaded) and loaded.is_same_but_for_budget(index)
-      } else {
-        fails BudgetTooSmall(refusal)
-          and refusal.budget == budget
-          and refusal.needed == index.memory_size()
-      }
-    }
-  }
-
-  claim if succeeds and result is some(loaded) {
-    body.size >= saved_header_size and loaded.memory_budget == budget
-  }
-
-  if body.size < saved_header_size { return none }
+// Returns none if the bytes are damaged.
+fn SavedIndex.parse(saved: [u8]) -> SavedIndex? {
+  if saved.size < saved_header_size + 4 { return none }
+  body = saved[..saved.size - 4]
+  if saved.load_le32(body.size) != crc.crc32c(0, body) { return none }
 
   (label, encoded) = try split_label(body)
-  numbers = body[8..saved_header_size].load_le64s(number => number)
-  object_count = try Size.of(numbers[0])
-  saved_budget = try Size.of(numbers[1])
-  seed = numbers[2]
-  layout =
-    try Layout.new(try BlockSize.of(numbers[3]), try Size.of(numbers[4]), try u32.of(numbers[5]))
-  bin_count = try Size.of(numbers[6])
-  first_bins = try EliasFano.decode(encoded, layout.block_count(), bin_count)
-
-  // The version that saved it may have charged less for the allocator.
-  memory_budget = given_budget else saved_budget
-  needed = bins.memory_with_label(first_bins.allocated_bytes(), label.size)
-  if needed > memory_budget { fail BudgetTooSmall { budget: memory_budget, needed } }
-  Index { object_count, memory_budget, seed, label, layout, first_bins }
+  [object_count, budget, seed, block_size, stream_size, salt, bin_count] =
+    body[8..saved_header_size].load_le64s(number => number) else return none
+  layout = try Layout.new(try BlockSize.of(block_size), try Size.of(stream_size), try u32.of(salt))
+  SavedIndex {
+    object_count: try Size.of(object_count),
+    saved_budget: try Size.of(budget),
+    seed,
+    label,
+    layout,
+    first_bins: try EliasFano.decode(encoded, layout.block_count(), try Size.of(bin_count)),
+  }
 }
 
 // Returns the label, and the bytes after it. Its size comes first, so that nothing in a label can

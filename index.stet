@@ -74,6 +74,12 @@ fn Index.new(layout: Layout, object_count: Size, options: Options) -> Index fail
   }
 }
 
+// The two indexes have the same seed, budget, label and layout, which filling one never changes.
+spec fn Index.has_setup_of(self, other: Index) -> Bool {
+  (@seed, @memory_budget, @layout) == (other.seed, other.memory_budget, other.layout)
+    and @label == other.label
+}
+
 // The index has a block for each of these hashes, whose first bin is that hash's.
 spec fn Index.has_bins_of(self, hashes: [u64]) -> Bool {
   @first_bins.size == hashes.size

@@ -10,10 +10,7 @@ type Writer { index: Index, packer: Packer, spread: Spread }
   claim @index.has_most_bins()
   claim @index.has_bins_of(@index.layout.first_hashes(cells_of(@packer.objects), 0, @index.seed))
   claim every method {
-    @index.seed == old @index.seed
-      and @index.memory_budget == old @index.memory_budget
-      and @index.label == old @index.label
-      and @index.layout == old @index.layout
+    @index.has_setup_of(old @index)
       and if succeeds {
         @packer.output == old @packer.output + appended() and all_appends_worked()
       }
@@ -38,10 +35,7 @@ fn Writer.write_share(edit self, take sorter: Sorter)
 
   // Each partition is freed once it has been written.
   for number, sorted in take all_sorted {
-    invariant @index.seed == seed
-      and @index.memory_budget == old @index.memory_budget
-      and @index.label == old @index.label
-      and @index.layout == old @index.layout
+    invariant @index.has_setup_of(old @index)
     invariant @packer.output == old @packer.output + appended() and all_appends_worked()
     invariant has_gained(old @packer.objects, @packer.objects, added, seed, share, number)
 
@@ -65,10 +59,7 @@ fn Writer.write_partition(edit self, sorted: Sorted) fails SourceChanged | Devic
   var first = 0
   while first < batches.size {
     invariant 0 <= first <= batches.size
-    invariant @index.seed == old @index.seed
-      and @index.memory_budget == old @index.memory_budget
-      and @index.label == old @index.label
-      and @index.layout == old @index.layout
+    invariant @index.has_setup_of(old @index)
     invariant @packer.output == old @packer.output + appended() and all_appends_worked()
     invariant @packer.objects == old @packer.objects + batched_objects(batches[..first])
     decreases batches.size - first

@@ -6,11 +6,6 @@ spec fn Recovery.place_in(self, store: Store) -> Place {
   Place { disk: store.disk, objects: store.objects, number: @index.object_count }
 }
 
-spec fn Index.has_options_of(self, other: Index) -> Bool {
-  (@seed, @memory_budget, @layout) == (other.seed, other.memory_budget, other.layout)
-    and @label == other.label
-}
-
 // The objects that have been added are the first of these.
 spec fn Recovery.has_first_of(self, objects: [Object]) -> Bool {
   opaque

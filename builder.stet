@@ -117,7 +117,11 @@ pub fn build<E>(options: Options, source: fn(edit Builder) fails E) -> Index
 
   // This comes last, since another seed would mend no other failure.
   writer.spread.check(census.object_count, options.seed)
-  proof writer.makes_store()
+  proof writer.index.is_filled_for(Store {
+    objects: writer.packer.objects,
+    disk: writer.packer.output,
+  })
+
   proof same_objects_fill_disk(writer.packer.objects, writer.packer.output, layout)
   prove every objects: List<Object> {
     if source_added(objects) { has_same_objects(writer.packer.objects, objects) }

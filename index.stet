@@ -86,17 +86,38 @@ spec fn Index.has_bins_of(self, hashes: [u64]) -> Bool {
     and every i in 0..hashes.size { @first_bins.values[i] == @bin_of_hash(hashes[i]) }
 }
 
-// Records the first bins of the blocks that come next.
+// The index could have a block for each of these hashes.
+spec fn Index.has_room_for(self, hashes: [u64]) -> Bool {
+  hashes.size <= @layout.block_count() <= @bin_count() and every j in 0..hashes.size {
+    every i in 0..j { hashes[i] <= hashes[j] }
+  }
+}
+
+// Gives each of the blocks that come next a first bin, which is that of its owner's hash. `earlier`
+// has the hashes for the blocks so far. This is how both a build and a recovery fill an index.
 fn Index.add_blocks(edit self, owners: [BlockOwner], earlier: ProofOnly<List<u64>>) {
-  proved require @has_bins_of(earlier)
-  claim @has_bins_of(earlier + keys_of(owners)) and @bin_count() == (old self).bin_count()
+  spec hashes = earlier + keys_of(owners)
+
+  proved require @has_bins_of(earlier) and @has_room_for(hashes)
+  claim @has_bins_of(hashes) and @bin_count() == (old self).bin_count()
 
   for i, owner in owners {
+    invariant @has_bins_of(earlier + keys_of(owners[..i]))
+      and @bin_count() == (old self).bin_count()
+
     bin = bins.bin_of(owner.key, @bin_count())
     for count in 0..owner.count {
-      invariant @has_bins_of(earlier + keys_of(owners[..i]) + repeated(owner.key, count))
+      spec done = earlier + keys_of(owners[..i]) + repeated(owner.key, count)
 
-      if not @first_bins.accepts(bin) { panic("the blocks are too many, or out of order") }
+      invariant @has_bins_of(done) and @bin_count() == (old self).bin_count()
+
+      proof blocks.keys_join(owners[..i + 1], owners[i + 1..])
+      prove owners[..i + 1] + owners[i + 1..] == owners
+      prove done.size < hashes.size and hashes[..done.size + 1] == done + [owner.key]
+      proof if done.last() is some(last) {
+        bins.bins_keep_hashes_in_order(last, owner.key, @bin_count())
+      }
+
       @first_bins.push(bin)
     }
   }

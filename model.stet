@@ -73,6 +73,12 @@ pub spec fn is_in_order(objects: [Object], seed: u64) -> Bool {
   }
 }
 
+pub spec fn hashes_never_fall(objects: [Object], seed: u64) -> Bool {
+  every j in 0..objects.size {
+    every i in 0..j { objects[i].hash(seed) <= objects[j].hash(seed) }
+  }
+}
+
 pub spec fn Object.may_precede(self, later: Object, seed: u64) -> Bool {
   @hash(seed) <= later.hash(seed) and @name != later.name
 }

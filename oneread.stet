@@ -12,6 +12,7 @@ part saving
 part walk
 part writer
 part proofs/building
+part proofs/filling
 part proofs/lookup
 part proofs/recovery
 part proofs/walk

@@ -120,12 +120,14 @@ type Recovery {
   digest: u64 = 0,
   last_hash: u64 = 0,
   last_name: List<u8> = [],
+  objects: ProofOnly<List<Object>> = proof_only([]),  // All that were added.
 }
   claim @index.has_most_bins()
+  claim @index.has_bins_of(@index.first_hashes(@objects))
+  claim @index.object_count == @objects.size and @stream_size == total_size(@objects)
   claim @index.object_count <= @stream_size <= @index.layout.stream_size
-  claim @index.first_bins.size == @stream_size.ceil_div(@index.layout.payload_size())
-  claim @index.object_count > 0 or @last_hash == 0
-  claim every bin in @index.first_bins.values { bin <= @index.bin_of_hash(@last_hash) }
+  claim model.hashes_never_fall(@objects, @index.seed)
+  claim every object in @objects { object.hash(@index.seed) <= @last_hash }
 
 // Adds a whole store's objects, from a reader that's at its start.
 fn Recovery.add_all(edit self, edit reader: Reader) fails DamagedStore | DeviceError {
@@ -146,7 +148,6 @@ fn Recovery.add_all(edit self, edit reader: Reader) fails DamagedStore | DeviceE
   claim never panics except [disk.SimulatedDisk.read]
 
   layout = @index.layout
-  proof @starts_every_store()
   loop {
     invariant reader.is_ready() and reads_end_by(reader.offset())
     invariant (old reader).offset() <= reader.offset()
@@ -164,10 +165,7 @@ fn Recovery.add_all(edit self, edit reader: Reader) fails DamagedStore | DeviceE
     next = reader.next() catch DamagedBlock(_) { fail DamagedStore {} }
     found = next else break
     records = reader.unpacker.records
-    spec (before, object) =
-      (self, Object { name: found.name(records), value: found.value(records) })
     @add(found.name(records), found.value(records))
-    proof before.gains_for_every_store(self, object)
   }
 
   // The blocks agree on a salt, but only the digest shows that all of that store's objects are
@@ -180,12 +178,14 @@ fn Recovery.add_all(edit self, edit reader: Reader) fails DamagedStore | DeviceE
 }
 
 fn Recovery.add(edit self, name: [u8], value: [u8]) fails DamagedStore {
+  spec object = Object { name, value }
+
   claim @index.has_setup_of(old @index)
   claim if succeeds {
     @index.object_count == old @index.object_count + 1 and @stream_size > old @stream_size
   }
 
-  claim if succeeds { (old self).becomes(self, Object { name, value }) }
+  claim if succeeds { @objects == old @objects + [object] }
   claim terminates
 
   hash = partition.hash_of(name, @index.seed)
@@ -193,34 +193,22 @@ fn Recovery.add(edit self, name: [u8], value: [u8]) fails DamagedStore {
   end = @stream_size + record.size_of(name, value)
   if not is_in_order or end > @index.layout.stream_size { fail DamagedStore {} }
 
-  proof bins.bins_keep_hashes_in_order(@last_hash, hash, @index.bin_count())
-  @index.add_blocks_before(end, bins.bin_of(hash, @index.bin_count()))
+  proof unfold object.record()
+  proof @has_room_for(object)
+
+  // Most records begin no block, and those are spared the division.
+  (payload_size, blocks_so_far) = (@index.layout.payload_size(), @index.first_bins.size)
+  proof @index.layout.counts_blocks_up_to(end, blocks_so_far)
+  if blocks_so_far * payload_size < end {
+    owner = BlockOwner { key: hash, count: end.ceil_div(payload_size) - blocks_so_far }
+    @index.add_blocks([owner], proof_only(@index.first_hashes(@objects)))
+  }
+
   @index.object_count += 1
   @stream_size = end
   @digest +%= sorter.digest_of(hash, value)
   @last_hash = hash
   @last_name.clear()
   @last_name.extend(name)
-  proof unfold Object { name, value }.record()
-}
-
-// Gives this first bin to each block that begins before `end` in the stream, and has none yet.
-fn Index.add_blocks_before(edit self, end: Size, bin: Size) {
-  spec earlier = old @first_bins.values
-  spec count = end.ceil_div(old @layout.payload_size())
-
-  proved require end <= @layout.stream_size
-    and @first_bins.size <= end.ceil_div(@layout.payload_size())
-  proved require bin < @bin_count() and every value in @first_bins.values { value <= bin }
-  claim @has_added(earlier, bin)
-    and @first_bins.size == count
-    and @bin_count() == (old self).bin_count()
-
-  while @first_bins.size * @layout.payload_size() < end {
-    // It only ever pushes this bin, and stops at the number of blocks that begin before `end`.
-    invariant @has_added(earlier, bin) and @first_bins.size <= count
-    decreases count - @first_bins.size
-
-    @first_bins.push(bin)
-  }
+  @objects = proof_only(@objects + [object])
 }

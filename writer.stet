@@ -8,7 +8,7 @@ const write_size = 8 << 20
 type Writer { index: Index, packer: Packer, spread: Spread }
   claim @packer.layout == @index.layout
   claim @index.has_most_bins()
-  claim @index.has_bins_of(@index.layout.first_hashes(cells_of(@packer.objects), 0, @index.seed))
+  claim @index.has_bins_of(@index.first_hashes(@packer.objects))
   claim every method {
     @index.has_setup_of(old @index)
       and if succeeds {
@@ -27,6 +27,9 @@ fn Writer.write_share(edit self, take sorter: Sorter)
   claim if succeeds {
     has_gained(old @packer.objects, @packer.objects, sorter.added, seed, share, partition_count)
   }
+
+  // Each write goes where the last one ended.
+  claim before Device.append(offset, _) { offset == (old @packer.output).size + appended().size }
 
   spec added = sorter.added
   proof nothing_is_gained(@packer.objects, added, seed, share)
@@ -52,7 +55,9 @@ fn Writer.write_share(edit self, take sorter: Sorter)
 }
 
 fn Writer.write_partition(edit self, sorted: Sorted) fails SourceChanged | DeviceError {
+  proved require model.hashes_never_fall(@packer.objects + sorted.objects(), @index.seed)
   claim if succeeds { @packer.objects == old @packer.objects + sorted.objects() }
+  claim before Device.append(offset, _) { offset == (old @packer.output).size + appended().size }
 
   batches = sorted.batches()
   per_write = max(batches.size / (1 + sorted.records.size / write_size), 16)
@@ -66,6 +71,7 @@ fn Writer.write_partition(edit self, sorted: Sorted) fails SourceChanged | Devic
 
     end = min(first + per_write, batches.size)
     proof batches_join(batches, first, end)
+    proof batches_join(batches, end, batches.size)
     @write_batches(batches[first..end])
     first = end
   }
@@ -77,16 +83,18 @@ fn Writer.write_batches(edit self, batches: [Batch]) fails SourceChanged | Devic
   spec batched = batched_objects(batches)
 
   proved require record.are_whole(batches)
+  proved require model.hashes_never_fall(@packer.objects + batched, @index.seed)
   claim if succeeds { @packer.objects == old @packer.objects + batched }
+  claim before Device.append(offset, _) { offset == (old @packer.output).size + appended().size }
 
   // A later pass can be crafted to have the first one's census, and yet more bytes in its share.
   if not @packer.has_room_for(batches) { fail SourceChanged {} }
 
-  spec earlier = cells_of(@packer.objects)
-  proof model.streams_join(@packer.objects, batched)
-  proof @index.layout.hashes_join(earlier, cells_of(batched), 0, @index.seed)
+  spec earlier = @packer.objects
   owners = @packer.pack(batches, @index.seed)
-  @index.add_blocks(owners, proof_only(@index.layout.first_hashes(earlier, 0, @index.seed)))
+  proof model.streams_join(earlier, batched)
+  proof @index.has_room_for_objects(earlier, batched)
+  @index.add_blocks(owners, proof_only(@index.first_hashes(earlier)))
   (offset, packed) = @packer.completed()
   if not packed.is_empty() { disk.append(offset, packed) }
 }

@@ -94,18 +94,6 @@ proof fn batches_join(batches: [Batch], middle: Int, end: Int) {
   if middle < end { batches_join(batches, middle, end - 1) }
 }
 
-proof fn Writer.makes_store(self) {
-  spec store = Store { objects: @packer.objects, disk: @packer.output }
-  spec cells = cells_of(store.objects)
-
-  require @index.layout.is_disk_of(store.disk, store.objects),
-    model.is_in_order(store.objects, @index.seed)
-
-  claim @index.is_for(store)
-
-  @index.layout.has_hash_for_each_block(cells, @index.seed)
-}
-
 proof fn same_objects_fill_disk(stored: [Object], disk: [u8], layout: Layout) {
   require layout.is_disk_of(disk, stored)
   claim every objects: List<Object> {

@@ -245,3 +245,30 @@ pub proof fn Layout.has_hash_for_each_block(self, cells: [Cell], seed: u64) {
 
   @has_hash_for_block(cells, seed, 0)
 }
+
+pub proof fn Layout.first_hashes_never_fall(self, objects: [Object], seed: u64) {
+  spec hashes = @first_hashes(cells_of(objects), 0, seed)
+
+  require model.hashes_never_fall(objects, seed)
+
+  claim hashes.size == total_size(objects).ceil_div(@payload_size())
+  claim if objects.last() is some(last) {
+    every hash in hashes { hash <= last.hash(seed) }
+  }
+
+  claim every j in 0..hashes.size {
+    every i in 0..j { hashes[i] <= hashes[j] }
+  }
+
+  decreases objects.size
+
+  @has_hash_for_block(cells_of(objects), seed, 0)
+  if objects.last() is some(last) {
+    spec rest = objects[..objects.size - 1]
+    @first_hashes_never_fall(rest, seed)
+    prove rest + [last] == objects
+    model.streams_gain_object(rest, last)
+    @hashes_join(cells_of(rest), last.cells(), 0, seed)
+    @object_has_one_hash(last.cells(), total_size(rest), last, seed)
+  }
+}

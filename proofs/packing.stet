@@ -151,7 +151,13 @@ pub proof fn Layout.hashes_join(self, a: [Cell], b: [Cell], position: Int, seed:
   if b.size > 0 { @hashes_join(a, b[..b.size - 1], position, seed) }
 }
 
-proof fn Layout.object_has_one_hash(self, cells: [Cell], position: Int, object: Object, seed: u64) {
+pub proof fn Layout.object_has_one_hash(
+  self,
+  cells: [Cell],
+  position: Int,
+  object: Object,
+  seed: u64,
+) {
   require position >= 0, every cell in cells { cell.object == object }
   claim @first_hashes(cells, position, seed)
     == repeated(object.hash(seed), @blocks_before(position + cells.size) - @blocks_before(position))

@@ -8,64 +8,26 @@ spec fn Recovery.place_in(self, store: Store) -> Place {
 
 // The objects that have been added are the first of these.
 spec fn Recovery.has_first_of(self, objects: [Object]) -> Bool {
-  opaque
-  @index.object_count <= objects.size
-    and @stream_size == start_of(objects, @index.object_count)
-    and @index.has_first_bins(cells_of(objects))
+  @objects.size <= objects.size and @objects == objects[..@objects.size]
 }
 
-// The first bins are the earlier ones, and then this one any number of times.
-spec fn Index.has_added(self, earlier: [Size], bin: Int) -> Bool {
-  earlier.size <= @first_bins.size and every i in 0..@first_bins.size {
-    @first_bins.values[i] == if i < earlier.size { earlier[i] } else { bin }
-  }
-}
+// The object has the first byte of each block that begins inside its record.
+proof fn Recovery.has_room_for(self, object: Object) {
+  spec hash = object.hash(@index.seed)
+  spec end = @stream_size + object.size()
+  spec count = end.ceil_div(@index.layout.payload_size()) - @index.first_bins.size
+  spec hashes = @index.first_hashes(@objects + [object])
 
-proof fn Recovery.starts_every_store(self) {
-  require @index.object_count == 0, @stream_size == 0
-  claim every store: Store { @has_first_of(store.objects) }
-}
+  require @objects.is_empty() or @last_hash <= hash, end <= @index.layout.stream_size
 
-// What `add` makes of an object.
-spec fn Recovery.becomes(self, after: Recovery, object: Object) -> Bool {
-  opaque
-  (after.index.layout, after.index.seed) == (@index.layout, @index.seed)
-    and after.index.bin_count() == @index.bin_count()
-    and after.index.object_count == @index.object_count + 1
-    and after.stream_size == @stream_size + object.size()
-    and after.index.has_added(
-      @index.first_bins.values,
-      @index.bin_of_hash(object.hash(@index.seed)),
-    )
-}
+  claim count >= 0 and hashes == @index.first_hashes(@objects) + repeated(hash, count)
+  claim @index.has_room_for(hashes) and total_size(@objects + [object]) == end
 
-proof fn Recovery.gains_for_every_store(self, after: Recovery, object: Object) {
-  require @becomes(after, object)
-  claim every store: Store {
-    if @has_first_of(store.objects) and store.objects.get(@index.object_count) == object {
-      after.has_first_of(store.objects)
-    }
-  } by {
-    @gains_object(after, store.objects)
-  }
-}
-
-proof fn Recovery.gains_object(self, after: Recovery, objects: [Object]) {
-  spec i = @index.object_count
-  spec payload_size = @index.layout.payload_size()
-
-  require @has_first_of(objects), i < objects.size, @becomes(after, objects[i])
-
-  claim after.has_first_of(objects)
-
-  unfold @has_first_of(objects)
-  model.object_is_in_stream(objects, i)
-  prove every block in @index.first_bins.size..after.index.first_bins.size {
-    cells_of(objects).get(block * payload_size) is some(cell) and cell.object == objects[i]
-  } by {
-    @index.layout.counts_blocks_up_to(@stream_size, block)
-    @index.layout.counts_blocks_up_to(after.stream_size, block)
-  }
+  model.streams_gain_object([], object)
+  model.streams_gain_object(@objects, object)
+  @index.has_room_for_objects(@objects, [object])
+  @index.layout.first_hashes_never_fall(@objects, @index.seed)
+  @index.layout.object_has_one_hash(object.cells(), @stream_size, object, @index.seed)
 }
 
 proof fn Recovery.is_for_every_store(self, unpacker: Unpacker) {
@@ -79,9 +41,10 @@ proof fn Recovery.is_for_every_store(self, unpacker: Unpacker) {
     }
   } by {
     unpacker.has_checked_disk(@place_in(store))
-    unfold @has_first_of(store.objects)
+    unfold start_of(store.objects, @index.object_count)
     model.starts_rise(store.objects, @index.object_count, store.objects.size)
-    unfold @index.is_for(store)
+    prove @objects == store.objects
+    @index.is_filled_for(store)
   }
 }
 

@@ -90,14 +90,13 @@ pub fn build<E>(options: Options, source: fn(edit Builder) fails E) -> Index
   layout =
     Layout.new(options.block_size, census.stream_size, u32.wrap(digest)) else record.too_large()
   index = Index.new(layout, census.object_count, options)
-  spec unfilled = index
   var writer = Writer { index, packer: Packer.new(layout), spread: Spread.new() }
   var written_digest = contents.kept
   spec first_added = first.added()
   writer.write_share(take first.sorter)
   proof next_share_is_gained([], writer.packer.objects, first_added, options, 0)
   for pass in 1..options.passes {
-    invariant writer.index.has_setup_of(unfilled)
+    invariant writer.index.setup() == options.setup(layout)
     invariant writer.packer.output == appended() and all_appends_worked()
     invariant are_below(writer.packer.objects, options.seed, options.passes, pass * partition_count)
     invariant every objects: List<Object> {

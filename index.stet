@@ -59,6 +59,17 @@ spec fn are_most_bins(count: Size, layout: Layout, budget: Size, label_size: Siz
     and (count == layout.disk_size() or bins.index_bytes(layout, count + 1, label_size) > budget)
 }
 
+// What an index is made with. Filling it never changes any of this.
+spec data Setup { seed: u64, memory_budget: Size, label: List<u8>, layout: Layout }
+
+spec fn Index.setup(self) -> Setup {
+  Setup { seed: @seed, memory_budget: @memory_budget, label: @label, layout: @layout }
+}
+
+spec fn Options.setup(self, layout: Layout) -> Setup {
+  Setup { seed: @seed, memory_budget: @memory_budget, label: @label, layout }
+}
+
 // Returns an index that's waiting to be told of each of the layout's blocks.
 fn Index.new(layout: Layout, object_count: Size, options: Options) -> Index fails BudgetTooSmall {
   claim if succeeds { result.has_most_bins() }
@@ -72,12 +83,6 @@ fn Index.new(layout: Layout, object_count: Size, options: Options) -> Index fail
     layout,
     first_bins: EliasFano.new(layout.block_count(), bin_count),
   }
-}
-
-// The two indexes have the same seed, budget, label and layout, which filling one never changes.
-spec fn Index.has_setup_of(self, other: Index) -> Bool {
-  (@seed, @memory_budget, @layout) == (other.seed, other.memory_budget, other.layout)
-    and @label == other.label
 }
 
 // The index has a block for each of these hashes, whose first bin is that hash's.

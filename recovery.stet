@@ -134,7 +134,7 @@ fn Recovery.add_all(edit self, edit reader: Reader) fails DamagedStore | DeviceE
   proved require @index.object_count == 0 and @stream_size == 0 and reader.is_ready()
   proved require reader.unpacker.layout == @index.layout
     and reader.unpacker.range_end == @index.layout.block_count()
-  claim @index.has_setup_of(old @index)
+  claim @index.setup() == (old @index).setup()
   claim every store: Store {
     if succeeds
         and device_holds(store.disk)
@@ -152,7 +152,7 @@ fn Recovery.add_all(edit self, edit reader: Reader) fails DamagedStore | DeviceE
     invariant reader.is_ready() and reads_end_by(reader.offset())
     invariant (old reader).offset() <= reader.offset()
     invariant reader.unpacker.layout == layout and reader.unpacker.range_end == layout.block_count()
-    invariant @index.has_setup_of(old @index)
+    invariant @index.setup() == (old @index).setup()
     invariant every store: Store {
       if device_holds(store.disk) and (old reader).is_at((old self).place_in(store)) {
         reader.is_at(@place_in(store)) and @has_first_of(store.objects)
@@ -180,7 +180,7 @@ fn Recovery.add_all(edit self, edit reader: Reader) fails DamagedStore | DeviceE
 fn Recovery.add(edit self, name: [u8], value: [u8]) fails DamagedStore {
   spec object = Object { name, value }
 
-  claim @index.has_setup_of(old @index)
+  claim @index.setup() == (old @index).setup()
   claim if succeeds {
     @index.object_count == old @index.object_count + 1 and @stream_size > old @stream_size
   }

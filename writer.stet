@@ -10,7 +10,7 @@ type Writer { index: Index, packer: Packer, spread: Spread }
   claim @index.has_most_bins()
   claim @index.has_bins_of(@index.first_hashes(@packer.objects))
   claim every method {
-    @index.has_setup_of(old @index)
+    @index.setup() == (old @index).setup()
       and if succeeds {
         @packer.output == old @packer.output + appended() and all_appends_worked()
       }
@@ -38,7 +38,7 @@ fn Writer.write_share(edit self, take sorter: Sorter)
 
   // Each partition is freed once it has been written.
   for number, sorted in take all_sorted {
-    invariant @index.has_setup_of(old @index)
+    invariant @index.setup() == (old @index).setup()
     invariant @packer.output == old @packer.output + appended() and all_appends_worked()
     invariant has_gained(old @packer.objects, @packer.objects, added, seed, share, number)
 
@@ -64,7 +64,7 @@ fn Writer.write_partition(edit self, sorted: Sorted) fails SourceChanged | Devic
   var first = 0
   while first < batches.size {
     invariant 0 <= first <= batches.size
-    invariant @index.has_setup_of(old @index)
+    invariant @index.setup() == (old @index).setup()
     invariant @packer.output == old @packer.output + appended() and all_appends_worked()
     invariant @packer.objects == old @packer.objects + batched_objects(batches[..first])
     decreases batches.size - first

@@ -194,7 +194,7 @@ fn Recovery.add(edit self, name: [u8], value: [u8]) fails DamagedStore {
   if not is_in_order or end > @index.layout.stream_size { fail DamagedStore {} }
 
   proof unfold object.record()
-  proof @has_room_for(object)
+  proof @object_owns_next_blocks(object)
 
   // Most records begin no block, and those are spared the division.
   (payload_size, blocks_so_far) = (@index.layout.payload_size(), @index.first_bins.size)

@@ -32,14 +32,17 @@ fn Writer.write_share(edit self, take sorter: Sorter)
   claim before Device.append(offset, _) { offset == (old @packer.output).size + appended().size }
 
   spec added = sorter.added
+
+  // The loop starts with no partition written.
   proof nothing_is_gained(@packer.objects, added, seed, share)
   sorted_share = sorter.share
   all_sorted = sorter.finish()
 
   // Each partition is freed once it has been written.
   for number, sorted in take all_sorted {
-    invariant @index.setup() == (old @index).setup()
     invariant @packer.output == old @packer.output + appended() and all_appends_worked()
+
+    // The objects of the share's partitions before this one have been packed, in order.
     invariant has_gained(old @packer.objects, @packer.objects, added, seed, share, number)
 
     proof next_partition_is_gained(
@@ -63,8 +66,6 @@ fn Writer.write_partition(edit self, sorted: Sorted) fails SourceChanged | Devic
   per_write = max(batches.size / (1 + sorted.records.size / write_size), 16)
   var first = 0
   while first < batches.size {
-    invariant 0 <= first <= batches.size
-    invariant @index.setup() == (old @index).setup()
     invariant @packer.output == old @packer.output + appended() and all_appends_worked()
     invariant @packer.objects == old @packer.objects + batched_objects(batches[..first])
     decreases batches.size - first
@@ -75,8 +76,6 @@ fn Writer.write_partition(edit self, sorted: Sorted) fails SourceChanged | Devic
     @write_batches(batches[first..end])
     first = end
   }
-
-  prove batches[..first] == batches
 }
 
 fn Writer.write_batches(edit self, batches: [Batch]) fails SourceChanged | DeviceError {
@@ -92,7 +91,6 @@ fn Writer.write_batches(edit self, batches: [Batch]) fails SourceChanged | Devic
 
   spec earlier = @packer.objects
   owners = @packer.pack(batches, @index.seed)
-  proof model.streams_join(earlier, batched)
   proof @index.has_room_for_objects(earlier, batched)
   @index.add_blocks(owners, proof_only(@index.first_hashes(earlier)))
   (offset, packed) = @packer.completed()

@@ -266,8 +266,6 @@ pub proof fn Layout.first_hashes_never_fall(self, objects: [Object], seed: u64) 
   if objects.last() is some(last) {
     spec rest = objects[..objects.size - 1]
     @first_hashes_never_fall(rest, seed)
-    prove rest + [last] == objects
-    model.streams_gain_object(rest, last)
     @hashes_join(cells_of(rest), last.cells(), 0, seed)
     @object_has_one_hash(last.cells(), total_size(rest), last, seed)
   }

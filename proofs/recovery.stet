@@ -12,7 +12,7 @@ spec fn Recovery.has_first_of(self, objects: [Object]) -> Bool {
 }
 
 // The object has the first byte of each block that begins inside its record.
-proof fn Recovery.has_room_for(self, object: Object) {
+proof fn Recovery.object_owns_next_blocks(self, object: Object) {
   spec hash = object.hash(@index.seed)
   spec end = @stream_size + object.size()
   spec count = end.ceil_div(@index.layout.payload_size()) - @index.first_bins.size
@@ -40,10 +40,9 @@ proof fn Recovery.is_for_every_store(self, unpacker: Unpacker) {
       @index.is_for(store) and @index.object_count == store.objects.size
     }
   } by {
+    // The unpacker has checked each block's checksum, so the salt is the store's.
     unpacker.has_checked_disk(@place_in(store))
-    unfold start_of(store.objects, @index.object_count)
     model.starts_rise(store.objects, @index.object_count, store.objects.size)
-    prove @objects == store.objects
     @index.is_filled_for(store)
   }
 }

@@ -265,11 +265,9 @@ proof fn Unpacker.block_keeps_place(self, block: [u8], after: Unpacker, place: P
 
   claim after.is_at(place) and after.block_limit(place) >= @block_limit(place)
 
-  @holds_object(place)
   @block_follows(block, place)
   @layout.firsts_rise(objects, @next_block, @next_block + 1)
   @layout.firsts_rise(objects, @next_block + 1, @range_end)
-  prove @layout.is_sealed(@next_block, block)
   spec to = @layout.position_of(@next_block + 1)
   prove after.records
       == stream_of(objects)[
@@ -329,5 +327,7 @@ pub proof fn Layout.lays_out_alike(self, other: Layout, disk: [u8], objects: [Ob
 
   // More blocks would make a larger disk, so both have the same number, and so the same stream.
   if a < b { mul_monotonic(a, b - 1, @payload_size()) }
+
+  // The same goes the other way round.
   if b < a { mul_monotonic(b, a - 1, @payload_size()) }
 }

@@ -100,7 +100,8 @@ spec fn Index.has_room_for(self, hashes: [u64]) -> Bool {
 
 // Gives each of the blocks that come next a first bin, which is that of its owner's hash. `earlier`
 // has the hashes for the blocks so far. This is how both a build and a recovery fill an index.
-fn Index.add_blocks(edit self, owners: [BlockOwner], earlier: ProofOnly<List<u64>>) {
+// It's inline because a recovery of small blocks calls it for almost every object.
+inline fn Index.add_blocks(edit self, owners: [BlockOwner], earlier: ProofOnly<List<u64>>) {
   spec hashes = earlier + keys_of(owners)
 
   proved require @has_bins_of(earlier) and @has_room_for(hashes)

@@ -16,7 +16,6 @@ These hold for any index, whether it was built, loaded or recovered.
 
 ## Other rules
 - The least budget is the one that holds the label and one bin for each block.
-- The budget is charged for what the allocator takes, so it buys bins in steps: powers of two up to 4 KiB, whole pages up to 64 KiB, and four steps to each doubling up to 4 MiB. Steps are then 2 MiB, but 4 MiB between 16 and 32 MiB. From 4 KiB, more goes to the allocator: a quarter up to 64 KiB, then 16 KiB, an eighth from 128 KiB, and 128 KiB from 1 MiB.
 - The working memory of a build, a lookup, a walk or a recovery is outside the budget. A walk holds at most 32 MB, besides a few copies of a block and of the largest object, and so does a recovery, besides its index.
 - A failed read is never retried.
 - Two objects with the same name fail the build, even if their values are equal.
